@@ -1,0 +1,63 @@
+// What a plan that has passed its check means for the volumes and the runs. These are about the
+// copies that exist during each step, when the moving run is in two places.
+import ./layout { Layout, Move, homes_after, is_safe_plan, must_stay_apart, run_bytes }
+
+// Whether `volume` has a copy of `run` at any time during that step.
+spec fn has_copy(start: Layout, moves: [Move], step: Int, run: Int, volume: Int) -> Bool {
+  homes_after(start.homes, moves[..step]).get(run) == volume
+    or (moves.get(step) is some(move) and move.run == run and move.to == volume)
+}
+
+// The most that `volume` holds during that step.
+spec fn peak(start: Layout, moves: [Move], step: Int, volume: Int) -> Int {
+  start.volumes[volume].other_bytes + range_list(0, start.runs.size).sum(run => {
+    if has_copy(start, moves, step, run, volume) { start.runs[run].size } else { 0 }
+  })
+}
+
+// A volume stays within its allowance. One that began above it never holds more than it did then.
+pub proof fn nothing_overflows(start: Layout, moves: [Move], step: Size, volume: Size) {
+  require is_safe_plan(start, moves), step < moves.size, volume < start.volumes.size
+  claim peak(start, moves, step, volume) <= max(
+    start.volumes[volume].allowance,
+    start.volumes[volume].other_bytes + run_bytes(start.runs, start.homes, volume),
+  )
+
+  if step > 0 { nothing_overflows(start, moves, step - 1, volume) }
+}
+
+// Two runs that must stay apart, and aren't together when a step begins, have no copies on one
+// volume during it.
+pub proof fn partners_never_meet(
+  start: Layout,
+  moves: [Move],
+  step: Size,
+  a: Size,
+  b: Size,
+  volume: Size,
+) {
+  require is_safe_plan(start, moves), step <= moves.size
+  require must_stay_apart(start.runs, a, b), start.homes[a] != start.homes[b]
+  claim not (has_copy(start, moves, step, a, volume) and has_copy(start, moves, step, b, volume))
+
+  if step > 0 { partners_never_meet(start, moves, step - 1, a, b, volume) }
+}
+
+// A pinned run is never anywhere new, and a retiring volume never has a run that it didn't start
+// with.
+pub proof fn pins_and_retirements_hold(
+  start: Layout,
+  moves: [Move],
+  step: Size,
+  run: Size,
+  volume: Size,
+) {
+  require is_safe_plan(start, moves), step <= moves.size
+  require run < start.runs.size, volume < start.volumes.size
+  require start.runs[run].is_pinned or start.volumes[volume].is_retiring
+  claim if has_copy(start, moves, step, run, volume) { start.homes[run] == volume }
+
+  if step > 0 {
+    pins_and_retirements_hold(start, moves, step - 1, run, volume)
+  }
+}
