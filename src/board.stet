@@ -1,0 +1,144 @@
+// The planner's scratch copy of a layout. It makes and undoes moves quickly, and scores the result.
+import ./layout { Layout, Move, RunId, VolumeId }
+
+// How far apart the fullest and the emptiest volume may be, in percentage points.
+pub type Tolerance = F64 where 0.0 <= it <= 100.0
+
+pub data Step { run: RunId, from: VolumeId, to: VolumeId }
+
+// What is still wrong with a layout, most important first.
+pub data Score {
+  clashes: Int,    // runs that have to leave so that no partners share a volume
+  stranded: i128,  // bytes of runs on retiring volumes
+  overflow: i128,  // bytes above the other volumes' allowances
+  spread: F64,     // percentage points between the fullest of those and the emptiest
+}
+
+pub fn Score.is_finished(self, tolerance: Tolerance) -> Bool {
+  @clashes == 0 and @stranded == 0 and @overflow == 0 and @spread <= tolerance
+}
+
+pub type Board {
+  pub readonly layout: Layout,
+  pub readonly loads: List<Int>,
+  pub readonly movable: List<List<RunId>>,  // each volume's unpinned runs, smallest first
+  pub readonly steps: List<Step> = [],
+  members: Map<(Size, VolumeId), Int> = Map(),  // how many runs of a group are on a volume
+  clashes: Int = 0,
+}
+
+pub fn Board.new(layout: Layout) -> Board {
+  var board = Board {
+    layout,
+    loads: layout.volumes.map(volume => Int(volume.other_bytes)),
+    movable: List.filled(layout.volumes.size, List<RunId>()),
+  }
+
+  for run, home in layout.homes { board.put_down(run, home) }
+  board
+}
+
+pub fn Board.size_of(self, run: RunId) -> Int { @layout.runs[run].size }
+
+pub fn Board.home_of(self, run: RunId) -> VolumeId { @layout.homes[run] }
+
+// This is negative for a volume that's above its allowance.
+pub fn Board.room(self, volume: VolumeId) -> Int {
+  @layout.volumes[volume].allowance - @loads[volume]
+}
+
+// The volumes that can be given runs.
+pub fn Board.open_volumes(self) -> List<VolumeId> {
+  var open = List<VolumeId>()
+  for id, volume in @layout.volumes {
+    if not volume.is_retiring and volume.allowance > 0 { open.push(id) }
+  }
+
+  open
+}
+
+// An open volume's load, as a percentage of its allowance.
+pub fn Board.fullness(self, volume: VolumeId) -> F64 {
+  100.0 * F64(@loads[volume]) / F64(@layout.volumes[volume].allowance)
+}
+
+// Whether `volume` holds a run that `run` must stay apart from.
+pub fn Board.has_partner(self, run: RunId, volume: VolumeId) -> Bool {
+  itself = if @home_of(run) == volume { 1 } else { 0 }
+  @layout.runs[run].groups.any(group => (@members.get((group, volume)) else 0) > itself)
+}
+
+// Whether the run could go there, if other runs made way.
+pub fn Board.admits(self, run: RunId, to: VolumeId) -> Bool {
+  not @layout.runs[run].is_pinned
+    and @home_of(run) != to
+    and not @layout.volumes[to].is_retiring
+    and not @layout.runs[run].barred.has(to)
+}
+
+pub fn Board.can_move(self, run: RunId, to: VolumeId) -> Bool {
+  @size_of(run) <= @room(to) and @admits(run, to) and not @has_partner(run, to)
+}
+
+// Makes the move if it's allowed, and says whether it was.
+pub fn Board.try_move(edit self, run: RunId, to: VolumeId) -> Bool {
+  if not @can_move(run, to) { return false }
+  @steps.push(Step { run, from: @home_of(run), to })
+  @pick_up(run)
+  @put_down(run, to)
+  true
+}
+
+// Undoes all but the first `count` steps.
+pub fn Board.undo_to(edit self, count: Int) {
+  while @steps.size > count and @steps.pop() is some(step) {
+    @pick_up(step.run)
+    @put_down(step.run, step.from)
+  }
+}
+
+pub fn Board.moves(self) -> List<Move> { @steps.map(step => Move { run: step.run, to: step.to }) }
+
+pub fn Board.score(self) -> Score {
+  var score = Score { clashes: @clashes, stranded: 0, overflow: 0, spread: 0.0 }
+  var fullest = 0.0, emptiest = F64.infinity()
+  for id, volume in @layout.volumes {
+    if volume.is_retiring {
+      score.stranded += @loads[id] - volume.other_bytes
+    } else if volume.allowance > 0 {
+      score.overflow += max(-@room(id), 0)
+      fullest = max(fullest, @fullness(id))
+      emptiest = min(emptiest, @fullness(id))
+      score.spread = fullest - emptiest
+    }
+  }
+
+  score
+}
+
+// Where `run` is, or belongs, in the volume's list of movable runs.
+fn Board.slot(self, run: RunId, volume: VolumeId) -> Int {
+  @movable[volume].partition_point(other => (@size_of(other), other) < (@size_of(run), run))
+}
+
+fn Board.put_down(edit self, run: RunId, volume: VolumeId) {
+  @layout.homes[run] = volume
+  @loads[volume] += @size_of(run)
+  if not @layout.runs[run].is_pinned { @movable[volume].insert(@slot(run, volume), run) }
+  for group in @layout.runs[run].groups {
+    edit count = @members.get_or_insert((group, volume), 0)
+    if count > 0 { @clashes += 1 }
+    count += 1
+  }
+}
+
+fn Board.pick_up(edit self, run: RunId) {
+  volume = @home_of(run)
+  @loads[volume] -= @size_of(run)
+  _ = @movable[volume].remove(@slot(run, volume))
+  for group in @layout.runs[run].groups {
+    edit count = @members.get_or_insert((group, volume), 0)
+    count -= 1
+    if count > 0 { @clashes -= 1 }
+  }
+}
