@@ -1,0 +1,79 @@
+// Levels the load, by shifting bytes from fuller volumes to emptier ones.
+import ./board { Board, Tolerance }
+import ./layout { VolumeId }
+import ./transfers { Transfer }
+
+data Gap { from: VolumeId, to: VolumeId, points: F64 }
+
+// Narrows gaps, widest first, until it can't or needn't.
+pub fn level(edit board: Board, tolerance: Tolerance) {
+  while narrow_a_gap(edit board, tolerance) {}
+}
+
+fn narrow_a_gap(edit board: Board, tolerance: Tolerance) -> Bool {
+  gaps = wide_gaps(board, tolerance)
+  mean = mean_fullness(board)
+  for gap in gaps {
+    if transfers.move_one(edit board, transfer_for(board, gap, mean)) { return true }
+  }
+
+  false
+}
+
+// The pairs of volumes that are too far apart, widest first. Any gap is too wide if its fuller
+// volume is above its allowance.
+fn wide_gaps(board: Board, tolerance: Tolerance) -> List<Gap> {
+  open = board.open_volumes()
+  var gaps = List<Gap>()
+  for from in open {
+    for to in open {
+      points = board.fullness(from) - board.fullness(to)
+      if board.room(to) > 0 and (points > tolerance or board.room(from) < 0) {
+        gaps.push(Gap { from, to, points })
+      }
+    }
+  }
+
+  gaps.sort_by(gap => -gap.points)
+  gaps
+}
+
+fn mean_fullness(board: Board) -> F64 {
+  var load = 0.0, allowance = 0.0
+  for volume in board.open_volumes() {
+    load += F64(board.loads[volume])
+    allowance += F64(board.layout.volumes[volume].allowance)
+  }
+
+  100.0 * load / allowance
+}
+
+fn transfer_for(board: Board, gap: Gap, mean: F64) -> Transfer {
+  from_allowance = board.layout.volumes[gap.from].allowance
+  to_allowance = board.layout.volumes[gap.to].allowance
+
+  // Each of the two has to end up strictly between where they are now. That never widens the
+  // spread, and always lowers the sum of load² / allowance, so leveling comes to an end.
+  cross = i128(board.loads[gap.from]) * to_allowance - i128(board.loads[gap.to]) * from_allowance
+  most = min(Int((cross - 1) / max(from_allowance, to_allowance)), board.room(gap.to))
+
+  // A volume that's taken past the mean would have to be corrected again later.
+  to_mean = min(
+    (board.fullness(gap.from) - mean) * F64(from_allowance),
+    (mean - board.fullness(gap.to)) * F64(to_allowance),
+  ) / 100.0
+  wanted = if to_mean >= 1.0 { to_mean } else { gap.points * bytes_per_point(board, gap) }
+  Transfer { from: gap.from, to: gap.to, least: 1, wanted: whole_bytes(wanted), most }
+}
+
+// How many bytes have to be shifted to narrow the gap by one percentage point.
+fn bytes_per_point(board: Board, gap: Gap) -> F64 {
+  0.01 / (
+    1.0 / F64(board.layout.volumes[gap.from].allowance)
+      + 1.0 / F64(board.layout.volumes[gap.to].allowance)
+  )
+}
+
+fn whole_bytes(bytes: F64) -> Int {
+  bytes.round().to_int() else panic("a share of a volume's load fits in an Int")
+}

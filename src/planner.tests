@@ -1,0 +1,56 @@
+import ./samples { holding }
+
+fn loads_after(start: Layout, moves: [Move]) -> List<Int> { Board(start.after(moves)).loads }
+
+test "direct moves level the load" {
+  start = holding([[30, 30, 20, 10], [30], [40, 20]])
+  moves = plan(start, 2.0)
+  expect loads_after(start, moves) == [60, 60, 60] and moves.size == 1
+}
+
+test "volumes of different sizes end up equally full" {
+  var start = holding([[20, 20, 20, 20], []])
+  start.volumes[1].allowance = 300
+  expect loads_after(start, plan(start, 2.0)) == [20, 60]
+}
+
+test "a gap within the tolerance is left, unless a volume is above its allowance" {
+  expect plan(holding([[50, 1, 1], [50]]), 2.0).is_empty()
+  start = holding([[100, 1], [99]])
+  expect loads_after(start, plan(start, 5.0)) == [100, 100]
+}
+
+test "pinned runs stay, and partners stay apart" {
+  var start = holding([[20, 20, 19], [20]])
+  start.runs[0].is_pinned = true
+  start.runs[1].groups = [0]
+  start.runs[3].groups = [0]
+  expect plan(start, 2.0) == [Move { run: 2, to: 1 }]
+}
+
+test "there may be no runs, no volumes or no allowance" {
+  var start = holding([[], []])
+  start.volumes[0].allowance = 0
+  expect plan(start, 0.0).is_empty() and plan(holding([]), 0.0).is_empty()
+}
+
+// This follows the copies step by step, as the spec describes them, and uses none of the rules.
+test "no step overfills a volume or brings partners together" (seed: Int, count: u8) {
+  start = samples.tight(seed, 4, count % 20)
+  var homes = copy start.homes
+  for move in plan(start, 2.0) {
+    moving = start.runs[move.run]
+    volume = start.volumes[move.to]
+    expect not moving.is_pinned and not volume.is_retiring and homes[move.run] != move.to
+
+    var held = volume.other_bytes + moving.size
+    for id, run in start.runs {
+      if homes[id] != move.to { continue }
+      held += run.size
+      expect not run.groups.any(group => moving.groups.has(group))
+    }
+
+    expect held <= volume.allowance
+    homes[move.run] = move.to
+  }
+}
