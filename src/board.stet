@@ -68,6 +68,11 @@ pub fn Board.has_partner(self, run: RunId, volume: VolumeId) -> Bool {
   @layout.runs[run].groups.any(group => (@members.get((group, volume)) else 0) > itself)
 }
 
+pub fn Board.movable_partners(self, run: RunId, volume: VolumeId) -> List<RunId> {
+  if not @has_partner(run, volume) { return [] }
+  @movable[volume].filter(other => other != run and @layout.runs[run].shares_group(@layout.runs[other]))
+}
+
 // Whether the run could go there, if other runs made way.
 pub fn Board.admits(self, run: RunId, to: VolumeId) -> Bool {
   not @layout.runs[run].is_pinned
@@ -78,6 +83,15 @@ pub fn Board.admits(self, run: RunId, to: VolumeId) -> Bool {
 
 pub fn Board.can_move(self, run: RunId, to: VolumeId) -> Bool {
   @size_of(run) <= @room(to) and @admits(run, to) and not @has_partner(run, to)
+}
+
+// The volumes that the run can move to now.
+pub fn Board.destinations(self, run: RunId) -> List<VolumeId> {
+  @open_volumes().filter(volume => @can_move(run, volume))
+}
+
+pub fn Board.tightest_fit(self, run: RunId) -> VolumeId? {
+  @destinations(run).min_by(volume => @room(volume))
 }
 
 // Makes the move if it's allowed, and says whether it was.

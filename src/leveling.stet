@@ -14,7 +14,14 @@ fn narrow_a_gap(edit board: Board, tolerance: Tolerance) -> Bool {
   gaps = wide_gaps(board, tolerance)
   mean = mean_fullness(board)
   for gap in gaps {
-    if transfers.move_one(edit board, transfer_for(board, gap, mean)) { return true }
+    // A run that's too small to matter is also cheap to move.
+    transfer = worth_copying(board, gap, transfer_for(board, gap, mean), tolerance)
+    if transfers.move_one(edit board, Transfer { ..transfer, least: 1 }) { return true }
+  }
+
+  for gap in gaps {
+    transfer = worth_copying(board, gap, transfer_for(board, gap, mean), tolerance)
+    if transfers.exchange(edit board, transfer) { return true }
   }
 
   false
@@ -64,6 +71,19 @@ fn transfer_for(board: Board, gap: Gap, mean: F64) -> Transfer {
   ) / 100.0
   wanted = if to_mean >= 1.0 { to_mean } else { gap.points * bytes_per_point(board, gap) }
   Transfer { from: gap.from, to: gap.to, least: 1, wanted: whole_bytes(wanted), most }
+}
+
+// An exchange, or a move that overshoots, may copy far more than it gains. So it has to close the
+// gap, or narrow it by half the tolerance, unless it relieves a volume that's above its allowance.
+fn worth_copying(board: Board, gap: Gap, transfer: Transfer, tolerance: Tolerance) -> Transfer {
+  if board.room(gap.from) < 0 { return transfer }
+  remaining = max(gap.points - tolerance / 2.0, tolerance)
+  rate = bytes_per_point(board, gap)
+  Transfer {
+    ..transfer,
+    least: max(transfer.least, whole_bytes((gap.points - remaining) * rate)),
+    most: min(transfer.most, whole_bytes((gap.points + remaining) * rate)),
+  }
 }
 
 // How many bytes have to be shifted to narrow the gap by one percentage point.

@@ -1,3 +1,4 @@
+import ./layout { Volume }
 import ./samples { holding }
 
 fn loads_after(start: Layout, moves: [Move]) -> List<Int> { Board(start.after(moves)).loads }
@@ -26,6 +27,40 @@ test "pinned runs stay, and partners stay apart" {
   start.runs[1].groups = [0]
   start.runs[3].groups = [0]
   expect plan(start, 2.0) == [Move { run: 2, to: 1 }]
+}
+
+test "runs are exchanged when no single move helps" {
+  start = holding([[35, 35], [25, 25]])
+  moves = plan(start, 2.0)
+  expect loads_after(start, moves) == [60, 60] and moves.size == 2
+}
+
+test "a run waits on a third volume when neither direct move fits" {
+  var start = holding([[50, 45], [40, 35], []])
+  start.volumes[2] = Volume { name: "spare", allowance: 240, other_bytes: 204 }
+  expect plan(start, 2.0)
+    == [Move { run: 3, to: 2 }, Move { run: 1, to: 1 }, Move { run: 3, to: 0 }]
+}
+
+test "partners change places by way of a stop, though there's room" {
+  var start = holding([[30, 20], [10], []])
+  start.volumes[2].other_bytes = 30
+  start.runs[1].is_pinned = true
+  start.runs[0].groups = [0]
+  start.runs[2].groups = [0]
+  expect plan(start, 2.0)
+    == [Move { run: 2, to: 2 }, Move { run: 0, to: 1 }, Move { run: 2, to: 0 }]
+}
+
+test "one large run is exchanged for several small ones" {
+  start = holding([[45, 45], [10, 10, 10, 10, 10, 10]])
+  expect loads_after(start, plan(start, 0.0)) == [75, 75]
+}
+
+test "large runs aren't copied for next to nothing" {
+  var start = holding([[401, 401], [400]])
+  for edit volume in start.volumes { volume.allowance = 1000 }
+  expect plan(start, 2.0).is_empty()
 }
 
 test "there may be no runs, no volumes or no allowance" {
