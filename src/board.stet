@@ -14,8 +14,20 @@ pub data Score {
   spread: F64,     // percentage points between the fullest of those and the emptiest
 }
 
+pub fn Score.has_misplaced_runs(self) -> Bool { @clashes > 0 or @stranded > 0 }
+
 pub fn Score.is_finished(self, tolerance: Tolerance) -> Bool {
-  @clashes == 0 and @stranded == 0 and @overflow == 0 and @spread <= tolerance
+  not @has_misplaced_runs() and @overflow == 0 and @spread <= tolerance
+}
+
+// Whether this is enough of an improvement to be worth more copying.
+pub fn Score.beats(self, other: Score, tolerance: Tolerance) -> Bool {
+  mine = (@clashes, @stranded, @overflow)
+  theirs = (other.clashes, other.stranded, other.overflow)
+  if mine != theirs { return mine < theirs }
+  other.spread > tolerance
+    and @spread < other.spread
+    and @spread <= max(other.spread - tolerance / 2.0, tolerance)
 }
 
 pub type Board {

@@ -1,5 +1,6 @@
 // Plans the moves for a layout.
 import ./board { Board, Tolerance }
+import ./clearing { Packing }
 import ./layout { Layout, Move, is_safe_plan }
 import ./leveling
 
@@ -13,7 +14,23 @@ pub fn plan(start: Layout, tolerance: Tolerance) -> List<Move> {
 }
 
 fn propose(start: Layout, tolerance: Tolerance) -> List<Move> {
-  var board = Board(start)
-  leveling.level(edit board, tolerance)
-  board.moves()
+  var best = improved(Board(start), :even, tolerance)
+
+  // Nothing goes back to a retiring volume, so a poor start can only be mended by starting again.
+  if best.score().has_misplaced_runs() {
+    tight = improved(Board(start), :tight, tolerance)
+    if tight.score().beats(best.score(), tolerance) { best = tight }
+  }
+
+  best.moves()
+}
+
+fn improved(take board: Board, packing: Packing, tolerance: Tolerance) -> Board {
+  // Each kind of work may open a way for the other.
+  loop {
+    mark = board.steps.size
+    clearing.clear(edit board, packing)
+    leveling.level(edit board, tolerance)
+    if board.steps.size == mark { return board }
+  }
 }

@@ -1,4 +1,4 @@
-import ./layout { Volume }
+import ./layout { RunSize, Volume }
 import ./samples { holding }
 
 fn loads_after(start: Layout, moves: [Move]) -> List<Int> { Board(start.after(moves)).loads }
@@ -61,6 +61,53 @@ test "large runs aren't copied for next to nothing" {
   var start = holding([[401, 401], [400]])
   for edit volume in start.volumes { volume.allowance = 1000 }
   expect plan(start, 2.0).is_empty()
+}
+
+fn retiring_first(volumes: [List<RunSize>]) -> Layout {
+  var layout = holding(volumes)
+  layout.volumes[0].is_retiring = true
+  layout
+}
+
+test "a retiring volume is emptied evenly" {
+  start = retiring_first([[30, 20, 10], [40], [40]])
+  moves = plan(start, 2.0)
+  expect loads_after(start, moves) == [0, 70, 70] and moves.size == 3
+}
+
+test "free space is gathered for a run that fits nowhere" {
+  start = retiring_first([[50], [50, 20], [70]])
+  expect plan(start, 2.0) == [Move { run: 2, to: 2 }, Move { run: 0, to: 1 }]
+}
+
+test "free space is gathered by an exchange that needs a stop" {
+  start = retiring_first([[45], [40, 30], [25, 60], [75]])
+  expect loads_after(start, plan(start, 100.0))[0] == 0
+}
+
+test "a partner makes way for a run from a retiring volume" {
+  var start = retiring_first([[50], [10], [80]])
+  start.runs[0].groups = [0]
+  start.runs[1].groups = [0]
+  expect start.after(plan(start, 2.0)).homes == [1, 2, 2]
+}
+
+test "runs are packed tightly if spreading them out would strand one" {
+  start = retiring_first([[40, 30, 30], [40], [60]])
+  expect loads_after(start, plan(start, 2.0)) == [0, 100, 100]
+}
+
+test "what fits is moved, when a volume can't be emptied" {
+  start = retiring_first([[60, 10], [80]])
+  expect loads_after(start, plan(start, 2.0)) == [60, 90]
+}
+
+test "partners that start together are separated" {
+  var start = holding([[10, 10], [20]])
+  start.runs[0].groups = [0]
+  start.runs[1].groups = [0]
+  homes = start.after(plan(start, 2.0)).homes
+  expect homes[0] != homes[1]
 }
 
 test "there may be no runs, no volumes or no allowance" {

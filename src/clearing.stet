@@ -1,0 +1,91 @@
+// Moves the runs that can't stay where they are: those beside a partner, and those on a retiring
+// volume.
+import ./board { Board }
+import ./layout { RunId, VolumeId }
+import ./transfers { Transfer }
+
+// How to choose a run's new volume. `:even` leaves less to level afterward, and `:tight` keeps large
+// gaps for the runs that are still to come.
+pub type Packing = even | tight
+
+// Moves as many of those runs as it can find a place for.
+pub fn clear(edit board: Board, packing: Packing) {
+  // The most room that could be made on a volume, once that has proved to be too little.
+  var reach = Map<VolumeId, Int>()
+  for run in misplaced_runs(board) {
+    if not is_misplaced(board, run) or move_directly(edit board, run, packing) { continue }
+
+    for to in board.open_volumes().sorted_by(volume => -board.room(volume)) {
+      if not board.admits(run, to) { continue }
+      if reach.get(to) is some(most) and most < board.size_of(run) { continue }
+
+      mark = board.steps.size
+      if evict_partners(edit board, run, to) {
+        make_room(edit board, to, board.size_of(run))
+        if board.try_move(run, to) { break }
+        reach[to] = board.room(to)
+      }
+
+      board.undo_to(mark)
+    }
+  }
+}
+
+fn is_misplaced(board: Board, run: RunId) -> Bool {
+  home = board.home_of(run)
+  board.layout.volumes[home].is_retiring or board.has_partner(run, home)
+}
+
+// Those beside a partner come first, and then the largest, which are the hardest to place.
+fn misplaced_runs(board: Board) -> List<RunId> {
+  board.movable
+    .flat_map(runs => runs.filter(run => is_misplaced(board, run)))
+    .sorted_by(run => (
+      not board.has_partner(run, board.home_of(run)),
+      not board.layout.volumes[board.home_of(run)].is_retiring,
+      -board.size_of(run),
+    ))
+}
+
+fn move_directly(edit board: Board, run: RunId, packing: Packing) -> Bool {
+  choice = match packing {
+    :tight => board.tightest_fit(run)
+    :even => board.destinations(run).min_by(volume => {
+      F64(board.loads[volume] + board.size_of(run)) / F64(board.layout.volumes[volume].allowance)
+    })
+  }
+
+  choice is some(to) and board.try_move(run, to)
+}
+
+fn evict_partners(edit board: Board, run: RunId, volume: VolumeId) -> Bool {
+  for partner in board.movable_partners(run, volume) {
+    if not move_directly(edit board, partner, :tight) { return false }
+  }
+
+  not board.has_partner(run, volume)
+}
+
+// Gathers the other volumes' free space on this one, until it has `bytes` or no more can be had.
+fn make_room(edit board: Board, volume: VolumeId, bytes: Int) {
+  while board.room(volume) < bytes {
+    wanted = bytes - board.room(volume)
+    outlets = board.open_volumes()
+      .filter(to => to != volume and board.room(to) > 0)
+      .sorted_by(to => -board.room(to))
+      .map(to => Transfer { from: volume, to, least: 1, wanted, most: board.room(to) })
+    if not shift_any(edit board, outlets) { return }
+  }
+}
+
+fn shift_any(edit board: Board, choices: [Transfer]) -> Bool {
+  for transfer in choices {
+    if transfers.move_one(edit board, transfer) { return true }
+  }
+
+  for transfer in choices {
+    if transfers.exchange(edit board, transfer) { return true }
+  }
+
+  false
+}
