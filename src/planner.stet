@@ -3,23 +3,38 @@ import ./board { Board, Tolerance }
 import ./clearing { Packing }
 import ./layout { Layout, Move, is_safe_plan }
 import ./leveling
+import ./search
+
+// How many moves a search may consider. This takes about a second.
+const usual_effort = 2_000_000
 
 // The plan may fall short of the goal, and is empty if nothing can be improved.
-pub fn plan(start: Layout, tolerance: Tolerance) -> List<Move> {
+pub fn plan(start: Layout, tolerance: Tolerance, effort: Int = usual_effort) -> List<Move> {
   claim is_safe_plan(start, result)
 
-  moves = propose(start, tolerance)
+  moves = propose(start, tolerance, effort)
   _ = start.after(moves) catch refusal { panic("the planner broke a rule: {refusal.text}") }
   moves
 }
 
-fn propose(start: Layout, tolerance: Tolerance) -> List<Move> {
+fn propose(start: Layout, tolerance: Tolerance, effort: Int) -> List<Move> {
   var best = improved(Board(start), :even, tolerance)
 
   // Nothing goes back to a retiring volume, so a poor start can only be mended by starting again.
   if best.score().has_misplaced_runs() {
     tight = improved(Board(start), :tight, tolerance)
     if tight.score().beats(best.score(), tolerance) { best = tight }
+  }
+
+  // The answer may be a few moves on from here, or down a road that was passed by.
+  for origin in [copy best, Board(start)] {
+    if best.score().is_finished(tolerance) { break }
+
+    var board = copy origin
+    search.search(edit board, tolerance, effort)
+    if board.steps.size == origin.steps.size { continue }
+    found = improved(board, :even, tolerance)
+    if found.score().beats(best.score(), tolerance) { best = found }
   }
 
   best.moves()

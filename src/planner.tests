@@ -120,7 +120,7 @@ test "there may be no runs, no volumes or no allowance" {
 test "no step overfills a volume or brings partners together" (seed: Int, count: u8) {
   start = samples.tight(seed, 4, count % 20)
   var homes = copy start.homes
-  for move in plan(start, 2.0) {
+  for move in plan(start, 2.0, effort: 2_000) {
     moving = start.runs[move.run]
     volume = start.volumes[move.to]
     expect not moving.is_pinned and not volume.is_retiring and homes[move.run] != move.to
@@ -135,4 +135,59 @@ test "no step overfills a volume or brings partners together" (seed: Int, count:
     expect held <= volume.allowance
     homes[move.run] = move.to
   }
+}
+
+// Every placement that legal moves can reach, found slowly.
+fn reachable(start: Layout) -> List<Layout> {
+  var found: List<Layout> = [start], seen = Set.of([copy start.homes]), at = 0
+  while at < found.size {
+    for run in 0..start.runs.size {
+      for to in 0..start.volumes.size {
+        next = found[at].after([Move { run, to }]) catch _ { continue }
+        if seen.has(next.homes) { continue }
+        seen.add(next.homes)
+        found.push(next)
+      }
+    }
+
+    at += 1
+  }
+
+  found
+}
+
+// The goal, in the words of NOTES.md.
+fn meets_goal(layout: Layout, tolerance: F64) -> Bool {
+  for a, run in layout.runs {
+    if layout.volumes[layout.homes[a]].is_retiring { return false }
+    for b in 0..a {
+      if layout.homes[a] == layout.homes[b] and run.shares_group(layout.runs[b]) { return false }
+    }
+  }
+
+  var shares = List<F64>()
+  for id, volume in layout.volumes {
+    if volume.is_retiring or volume.allowance == 0 { continue }
+    if layout.load(id) > volume.allowance { return false }
+    shares.push(100.0 * F64(layout.load(id)) / F64(volume.allowance))
+  }
+
+  shares.all(a => shares.all(b => a - b <= tolerance))
+}
+
+test "on a small layout, the plan reaches the goal if any order of moves does" (seed: Int) {
+  start = samples.tight(seed, 3, 6)
+  is_possible = reachable(start).any(layout => meets_goal(layout, 10.0))
+  expect meets_goal(start.after(plan(start, 10.0)), 10.0) == is_possible
+}
+
+test "the search solves layouts that the quick methods can't" {
+  var rescued = 0
+  for seed in 0..100 {
+    start = samples.tight(seed, 3, 7)
+    if meets_goal(start.after(plan(start, 5.0, effort: 0)), 5.0) { continue }
+    if meets_goal(start.after(plan(start, 5.0)), 5.0) { rescued += 1 }
+  }
+
+  expect rescued > 0
 }
