@@ -4,6 +4,7 @@ import ./clearing { Packing }
 import ./layout { Layout, Move, is_safe_plan }
 import ./leveling
 import ./search
+import ./shortcuts
 
 // How many moves a search may consider. This takes about a second.
 const usual_effort = 2_000_000
@@ -12,7 +13,7 @@ const usual_effort = 2_000_000
 pub fn plan(start: Layout, tolerance: Tolerance, effort: Int = usual_effort) -> List<Move> {
   claim is_safe_plan(start, result)
 
-  moves = propose(start, tolerance, effort)
+  moves = shortcuts.shorten(start, propose(start, tolerance, effort))
   _ = start.after(moves) catch refusal { panic("the planner broke a rule: {refusal.text}") }
   moves
 }
