@@ -1,8 +1,9 @@
 // The planner's scratch copy of a layout. It makes and undoes moves quickly, and scores the result.
 import ./layout { Layout, Move, RunId, VolumeId }
 
-// How far apart the fullest and the emptiest volume may be, in percentage points.
-pub type Tolerance = F64 where 0.0 <= it <= 100.0
+// How far apart the fullest and the emptiest volume may be, in percentage points. With no lower
+// limit, the planner would copy whole runs to gain single bytes.
+pub type Tolerance = F64 where 0.1 <= it <= 100.0
 
 pub data Step { run: RunId, from: VolumeId, to: VolumeId }
 

@@ -13,13 +13,17 @@ pub fn clear(edit board: Board, packing: Packing) {
   // The most room that could be made on a volume, once that has proved to be too little.
   var reach = Map<VolumeId, Int>()
   for run in misplaced_runs(board) {
-    if not is_misplaced(board, run) or move_directly(edit board, run, packing) { continue }
+    if not is_misplaced(board, run) { continue }
+
+    mark = board.steps.size
+    if packing is :tight and board.destinations(run) is [last] { gather_in_time(edit board, last) }
+    if move_directly(edit board, run, packing) { continue }
+    board.undo_to(mark)
 
     for to in board.open_volumes().sorted_by(volume => -board.room(volume)) {
       if not board.admits(run, to) { continue }
       if reach.get(to) is some(most) and most < board.size_of(run) { continue }
 
-      mark = board.steps.size
       if evict_partners(edit board, run, to) {
         make_room(edit board, to, board.size_of(run))
         if board.try_move(run, to) { break }
@@ -64,6 +68,17 @@ fn evict_partners(edit board: Board, run: RunId, volume: VolumeId) -> Bool {
   }
 
   not board.has_partner(run, volume)
+}
+
+// Once the last large gap is used, no run can move at all, and the small gaps are lost. So this
+// gathers them first, if together they'd hold all that is stranded.
+fn gather_in_time(edit board: Board, last: VolumeId) {
+  stranded = board.score().stranded
+  var room: i128 = 0
+  for volume in board.open_volumes() { room += max(board.room(volume), 0) }
+  if stranded <= min(room, i128(board.layout.volumes[last].allowance)) {
+    make_room(edit board, last, Int(stranded))
+  }
 }
 
 // Gathers the other volumes' free space on this one, until it has `bytes` or no more can be had.

@@ -1,3 +1,4 @@
+import random
 import ./layout { RunSize, Volume }
 import ./samples { holding }
 
@@ -54,7 +55,7 @@ test "partners change places by way of a stop, though there's room" {
 
 test "one large run is exchanged for several small ones" {
   start = holding([[45, 45], [10, 10, 10, 10, 10, 10]])
-  expect loads_after(start, plan(start, 0.0)) == [75, 75]
+  expect loads_after(start, plan(start, 0.1)) == [75, 75]
 }
 
 test "large runs aren't copied for next to nothing" {
@@ -97,6 +98,11 @@ test "runs are packed tightly if spreading them out would strand one" {
   expect loads_after(start, plan(start, 2.0)) == [0, 100, 100]
 }
 
+test "small gaps are gathered while there's still a large one to work with" {
+  start = retiring_first([[30, 30], [30, 30], [20, 35, 35], [20, 35, 35]])
+  expect loads_after(start, plan(start, 100.0, effort: 0))[0] == 0
+}
+
 test "what fits is moved, when a volume can't be emptied" {
   start = retiring_first([[60, 10], [80]])
   expect loads_after(start, plan(start, 2.0)) == [60, 90]
@@ -113,7 +119,7 @@ test "partners that start together are separated" {
 test "there may be no runs, no volumes or no allowance" {
   var start = holding([[], []])
   start.volumes[0].allowance = 0
-  expect plan(start, 0.0).is_empty() and plan(holding([]), 0.0).is_empty()
+  expect plan(start, 0.1).is_empty() and plan(holding([]), 0.1).is_empty()
 }
 
 // This follows the copies step by step, as the spec describes them, and uses none of the rules.
@@ -190,4 +196,17 @@ test "the search solves layouts that the quick methods can't" {
   }
 
   expect rescued > 0
+}
+
+test "thousands of runs on nearly full volumes are planned" {
+  var rng = random.new(1)
+  var start =
+    holding(List.filled_by(12, _ => List.filled_by(200, _ => RunSize(600 + rng.below(400)))))
+  for id in 0..12 {
+    start.volumes[id].allowance = start.load(id) + 14_000 + rng.below(2_000)
+  }
+
+  for id in 0..600 { start.runs[id * 4].groups = [id % 300] }
+  start.volumes[0].is_retiring = true
+  expect Board(start.after(plan(start, 0.5))).score().is_finished(0.5)
 }
