@@ -83,7 +83,9 @@ pub fn Board.has_partner(self, run: RunId, volume: VolumeId) -> Bool {
 
 pub fn Board.movable_partners(self, run: RunId, volume: VolumeId) -> List<RunId> {
   if not @has_partner(run, volume) { return [] }
-  @movable[volume].filter(other => other != run and @layout.runs[run].shares_group(@layout.runs[other]))
+  @movable[volume].filter(
+    other => other != run and @layout.runs[run].shares_group(@layout.runs[other])
+  )
 }
 
 // Whether the run could go there, if other runs made way.

@@ -4,8 +4,8 @@ import ./board { Board }
 import ./layout { RunId, VolumeId }
 import ./transfers { Transfer }
 
-// How to choose a run's new volume. `:even` leaves less to level afterward, and `:tight` keeps large
-// gaps for the runs that are still to come.
+// How to choose a run's new volume. `:even` leaves less to level afterward, and `:tight` keeps
+// large gaps for the runs that are still to come.
 pub type Packing = even | tight
 
 // Moves as many of those runs as it can find a place for.
@@ -44,11 +44,13 @@ fn is_misplaced(board: Board, run: RunId) -> Bool {
 fn misplaced_runs(board: Board) -> List<RunId> {
   board.movable
     .flat_map(runs => runs.filter(run => is_misplaced(board, run)))
-    .sorted_by(run => (
-      not board.has_partner(run, board.home_of(run)),
-      not board.layout.volumes[board.home_of(run)].is_retiring,
-      -board.size_of(run),
-    ))
+    .sorted_by(
+      run => (
+        not board.has_partner(run, board.home_of(run)),
+        not board.layout.volumes[board.home_of(run)].is_retiring,
+        -board.size_of(run),
+      )
+    )
 }
 
 fn move_directly(edit board: Board, run: RunId, packing: Packing) -> Bool {

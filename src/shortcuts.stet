@@ -1,5 +1,5 @@
-// Takes needless stops out of a plan. The planner improves a layout bit by bit, so it may move a run
-// twice where once would have done.
+// Takes needless stops out of a plan. The planner improves a layout bit by bit, so it may move a
+// run twice where once would have done.
 import ./board { Board }
 import ./layout { Layout, Move }
 

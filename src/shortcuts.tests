@@ -2,7 +2,8 @@ import ./samples { holding }
 
 test "a needless stop is dropped, and so is a round trip" {
   start = holding([[10], [], []])
-  expect shorten(start, [Move { run: 0, to: 1 }, Move { run: 0, to: 2 }]) == [Move { run: 0, to: 2 }]
+  expect shorten(start, [Move { run: 0, to: 1 }, Move { run: 0, to: 2 }])
+    == [Move { run: 0, to: 2 }]
   expect shorten(start, [Move { run: 0, to: 1 }, Move { run: 0, to: 0 }]).is_empty()
 }
 

@@ -9,8 +9,9 @@ fn Transfer.accepts(self, bytes: Int) -> Bool { @least <= bytes <= @most }
 
 // Moves the one run that comes closest. Returns false if none will do.
 pub fn move_one(edit board: Board, transfer: Transfer) -> Bool {
-  candidates = board.movable[transfer.from]
-    .filter(run => transfer.accepts(board.size_of(run)) and board.can_move(run, transfer.to))
+  candidates = board.movable[transfer.from].filter(
+    run => transfer.accepts(board.size_of(run)) and board.can_move(run, transfer.to)
+  )
   best = candidates.min_by(run => (board.size_of(run) - transfer.wanted).abs()) else return false
   board.try_move(best, transfer.to)
 }
@@ -45,11 +46,13 @@ fn Exchange.worth(self, board: Board, wanted: Int) -> F64 {
 // For each run, this suggests the two single runs that are nearest to a fair return, and a handful
 // that add up to one. Its partners have to come back in any case.
 fn possible_exchanges(board: Board, transfer: Transfer) -> List<Exchange> {
-  returnable = board.movable[transfer.to]
-    .filter(run => board.admits(run, transfer.from) and not board.has_partner(run, transfer.from))
+  returnable = board.movable[transfer.to].filter(
+    run => board.admits(run, transfer.from) and not board.has_partner(run, transfer.from)
+  )
   room_elsewhere = board.open_volumes()
-    .filter_map(volume => if volume == transfer.to { none } else { board.room(volume) })
-    .max() else 0
+      .filter_map(volume => if volume == transfer.to { none } else { board.room(volume) })
+      .max()
+    else 0
 
   var offers = List<Exchange>()
   for out in board.movable[transfer.from] {

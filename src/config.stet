@@ -1,0 +1,44 @@
+// The operator's description of the volumes and the runs.
+import json { Json }
+import settings
+import ./board { Tolerance }
+import ./layout { max_bytes }
+
+pub data Config {
+  links: Path,
+  volumes: List<VolumeConfig>,
+  pinned: List<Text> = [],
+  apart: List<List<Text>> = [],  // No two runs of one list may share a volume.
+  tolerance_percent: Tolerance = 2.0,
+  quiet_seconds: Seconds = 600,  // A run that was written to this recently isn't moved.
+  grace_seconds: Seconds = 1,  // how long the old copy outlives its link, for readers on their way
+}
+  where is_absolute(links), "needs an absolute path for the links",
+    not volumes.is_empty(), "needs at least one volume",
+    Set.of(volumes.map(volume => copy volume.name)).size == volumes.size,
+    "has two volumes with one name"
+
+pub data VolumeConfig { name: Name, path: Path, capacity: Capacity, retiring: Bool = false }
+  where is_absolute(path), "needs an absolute path"
+
+pub Config is Json
+
+// Links hold these paths, so they can't depend on the working folder.
+fn is_absolute(path: Path) -> Bool { path.display().starts_with("/") }
+
+pub type Name = Text where not it.is_empty(), "can't be blank"
+pub type Seconds = Int where it >= 0
+
+// A size such as "40TB" or "1.5 TiB".
+pub data Capacity { bytes: Int } where 1 <= bytes <= max_bytes
+
+pub Capacity is Shown, FromText {
+  misfit = "must be a size from 1 byte to 1 EiB, such as \"40TB\" or \"1.5TiB\""
+
+  fn text(self) -> Text { "{@bytes}" }
+
+  fn read(text: Str) -> Capacity? {
+    bytes = try settings.SizeBase.decimal.parse_size(text)
+    if 1 <= bytes <= max_bytes { Capacity { bytes } } else { none }
+  }
+}

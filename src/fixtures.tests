@@ -1,0 +1,29 @@
+// A small site for tests: the links are in /site/links, and the volumes are /site/a, b and c.
+import file_details
+import io
+import system
+import ./config { Capacity, Config, VolumeConfig }
+
+pub const block = 4096
+pub const volume_names: List<Text> = ["a", "b", "c"]
+
+pub fn at(below: Str) -> Path { system.any_path("/site/{below}") }
+
+pub fn make_site() {
+  for name in volume_names + ["links"] { io.make_folders(at(name)) }
+}
+
+// Each volume has room for that many blocks.
+pub fn config_with(blocks: Int) -> Config {
+  Config {
+    links: at("links"),
+    volumes: volume_names.map(name => VolumeConfig {
+      name,
+      path: at(name),
+      capacity: Capacity { bytes: blocks * block },
+    }),
+    quiet_seconds: 0,
+  }
+}
+
+pub fn link(target: Str, name: Str) { file_details.make_symlink(system.any_path(target), at(name)) }

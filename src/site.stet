@@ -1,0 +1,43 @@
+// The folder of links and the volumes, opened.
+import io
+import ./config { Config, VolumeConfig }
+
+// Names that begin with this, in the folder of links or at the top of a volume, are the program's.
+pub const own_prefix = ".rebalance-"
+
+// A folder that the config names. `real_path` has no links in it.
+pub data Root { folder: io.Folder, real_path: Text }
+
+// `volumes` are in the config's order.
+pub data Site { config: Config, links: Root, volumes: List<Root> }
+
+// Two folders that have to be separate aren't.
+pub data Overlap { inner: Text, outer: Text }
+
+Overlap is Shown {
+  fn text(self) -> LogLine { "{@inner} is the same folder as {@outer}, or is inside it" }
+}
+
+pub fn open_to_read(take config: Config) -> Site {
+  open(config, path => io.Folder.open_to_read(path))
+}
+
+fn open(take config: Config, open_folder: fn(Path) -> io.Folder fails io.Error) -> Site {
+  // A volume that's counted twice would let a run be "moved" onto itself.
+  paths: List<Path> = [copy config.links] + config.volumes.map(volume => copy volume.path)
+  for a, inner in paths {
+    for b, outer in paths {
+      if a != b and io.is_within(inner, outer) {
+        fail Overlap { inner: inner.display(), outer: outer.display() }
+      }
+    }
+  }
+
+  var roots = List<Root>()
+  for path in paths {
+    roots.push(Root { folder: open_folder(path), real_path: io.real_path(path) })
+  }
+
+  links = roots.remove(0)
+  Site { config, links, volumes: roots }
+}
