@@ -1,0 +1,54 @@
+import system { FakeDisk }
+import ./fixtures { at, block, link }
+
+with Fs, Disk, FileInfo, FileControl = FakeDisk.new()
+
+fn sample() -> io.Folder {
+  io.make_folders(at("run/out"))
+  io.save(at("run/out/wind"), List.filled(block + 1, u8(7)))
+  io.save(at("run/empty"), "")
+  file_details.make_hard_link(at("run/out/wind"), at("run/same"))
+  link("out/wind", "run/short")
+  io.Folder.open_to_edit(at(""))
+}
+
+fn scanned(site: io.Folder, name: Str) -> Tree { scan(site, name) else panic("it's there") }
+
+test "a scan lists folders before their contents, and counts a hard link once" {
+  site = sample()
+  tree = scanned(site, "run")
+  expect tree.entries.map(entry => copy entry.path)
+    == ["", "empty", "out", "out/wind", "same", "short"]
+  expect tree.entries[4].same_as == "out/wind" and tree.entries[5].target == "out/wind"
+  expect tree.size() == 5 * block
+  expect scan(site, "nothing") is none
+}
+
+test "another disk inside a tree isn't entered" {
+  site = sample()
+  Fs.mount("/site/run/out")
+  tree = scanned(site, "run")
+  expect tree.entries[2].is_mounted and tree.entries[3].path == "same"
+}
+
+test "a fingerprint outlasts a rename, but no change" {
+  site = sample()
+  before = scanned(site, "run").fingerprint()
+  site.rename("run", "moved")
+  expect scanned(site, "moved").fingerprint() == before
+
+  match each(0..4) {
+    0 => site.save("moved/out/new", "")
+    1 => site.remove("moved/empty")
+    2 => site.open_to_write("moved/out/wind").add("more")
+    else => file_details.chmod(at("moved"), 0o700)
+  }
+
+  expect scanned(site, "moved").fingerprint() != before
+}
+
+test "sizes that can't be added up are refused" {
+  var tree = scanned(sample(), "run")
+  tree.entries[1].details.size = each(1 << 60, Int.max_value())
+  expect tree.size() fails TooLarge {}
+}
