@@ -1,0 +1,79 @@
+// Follows a symbolic link one name at a time, as the kernel does, to see what it depends on.
+import file_details
+import io
+import system
+import ./layout { VolumeId }
+import ./site { Site }
+
+// Linux gives up after following this many.
+const max_links = 40
+
+// A name at the top of a volume.
+pub data Spot { volume: VolumeId, name: Text }
+
+pub data Route {
+  passes: List<Spot> = [],  // The link would break if one of these moved.
+  end: Spot? = none,        // It's none unless the link leads to just such a name.
+}
+
+// `folder` is the real path of the folder that has the link.
+pub fn follow(site: Site, folder: Str, target: Str) -> Route {
+  var route = Route {}, public_names = Set<Text>(), links_followed = 0
+  var here: Text = if target.starts_with("/") { "" } else { folder }
+  var pending = names_in(target).reversed()
+  while pending.pop() is some(name) {
+    if name == ".." {
+      here = parent_of(here)
+      continue
+    }
+
+    // A run that's reached through its public link can still be reached after it moves.
+    if here == site.links.real_path { public_names.add(name) }
+    if spot_at(site, here, name) is some(spot) and not public_names.has(name) {
+      route.passes.push(spot)
+    }
+
+    next = "{here}/{name}"
+    if link_target(next) is some(onward) {
+      links_followed += 1
+      if links_followed > max_links { return route }
+      if onward.starts_with("/") { here = "" }
+      pending.append(names_in(onward).reversed())
+    } else {
+      here = next
+    }
+  }
+
+  if here.cut_last('/') is (parent, some(name)) { route.end = spot_at(site, parent, name) }
+  route
+}
+
+// The top folder is "".
+pub fn parent_of(path: Str) -> Text { path.cut_last('/').0 }
+
+fn names_in(path: Str) -> List<Text> {
+  path.split('/').filter(name => name is not "" | ".").map(name => copy name)
+}
+
+fn spot_at(site: Site, folder: Str, name: Str) -> Spot? {
+  Spot { volume: try site.volumes.find_where(root => root.real_path == folder), name }
+}
+
+// Returns none unless there's a link at `path` that this user can see. Links may lead anywhere, and
+// this only looks.
+fn link_target(path: Str) -> Text? {
+  anywhere = system.any_path(path)
+  {
+    if file_details.metadata(anywhere, false)?.kind != :link { return none }
+    system.decode_file_name(file_details.link_target(anywhere))
+  } catch io.Error { reason: :missing | :denied | :invalid, .. } {
+    none
+  }
+}
+
+// The run's copy that its public link leads to, if the link is there and leads to a volume.
+pub fn public_copy(site: Site, run: Str) -> VolumeId? {
+  target = try link_target("{site.links.real_path}/{run}")
+  end = try follow(site, site.links.real_path, target).end
+  if end.name == run { end.volume } else { none }
+}
