@@ -27,3 +27,20 @@ pub fn config_with(blocks: Int) -> Config {
 }
 
 pub fn link(target: Str, name: Str) { file_details.make_symlink(system.any_path(target), at(name)) }
+
+// A run's contents can be told from any other's.
+pub fn contents_of(name: Str, blocks: Int) -> List<u8> {
+  List.filled_by((blocks - 1) * block, index => u8.wrap(index / 3 + name[index % name.size]))
+}
+
+// Makes a folder that takes up that many blocks in all, with no link.
+pub fn add_folder(volume: Str, name: Str, blocks: Int) {
+  io.make_folders(at("{volume}/{name}"))
+  io.save(at("{volume}/{name}/data"), contents_of(name, blocks))
+}
+
+pub fn add_run(volume: Str, name: Str, blocks: Int) {
+  add_folder(volume, name, blocks)
+  link("/site/{volume}/{name}", "links/{name}")
+  io.sync(at("links"))
+}

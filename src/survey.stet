@@ -1,0 +1,182 @@
+// Measures the volumes, and works out which runs there are and which of them may move.
+import io
+import system
+import ./layout { ByteCount, Layout, Run, RunSize, Volume, VolumeId }
+import ./routes { Spot }
+import ./site { Root, Site, own_prefix }
+import ./trees { Entry, Tree }
+
+// Why a run can't move.
+pub table Stay    | text: Str {
+  pinned          | "it's pinned"
+  recent          | "it was written to recently"
+  special_file    | "it holds a pipe, a socket or a device"
+  mount           | "a disk is mounted in it"
+  link_out        | "it holds a relative link that leads out of it"
+  linked_directly | "a link leads into it without using its public link"
+}
+
+pub data Survey {
+  layout: Layout,
+  stays: Map<Text, Stay>,  // by the name of the run
+  warnings: List<Text>,
+}
+
+// Something at the top of a volume, which may or may not be a run.
+data Item { spot: Spot, size: ByteCount, is_folder: Bool, stay: Stay? }
+
+data Findings {
+  items: List<Item> = [],
+  linked_directly: Set<Spot> = Set(),
+  published: Set<Spot> = Set(),  // what the public links lead to
+  warnings: List<Text> = [],
+}
+
+pub fn take_survey(site: Site) -> Survey {
+  var findings = Findings {}, volumes = List<Volume>()
+  for id in 0..site.volumes.size { volumes.push(findings.measure(site, id)) }
+  findings.read_links(site)
+  findings.into_survey(site, volumes)
+}
+
+// The result's `other_bytes` are still to be filled in.
+fn Findings.measure(edit self, site: Site, id: VolumeId) -> Volume {
+  (root, configured) = (site.volumes[id], site.config.volumes[id])
+  var held: ByteCount = 0
+  for name in root.folder.list_names() {
+    if name == "lost+found" { continue }  // Only root may look in it.
+    tree = trees.scan(root.folder, name) else continue
+    held = trees.add(held, tree.size())
+
+    // The program's own files are the copy that's being made, or are about to be removed. So their
+    // space counts as available.
+    if name.starts_with(own_prefix) { continue }
+    @note_links(site, "{root.real_path}/{name}", tree)
+    @items.push(Item {
+      spot: Spot { volume: id, name },
+      size: tree.size(),
+      is_folder: tree.top().kind is :folder,
+      stay: obstacle(site, root, tree),
+    })
+  }
+
+  capacity = configured.capacity.bytes
+  allowance = if free_space(root) is some(free) { min(capacity, held + free) } else { capacity }
+  Volume { name: configured.name, allowance, is_retiring: configured.retiring }
+}
+
+// Returns none if the disk doesn't say.
+fn free_space(root: Root) -> Int? {
+  match Disk.free_space(root.folder.handle) {
+    :ok(bytes) => bytes
+    :failed(:unsupported) => none
+    :failed(reason) => fail root.folder.error("", reason)
+  }
+}
+
+fn obstacle(site: Site, root: Root, tree: Tree) -> Stay? {
+  if root.folder.stat()?.device != tree.top().device { return :mount }
+
+  now = Clock.now()
+  quiet = Duration.from_seconds(site.config.quiet_seconds)
+  for entry in tree.entries {
+    if entry.is_mounted { return :mount }
+    if entry.details.kind is not :file | :folder | :link { return :special_file }
+    if entry.target is some(target) and not target.starts_with("/") and not stays_inside(entry) {
+      return :link_out
+    }
+
+    // The disk's clock may be a little ahead. A time that's far ahead is the forecast's own.
+    if now - quiet < entry.details.modified.moment() < now + quiet { return :recent }
+  }
+
+  none
+}
+
+fn stays_inside(entry: Entry) -> Bool {
+  entry.target is some(target) and system.link_stays_inside(entry.path, target)
+}
+
+// Notes what the links in a tree depend on, outside that tree's own relative paths.
+fn Findings.note_links(edit self, site: Site, top: Str, tree: Tree) {
+  for entry in tree.entries {
+    target = entry.target else continue
+    if stays_inside(entry) { continue }
+    path = if entry.path.is_empty() { top } else { "{top}/{entry.path}" }
+    @linked_directly.extend(routes.follow(site, routes.parent_of(path), target).passes)
+  }
+}
+
+fn Findings.read_links(edit self, site: Site) {
+  folders = Set.of(@items.filter(item => item.is_folder).map(item => copy item.spot))
+  for name in site.links.folder.list_names() {
+    if name.starts_with(own_prefix) or name == "lost+found" { continue }
+    if routes.public_copy(site, name) is some(volume) {
+      spot = Spot { volume, name }
+      if folders.has(spot) {
+        @published.add(spot)
+        continue
+      }
+
+      @warnings.push("the link {name} doesn't lead to a folder")
+    }
+
+    tree = trees.scan(site.links.folder, name) else continue
+    @note_links(site, "{site.links.real_path}/{name}", tree)
+  }
+}
+
+fn Findings.into_survey(take self, site: Site, take volumes: List<Volume>) -> Survey {
+  var groups_of = Map<Text, List<Size>>()
+  for group, names in site.config.apart {
+    for name in names { groups_of.get_or_insert(name, []).push_unique(group) }
+  }
+
+  // A folder with no link may be a run that isn't published yet, or a second copy of one. So it
+  // keeps out the run of that name, and that run's partners.
+  var barred_from = Map<Text, List<VolumeId>>(), unlinked = List<Spot>()
+  for item in @items {
+    if @published.has(item.spot) { continue }
+    volumes[item.spot.volume].other_bytes += item.size
+    unlinked.push(item.spot)
+    barred_from.get_or_insert(item.spot.name, []).push_unique(item.spot.volume)
+    for group in groups_of.get(item.spot.name) else [] {
+      for name in site.config.apart[group] {
+        barred_from.get_or_insert(name, []).push_unique(item.spot.volume)
+      }
+    }
+  }
+
+  pinned = Set.of(site.config.pinned)
+  var runs = List<Run>(), homes = List<VolumeId>(), stays = Map<Text, Stay>()
+  for item in @items {
+    if not @published.has(item.spot) { continue }
+    name = item.spot.name
+    if item.stay is some(stay) { stays[name] = stay }
+    if @linked_directly.has(item.spot) { stays[name] = :linked_directly }
+    if pinned.has(name) { stays[name] = :pinned }
+    homes.push(item.spot.volume)
+    runs.push(Run {
+      name,
+      size: RunSize(item.size),  // A folder takes at least a block.
+      is_pinned: stays.has(name),
+      groups: groups_of.get(name) else [],
+      barred: barred_from.get(name) else [],
+    })
+  }
+
+  layout = Layout { volumes, runs, homes }
+  Survey { layout, stays, warnings: @warnings + oddities(site, layout, unlinked) }
+}
+
+// A name in the config that matches nothing may be a typing mistake, but runs also expire.
+fn oddities(site: Site, layout: Layout, unlinked: [Spot]) -> List<Text> {
+  names = Set.of(layout.runs.map(run => copy run.name))
+  configured = Set.of(site.config.pinned + site.config.apart.flat_map(group => copy group))
+  configured.difference(names).map(name => "the config names {name}, but there's no such run")
+    + unlinked
+      .filter(spot => names.has(spot.name))
+      .map(
+        spot => "{layout.volumes[spot.volume].name} has another {spot.name}, which isn't the linked one"
+      )
+}

@@ -1,0 +1,83 @@
+import file_details
+import system { FakeDisk, FileTime }
+import ./config { Config }
+import ./fixtures { add_folder, add_run, at, block, config_with, link, make_site }
+
+with Fs, Disk, FileInfo, FileControl = FakeDisk.new()
+
+// Run x is on volume a, and run y is on b.
+fn sample() -> Config {
+  make_site()
+  add_run("a", "x", 3)
+  add_run("b", "y", 2)
+  config_with(10)
+}
+
+fn surveyed(config: Config) -> Survey { take_survey(site.open_to_read(config)) }
+
+test "runs are found by their links, and everything else only takes up room" {
+  config = sample()
+  add_folder("a", "scratch", 4)
+  add_folder("c", "{own_prefix}incoming", 4)
+  link("x", "links/latest")
+  found = surveyed(config)
+  expect found.layout.runs
+    == [Run { name: "x", size: 3 * block }, Run { name: "y", size: 2 * block }]
+  expect found.layout.homes == [0, 1] and found.warnings.is_empty()
+  expect found.layout.volumes.map(volume => volume.other_bytes) == [4 * block, 0, 0]
+}
+
+test "an allowance is no more than the disk can give" {
+  config = sample()
+  Fs.free_bytes = 7 * block + 1
+  expect surveyed(config).layout.volumes.map(volume => volume.allowance)
+    == [10 * block, 9 * block + 1, 7 * block + 1]
+}
+
+test "pins and groups come from the config, and unknown names are reported" {
+  found = surveyed(Config { ..sample(), pinned: ["y", "typo"], apart: [["x", "y", "x"]] })
+  expect found.layout.runs.map(run => (run.is_pinned, copy run.groups))
+    == [(false, [0]), (true, [0])]
+  expect found.warnings == ["the config names typo, but there's no such run"]
+}
+
+test "a folder with no link keeps out its namesake and that run's partners" {
+  config = Config { ..sample(), apart: [["x", "y"]] }
+  add_folder("c", "x", 2)
+  found = surveyed(config)
+  expect found.layout.runs.all(run => run.barred == [2])
+  expect found.warnings == ["c has another x, which isn't the linked one"]
+}
+
+test "a run stays if moving it would break something" {
+  config = sample()
+  io.make_folders(at("links/by-day"))
+  io.make_folders(at("a/x/sub"))
+  stay = each(Stay.special_file, Stay.mount, Stay.link_out, Stay.linked_directly)
+  match stay {
+    :special_file => file_details.make_pipe(at("a/x/pipe"), 0o600)
+    :mount => Fs.mount(each("/site/a/x", "/site/a/x/sub"))
+    :link_out => link("../../../tables", "a/x/tables")
+    else => link(
+      "/site/a/x/data",
+      each("links/newest", "links/by-day/mon", "b/y/start", "a/x/own", "c/l"),
+    )
+  }
+
+  expect surveyed(config).stays == Map.of_pairs([("x", stay)])
+}
+
+test "links that would survive a move don't hold a run back" {
+  config = sample()
+  link(each("data", "./data", "/site/links/y/data", "/usr/share/tables"), "a/x/other")
+  expect surveyed(config).stays.is_empty()
+}
+
+test "a run that was just written to stays, but not one that's dated far ahead" {
+  config = Config { ..sample(), quiet_seconds: 600 }
+  (offset, is_recent) = each((-601s, false), (-599s, true), (5s, true), (24h, false))
+  long_ago = FileTime.from_seconds(0)
+  file_details.set_times(at("a/x"), long_ago, long_ago)
+  file_details.set_times(at("a/x/data"), FileTime.of(Clock.now() + offset), long_ago)
+  expect surveyed(config).stays.has("x") == is_recent
+}
