@@ -1,0 +1,96 @@
+// What the operator reads.
+import printf
+import unicode
+import ./board { Board, Tolerance }
+import ./layout { Layout, Move, VolumeId }
+import ./survey { Survey }
+
+pub fn size(bytes: Int) -> Text { printf.format_size(bytes, :decimal) }
+
+// A line for each move, under a heading.
+pub fn plan(start: Layout, moves: [Move]) -> Text {
+  if moves.is_empty() { return "No moves to make.\n" }
+
+  var homes = copy start.homes, rows = List<List<Text>>()
+  for step, move in moves {
+    run = start.runs[move.run]
+    is_stop = moves[step + 1..].any(later => later.run == move.run)
+    route = "{start.volumes[homes[move.run]].name} -> {start.volumes[move.to].name}"
+    var row: List<Text> = ["{step + 1}.", run.name, size(run.size), route]
+    if is_stop { row.push("temporary stop") }
+    rows.push(row)
+    homes[move.run] = move.to
+  }
+
+  "Plan: {moves.size.with_noun("move", "moves")}\n"
+    + unicode.format_table(rows, [:right, :left, :right])
+}
+
+// A line for each volume, with a column of loads for each of the titled layouts.
+pub fn loads(columns: [(Str, read Layout)]) -> Text {
+  volumes = columns[0].1.volumes
+  var rows: List<List<Text>> = [["volume", "allowance"]]
+  for (title, _) in columns { rows[0].push(title) }
+  for id, volume in volumes {
+    name = if volume.is_retiring { "{volume.name} (retiring)" } else { volume.name }
+    var row: List<Text> = [name, size(volume.allowance)]
+    for (_, layout) in columns { row.push(load(layout, id)) }
+    rows.push(row)
+  }
+
+  unicode.format_table(rows, [:left, :right, :right, :right])
+}
+
+fn load(layout: Layout, volume: VolumeId) -> Text {
+  (bytes, allowance) = (layout.load(volume), layout.volumes[volume].allowance)
+  share = if allowance == 0 { "-" } else { "{(100.0 * F64(bytes) / F64(allowance)).to_fixed(1)}%" }
+  "{size(bytes)} {share.pad_start(6)}"
+}
+
+// What keeps `end` from the goal. It's empty if nothing does.
+pub fn shortfalls(found: Survey, end: Layout, tolerance: Tolerance) -> List<Text> {
+  board = Board(end)
+  var lines = List<Text>()
+  for id, run in end.runs {
+    home = end.volumes[end.homes[id]]
+    why = found.stays.get(run.name)?.text else "no safe way to move it was found"
+    if board.has_partner(id, end.homes[id]) {
+      lines.push("{run.name} shares {home.name} with a run that it must stay apart from: {why}")
+    }
+
+    if home.is_retiring {
+      lines.push("{run.name} stays on {home.name}, which is retiring: {why}")
+    }
+  }
+
+  for id, volume in end.volumes {
+    if volume.is_retiring and volume.other_bytes > 0 {
+      lines.push(
+        "{volume.name} is retiring, and holds {size(volume.other_bytes)} that no run's link leads to"
+      )
+    } else if not volume.is_retiring and board.room(id) < 0 {
+      lines.push("{volume.name} is {size(-board.room(id))} above its allowance")
+    }
+  }
+
+  spread = board.score().spread
+  if spread > tolerance {
+    lines.push(
+      "the volumes are {spread.to_fixed(1)} points apart, and the tolerance is {tolerance}"
+    )
+  }
+
+  lines
+}
+
+// Lists the runs that are held back by something other than the config.
+pub fn held_runs(found: Survey) -> List<Text> {
+  found.stays.filter_map((name, stay) => {
+    if stay is :pinned { none } else { "{name} can't move: {stay.text}" }
+  })
+}
+
+// Run names come from the disk, so they may hold anything.
+pub fn labeled(label: Str, lines: [Text]) -> Text {
+  lines.map(line => "{label}: {printf.replace_control_chars(line).replace("\n", " ")}\n").join("")
+}
