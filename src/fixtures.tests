@@ -44,3 +44,22 @@ pub fn add_run(volume: Str, name: Str, blocks: Int) {
   link("/site/{volume}/{name}", "links/{name}")
   io.sync(at("links"))
 }
+
+// Whether the run's public link leads to all of it.
+pub fn is_whole(name: Str, blocks: Int) -> Bool {
+  io.read(at("links/{name}/data")) == contents_of(name, blocks)
+}
+
+// What the volumes hold, as in "a/x b/y", followed by any hidden names among the links.
+pub fn listing() -> Text {
+  var names = List<Text>()
+  for volume in volume_names {
+    for name in io.list_names(at(volume)) { names.push("{volume}/{name}") }
+  }
+
+  for name in io.list_names(at("links")) {
+    if name.starts_with(".") and not name.ends_with("lock") { names.push("links/{name}") }
+  }
+
+  names.join(" ")
+}

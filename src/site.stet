@@ -22,6 +22,10 @@ pub fn open_to_read(take config: Config) -> Site {
   open(config, path => io.Folder.open_to_read(path))
 }
 
+pub fn open_to_edit(take config: Config) -> Site {
+  open(config, path => io.Folder.open_to_edit(path))
+}
+
 fn open(take config: Config, open_folder: fn(Path) -> io.Folder fails io.Error) -> Site {
   // A volume that's counted twice would let a run be "moved" onto itself.
   paths: List<Path> = [copy config.links] + config.volumes.map(volume => copy volume.path)

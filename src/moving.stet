@@ -1,0 +1,214 @@
+// Moves one run, so that its link leads to a complete copy whenever the work is cut off:
+//
+// 1. The run is copied to a hidden name on its new volume, and the copy is verified.
+// 2. A record of both copies is saved, and the new one gets the run's name.
+// 3. A new link is renamed over the public one.
+// 4. The copy that the link doesn't lead to gets a hidden name, and the record is removed.
+// 5. That copy is removed.
+//
+// `tidy` does steps 4 and 5, so the same code finishes a move or undoes it.
+import file_details
+import io
+import json { Json }
+import tasks
+import ./copying
+import ./layout { VolumeId }
+import ./routes { Spot }
+import ./site { Site, own_prefix }
+import ./trees { Tree }
+
+// At the top of a volume.
+pub const incoming = own_prefix + "incoming"
+const outgoing = own_prefix + "outgoing"
+
+// In the folder of links.
+const record_name = own_prefix + "move"
+const draft = own_prefix + "draft"  // the next record or link
+
+data Record { run: Text, original: Replica, duplicate: Replica }
+
+// `volume` is a name, since the config may be reordered before the record is read.
+data Replica { volume: Text, fingerprint: Text }
+
+Record is Json { is_saved = true }
+
+// Somebody is writing to the run, or has changed it or its link.
+pub data InUse {}
+
+// These need a person.
+pub type Trouble = two_copies(Record) | unknown_volume(Text) | bad_record(Text)
+
+Trouble is Shown {
+  fn text(self) -> LogLine {
+    match self {
+      :two_copies(record) => "{record.run} was changed during its move, so its copies on {record.original.volume} and {record.duplicate.volume} were both kept. Compare them, and remove the one that its link doesn't lead to"
+      :unknown_volume(name) =>
+        "a move is unfinished on the volume {name}, so put that back in the config"
+      :bad_record(path) => "{path} is damaged. Check for a run with two copies, and then remove it"
+    }
+  }
+}
+
+// If this fails, call `tidy`. It calls `pause` often while it copies, and `confirm` once it has a
+// verified copy. Either may fail, to call the move off.
+pub fn move_run<E>(
+  site: Site,
+  run: Str,
+  from: VolumeId,
+  to: VolumeId,
+  pause: fn() fails E,
+  confirm: fn() fails E,
+) {
+  (old_home, new_home) = (site.volumes[from].folder, site.volumes[to].folder)
+  tree = trees.scan(old_home, run) else fail InUse {}
+  original = Replica { volume: site.config.volumes[from].name, fingerprint: tree.fingerprint() }
+  if has_writer(old_home, run, tree) { fail InUse {} }
+
+  copied = {
+    source = old_home.subfolder(run)
+    copying.copy_tree(source, tree, new_home, incoming, pause)
+    copying.verify(source, tree, new_home, incoming, pause)
+  } catch e {
+    // A change to the run can show up as nearly any failure.
+    if not is_untouched(old_home, run, original) { fail InUse {} }
+    fail e
+  }
+
+  confirm()
+  duplicate = Replica { volume: site.config.volumes[to].name, fingerprint: copied.fingerprint() }
+  save_record(site.links.folder, Record { run, original, duplicate })
+  new_home.rename_new(incoming, run)
+  if not is_untouched(old_home, run, original) or routes.public_copy(site, run) != from {
+    fail InUse {}
+  }
+
+  switch_link(site, run, to)
+  tidy(site)
+}
+
+fn has_writer(volume: io.Folder, name: Str, tree: Tree) -> Bool {
+  for entry in tree.entries {
+    if entry.details.kind is :file and volume.is_open_for_writing("{name}/{entry.path}") == true {
+      return true
+    }
+  }
+
+  false
+}
+
+fn is_untouched(volume: io.Folder, name: Str, expected: Replica) -> Bool {
+  tree = trees.scan(volume, name) else return false
+  tree.fingerprint() == expected.fingerprint and not has_writer(volume, name, tree)
+}
+
+fn switch_link(site: Site, run: Str, to: VolumeId) {
+  links = site.links.folder
+
+  // The config's spelling of the volume is the one that other machines are likely to share.
+  target = "{site.config.volumes[to].path.display().trim_suffix("/")}/{run}"
+  if routes.follow(site, site.links.real_path, target).end != (Spot { volume: to, name: run }) {
+    fail io.error(site.config.volumes[to].path, :changed)
+  }
+
+  copying.make_link(links, draft, target)
+  if file_details.metadata_in(links, run) is some(old_link) {
+    // Only root may give a link away. It works all the same.
+    file_details.set_metadata(
+      links,
+      draft,
+      user: old_link.user,
+      group: old_link.group,
+    ) catch io.Error { reason: :denied, .. } {}
+  }
+
+  links.sync()
+  links.rename(draft, run)
+}
+
+pub fn has_unfinished_move(site: Site) -> Bool { site.links.folder.exists(record_name) }
+
+// Finishes a move whose link was switched, undoes any other, and removes the program's leftovers.
+pub fn tidy(site: Site) {
+  // What a killed run left may not be durable yet, and a power cut mustn't take it back later.
+  site.links.folder.sync()
+  for volume in site.volumes { volume.folder.sync() }
+
+  var trouble: Trouble? = none
+  if read_record(site) is some(record) {
+    if not set_spare_aside(site, record) { trouble = :two_copies(record) }
+    site.links.folder.remove(record_name)
+  }
+
+  if site.links.folder.exists(draft) { site.links.folder.remove(draft) }
+  for volume in site.volumes {
+    discard(volume.folder, incoming)
+    discard(volume.folder, outgoing)
+  }
+
+  if trouble is some(problem) { fail problem }
+}
+
+// `save` would do, but a crash could leave its temporary file among the links.
+fn save_record(links: io.Folder, record: Record) {
+  file = links.create_new(draft, replacing: none)
+  file.add(json.encode(record))
+  file.sync()
+  links.rename(draft, record_name)
+}
+
+fn read_record(site: Site) -> Record? {
+  saved = site.links.folder.read(record_name) catch io.Error { reason: :missing, .. } {
+    return none
+  }
+
+  json.decode_saved<Record>(saved) catch _ {
+    fail Trouble.bad_record(site.links.folder.name_of(record_name))
+  }
+}
+
+fn volume_of(site: Site, copied: Replica) -> VolumeId {
+  site.config.volumes.find_where(volume => volume.name == copied.volume)
+    else fail Trouble.unknown_volume(copied.volume)
+}
+
+// Hides the copy that the link doesn't lead to. Returns false if it's there, but has to be kept.
+fn set_spare_aside(site: Site, record: Record) -> Bool {
+  run = record.run
+  (from, to) = (volume_of(site, record.original), volume_of(site, record.duplicate))
+
+  // While there's a record, a hidden copy hasn't passed its last check.
+  for id in [from, to] {
+    folder = site.volumes[id].folder
+    if folder.exists(outgoing) { folder.rename_new(outgoing, run) }
+  }
+
+  linked = routes.public_copy(site, run)
+  (spare, expected) = if linked == to { (from, record.original) } else { (to, record.duplicate) }
+  folder = site.volumes[spare].folder
+  if not folder.exists(run) { return true }
+  if linked != from and linked != to { return false }
+  _ = tasks.sleep(Duration.from_seconds(site.config.grace_seconds))
+  kept = site.volumes[if spare == from { to } else { from }].folder
+  if kept.stat(run)?.kind != :folder or not is_untouched(folder, run, expected) { return false }
+
+  // Once it's renamed, nobody new can find it, so the check after that misses nothing.
+  folder.rename_new(run, outgoing)
+  if is_untouched(folder, outgoing, expected) { return true }
+  folder.rename_new(outgoing, run)
+  false
+}
+
+fn discard(volume: io.Folder, name: Str) {
+  tree = trees.scan(volume, name) else return
+  for entry in tree.entries {
+    if entry.is_mounted { fail volume.error("{name}/{entry.path}", :busy) }
+
+    // A finished run is often made read-only.
+    if entry.details.kind is :folder and (entry.details.mode & 0o700) != 0o700 {
+      path = if entry.path.is_empty() { copy name } else { "{name}/{entry.path}" }
+      file_details.set_metadata(volume, path, mode: 0o700)
+    }
+  }
+
+  volume.remove_tree(name)
+}

@@ -1,0 +1,132 @@
+import system { FakeDisk }
+import ./fixtures { add_run, at, config_with, is_whole, link, listing, make_site }
+
+with Fs, Disk, FileInfo, FileControl = FakeDisk.new()
+
+fn reopen() -> Site { site.open_to_edit(config_with(10)) }
+
+// Run x is on volume a.
+fn sample() -> Site {
+  make_site()
+  Fs.mount("/site/b")
+  add_run("a", "x", 3)
+  reopen()
+}
+
+fn move_x(opened: Site) {
+  move_run(opened, "x", 0, 1, () => {}, () => {})
+}
+
+test "a move leaves one copy, and the link leads to it" {
+  opened = sample()
+  file_details.chmod(at("a/x"), each(0o755, 0o555))
+  move_x(opened)
+  expect listing() == "b/x" and is_whole("x", 3)
+  expect file_details.link_target(at("links/x")) == "/site/b/x".bytes
+}
+
+test "a power cut at any point leaves the link whole, and tidying leaves one copy" {
+  opened = sample()
+  changes = each(0..40)
+  Disk.power_loss_after = changes
+  is_finished = {
+    move_x(opened)
+    true
+  } catch _ {
+    false
+  }
+
+  if changes == 39 { expect is_finished }  // So no point was left out.
+
+  Disk.restart(each(0..6))
+  expect is_whole("x", 3)
+  tidy(reopen())
+  expect is_whole("x", 3) and (listing() == "b/x" or (listing() == "a/x" and not is_finished))
+}
+
+test "a run isn't moved while it's open for writing" {
+  opened = sample()
+  _writer = io.open_to_write(at("a/x/data"))
+  expect move_x(opened) fails InUse {}
+  expect listing() == "a/x"
+}
+
+test "a run that changes while it's copied isn't moved" {
+  opened = sample()
+  is_removal = each(false, true)
+  change = each(0..2)
+  var pauses = 0
+  expect move_run(
+    opened,
+    "x",
+    0,
+    1,
+    () => {
+      if pauses == change {
+        if is_removal { io.remove(at("a/x/data")) } else { io.save(at("a/x/new"), "") }
+      }
+
+      pauses += 1
+    },
+    () => {},
+  ) fails InUse {}
+  tidy(opened)
+  expect listing() == "a/x"
+}
+
+test "a link that someone has repointed is left alone, and so are both copies" {
+  opened = sample()
+  expect move_run(
+    opened,
+    "x",
+    0,
+    1,
+    () => {},
+    () => {
+      io.remove(at("links/x"))
+      link("/archive/x", "links/x")
+    },
+  ) fails InUse {}
+  expect tidy(opened) fails Trouble.two_copies(_)
+  expect listing() == "a/x b/x" and file_details.link_target(at("links/x")) == "/archive/x".bytes
+}
+
+// The state after a crash that came just after the link was switched.
+fn switched() -> Site {
+  opened = sample()
+  fixtures.add_folder("b", "x", 3)
+  var replicas = List<Replica>()
+  for id, volume in ["a", "b"] {
+    tree = trees.scan(opened.volumes[id].folder, "x") else panic("it was just made")
+    replicas.push(Replica { volume, fingerprint: tree.fingerprint() })
+  }
+
+  record = Record { run: "x", original: replicas[0], duplicate: replicas[1] }
+  save_record(opened.links.folder, record)
+  switch_link(opened, "x", 1)
+  opened
+}
+
+test "after a crash, an old copy that has new output is kept" {
+  opened = switched()
+  io.save(at("a/x/late"), "output")
+  expect tidy(opened) fails Trouble.two_copies(_)
+  expect listing() == "a/x b/x"
+}
+
+test "after a crash, the old copy is kept if the new one is gone" {
+  opened = switched()
+  io.remove_tree(at("b/x"))
+  expect tidy(opened) fails Trouble.two_copies(_)
+  expect listing() == "a/x"
+}
+
+test "nothing is removed on the word of a record that can't be used" {
+  _ = switched()
+  var config = config_with(10)
+  config.volumes[0].name = "renamed"
+  expect tidy(site.open_to_edit(config)) fails Trouble.unknown_volume("a")
+  io.save(at("links/{record_name}"), "\{")
+  expect tidy(reopen()) fails Trouble.bad_record(_)
+  expect listing() == "a/x b/x links/{record_name}"
+}
