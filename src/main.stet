@@ -1,8 +1,11 @@
 // rebalance plan CONFIG
+// rebalance apply CONFIG
 import cli
 import io
 import settings
+import ./applying
 import ./config { Config }
+import ./moving
 import ./planner
 import ./report
 import ./site
@@ -10,7 +13,8 @@ import ./survey
 
 // Evens out storage volumes, or empties a retiring one, by moving whole forecast runs.
 type Command =
-  | plan(config: cli.File)  // print the moves, and change nothing
+  | plan(config: cli.File)   // print the moves, and change nothing
+  | apply(config: cli.File)  // make the moves
 
 Command is cli.Cli
 
@@ -23,7 +27,10 @@ table Exit     | code: u8 {
 
 fn load_config() -> Config {
   settings.load(() => {
-    :plan(file) = cli.given<Command>()
+    file = match cli.given<Command>() {
+      :plan(named) | :apply(named) => named
+    }
+
     settings.read_json<Config>(file.path())
   })
 }
@@ -31,12 +38,17 @@ fn load_config() -> Config {
 // Returns whether the plan would meet the goal.
 fn show_plan(take config: Config) -> Bool {
   tolerance = config.tolerance_percent
-  found = survey.take_survey(site.open_to_read(config))
+  opened = site.open_to_read(config)
+  var found = survey.take_survey(opened)
+  if moving.has_unfinished_move(opened) {
+    found.warnings.push("a move is under way or was interrupted, so this plan may be out of date")
+  }
+
   moves = planner.plan(found.layout, tolerance)
   end = found.layout.after(moves) catch _ { panic("a plan has been checked") }
   shortfalls = report.shortfalls(found, end, tolerance)
   io.write_stdout(
-    report.labeled("Note", found.warnings + report.held_runs(found))
+    report.notes(found)
       + report.plan(found.layout, moves)
       + "\n"
       + report.loads([("now", found.layout), ("after", end)])
@@ -46,9 +58,12 @@ fn show_plan(take config: Config) -> Bool {
 }
 
 fn main() -> u8 {
-  _ = cli.read<Command>("rebalance") catch e { return cli.report(e) }
+  command = cli.read<Command>("rebalance") catch e { return cli.report(e) }
   config = load_config() catch e { return io.report(Exit.bad_setup.code, "rebalance: {e}") }
-  is_goal_met = show_plan(config) catch e {
+  is_goal_met = match command {
+    :plan(_) => show_plan(config)
+    :apply(_) => applying.apply(site.open_to_edit(config))
+  } catch e {
     exit = if e is site.Overlap(_) { Exit.bad_setup } else { Exit.failed }
     return io.report(exit.code, "rebalance: {e}")
   }

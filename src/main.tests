@@ -1,6 +1,8 @@
 // These tests run the real main on a simulated machine.
+import sim
+import tasks
 import server/scenarios { CommandResult, main_host, run_command, write_file }
-import ./fixtures { add_folder, add_run, block, make_site }
+import ./fixtures { add_folder, add_run, block, is_whole, listing, make_site }
 
 fn with_site(scene: fn()) {
   scenarios.run(main, autostart: false, () => {
@@ -121,5 +123,67 @@ test "a mistake in the config is named" with scenarios {
     )
     result = run_command("plan site.json")
     expect result.exit_code == 2 and result.stderr.contains(message)
+  })
+}
+
+fn expect_every_run_whole() {
+  expect on_disk(
+    () => is_whole("w", 5) and is_whole("x", 4) and is_whole("y", 3) and is_whole("z", 4)
+  )
+}
+
+const exchanged = "a/w a/y b/x b/z c/scratch"
+
+test "apply makes the moves, and has nothing to do the next time" with scenarios {
+  with_site(() => {
+    set_up_exchange()
+    stdout = """
+      Plan: 3 moves
+      1.  y  12.3 kB  b -> c  temporary stop
+      2.  x  16.4 kB  a -> b
+      3.  y  12.3 kB  c -> a
+      Moved: y, b -> c
+      Moved: x, a -> b
+      Moved: y, c -> a
+
+      volume  allowance             now
+      a         41.0 kB  32.8 kB  80.0%
+      b         41.0 kB  32.8 kB  80.0%
+      c         81.9 kB  65.5 kB  80.0%
+
+      """
+    expect run_command("apply site.json") == CommandResult { stdout }
+    expect on_disk(listing) == exchanged
+    expect_every_run_whole()
+    expect run_command("apply site.json").stdout.starts_with("No moves to make.")
+  })
+}
+
+test "whatever fails, the links stay whole, and a second apply finishes the job" with scenarios {
+  set_time_limit(300s)
+  with_site(() => {
+    set_up_exchange()
+    _ = simulate(() => run_command("apply site.json"))
+    expect_every_run_whole()
+
+    expect run_command("apply site.json").exit_code == 0
+    scenarios.power_loss()
+    expect_every_run_whole()
+    expect on_disk(listing).split(' ').count() == 5
+  })
+}
+
+test "of two applies at once, one steps back" with scenarios {
+  with_site(() => {
+    set_up_exchange()
+    results = simulate(only: [], () => tasks.map_index(2, _ => run_command("apply site.json")))
+    refused = CommandResult {
+      exit_code: 3,
+      stderr: "rebalance: another rebalance is at work on these volumes\n",
+    }
+
+    expect results.all(result => result.exit_code == 0 or result == refused)
+    expect on_disk(listing) == exchanged
+    expect_every_run_whole()
   })
 }

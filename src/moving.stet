@@ -66,6 +66,7 @@ pub fn move_run<E>(
 
   copied = {
     source = old_home.subfolder(run)
+    source.sync_tree()  // Otherwise a power cut could undo a change that the fingerprint covers.
     copying.copy_tree(source, tree, new_home, incoming, pause)
     copying.verify(source, tree, new_home, incoming, pause)
   } catch e {

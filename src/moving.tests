@@ -27,7 +27,7 @@ test "a move leaves one copy, and the link leads to it" {
 
 test "a power cut at any point leaves the link whole, and tidying leaves one copy" {
   opened = sample()
-  changes = each(0..40)
+  changes = each(0..60)
   Disk.power_loss_after = changes
   is_finished = {
     move_x(opened)
@@ -36,7 +36,7 @@ test "a power cut at any point leaves the link whole, and tidying leaves one cop
     false
   }
 
-  if changes == 39 { expect is_finished }  // So no point was left out.
+  if changes == 59 { expect is_finished }  // So no point was left out.
 
   Disk.restart(each(0..6))
   expect is_whole("x", 3)

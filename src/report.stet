@@ -83,11 +83,13 @@ pub fn shortfalls(found: Survey, end: Layout, tolerance: Tolerance) -> List<Text
   lines
 }
 
-// Lists the runs that are held back by something other than the config.
-pub fn held_runs(found: Survey) -> List<Text> {
-  found.stays.filter_map((name, stay) => {
+// The survey's warnings, and the runs that are held back by something other than the config.
+pub fn notes(found: Survey) -> Text {
+  held = found.stays.filter_map((name, stay) => {
     if stay is :pinned { none } else { "{name} can't move: {stay.text}" }
   })
+
+  labeled("Note", found.warnings + held)
 }
 
 // Run names come from the disk, so they may hold anything.
