@@ -1,11 +1,11 @@
-// Carries out a plan, one move at a time.
+// Carries out a plan one move at a time, and plans again when the volumes change under it.
 import io
-import ./layout { Layout, Move, VolumeId }
-import ./moving
+import ./layout { ByteCount, Layout, Move, Refusal, VolumeId }
+import ./moving { InUse, OutOfSpace }
 import ./planner
 import ./report
 import ./site { Site, own_prefix }
-import ./survey
+import ./survey { Survey }
 
 pub data AlreadyRunning {}
 
@@ -16,21 +16,44 @@ AlreadyRunning is Shown {
 // A move that still makes sense after another survey, in which the runs may have other numbers.
 data Intent { run: Text, from: VolumeId, to: VolumeId }
 
+// A move can't be made after all.
+data Setback { intent: Intent, reason: Text }
+
+// What failed moves have shown that a survey doesn't. Without it, the next plan would repeat them.
+data Lessons {
+  in_use: Set<Text> = Set(),
+  ceilings: Map<VolumeId, Int> = Map(),  // The disk refused more than this, as under a quota.
+}
+
 // Returns whether the goal is met at the end.
 pub fn apply(site: Site) -> Bool {
   _locks = lock(site) catch io.Error { reason: :busy, .. } { fail AlreadyRunning {} }
-  if moving.has_unfinished_move(site) { Console.print("Tidying up after an interrupted move.") }
+  if moving.has_unfinished_move(site) { io.write_stdout("Tidying up after an interrupted move.\n") }
   moving.tidy(site)
 
-  found = survey.take_survey(site)
-  moves = planner.plan(found.layout, site.config.tolerance_percent)
+  var lessons = Lessons {}, found = survey.take_survey(site)
+  var history: List<(Map<Text, VolumeId>, Lessons)> = [(placement(found.layout), lessons)]
+  var moves = planner.plan(found.layout, site.config.tolerance_percent)
   io.write_stdout(report.notes(found) + report.plan(found.layout, moves))
-  for intent in intents(found.layout, moves) { make_move(site, intent) }
+  while not moves.is_empty() {
+    moves_made = carry_out(site, intents(found.layout, moves), edit lessons)
+    found = look(site, lessons)
 
-  end = survey.take_survey(site)
-  shortfalls = report.shortfalls(end, end.layout, site.config.tolerance_percent)
+    // If a removed copy frees no space, as under a snapshot, each plan may undo the one before.
+    state = (placement(found.layout), copy lessons)
+    if moves_made > 0 and history.has(state) {
+      io.write_stdout("Stopping, because the plans are going around in a circle.\n")
+      break
+    }
+
+    history.push(state)
+    moves = planner.plan(found.layout, site.config.tolerance_percent)
+    if not moves.is_empty() { io.write_stdout(report.plan(found.layout, moves)) }
+  }
+
+  shortfalls = report.shortfalls(found, found.layout, site.config.tolerance_percent)
   io.write_stdout(
-    "\n" + report.loads([("now", end.layout)]) + report.labeled("Not reached", shortfalls)
+    "\n" + report.loads([("now", found.layout)]) + report.labeled("Not reached", shortfalls)
   )
   shortfalls.is_empty()
 }
@@ -45,6 +68,12 @@ fn lock(site: Site) -> (io.File, List<io.Lock>) {
   (file, folders)
 }
 
+fn placement(layout: Layout) -> Map<Text, VolumeId> {
+  var homes = Map<Text, VolumeId>()
+  for id, run in layout.runs { homes[run.name] = layout.homes[id] }
+  homes
+}
+
 fn intents(start: Layout, moves: [Move]) -> List<Intent> {
   var homes = copy start.homes, named = List<Intent>()
   for move in moves {
@@ -55,12 +84,89 @@ fn intents(start: Layout, moves: [Move]) -> List<Intent> {
   named
 }
 
-fn make_move(site: Site, intent: Intent) {
-  moving.move_run(site, intent.run, intent.from, intent.to, () => {}, () => {}) catch e {
-    moving.tidy(site)
-    fail e
+fn look(site: Site, lessons: Lessons) -> Survey {
+  var found = survey.take_survey(site)
+  for edit run in found.layout.runs {
+    if lessons.in_use.has(run.name) {
+      run.is_pinned = true
+      found.stays[run.name] = :in_use
+    }
   }
 
-  (from, to) = (site.config.volumes[intent.from].name, site.config.volumes[intent.to].name)
-  io.write_stdout(report.labeled("Moved", ["{intent.run}, {from} -> {to}"]))
+  for id, ceiling in lessons.ceilings {
+    edit volume = found.layout.volumes[id]
+    if ceiling < volume.allowance { volume.allowance = ByteCount(ceiling) }
+  }
+
+  found
+}
+
+// Makes moves until one is no longer possible. Returns how many it made.
+fn carry_out(site: Site, plan: [Intent], edit lessons: Lessons) -> Int {
+  for step, intent in plan {
+    route = "{site.config.volumes[intent.from].name} -> {site.config.volumes[intent.to].name}"
+    {
+      // A run isn't sent to a temporary stop for the sake of a move that can no longer follow.
+      recheck(site, lessons, plan[step..])
+      make_move(site, intent, edit lessons)
+    } catch Setback(setback) {
+      blocked = "{setback.intent.run} can't go to {site.config.volumes[setback.intent.to].name}"
+      io.write_stdout(report.labeled("Planning again", ["{blocked}: {setback.reason}"]))
+      return step
+    }
+
+    io.write_stdout(report.labeled("Moved", ["{intent.run}, {route}"]))
+  }
+
+  plan.size
+}
+
+// Measures the volumes again, and fails unless these moves are still safe.
+fn recheck(site: Site, lessons: Lessons, plan: [Intent]) {
+  var now = look(site, lessons).layout, ids = Map<Text, Size>()
+  for id, run in now.runs { ids[run.name] = id }
+  for intent in plan {
+    run = ids.get(intent.run) else fail Setback { intent, reason: Refusal.unknown.text }
+    if now.homes[run] != intent.from {
+      fail Setback { intent, reason: "something else has moved it" }
+    }
+
+    if now.refusal(Move { run, to: intent.to }) is some(refusal) {
+      fail Setback { intent, reason: refusal.text }
+    }
+
+    now.homes[run] = intent.to
+  }
+}
+
+fn make_move(site: Site, intent: Intent, edit lessons: Lessons) {
+  // A copy can take hours, and new output mustn't have to compete with it for the last of the room.
+  var next_check = Clock.monotonic() + 1s
+  moving.move_run(
+    site,
+    intent.run,
+    intent.from,
+    intent.to,
+    pause: () => if Clock.monotonic() >= next_check {
+      began = Clock.monotonic()
+      recheck(site, lessons, [intent])
+
+      // This keeps surveys to about a tenth of the time.
+      next_check = Clock.monotonic() + max((Clock.monotonic() - began) * 10, 1s)
+    },
+    confirm: () => recheck(site, lessons, [intent]),
+  ) catch e {
+    moving.tidy(site)
+    match e {
+      InUse(_) => {
+        lessons.in_use.add(intent.run)
+        fail Setback { intent, reason: survey.Stay.in_use.text }
+      }
+      OutOfSpace(full) => {
+        lessons.ceilings[intent.to] = look(site, lessons).layout.load(intent.to) + full.fitted
+        fail Setback { intent, reason: "its disk filled up" }
+      }
+      else => fail e
+    }
+  }
 }

@@ -2,7 +2,7 @@
 import file_details
 import io
 import system
-import ./trees { Entry, Tree }
+import ./trees { Entry, TooLarge, Tree }
 
 const chunk_size = 1 << 20
 
@@ -23,7 +23,7 @@ pub fn copy_tree<E>(
   tree: Tree,
   volume: io.Folder,
   name: Str,
-  pause: fn() fails E,
+  pause: fn() fails E | io.Error | TooLarge,
 ) {
   volume.make_folders(name, mode: 0o700, durable: false)
   top = volume.subfolder(name)
@@ -60,12 +60,26 @@ pub fn copy_tree<E>(
 }
 
 // It stops at `size`, so a file that keeps growing can't take more room than was planned.
-fn copy_contents<E>(from: io.File, to: io.File, size: Int, edit buffer: [u8], pause: fn() fails E) {
+fn copy_contents<E>(
+  from: io.File,
+  to: io.File,
+  size: Int,
+  edit buffer: [u8],
+  pause: fn() fails E | io.Error | TooLarge,
+) {
   for at in 0..size by chunk_size {
     wanted = min(chunk_size, size - at)
-    if from.read_at(at, edit buffer[..wanted]) < wanted { fail from.error(:changed) }
+    if read_at(from, at, edit buffer[..wanted]) < wanted { fail from.error(:changed) }
     to.write_at(at, buffer[..wanted])
     pause()
+  }
+}
+
+// `File.read_at` gives up after 30 s, and a busy file server can stall for longer than that.
+fn read_at(file: io.File, at: Int, edit buffer: [u8]) -> Int {
+  match Disk.read_at(file.handle, at, edit buffer) {
+    :ok(count) => count
+    :failed(reason) => fail file.error(reason)
   }
 }
 
@@ -145,7 +159,7 @@ pub fn verify<E>(
   tree: Tree,
   volume: io.Folder,
   name: Str,
-  pause: fn() fails E,
+  pause: fn() fails E | io.Error | TooLarge,
 ) -> Tree {
   copied = trees.scan(volume, name) else fail volume.error(name, :missing)
   if copied.entries.size != tree.entries.size { fail Mismatch { path: volume.name_of(name) } }
@@ -162,8 +176,8 @@ pub fn verify<E>(
 
     (original, duplicate) = (source.open(entry.path), top.open(entry.path))
     for at in 0..entry.details.size by chunk_size {
-      count = original.read_at(at, edit theirs)
-      if duplicate.read_at(at, edit ours) != count or ours[..count] != theirs[..count] {
+      count = read_at(original, at, edit theirs)
+      if read_at(duplicate, at, edit ours) != count or ours[..count] != theirs[..count] {
         fail mismatch
       }
 

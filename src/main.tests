@@ -2,7 +2,7 @@
 import sim
 import tasks
 import server/scenarios { CommandResult, main_host, run_command, write_file }
-import ./fixtures { add_folder, add_run, block, is_whole, listing, make_site }
+import ./fixtures { add_folder, add_run, at, block, is_whole, listing, make_site }
 
 fn with_site(scene: fn()) {
   scenarios.run(main, autostart: false, () => {
@@ -185,5 +185,90 @@ test "of two applies at once, one steps back" with scenarios {
     expect results.all(result => result.exit_code == 0 or result == refused)
     expect on_disk(listing) == exchanged
     expect_every_run_whole()
+  })
+}
+
+// Run x has to leave a. It would go to b, and c has room too.
+fn set_up_retirement(more: Str = "") {
+  on_disk(() => {
+    add_run("a", "x", 4)
+    add_folder("c", "scratch", 2)
+  })
+
+  configure([10, 10, 10], `, "tolerance_percent": 100` + more, retiring: "a")
+}
+
+// An apply of that one move makes fewer file operations than this.
+const last_operation = 500
+
+// Runs apply, and makes `change` just before each of its file operations in turn. Returns its
+// result and the change's, or none if it had ended by then.
+fn apply_with_change<R: Owned>(change: concurrent fn() -> R fails io.Error) -> (CommandResult, R)? {
+  operation = each(1..=last_operation)
+  (result, changed) = sim.pause_at_file_operation(
+    operation,
+    1m,
+    () => run_command("apply site.json"),
+    _ => on_disk(change),
+  )
+  if operation == last_operation { expect changed is none }
+  (result, try changed)
+}
+
+test "new output or a partner that arrives before the copy sends the run elsewhere" with scenarios {
+  with_site(() => {
+    is_partner = each(false, true)
+    set_up_retirement(if is_partner { `, "apart": [["x", "fresh"]]` } else { "" })
+    (result, (has_begun, has_copied)) = apply_with_change(() => {
+      add_folder("b", "fresh", if is_partner { 2 } else { 7 })
+      has_data = io.exists(at("b/{moving.incoming}/data")) or io.exists(at("b/x"))
+      (io.exists(at("b/{moving.incoming}")), has_data)
+    }) else return
+
+    expect on_disk(() => is_whole("x", 4))
+    if has_copied { return }
+    expect result.exit_code == 0 and on_disk(listing) == "b/fresh c/scratch c/x"
+    reason = if is_partner { "can't take the run" } else { "no longer has room" }
+    expect not has_begun
+      or result.stdout.contains("Planning again: x can't go to b: the volume {reason}")
+  })
+}
+
+test "a long copy is given up as soon as its room is gone" with scenarios {
+  with_site(() => {
+    set_up_retirement()
+    write_file("/site/a/x/last", "the last file")
+    (_, is_halfway) = apply_with_change(() => {
+      add_folder("b", "fresh", 7)
+      _ = tasks.sleep(1m - 1s)
+      io.stat(at("b/{moving.incoming}/data"))?.size == 0
+    }) else return
+
+    if is_halfway {
+      expect on_disk(listing) == "b/fresh c/scratch c/x"
+      expect scenarios.count_writes_containing("the last file") == 1
+    }
+  })
+}
+
+test "a disk that fills up sooner than it said isn't tried again" with scenarios {
+  with_site(() => {
+    set_up_retirement()
+    Disk.write_at.answer_next(:failed(:full))
+    result = run_command("apply site.json")
+    expect result.exit_code == 0 and result.stdout.contains("x can't go to b: its disk filled up")
+    expect on_disk(listing) == "c/scratch c/x"
+  })
+}
+
+test "a run that's open for writing is left, and the others are moved" with scenarios {
+  with_site(() => {
+    set_up_retirement()
+    on_disk(() => add_run("a", "y", 2))
+    _writer = on_disk(() => io.open_to_write(at("a/x/data")))
+    result = run_command("apply site.json")
+    expect result.exit_code == 1
+    expect result.stdout.contains("x stays on a, which is retiring: it's being written to")
+    expect on_disk(listing) == "a/x b/y c/scratch"
   })
 }

@@ -15,7 +15,7 @@ import ./copying
 import ./layout { VolumeId }
 import ./routes { Spot }
 import ./site { Site, own_prefix }
-import ./trees { Tree }
+import ./trees { TooLarge, Tree }
 
 // At the top of a volume.
 pub const incoming = own_prefix + "incoming"
@@ -34,6 +34,9 @@ Record is Json { is_saved = true }
 
 // Somebody is writing to the run, or has changed it or its link.
 pub data InUse {}
+
+// The disk was full once it had taken this many bytes, which is less than the run.
+pub data OutOfSpace { fitted: Int }
 
 // These need a person.
 pub type Trouble = two_copies(Record) | unknown_volume(Text) | bad_record(Text)
@@ -56,8 +59,8 @@ pub fn move_run<E>(
   run: Str,
   from: VolumeId,
   to: VolumeId,
-  pause: fn() fails E,
-  confirm: fn() fails E,
+  pause: fn() fails E | io.Error | TooLarge,
+  confirm: fn() fails E | io.Error | TooLarge,
 ) {
   (old_home, new_home) = (site.volumes[from].folder, site.volumes[to].folder)
   tree = trees.scan(old_home, run) else fail InUse {}
@@ -72,6 +75,12 @@ pub fn move_run<E>(
   } catch e {
     // A change to the run can show up as nearly any failure.
     if not is_untouched(old_home, run, original) { fail InUse {} }
+    if e is io.Error(io.Error { reason: :full, .. }) {
+      fail OutOfSpace {
+        fitted: min(trees.scan(new_home, incoming)?.size() else 0, tree.size() - 1),
+      }
+    }
+
     fail e
   }
 

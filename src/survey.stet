@@ -10,6 +10,7 @@ import ./trees { Entry, Tree }
 pub table Stay    | text: Str {
   pinned          | "it's pinned"
   recent          | "it was written to recently"
+  in_use          | "it's being written to, or has been changed"
   special_file    | "it holds a pipe, a socket or a device"
   mount           | "a disk is mounted in it"
   link_out        | "it holds a relative link that leads out of it"
