@@ -251,6 +251,36 @@ test "a long copy is given up as soon as its room is gone" with scenarios {
   })
 }
 
+test "the link is whole at every moment, and output written at any moment is kept" with scenarios {
+  with_site(() => {
+    set_up_retirement()
+
+    // The second is a model that resolved the link when it began.
+    folder = each("links/x", "a/x")
+    (result, is_written) = apply_with_change(() => {
+      expect is_whole("x", 4)
+      if not io.exists(at(folder)) { return false }
+      io.save(at("{folder}/late"), "output")
+      true
+    }) else return
+
+    expect on_disk(() => is_whole("x", 4) and io.exists(at("links/x/late")) == is_written)
+    expect (result.exit_code, on_disk(listing)) is (0, "b/x c/scratch") | (1, "a/x c/scratch")
+  })
+}
+
+test "the link never goes back to an old copy that someone is removing" with scenarios {
+  with_site(() => {
+    set_up_retirement()
+    _ = apply_with_change(() => {
+      is_switched = io.real_path(at("links/x")) == "/site/b/x"
+      if is_switched { io.remove(at("a/x/data")) }
+    })
+
+    expect on_disk(() => is_whole("x", 4))
+  })
+}
+
 test "a disk that fills up sooner than it said isn't tried again" with scenarios {
   with_site(() => {
     set_up_retirement()

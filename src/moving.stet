@@ -6,7 +6,8 @@
 // 4. The copy that the link doesn't lead to gets a hidden name, and the record is removed.
 // 5. That copy is removed.
 //
-// `tidy` does steps 4 and 5, so the same code finishes a move or undoes it.
+// After a failure or a crash, `tidy` does steps 4 and 5, which either finishes the move or undoes
+// it.
 import file_details
 import io
 import json { Json }
@@ -86,14 +87,31 @@ pub fn move_run<E>(
 
   confirm()
   duplicate = Replica { volume: site.config.volumes[to].name, fingerprint: copied.fingerprint() }
-  save_record(site.links.folder, Record { run, original, duplicate })
+  record = Record { run, original, duplicate }
+  save_record(site.links.folder, record)
   new_home.rename_new(incoming, run)
-  if not is_untouched(old_home, run, original) or routes.public_copy(site, run) != from {
+  if not is_untouched(new_home, run, duplicate) or not is_untouched(old_home, run, original) {
     fail InUse {}
   }
 
-  switch_link(site, run, to)
-  tidy(site)
+  switch_link(site, run, from, to)
+  if set_spare_aside(site, record) {
+    site.links.folder.remove(record_name)
+    return discard(old_home, outgoing)
+  }
+
+  // A writer had already found the old copy, which makes that the complete one.
+  if has_lost_nothing(old_home, run, tree) and is_untouched(new_home, run, duplicate) {
+    switch_link(site, run, to, from)
+  }
+
+  fail InUse {}
+}
+
+fn has_lost_nothing(volume: io.Folder, name: Str, earlier: Tree) -> Bool {
+  now = trees.scan(volume, name) else return false
+  paths = Set.of(now.entries.map(entry => copy entry.path))
+  earlier.entries.all(entry => paths.has(entry.path))
 }
 
 fn has_writer(volume: io.Folder, name: Str, tree: Tree) -> Bool {
@@ -111,7 +129,7 @@ fn is_untouched(volume: io.Folder, name: Str, expected: Replica) -> Bool {
   tree.fingerprint() == expected.fingerprint and not has_writer(volume, name, tree)
 }
 
-fn switch_link(site: Site, run: Str, to: VolumeId) {
+fn switch_link(site: Site, run: Str, from: VolumeId, to: VolumeId) {
   links = site.links.folder
 
   // The config's spelling of the volume is the one that other machines are likely to share.
@@ -132,6 +150,7 @@ fn switch_link(site: Site, run: Str, to: VolumeId) {
   }
 
   links.sync()
+  if routes.public_copy(site, run) != from { fail InUse {} }
   links.rename(draft, run)
 }
 

@@ -103,7 +103,7 @@ fn switched() -> Site {
 
   record = Record { run: "x", original: replicas[0], duplicate: replicas[1] }
   save_record(opened.links.folder, record)
-  switch_link(opened, "x", 1)
+  switch_link(opened, "x", 0, 1)
   opened
 }
 
