@@ -1,5 +1,6 @@
 // Carries out a plan one move at a time, and plans again when the volumes change under it.
 import io
+import tasks
 import ./layout { ByteCount, Layout, Move, Refusal, VolumeId }
 import ./moving { InUse, OutOfSpace }
 import ./planner
@@ -140,23 +141,17 @@ fn recheck(site: Site, lessons: Lessons, plan: [Intent]) {
 }
 
 fn make_move(site: Site, intent: Intent, edit lessons: Lessons) {
-  // A copy can take hours, and new output mustn't have to compete with it for the last of the room.
   var next_check = Clock.monotonic() + 1s
   moving.move_run(
     site,
     intent.run,
     intent.from,
     intent.to,
-    pause: () => if Clock.monotonic() >= next_check {
-      began = Clock.monotonic()
-      recheck(site, lessons, [intent])
-
-      // This keeps surveys to about a tenth of the time.
-      next_check = Clock.monotonic() + max((Clock.monotonic() - began) * 10, 1s)
-    },
+    pause: () => keep_watch(site, lessons, intent, edit next_check),
     confirm: () => recheck(site, lessons, [intent]),
   ) catch e {
-    moving.tidy(site)
+    // Even after a signal, half a copy shouldn't be left on a volume that's nearly full.
+    tasks.uncanceled(forever, () => moving.tidy(site))
     match e {
       InUse(_) => {
         lessons.in_use.add(intent.run)
@@ -169,4 +164,19 @@ fn make_move(site: Site, intent: Intent, edit lessons: Lessons) {
       else => fail e
     }
   }
+}
+
+// A copy can take hours, and new output mustn't have to compete with it for the last of the room.
+fn keep_watch(site: Site, lessons: Lessons, intent: Intent, edit next_check: MonotonicTime) {
+  _ = tasks.yield_now()
+  if tasks.is_canceled() {
+    fail site.volumes[intent.to].folder.error(moving.incoming, :canceled)
+  }
+
+  began = Clock.monotonic()
+  if began < next_check { return }
+  recheck(site, lessons, [intent])
+
+  // This keeps surveys to about a tenth of the time.
+  next_check = Clock.monotonic() + max((Clock.monotonic() - began) * 10, 1s)
 }

@@ -3,6 +3,7 @@
 import cli
 import io
 import settings
+import sockets
 import ./applying
 import ./config { Config }
 import ./moving
@@ -57,12 +58,21 @@ fn show_plan(take config: Config) -> Bool {
   shortfalls.is_empty()
 }
 
+// Returns whether the goal is met. A signal ends the program, once the move in hand is tidied up.
+fn apply(take config: Config) -> Bool {
+  opened = site.open_to_edit(config)
+  (is_goal_met, received) =
+    sockets.until_signal([:int, :term, :hup], forever, () => applying.apply(opened))
+  if received is some(signal) { Signals.exit_with_signal(signal) }
+  is_goal_met
+}
+
 fn main() -> u8 {
   command = cli.read<Command>("rebalance") catch e { return cli.report(e) }
   config = load_config() catch e { return io.report(Exit.bad_setup.code, "rebalance: {e}") }
   is_goal_met = match command {
     :plan(_) => show_plan(config)
-    :apply(_) => applying.apply(site.open_to_edit(config))
+    :apply(_) => apply(config)
   } catch e {
     exit = if e is site.Overlap(_) { Exit.bad_setup } else { Exit.failed }
     return io.report(exit.code, "rebalance: {e}")

@@ -281,6 +281,22 @@ test "the link never goes back to an old copy that someone is removing" with sce
   })
 }
 
+test "a signal at any moment leaves one copy, and nothing to tidy" with scenarios {
+  with_site(() => {
+    set_up_retirement()
+    process = scenarios.start_command("apply site.json")
+    (exit_code, _) = sim.pause_at_file_operation(
+      each(1..=last_operation),
+      1m,
+      () => process.wait_for_exit(1m),
+      _ => process.signal(:term),
+    )
+    expect exit_code is some(0 | 143)
+    expect on_disk(listing) is "a/x c/scratch" | "b/x c/scratch"
+    expect on_disk(() => is_whole("x", 4))
+  })
+}
+
 test "a disk that fills up sooner than it said isn't tried again" with scenarios {
   with_site(() => {
     set_up_retirement()

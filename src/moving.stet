@@ -216,7 +216,7 @@ fn set_spare_aside(site: Site, record: Record) -> Bool {
   folder = site.volumes[spare].folder
   if not folder.exists(run) { return true }
   if linked != from and linked != to { return false }
-  _ = tasks.sleep(Duration.from_seconds(site.config.grace_seconds))
+  _ = tasks.uncanceled(forever, () => tasks.sleep(Duration.from_seconds(site.config.grace_seconds)))
   kept = site.volumes[if spare == from { to } else { from }].folder
   if kept.stat(run)?.kind != :folder or not is_untouched(folder, run, expected) { return false }
 
