@@ -4,3 +4,7 @@ stet 55 sha384:26ddffcae810c9e652173bd82c143449b901fbec22662ef3d37be99e9c436ea6b
 limits src/main.stet
   may read anything
   may edit config
+
+  // Links may lead anywhere, so following them takes any path. That module only reads.
+  only src/routes may use system.any_path
+  only src/copying may use FileControl.any_link_in

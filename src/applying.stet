@@ -104,6 +104,10 @@ fn look(site: Site, lessons: Lessons) -> Survey {
 
 // Makes moves until one is no longer possible. Returns how many it made.
 fn carry_out(site: Site, plan: [Intent], edit lessons: Lessons) -> Int {
+  claim before make_move(_, intent, _) {
+    last recheck(_, _, checked) returned _ and checked.first() == intent
+  }
+
   for step, intent in plan {
     route = "{site.config.volumes[intent.from].name} -> {site.config.volumes[intent.to].name}"
     {

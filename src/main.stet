@@ -38,6 +38,8 @@ fn load_config() -> Config {
 
 // Returns whether the plan would meet the goal.
 fn show_plan(take config: Config) -> Bool {
+  claim never uses files except [files.read]
+
   tolerance = config.tolerance_percent
   opened = site.open_to_read(config)
   var found = survey.take_survey(opened)

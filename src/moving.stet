@@ -63,6 +63,18 @@ pub fn move_run<E>(
   pause: fn() fails E | io.Error | TooLarge,
   confirm: fn() fails E | io.Error | TooLarge,
 ) {
+  // The link isn't touched until a copy has been made durable and verified, and is on record.
+  claim before switch_link(_, _, _, _) {
+    copying.copy_tree returned _ and copying.verify returned _ and save_record returned _
+  }
+
+  // The original isn't removed until the link has been switched, and it has passed its last check.
+  claim before discard(_, _) {
+    last switch_link(_, _, _, target) returned _
+      and target == to
+      and last set_spare_aside returned true
+  }
+
   (old_home, new_home) = (site.volumes[from].folder, site.volumes[to].folder)
   tree = trees.scan(old_home, run) else fail InUse {}
   original = Replica { volume: site.config.volumes[from].name, fingerprint: tree.fingerprint() }
@@ -202,6 +214,11 @@ fn volume_of(site: Site, copied: Replica) -> VolumeId {
 
 // Hides the copy that the link doesn't lead to. Returns false if it's there, but has to be kept.
 fn set_spare_aside(site: Site, record: Record) -> Bool {
+  // A copy is left hidden only if it was found unchanged under its hidden name.
+  claim if succeeds and result and is_untouched called {
+    last is_untouched(_, name, _) returned true and name == outgoing
+  }
+
   run = record.run
   (from, to) = (volume_of(site, record.original), volume_of(site, record.duplicate))
 
