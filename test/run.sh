@@ -41,6 +41,14 @@ END
 expect_exit 0 "$PROGRAM" plan site.json
 expect_text out 'a -> b'
 
+expect_exit 0 "$PROGRAM" apply site.json
+expect_text out 'Moved: x, a -> b'
+[ "$(readlink links/x)" = "$PWD/b/x" ]
+[ "$(ls -A a)" = y ]
+
+expect_exit 3 flock links/.rebalance-lock "$PROGRAM" apply site.json
+expect_text err 'another rebalance'
+
 expect_exit 2 "$PROGRAM" plan missing.json
 expect_text err 'no such file or folder'
 

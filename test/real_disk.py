@@ -1,0 +1,162 @@
+#!/usr/bin/env python3
+"""Tries the built program, $PROGRAM, on what a fake disk can't show. It runs in an empty folder."""
+import json
+import os
+import random
+import signal
+import struct
+import subprocess
+import threading
+import time
+from pathlib import Path
+
+PROGRAM = os.environ["PROGRAM"]
+MIB = 1 << 20
+
+
+class Site:
+    def __init__(self, name, capacities, retiring=None, **settings):
+        self.top = Path(name).absolute()
+        self.links = self.top / "links"
+        self.links.mkdir(parents=True)
+        self.volumes = [self.top / volume for volume in capacities]
+        for volume in self.volumes:
+            volume.mkdir()
+        volumes = [
+            {"name": volume, "path": str(self.top / volume), "capacity": str(capacity),
+             "retiring": volume == retiring}
+            for volume, capacity in capacities.items()
+        ]
+        config = {"links": str(self.links), "volumes": volumes, "quiet_seconds": 0, "grace_seconds": 0}
+        (self.top / "site.json").write_text(json.dumps(config | settings))
+
+    def add_run(self, volume, name, files):
+        run = self.top / volume / name
+        run.mkdir()
+        for file, contents in files.items():
+            (run / file).write_bytes(contents)
+        (self.links / name).symlink_to(run)
+        return run
+
+    def start(self):
+        return subprocess.Popen([PROGRAM, "apply", self.top / "site.json"], stdout=subprocess.PIPE, text=True)
+
+    def apply(self, exit_code=0):
+        process = self.start()
+        output = process.communicate()[0]
+        assert process.returncode == exit_code, (process.returncode, output)
+        return output
+
+    def names(self):
+        return sorted(name for volume in self.volumes for name in os.listdir(volume))
+
+
+def describe(top):
+    """All that a copy has to keep."""
+    found = {}
+    for path in [top, *top.rglob("*")]:
+        info = path.lstat()
+        if path.is_symlink():
+            contents = os.readlink(path)
+        else:
+            attributes = {name: os.getxattr(path, name) for name in os.listxattr(path)}
+            contents = (attributes, path.is_file() and (info.st_nlink, path.read_bytes()))
+        found[path.relative_to(top)] = (info.st_mode, info.st_uid, info.st_gid, info.st_mtime_ns, contents)
+    return found
+
+
+def acl_for(user):
+    entries = [(1, 7, -1), (2, 5, user), (4, 5, -1), (16, 5, -1), (32, 0, -1)]
+    return struct.pack("<I", 2) + b"".join(struct.pack("<HHi", *entry) for entry in entries)
+
+
+def test_details_are_kept():
+    site = Site("details", {"a": 9 * MIB, "b": 9 * MIB}, retiring="a")
+    name = os.fsdecode(b"odd \xff\nname")
+    run = site.add_run("a", name, {"wind": os.urandom(MIB + 1), name: b""})
+    (run / "out").mkdir()
+    os.link(run / "wind", run / "out/same")
+    (run / "out/up").symlink_to("../wind")
+    (run / "tables").symlink_to("/usr/./share")
+    try:
+        os.setxattr(run / "wind", "user.model", b"gfs")
+        os.setxattr(run / "out", "system.posix_acl_access", acl_for(1234))
+        os.setxattr(site.top / "b", "system.posix_acl_default", acl_for(4321))  # It mustn't be inherited.
+    except OSError:
+        print("This disk has no extended attributes, so they weren't tried.")
+    for path, mode in [(run / "wind", 0o440), (run / "out", 0o2550), (run, 0o555)]:
+        path.chmod(mode)
+
+    before = describe(run)
+    site.apply()
+    moved = site.top / "b" / name
+    assert (site.links / name).resolve() == moved.resolve() and not run.exists()
+    assert describe(moved) == before
+    for folder in [moved, moved / "out"]:
+        folder.chmod(0o700)  # So that the test's folder can be removed.
+
+
+def test_open_file_holds_a_run():
+    site = Site("writer", {"a": MIB, "b": MIB}, retiring="a")
+    run = site.add_run("a", "x", {"log": b"step 1"})
+    with open(run / "log", "a"):
+        assert "it's being written to" in site.apply(exit_code=1)
+    site.apply()
+
+
+def test_reader_never_misses_despite_kills():
+    site = Site("kills", {"a": 99 * MIB, "b": 99 * MIB, "c": 99 * MIB}, retiring="a", grace_seconds=1)
+    contents = {f"r{n}": os.urandom(16 * MIB) for n in range(4)}
+    for name, data in contents.items():
+        site.add_run("a", name, {"data": data})
+
+    is_done, problems = threading.Event(), []
+
+    def keep_reading():
+        while not is_done.is_set():
+            for name, data in contents.items():
+                try:
+                    if (site.links / name / "data").read_bytes() != data:
+                        problems.append(f"{name} was incomplete")
+                except OSError as error:
+                    problems.append(error)
+
+    reader = threading.Thread(target=keep_reading)
+    reader.start()
+    try:
+        for delay in [0.01, 0.02, 0.03, 0.05, 0.1, 0.5, 1.02, 1.05]:
+            process = site.start()
+            time.sleep(delay)
+            process.send_signal(signal.SIGKILL)
+            process.communicate()
+        site.apply()
+    finally:
+        is_done.set()
+        reader.join()
+
+    assert not problems, problems
+    assert site.names() == sorted(contents) and not os.listdir(site.top / "a")
+
+
+def test_many_runs():
+    """Eight volumes are about 87% full with 400 runs, and one of them has to be emptied."""
+    rng = random.Random(1)
+    files = {f"r{n}": {f"f{i}": b"x" for i in range(rng.randint(3, 13))} for n in range(400)}
+    capacity = sum(len(run) + 1 for run in files.values()) * 4096 * 100 // (7 * 99)
+    site = Site("many", {f"v{n}": capacity for n in range(8)}, retiring="v0",
+                apart=[[f"r{n}", f"r{n + 1}"] for n in range(0, 200, 2)])
+    for n, (name, run) in enumerate(files.items()):
+        site.add_run(f"v{n % 8}", name, run)
+
+    site.apply()
+    assert site.names() == sorted(files) and not os.listdir(site.top / "v0")
+    for name, run in files.items():
+        assert sorted(os.listdir(site.links / name)) == sorted(run)
+    for n in range(0, 200, 2):
+        assert (site.links / f"r{n}").resolve().parent != (site.links / f"r{n + 1}").resolve().parent
+
+
+test_details_are_kept()
+test_open_file_holds_a_run()
+test_reader_never_misses_despite_kills()
+test_many_runs()
