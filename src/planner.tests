@@ -210,3 +210,18 @@ test "thousands of runs on nearly full volumes are planned" {
   start.volumes[0].is_retiring = true
   expect Board(start.after(plan(start, 0.5))).score().is_finished(0.5)
 }
+
+test "the largest and smallest amounts can be mixed" (seed: Int) {
+  var rng = random.new(seed), start = samples.tight(seed, 4, 8)
+  for edit run in start.runs {
+    run.size = RunSize([1, run.size, run.size << 51][rng.below(3)])
+  }
+
+  for edit volume in start.volumes {
+    volume.allowance = [0, 1, volume.allowance, 1 << 57, 1 << 60][rng.below(5)]
+  }
+
+  expect not Board(start)
+    .score()
+    .beats(Board(start.after(plan(start, 0.1, effort: 500))).score(), 0.1)
+}

@@ -23,6 +23,15 @@ pub data Survey {
   warnings: List<Text>,
 }
 
+// An empty mount point looks like a volume with plenty of room, but it's on the system's own disk.
+pub data LooksUnmounted { volume: Text, link: Text }
+
+LooksUnmounted is Shown {
+  fn text(self) -> LogLine {
+    "{@volume} is empty, though the link {@link} leads there. Mount it, or remove that link"
+  }
+}
+
 // Something at the top of a volume, which may or may not be a run.
 data Item { spot: Spot, size: ByteCount, is_folder: Bool, stay: Stay? }
 
@@ -117,6 +126,10 @@ fn Findings.read_links(edit self, site: Site) {
       if folders.has(spot) {
         @published.add(spot)
         continue
+      }
+
+      if site.volumes[volume].folder.list_names().is_empty() {
+        fail LooksUnmounted { volume: site.config.volumes[volume].name, link: name }
       }
 
       @warnings.push("the link {name} doesn't lead to a folder")

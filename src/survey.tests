@@ -81,3 +81,11 @@ test "a run that was just written to stays, but not one that's dated far ahead" 
   file_details.set_times(at("a/x/data"), FileTime.of(Clock.now() + offset), long_ago)
   expect surveyed(config).stays.has("x") == is_recent
 }
+
+test "a link to nothing is reported, and stops everything if its volume looks unmounted" {
+  config = sample()
+  link("/site/b/expired", "links/expired")
+  expect surveyed(config).warnings == ["the link expired doesn't lead to a folder"]
+  link("/site/c/z", "links/z")
+  expect surveyed(config) fails LooksUnmounted { volume: "c", link: "z" }
+}
