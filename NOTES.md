@@ -21,3 +21,31 @@ SPEC.md leaves these open. Each has the answer that the program gives today.
 5. No output is lost: a copy is removed only if the link leads to the other one, and nobody has
    changed it since the two were compared.
 6. Asking for a plan changes nothing on disk.
+
+## Other rules
+- A size is the files' lengths in whole blocks of 4 KiB, plus a block for each folder and link. Holes
+  count, since a copy fills them in. A file with several names in one run counts once.
+- Whatever else is on a volume counts toward its load, and never moves. A retiring volume that still
+  holds any isn't empty. `lost+found` is ignored.
+- A folder with no link keeps the run of that name, and that run's partners, off its volume.
+- A run stays where it is if it holds a mount, a pipe, a socket, a device or a relative link that leads
+  out of it. It also stays if a link on a volume or among the links leads into it without going
+  through its public link. `latest -> gfs-06` is fine.
+- A run that's open for writing, or that changes during its move, is left for the next `apply`.
+- If a write reaches only the old copy just after the switch, the link is switched back. If both
+  copies have changed, the old one has lost files, or the change is found after a crash, both are kept
+  and `apply` stops with 3.
+- An exchange, or a move that overshoots, is only made if it closes a gap or narrows it by half the
+  tolerance. A volume that's above its allowance is relieved whatever the tolerance.
+- A name in `pinned` or `apart` that matches no run is only a warning, since runs expire.
+- The volumes and the folder of links can't be inside one another.
+- A volume that's empty, though a run's link leads to it, is taken to be unmounted, and stops the work.
+- A file that can't be read, a copy that fails verification, or an owner or attribute that can't be
+  kept stops the work with 3. Pin that run to go on without it.
+- A disk that fills up sooner than it said, as under a quota, gets no more than it took for the rest of
+  that `apply`.
+- Volumes that share a disk each count its free space, so their plans may have to be made again.
+  `apply` stops if its plans lead back to where the runs have already been.
+- A new link holds the volume's path as the config spells it.
+- Names that begin with `.rebalance-`, among the links or at the top of a volume, are the program's.
+  Only the lock file outlasts an `apply`.
