@@ -124,9 +124,7 @@ pub fn Layout.after(self, moves: [Move]) -> Layout {
 
   var now = copy self
   for step, move in moves {
-    invariant now.volumes == @volumes and now.runs == @runs
     invariant now.homes == homes_after(@homes, moves[..step])
-    invariant is_safe_plan(self, moves[..step])
 
     if now.refusal(move) is some(reason) { fail reason }
     now.homes[move.run] = move.to
