@@ -7,18 +7,18 @@ import ./fixtures { add_run, block, config_with, contents_of, make_site, volume_
 with Fs, Disk, FileInfo, FileControl = FakeDisk.new(), Stdout = FakeStdout.new()
 
 // Run number n is named "r{n}".
-data Sample { config: Config, blocks: List<Int>, homes: List<Text> }
+data Sample { config: Config, contents: List<List<u8>>, homes: List<Text> }
 
 // Runs 0 and 1 must stay apart, and run 2 is pinned.
 fn sample(seed: Int) -> Sample {
   make_site()
   var rng = random.new(seed), loads = [0, 0, 0]
-  var made = Sample { config: config_with(1), blocks: [], homes: [] }
+  var made = Sample { config: config_with(1), contents: [], homes: [] }
   for run in 0..6 {
     (home, blocks) = (if run < 2 { run } else { rng.below(3) }, 2 + rng.below(6))
     add_run(volume_names[home], "r{run}", blocks)
     loads[home] += blocks
-    made.blocks.push(blocks)
+    made.contents.push(contents_of("r{run}", blocks))
     made.homes.push(volume_names[home])
   }
 
@@ -35,19 +35,20 @@ fn sample(seed: Int) -> Sample {
 // The rules of NOTES.md, judged by the files alone, whatever their names are.
 fn Sample.is_respected(self) -> Bool {
   for volume in @config.volumes {
-    files = Fs.files.filter_map((path, bytes) => {
-      if path.starts_with("/site/{volume.name}/") { copy bytes } else { none }
-    })
+    var load = 0, held = Set<Int>()
+    for path, bytes in Fs.files {
+      if not path.starts_with("/site/{volume.name}/") { continue }
+      load += bytes.size + block
+      if @contents.find(bytes) is some(run) { held.add(run) }
+    }
 
-    held = Set.of([0, 1, 2, 3, 4, 5].filter(run => files.has(contents_of("r{run}", @blocks[run]))))
-    if files.sum(bytes => bytes.size + block) > volume.capacity.bytes { return false }
+    if load > volume.capacity.bytes { return false }
     if held.has(0) and held.has(1) { return false }
     if held.has(2) != (@homes[2] == volume.name) { return false }
     if volume.retiring and held.any(run => @homes[run] != volume.name) { return false }
   }
 
-  for run, blocks in @blocks {
-    whole = contents_of("r{run}", blocks)
+  for run, whole in @contents {
     if not volume_names.any(name => Fs.files.get("/site/{name}/r{run}/data") == whole) {
       return false
     }
@@ -59,7 +60,7 @@ fn Sample.is_respected(self) -> Bool {
 fn check_apply(made: Sample) {
   always(() => made.is_respected(), () => { _ = apply(site.open_to_edit(made.config)) })
   expect fixtures.listing().split(' ').count() == 6
-  for run, blocks in made.blocks { expect fixtures.is_whole("r{run}", blocks) }
+  for run, whole in made.contents { expect io.read(fixtures.at("links/r{run}/data")) == whole }
 }
 
 test "the rules hold after every change to the disk" (seed: Int) { check_apply(sample(seed)) }

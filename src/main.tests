@@ -198,6 +198,22 @@ fn set_up_retirement(more: Str = "") {
   configure([10, 10, 10], `, "tolerance_percent": 100` + more, retiring: "a")
 }
 
+// The story of three moves has more faults than a test run tries. This one is short enough.
+test "whatever fails in one move, the link stays whole and one copy is left" with scenarios {
+  with_site(() => {
+    set_up_retirement()
+    first = simulate(() => run_command("apply site.json"))
+    expect on_disk(() => is_whole("x", 4))
+
+    expect run_command("apply site.json").exit_code == 0
+    scenarios.power_loss()
+    expect on_disk(() => is_whole("x", 4))
+    held = on_disk(listing)
+    expect held == "b/x c/scratch"
+      or (held == "c/scratch c/x" and first.stdout.contains("x can't go to b: its disk filled up"))
+  })
+}
+
 // An apply of that one move makes fewer file operations than this.
 const last_operation = 500
 
