@@ -26,9 +26,30 @@ pub proof fn nothing_overflows(start: Layout, moves: [Move], step: Size, volume:
   if step > 0 { nothing_overflows(start, moves, step - 1, volume) }
 }
 
-// Two runs that must stay apart, and aren't together when a step begins, have no copies on one
-// volume during it.
+// Two runs that must stay apart, and aren't together when step `since` begins, have no copies on
+// one volume during it or any later step. So partners that start together, once they're separated,
+// never meet again.
 pub proof fn partners_never_meet(
+  start: Layout,
+  moves: [Move],
+  since: Size,
+  step: Size,
+  a: Size,
+  b: Size,
+  volume: Size,
+) {
+  require is_safe_plan(start, moves), since <= step <= moves.size
+  require must_stay_apart(start.runs, a, b)
+  require homes_after(start.homes, moves[..since])[a] != homes_after(start.homes, moves[..since])[b]
+  claim not (has_copy(start, moves, step, a, volume) and has_copy(start, moves, step, b, volume))
+
+  if step > since {
+    partners_never_meet(start, moves, since, step - 1, a, b, volume)
+  }
+}
+
+// If partners do have copies on one volume, the plan didn't put either of them there.
+pub proof fn partners_only_share_their_first_home(
   start: Layout,
   moves: [Move],
   step: Size,
@@ -37,10 +58,14 @@ pub proof fn partners_never_meet(
   volume: Size,
 ) {
   require is_safe_plan(start, moves), step <= moves.size
-  require must_stay_apart(start.runs, a, b), start.homes[a] != start.homes[b]
-  claim not (has_copy(start, moves, step, a, volume) and has_copy(start, moves, step, b, volume))
+  require must_stay_apart(start.runs, a, b)
+  require has_copy(start, moves, step, a, volume), has_copy(start, moves, step, b, volume)
+  claim start.homes[a] == volume and start.homes[b] == volume
+  claim every move in moves[..step] { move.run != a and move.run != b }
 
-  if step > 0 { partners_never_meet(start, moves, step - 1, a, b, volume) }
+  if step > 0 {
+    partners_only_share_their_first_home(start, moves, step - 1, a, b, volume)
+  }
 }
 
 // A pinned run is never anywhere new, and a retiring volume never has a run that it didn't start
