@@ -35,6 +35,7 @@ SPEC.md leaves these open. Each has the answer that the program gives today.
 - If a write reaches only the old copy just after the switch, the link is switched back. If both
   copies have changed, the old one has lost files, or the change is found after a crash, both are kept
   and `apply` stops with 3.
+- A gap of exactly the tolerance is level. Gaps are rounded up to nine decimal places.
 - An exchange, or a move that overshoots, is only made if it closes a gap or narrows it by half the
   tolerance. A volume that's above its allowance is relieved whatever the tolerance.
 - A name in `pinned` or `apart` that matches no run is only a warning, since runs expire.

@@ -1,5 +1,6 @@
 // The planner's scratch copy of a layout. It makes and undoes moves quickly, and scores the result.
 import ./layout { Layout, Move, RunId, VolumeId }
+import ./shares { Share }
 
 // How far apart the fullest and the emptiest volume may be, in percentage points. With no lower
 // limit, the planner would copy whole runs to gain single bytes.
@@ -70,7 +71,12 @@ pub fn Board.open_volumes(self) -> List<VolumeId> {
   open
 }
 
-// An open volume's load, as a percentage of its allowance.
+// How full an open volume is.
+pub fn Board.share(self, volume: VolumeId) -> Share {
+  Share { load: @loads[volume], allowance: @layout.volumes[volume].allowance }
+}
+
+// The same as a percentage. It's rounded, so it mustn't be used to judge whether volumes are level.
 pub fn Board.fullness(self, volume: VolumeId) -> F64 {
   100.0 * F64(@loads[volume]) / F64(@layout.volumes[volume].allowance)
 }
@@ -130,18 +136,20 @@ pub fn Board.moves(self) -> List<Move> { @steps.map(step => Move { run: step.run
 
 pub fn Board.score(self) -> Score {
   var score = Score { clashes: @clashes, stranded: 0, overflow: 0, spread: 0.0 }
-  var fullest = 0.0, emptiest = F64.infinity()
+  var fullest = Share { load: 0, allowance: 1 }
+  var emptiest = Share { load: Int.max_value(), allowance: 1 }
   for id, volume in @layout.volumes {
     if volume.is_retiring {
       score.stranded += @loads[id] - volume.other_bytes
     } else if volume.allowance > 0 {
       score.overflow += max(-@room(id), 0)
-      fullest = max(fullest, @fullness(id))
-      emptiest = min(emptiest, @fullness(id))
-      score.spread = fullest - emptiest
+      share = @share(id)
+      if share.exceeds(fullest) { fullest = share }
+      if emptiest.exceeds(share) { emptiest = share }
     }
   }
 
+  if fullest.exceeds(emptiest) { score.spread = fullest.points_above(emptiest) }
   score
 }
 

@@ -2,6 +2,7 @@
 import file_details
 import io
 import system
+import server/scenarios { main_host, write_file }
 import ./config { Capacity, Config, VolumeConfig }
 
 pub const block = 4096
@@ -62,4 +63,32 @@ pub fn listing() -> Text {
   }
 
   names.join(" ")
+}
+
+// Does the work on a scenario's machine.
+pub fn on_disk<R>(work: fn() -> R fails io.Error) -> R {
+  main_host().run_function(() => work() catch e { panic("the test couldn't use the disk: {e}") })
+}
+
+// Writes a scenario's site.json. The volumes hold that many blocks each, and `more` has any other
+// fields.
+pub fn configure(blocks: [Int], more: Str = "", retiring: Str = "") {
+  var volumes = List<Text>()
+  for id, name in volume_names {
+    volumes.push(
+      `{"name": "`
+        + name
+        + `", "path": "/site/`
+        + name
+        + `", "capacity": "`
+        + "{blocks[id] * block}"
+        + `", "retiring": `
+        + "{name == retiring}\}"
+    )
+  }
+
+  write_file(
+    "site.json",
+    `{"links": "/site/links", "quiet_seconds": 0, "volumes": [` + volumes.join(", ") + "]{more}\}",
+  )
 }

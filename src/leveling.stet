@@ -34,10 +34,9 @@ fn wide_gaps(board: Board, tolerance: Tolerance) -> List<Gap> {
   var gaps = List<Gap>()
   for from in open {
     for to in open {
-      points = board.fullness(from) - board.fullness(to)
-      if board.room(to) > 0 and (points > tolerance or board.room(from) < 0) {
-        gaps.push(Gap { from, to, points })
-      }
+      if board.room(to) <= 0 or not board.share(from).exceeds(board.share(to)) { continue }
+      points = board.share(from).points_above(board.share(to))
+      if points > tolerance or board.room(from) < 0 { gaps.push(Gap { from, to, points }) }
     }
   }
 

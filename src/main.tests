@@ -2,39 +2,13 @@
 import sim
 import tasks
 import server/scenarios { CommandResult, main_host, run_command, write_file }
-import ./fixtures { add_folder, add_run, at, block, is_whole, listing, make_site }
+import ./fixtures { add_folder, add_run, at, configure, is_whole, listing, make_site, on_disk }
 
 fn with_site(scene: fn()) {
   scenarios.run(main, autostart: false, () => {
     on_disk(make_site)
     scene()
   })
-}
-
-fn on_disk<R>(work: fn() -> R fails io.Error) -> R {
-  main_host().run_function(() => work() catch e { panic("the test couldn't use the disk: {e}") })
-}
-
-// The volumes hold that many blocks each. `more` has any other fields of the config.
-fn configure(blocks: [Int], more: Str = "", retiring: Str = "") {
-  var volumes = List<Text>()
-  for id, name in fixtures.volume_names {
-    volumes.push(
-      `{"name": "`
-        + name
-        + `", "path": "/site/`
-        + name
-        + `", "capacity": "`
-        + "{blocks[id] * block}"
-        + `", "retiring": `
-        + "{name == retiring}\}"
-    )
-  }
-
-  write_file(
-    "site.json",
-    `{"links": "/site/links", "quiet_seconds": 0, "volumes": [` + volumes.join(", ") + "]{more}\}",
-  )
 }
 
 // Neither half of the exchange that levels a and b fits, so a run has to wait on c.

@@ -22,6 +22,12 @@ test "a gap within the tolerance is left, unless a volume is above its allowance
   expect loads_after(start, plan(start, 5.0)) == [100, 100]
 }
 
+test "a gap of exactly the tolerance is left, though a move could narrow it" {
+  var start = holding([[160, 1], [141]])
+  for edit volume in start.volumes { volume.allowance = 1000 }
+  expect plan(start, 2.0).is_empty()
+}
+
 test "pinned runs stay, and partners stay apart" {
   var start = holding([[20, 20, 19], [20]])
   start.runs[0].is_pinned = true
@@ -163,7 +169,7 @@ fn reachable(start: Layout) -> List<Layout> {
 }
 
 // The goal, in the words of NOTES.md.
-fn meets_goal(layout: Layout, tolerance: F64) -> Bool {
+fn meets_goal(layout: Layout, tolerance: Int) -> Bool {
   for a, run in layout.runs {
     if layout.volumes[layout.homes[a]].is_retiring { return false }
     for b in 0..a {
@@ -171,28 +177,28 @@ fn meets_goal(layout: Layout, tolerance: F64) -> Bool {
     }
   }
 
-  var shares = List<F64>()
+  var shares = List<(Int, Int)>()
   for id, volume in layout.volumes {
     if volume.is_retiring or volume.allowance == 0 { continue }
     if layout.load(id) > volume.allowance { return false }
-    shares.push(100.0 * F64(layout.load(id)) / F64(volume.allowance))
+    shares.push((layout.load(id), volume.allowance))
   }
 
-  shares.all(a => shares.all(b => a - b <= tolerance))
+  shares.all(a => shares.all(b => 100 * (a.0 * b.1 - b.0 * a.1) <= tolerance * a.1 * b.1))
 }
 
 test "on a small layout, the plan reaches the goal if any order of moves does" (seed: Int) {
   start = samples.tight(seed, 3, 6)
-  is_possible = reachable(start).any(layout => meets_goal(layout, 10.0))
-  expect meets_goal(start.after(plan(start, 10.0)), 10.0) == is_possible
+  is_possible = reachable(start).any(layout => meets_goal(layout, 10))
+  expect meets_goal(start.after(plan(start, 10.0)), 10) == is_possible
 }
 
 test "the search solves layouts that the quick methods can't" {
   var rescued = 0
   for seed in 0..100 {
     start = samples.tight(seed, 3, 7)
-    if meets_goal(start.after(plan(start, 5.0, effort: 0)), 5.0) { continue }
-    if meets_goal(start.after(plan(start, 5.0)), 5.0) { rescued += 1 }
+    if meets_goal(start.after(plan(start, 5.0, effort: 0)), 5) { continue }
+    if meets_goal(start.after(plan(start, 5.0)), 5) { rescued += 1 }
   }
 
   expect rescued > 0

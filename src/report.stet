@@ -75,12 +75,21 @@ pub fn shortfalls(found: Survey, end: Layout, tolerance: Tolerance) -> List<Text
 
   spread = board.score().spread
   if spread > tolerance {
-    lines.push(
-      "the volumes are {spread.to_fixed(1)} points apart, and the tolerance is {tolerance}"
-    )
+    points = shown_above(spread, tolerance)
+    lines.push("the volumes are {points} points apart, and the tolerance is {tolerance}")
   }
 
   lines
+}
+
+// It has one decimal place, or as many as it takes to show that `points` is above the tolerance.
+fn shown_above(points: F64, tolerance: Tolerance) -> Text {
+  for places in 1..9 {
+    text = points.to_fixed(places)
+    if text.to_float() is some(shown) and shown > tolerance { return text }
+  }
+
+  points.to_fixed(9)
 }
 
 // The survey's warnings, and the runs that are held back by something other than the config.

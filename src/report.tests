@@ -1,0 +1,173 @@
+// The verdict of the real main on drawn sites, against the goal as NOTES.md words it. The model
+// counts in whole blocks, and uses none of the program's own measurements or arithmetic.
+import io
+import json
+import random
+import server/scenarios { CommandResult, main_host, run_command }
+import ./fixtures { add_folder, add_run, at, block, configure, on_disk, volume_names }
+import ./main as program
+
+data Folder { name: Text, volume: Text, blocks: Int }
+
+data Model {
+  capacities: List<Int>,
+  retiring: Text = "",
+  runs: List<Folder> = [],
+  unlinked: List<Folder> = [],
+  pinned: List<Text> = [],
+  apart: List<List<Text>> = [],
+  tolerance: Int,
+}
+
+fn draw(seed: Int) -> Model {
+  var rng = random.new(seed)
+  var model = Model {
+    capacities: List.filled_by(3, _ => [15, 30, 30, 60][rng.below(4)]),
+    retiring: ["", "", "", "a", "b"][rng.below(5)],
+    tolerance: [5, 10, 20, 30, 40][rng.below(5)],
+  }
+
+  for id in 0..rng.below(7) {
+    run = Folder { name: "r{id}", volume: volume_names[rng.below(3)], blocks: 2 + rng.below(11) }
+    if rng.below(2) == 0 { model.pinned.push(run.name) }
+    if id > 0 and rng.below(4) == 0 { model.apart.push([run.name, "r{rng.below(id)}"]) }
+    model.runs.push(run)
+  }
+
+  for volume in volume_names {
+    if rng.below(3) > 0 { continue }
+    model.unlinked.push(Folder { name: "scratch", volume, blocks: 1 + rng.below(9) })
+  }
+
+  // Where it can be, the gap is exactly the tolerance, though neither share may be a round number.
+  spread = model.spread_in_60ths()
+  if spread % 3 == 0 and 0 < spread <= 60 { model.tolerance = spread * 100 / 60 }
+  model
+}
+
+fn Model.set_up(self) {
+  on_disk(() => {
+    fixtures.make_site()
+    for run in @runs { add_run(run.volume, run.name, run.blocks) }
+    for folder in @unlinked { add_folder(folder.volume, folder.name, folder.blocks) }
+  })
+
+  rules = `, "pinned": ` + json.encode(@pinned) + `, "apart": ` + json.encode(@apart)
+  configure(@capacities, rules + `, "tolerance_percent": ` + "{@tolerance}", @retiring)
+}
+
+fn blocks_on(folders: [Folder], volume: Str) -> Int {
+  folders.sum(folder => if folder.volume == volume { folder.blocks } else { 0 })
+}
+
+// Each open volume's load in 60ths of its capacity, which every capacity divides.
+fn Model.spread_in_60ths(self) -> Int {
+  var shares = List<Int>()
+  for id, volume in volume_names {
+    if volume == @retiring { continue }
+    shares.push(blocks_on(@runs + @unlinked, volume) * 60 / @capacities[id])
+  }
+
+  (shares.max() else 0) - (shares.min() else 0)
+}
+
+fn Model.reasons(self) -> List<Text> {
+  var lines = List<Text>()
+  for run in @runs {
+    why = if @pinned.has(run.name) { "it's pinned" } else { "no safe way to move it was found" }
+    neighbors = @runs.filter(other => other != run and other.volume == run.volume)
+    if neighbors.any(other => @apart.any(pair => pair.has(run.name) and pair.has(other.name))) {
+      lines.push("{run.name} shares {run.volume} with a run that it must stay apart from: {why}")
+    }
+
+    if run.volume == @retiring {
+      lines.push("{run.name} stays on {run.volume}, which is retiring: {why}")
+    }
+  }
+
+  for id, volume in volume_names {
+    (stray, load) = (blocks_on(@unlinked, volume), blocks_on(@runs + @unlinked, volume))
+    if volume == @retiring and stray > 0 {
+      lines.push(
+        "{volume} is retiring, and holds {size(stray * block)} that no run's link leads to"
+      )
+    }
+
+    if volume != @retiring and load > @capacities[id] {
+      lines.push("{volume} is {size((load - @capacities[id]) * block)} above its allowance")
+    }
+  }
+
+  if @spread_in_60ths() * 100 > @tolerance * 60 {
+    points = (F64(@spread_in_60ths()) / 0.6).to_fixed(1)
+    lines.push("the volumes are {points} points apart, and the tolerance is {@tolerance}")
+  }
+
+  lines
+}
+
+fn Model.expect_verdict(self, outcome: CommandResult) {
+  printed = outcome.stdout.lines().filter_map(line => copy line.strip_prefix("Not reached: "))
+  expect printed.sorted() == @reasons().sorted()
+  expect outcome.exit_code == if @reasons().is_empty() { 0 } else { 1 }
+}
+
+// Makes the moves that a printed plan lists.
+fn Model.follow(edit self, plan: Str) {
+  for line in plan.lines() {
+    [_, name, _, _, from, "->", to, ..] = line.words().list() else continue
+    edit run = @runs.first_where(run => run.name == name) else panic("{name} isn't a run")
+    expect run.volume == from
+    run.volume = to
+  }
+}
+
+fn check_verdicts(take model: Model) {
+  scenarios.run(program.main, autostart: false, () => {
+    model.set_up()
+    changes = main_host().edit_disk(disk => disk.changes_tried)
+    planned = run_command("plan site.json")
+    expect main_host().edit_disk(disk => disk.changes_tried) == changes
+    model.follow(planned.stdout)
+    model.expect_verdict(planned)
+
+    // Nothing else changes the site, so apply has to end where the plan said.
+    applied = run_command("apply site.json")
+    for run in model.runs {
+      expect on_disk(() => io.real_path(at("links/{run.name}"))) == "/site/{run.volume}/{run.name}"
+    }
+
+    model.expect_verdict(applied)
+  })
+}
+
+test "plan and apply give each reason that the goal isn't met, and no other" (seed: Int)
+    with scenarios {
+  check_verdicts(draw(seed))
+}
+
+test "volumes that are exactly the tolerance apart are level" with scenarios {
+  (fuller, extra, verdict) = each(
+    (161, 0, ""),
+    (571, 0, ""),
+    (161, 1, "Not reached: the volumes are 2.1 points apart, and the tolerance is 2"),
+  )
+  scenarios.run(program.main, autostart: false, () => {
+    on_disk(() => {
+      fixtures.make_site()
+      add_run("a", "x", fuller + extra)
+      add_run("b", "y", fuller - 20)
+    })
+
+    configure([1000, 1000, 1], retiring: "c")
+    outcome = run_command("plan site.json")
+    expect outcome.stdout.lines().filter(line => line.starts_with("Not")).join("") == verdict
+    expect outcome.exit_code == extra
+  })
+}
+
+test shown_above {
+  2.5, 2.0         => "2.5"
+  2.04, 2.0        => "2.04"
+  2.000000001, 2.0 => "2.000000001"
+}
