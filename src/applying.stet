@@ -1,7 +1,7 @@
 // Carries out a plan one move at a time, and plans again when the volumes change under it.
 import io
 import tasks
-import ./layout { ByteCount, Layout, Move, Refusal, VolumeId }
+import ./layout { ByteCount, Layout, Move, Refusal, RunSize, VolumeId }
 import ./moving { InUse, OutOfSpace }
 import ./planner
 import ./report
@@ -104,7 +104,7 @@ fn look(site: Site, lessons: Lessons) -> Survey {
 
 // Makes moves until one is no longer possible. Returns how many it made.
 fn carry_out(site: Site, plan: [Intent], edit lessons: Lessons) -> Int {
-  claim before make_move(_, intent, _) {
+  claim before make_move(_, intent, _, _) {
     last recheck(_, _, checked) returned _ and checked.first() == intent
   }
 
@@ -112,8 +112,8 @@ fn carry_out(site: Site, plan: [Intent], edit lessons: Lessons) -> Int {
     route = "{site.config.volumes[intent.from].name} -> {site.config.volumes[intent.to].name}"
     {
       // A run isn't sent to a temporary stop for the sake of a move that can no longer follow.
-      recheck(site, lessons, plan[step..])
-      make_move(site, intent, edit lessons)
+      size = recheck(site, lessons, plan[step..])
+      make_move(site, intent, size, edit lessons)
     } catch Setback(setback) {
       blocked = "{setback.intent.run} can't go to {site.config.volumes[setback.intent.to].name}"
       io.write_stdout(report.labeled("Planning again", ["{blocked}: {setback.reason}"]))
@@ -126,8 +126,9 @@ fn carry_out(site: Site, plan: [Intent], edit lessons: Lessons) -> Int {
   plan.size
 }
 
-// Measures the volumes again, and fails unless these moves are still safe.
-fn recheck(site: Site, lessons: Lessons, plan: [Intent]) {
+// Measures the volumes again, and fails unless these moves are still safe. Returns the size that
+// the first one's run was found to have.
+fn recheck(site: Site, lessons: Lessons, plan: [Intent]) -> RunSize {
   var now = look(site, lessons).layout, ids = Map<Text, Size>()
   for id, run in now.runs { ids[run.name] = id }
   for intent in plan {
@@ -142,17 +143,20 @@ fn recheck(site: Site, lessons: Lessons, plan: [Intent]) {
 
     now.homes[run] = intent.to
   }
+
+  now.runs[ids[plan[0].run]].size
 }
 
-fn make_move(site: Site, intent: Intent, edit lessons: Lessons) {
+fn make_move(site: Site, intent: Intent, size: RunSize, edit lessons: Lessons) {
   var next_check = Clock.monotonic() + 1s
   moving.move_run(
     site,
     intent.run,
     intent.from,
     intent.to,
+    size,
     pause: () => keep_watch(site, lessons, intent, edit next_check),
-    confirm: () => recheck(site, lessons, [intent]),
+    confirm: () => { _ = recheck(site, lessons, [intent]) },
   ) catch e {
     // Even after a signal, half a copy shouldn't be left on a volume that's nearly full.
     tasks.uncanceled(forever, () => moving.tidy(site))
@@ -179,7 +183,7 @@ fn keep_watch(site: Site, lessons: Lessons, intent: Intent, edit next_check: Mon
 
   began = Clock.monotonic()
   if began < next_check { return }
-  recheck(site, lessons, [intent])
+  _ = recheck(site, lessons, [intent])
 
   // This keeps surveys to about a tenth of the time.
   next_check = Clock.monotonic() + max((Clock.monotonic() - began) * 10, 1s)

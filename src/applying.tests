@@ -2,10 +2,35 @@
 import random
 import sim
 import system { FakeDisk, FakeStdout }
-import ./config { Capacity, Config }
+import ./config { Capacity, Config, VolumeConfig }
 import ./fixtures { at, block, config_with, contents_of, link, make_site, volume_names }
 
-with Fs, Disk, FileInfo, FileControl = FakeDisk.new(), Stdout = FakeStdout.new()
+// A file that a model has written. It can be read at `path`, it took `bytes` of the volume, and the
+// program had `printed` that much by then.
+data Arrival { volume: Text, path: Text, bytes: Int, printed: Int }
+
+const new_output = List.filled(2 * block, u8(1))
+const late_path = "links/late/late.data"
+
+fn Arrival.is_late_run(self) -> Bool { @path == late_path }
+
+shared type Arrivals { all: List<Arrival> = [] }
+
+port Output {
+  note(take arrival: Arrival)
+}
+
+Arrivals is Output {
+  fn note(edit self, take arrival: Arrival) { @all.push(arrival) }
+}
+
+fn arrivals_on(volume: Str) -> List<Arrival> {
+  Output.all.filter(arrival => arrival.volume == volume)
+}
+
+with Fs, Disk, FileInfo, FileControl = FakeDisk.new(),
+  Stdout = FakeStdout.new(),
+  Output = Arrivals {}
 
 // A run's file is named after it, so that even an empty copy under a hidden name can be recognized.
 data Sample { config: Config, contents: Map<Text, List<u8>> = Map() }
@@ -33,7 +58,7 @@ fn sample(seed: Int) -> Sample {
   }
 
   made.config.volumes[0].retiring = rng.below(3) == 0
-  made.config.apart = [["r0", "r1"]]
+  made.config.apart = [["r0", "r1"], ["r3", "late"]]
   made.config.pinned = ["r2"]
   made
 }
@@ -60,15 +85,41 @@ fn runs_in(folder: Str) -> Set<Text> {
   runs
 }
 
-// The rules of NOTES.md, judged by the files alone. `at_start` has what each volume held when this
-// apply began.
-fn Sample.is_respected(self, at_start: [Set<Text>]) -> Bool {
+// What was so when an apply began: each volume's runs, and how much had been printed.
+data Start { held: List<Set<Text>>, printed: Int }
+
+// Output may itself overfill a volume or join a partner, even under a copy that has begun. But the
+// program has to measure again between printing a line and beginning a copy.
+fn is_copy_allowed(volume: VolumeConfig, start: Start) -> Bool {
+  incoming = "{volume.name}/{moving.incoming}"
+
+  // Until there's a plan, any copy is one that an earlier apply left.
+  if not Fs.is_folder("/site/{incoming}") or not Stdout.out[start.printed..].contains("Plan:") {
+    return true
+  }
+
+  unseen = arrivals_on(volume.name).filter(arrival => arrival.printed == Stdout.out.size)
+  (copied, held) = (runs_in(incoming), runs_in(volume.name))
+  joins_partner = (copied.has("r3") and held.has("late")) or (copied.has("late") and held.has("r3"))
+  if joins_partner and not unseen.any(arrival => arrival.is_late_run()) { return false }
+  load_of(volume.name) - unseen.sum(arrival => arrival.bytes) <= volume.capacity.bytes
+}
+
+// The rules of NOTES.md, judged by the files alone.
+fn Sample.is_respected(self, start: Start) -> Bool {
   for id, volume in @config.volumes {
-    held = runs_in(volume.name)
-    if load_of(volume.name) > volume.capacity.bytes { return false }
+    (held, arrivals) = (runs_in(volume.name), arrivals_on(volume.name))
+    if load_of(volume.name) - arrivals.sum(arrival => arrival.bytes) > volume.capacity.bytes {
+      return false
+    }
+
+    if not is_copy_allowed(volume, start) { return false }
     if held.has("r0") and held.has("r1") { return false }
-    if held.has("r2") != at_start[id].has("r2") { return false }
-    if volume.retiring and not at_start[id].has_all(held) { return false }
+    if held.has("r2") != start.held[id].has("r2") { return false }
+
+    var own = copy start.held[id]
+    if arrivals.any(arrival => arrival.is_late_run()) { own.add("late") }
+    if volume.retiring and not own.has_all(held) { return false }
   }
 
   @contents.all((run, whole) => {
@@ -77,15 +128,18 @@ fn Sample.is_respected(self, at_start: [Set<Text>]) -> Bool {
 }
 
 fn Sample.watch<R>(self, work: fn() -> R) -> R {
-  at_start = volume_names.map(volume => runs_in(volume))
-  always(() => @is_respected(at_start), work)
+  start = Start { held: volume_names.map(volume => runs_in(volume)), printed: Stdout.out.size }
+  always(() => @is_respected(start), work)
 }
 
 // A watch can't follow a link, so this is tried at each interruption, and after each apply.
 fn Sample.expect_links_whole(self) {
-  for run, whole in @contents {
-    expect (io.read(at("links/{run}/{run}.data")) catch _ { [] }) == whole
-  }
+  for run, whole in @contents { expect contents_at("links/{run}/{run}.data") == whole }
+  for arrival in copy Output.all { expect contents_at(arrival.path) == new_output }
+}
+
+fn contents_at(path: Str) -> List<u8>? {
+  io.read(at(path)) catch _ { none }
 }
 
 // Returns whether it ran to its end, with or without meeting the goal.
@@ -96,7 +150,8 @@ fn try_apply(config: Config) -> Bool {
 
 fn check_apply(made: Sample) {
   expect made.watch(() => try_apply(made.config))
-  expect fixtures.listing().split(' ').count() == made.contents.size
+  new_folders = Output.all.count(arrival => arrival.bytes > new_output.size)
+  expect fixtures.listing().split(' ').count() == made.contents.size + new_folders
   made.expect_links_whole()
 }
 
@@ -116,46 +171,110 @@ test "plans that undo each other are noticed" {
   expect Stdout.out.contains("Stopping, because the plans are going around in a circle.")
 }
 
-type Fault = kill | power_cut | failed_change | failed_call | full_disk
+// What may happen in the middle of an apply.
+type Event =
+  | kill
+  | power_cut(seed: Int)
+  | failed_change
+  | failed_call
+  | full_disk
+  | new_folder(volume: Text)
+  | late_run(volume: Text)  // It must stay apart from r3.
+  | growth(run: Text)
 
-// Runs an apply, in which `fault` strikes just before that file operation, if it gets so far.
-fn apply_with_fault(made: Sample, operation: Int, fault: Fault, seed: Int) {
+fn draw_event(edit rng: random.Rng) -> Event {
+  volume = volume_names[rng.below(3)]
+  match rng.below(10) {
+    0 => :kill
+    1 => :power_cut(rng.below(9))
+    2 => :failed_change
+    3 => :failed_call
+    4 => :full_disk
+    5 | 6 => :new_folder(volume)
+    7 => :late_run(volume)
+    else => :growth("r{rng.below(6)}")
+  }
+}
+
+fn Event.happen(self, process: Int) {
+  name = "output-{Output.all.size}"
+  match self {
+    :kill => sim.kill(process)
+    :power_cut(seed) => {
+      sim.kill(process)
+      Disk.restart(seed)
+    }
+    :failed_change => Fs.failing_changes = [0]
+    :failed_call => Fs.failing_calls = [0]
+    :full_disk => Fs.free_bytes = 0
+    :new_folder(volume) => write_output(volume, name, "out", "{volume}/{name}/out")
+    :late_run(volume) => if not Output.all.any(arrival => arrival.is_late_run()) {
+      write_output(volume, "late", "late.data", late_path)
+      link("/site/{volume}/late", "links/late")
+      io.sync(at("links"))
+    }
+    :growth(run) => {
+      volume = io.real_path(at("links/{run}")).split('/').get(2) else panic("it's on a volume")
+      write_output(volume, run, name, "links/{run}/{name}")
+    }
+  }
+}
+
+fn write_output(volume: Str, folder: Str, file: Str, path: Str) {
+  bytes = new_output.size + if Fs.is_folder("/site/{volume}/{folder}") { 0 } else { block }
+  Output.note(Arrival { volume, path, bytes, printed: Stdout.out.size })
+  io.make_folders(at("{volume}/{folder}"))
+  io.save(at("{volume}/{folder}/{file}"), new_output)
+}
+
+// Runs an apply, with `event` just before that file operation. Returns whether it got so far.
+fn apply_with_event(made: Sample, operation: Int, event: Event) -> Bool {
   free_bytes = Fs.free_bytes
-  _ = made.watch(() => {
+  (exit_code, paused) = made.watch(() => {
     sim.pause_at_file_operation(
       operation,
       1m,
       () => sim.process(() => if try_apply(made.config) { 0 } else { 3 }),
-      caller => {
+      process => {
         made.expect_links_whole()
-        match fault {
-          :kill => sim.kill(caller)
-          :power_cut => {
-            sim.kill(caller)
-            Disk.restart(seed)
-          }
-          :failed_change => Fs.failing_changes = [0]
-          :failed_call => Fs.failing_calls = [0]
-          :full_disk => Fs.free_bytes = 0
-        }
+        event.happen(process) catch e { panic("the test couldn't use the disk: {e}") }
       },
     )
   })
 
+  if event is :new_folder(_) | :late_run(_) | :growth(_) { expect exit_code == 0 }
   Fs.failing_changes = []
   Fs.failing_calls = []
   Fs.free_bytes = free_bytes
   made.expect_links_whole()
+  paused is not none
 }
 
 // Each apply is told to empty a volume, or none, so that it has work beside the last one's remains.
-test "the rules hold through faults and restarts" (seed: Int) {
+test "the rules hold through faults, restarts and new output" (seed: Int) {
+  set_time_limit(120s)
   var made = sample(seed), rng = random.new(seed)
-  for _ in 0..4 {
+  for _ in 0..5 {
     retiring = rng.below(4)
     for id in 0..3 { made.config.volumes[id].retiring = id == retiring }
-    apply_with_fault(made, 1 + rng.below(900), Fault.all[rng.below(Fault.all.size)], rng.below(9))
+    _ = apply_with_event(made, 1 + rng.below(900), draw_event(edit rng))
   }
 
   check_apply(made)
+}
+
+// Run r3 has to leave a, and only just fits on b.
+test "the rules hold whenever new output arrives during a move" {
+  make_site()
+  var made = Sample { config: Config { ..config_with(5), apart: [["r3", "late"]] } }
+  made.add_run("a", "r3", 4)
+  made.config.volumes[0].retiring = true
+  event = each(Event.growth("r3"), Event.new_folder("b"), Event.late_run("b"))
+  if event is :late_run(_) {
+    made.config.volumes[1].capacity = Capacity { bytes: 20 * block }
+  }
+
+  operation = each(1..=400)
+  was_reached = apply_with_event(made, operation, event)
+  if operation == 400 { expect not was_reached }  // So no moment was left out.
 }

@@ -53,13 +53,15 @@ Trouble is Shown {
   }
 }
 
-// If this fails, call `tidy`. It calls `pause` often while it copies, and `confirm` once it has a
-// verified copy. Either may fail, to call the move off.
+// If this fails, call `tidy`. `room` is how many bytes are known to fit on the new volume. It calls
+// `pause` often while it copies, and `confirm` once it has a verified copy. Either may fail, to
+// call the move off.
 pub fn move_run<E>(
   site: Site,
   run: Str,
   from: VolumeId,
   to: VolumeId,
+  room: Int,
   pause: fn() fails E | io.Error | TooLarge,
   confirm: fn() fails E | io.Error | TooLarge,
 ) {
@@ -78,7 +80,7 @@ pub fn move_run<E>(
   (old_home, new_home) = (site.volumes[from].folder, site.volumes[to].folder)
   tree = trees.scan(old_home, run) else fail InUse {}
   original = Replica { volume: site.config.volumes[from].name, fingerprint: tree.fingerprint() }
-  if has_writer(old_home, run, tree) { fail InUse {} }
+  if tree.size() > room or has_writer(old_home, run, tree) { fail InUse {} }
 
   copied = {
     source = old_home.subfolder(run)

@@ -1,5 +1,5 @@
 import system { FakeDisk }
-import ./fixtures { add_run, at, config_with, is_whole, link, listing, make_site }
+import ./fixtures { add_run, at, block, config_with, is_whole, link, listing, make_site }
 
 with Fs, Disk, FileInfo, FileControl = FakeDisk.new()
 
@@ -14,7 +14,7 @@ fn sample() -> Site {
 }
 
 fn move_x(opened: Site) {
-  move_run(opened, "x", 0, 1, () => {}, () => {})
+  move_run(opened, "x", 0, 1, 3 * block, () => {}, () => {})
 }
 
 test "a move leaves one copy, and the link leads to it" {
@@ -51,6 +51,13 @@ test "a run isn't moved while it's open for writing" {
   expect listing() == "a/x"
 }
 
+test "a run that has outgrown its room isn't copied" {
+  opened = sample()
+  io.save(at("a/x/more"), "output")
+  expect move_x(opened) fails InUse {}
+  expect listing() == "a/x"
+}
+
 test "a run that changes while it's copied isn't moved" {
   opened = sample()
   is_removal = each(false, true)
@@ -61,6 +68,7 @@ test "a run that changes while it's copied isn't moved" {
     "x",
     0,
     1,
+    3 * block,
     () => {
       if pauses == change {
         if is_removal { io.remove(at("a/x/data")) } else { io.save(at("a/x/new"), "") }
@@ -81,6 +89,7 @@ test "a link that someone has repointed is left alone, and so are both copies" {
     "x",
     0,
     1,
+    3 * block,
     () => {},
     () => {
       io.remove(at("links/x"))
