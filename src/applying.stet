@@ -1,7 +1,9 @@
 // Carries out a plan one move at a time, and plans again when the volumes change under it.
 import io
 import tasks
-import ./layout { ByteCount, Layout, Move, Refusal, RunSize, VolumeId }
+import ./copying
+import ./intents { Intent, Setback, is_permitted }
+import ./layout { ByteCount, Layout, RunSize, VolumeId }
 import ./moving { InUse, OutOfSpace }
 import ./planner
 import ./report
@@ -13,12 +15,6 @@ pub data AlreadyRunning {}
 AlreadyRunning is Shown {
   fn text(self) -> LogLine { "another rebalance is at work on these volumes" }
 }
-
-// A move that still makes sense after another survey, in which the runs may have other numbers.
-data Intent { run: Text, from: VolumeId, to: VolumeId }
-
-// A move can't be made after all.
-data Setback { intent: Intent, reason: Text }
 
 // What failed moves have shown that a survey doesn't. Without it, the next plan would repeat them.
 data Lessons {
@@ -37,7 +33,7 @@ pub fn apply(site: Site) -> Bool {
   var moves = planner.plan(found.layout, site.config.tolerance_percent)
   io.write_stdout(report.notes(found) + report.plan(found.layout, moves))
   while not moves.is_empty() {
-    moves_made = carry_out(site, intents(found.layout, moves), edit lessons)
+    moves_made = carry_out(site, intents.named(found.layout, moves), edit lessons)
     found = look(site, lessons)
 
     // If a removed copy frees no space, as under a snapshot, each plan may undo the one before.
@@ -75,26 +71,22 @@ fn placement(layout: Layout) -> Map<Text, VolumeId> {
   homes
 }
 
-fn intents(start: Layout, moves: [Move]) -> List<Intent> {
-  var homes = copy start.homes, named = List<Intent>()
-  for move in moves {
-    named.push(Intent { run: start.runs[move.run].name, from: homes[move.run], to: move.to })
-    homes[move.run] = move.to
+fn look(site: Site, lessons: Lessons) -> Survey { lessons.applied_to(survey.take_survey(site)) }
+
+fn Lessons.applied_to(self, take found: Survey) -> Survey {
+  // Lessons only forbid. They never permit a move that the measurements don't.
+  claim every intent: Intent, size: Int {
+    if is_permitted(result.layout, intent, size) { is_permitted(old found.layout, intent, size) }
   }
 
-  named
-}
-
-fn look(site: Site, lessons: Lessons) -> Survey {
-  var found = survey.take_survey(site)
   for edit run in found.layout.runs {
-    if lessons.in_use.has(run.name) {
+    if @in_use.has(run.name) {
       run.is_pinned = true
       found.stays[run.name] = :in_use
     }
   }
 
-  for id, ceiling in lessons.ceilings {
+  for id, ceiling in @ceilings {
     edit volume = found.layout.volumes[id]
     if ceiling < volume.allowance { volume.allowance = ByteCount(ceiling) }
   }
@@ -106,6 +98,13 @@ fn look(site: Site, lessons: Lessons) -> Survey {
 fn carry_out(site: Site, plan: [Intent], edit lessons: Lessons) -> Int {
   claim before make_move(_, intent, _, _) {
     last recheck(_, _, checked) returned _ and checked.first() == intent
+  }
+
+  // Each move is safe on the latest survey, and that was taken after the move before it.
+  claim before moving.move_run(_, run, from, to, room, _, _) {
+    (after moving.move_run returned _ { survey.take_survey returned _ })
+      and last survey.take_survey returned found
+      and is_permitted(found.layout, Intent { run, from, to }, room)
   }
 
   for step, intent in plan {
@@ -129,25 +128,25 @@ fn carry_out(site: Site, plan: [Intent], edit lessons: Lessons) -> Int {
 // Measures the volumes again, and fails unless these moves are still safe. Returns the size that
 // the first one's run was found to have.
 fn recheck(site: Site, lessons: Lessons, plan: [Intent]) -> RunSize {
-  var now = look(site, lessons).layout, ids = Map<Text, Size>()
-  for id, run in now.runs { ids[run.name] = id }
-  for intent in plan {
-    run = ids.get(intent.run) else fail Setback { intent, reason: Refusal.unknown.text }
-    if now.homes[run] != intent.from {
-      fail Setback { intent, reason: "something else has moved it" }
-    }
-
-    if now.refusal(Move { run, to: intent.to }) is some(refusal) {
-      fail Setback { intent, reason: refusal.text }
-    }
-
-    now.homes[run] = intent.to
+  require not plan.is_empty()
+  claim if succeeds {
+    last survey.take_survey returned found and is_permitted(found.layout, plan[0], result)
   }
 
-  now.runs[ids[plan[0].run]].size
+  now = look(site, lessons).layout
+  moves = intents.check(now, plan)
+  now.runs[moves[0].run].size
 }
 
 fn make_move(site: Site, intent: Intent, size: RunSize, edit lessons: Lessons) {
+  // A copy is only put on record, and so published, if the move is still safe on a survey that was
+  // taken after the copy had been verified.
+  claim before moving.save_record(_, _) {
+    (after copying.verify returned _ { survey.take_survey returned _ })
+      and last survey.take_survey returned found
+      and any size_now: Int { is_permitted(found.layout, intent, size_now) }
+  }
+
   var next_check = Clock.monotonic() + 1s
   moving.move_run(
     site,

@@ -65,6 +65,9 @@ pub fn move_run<E>(
   pause: fn() fails E | io.Error | TooLarge,
   confirm: fn() fails E | io.Error | TooLarge,
 ) {
+  // No more is copied than there's room for.
+  claim before copying.copy_tree(_, listed, _, _, _) { listed.fits_in(room) }
+
   // The link isn't touched until a copy has been made durable and verified, and is on record.
   claim before switch_link(_, _, _, _) {
     copying.copy_tree returned _ and copying.verify returned _ and save_record returned _
@@ -80,7 +83,7 @@ pub fn move_run<E>(
   (old_home, new_home) = (site.volumes[from].folder, site.volumes[to].folder)
   tree = trees.scan(old_home, run) else fail InUse {}
   original = Replica { volume: site.config.volumes[from].name, fingerprint: tree.fingerprint() }
-  if tree.size() > room or has_writer(old_home, run, tree) { fail InUse {} }
+  if not tree.fits_in(room) or has_writer(old_home, run, tree) { fail InUse {} }
 
   copied = {
     source = old_home.subfolder(run)

@@ -89,6 +89,10 @@ pub fn Tree.size(self) -> ByteCount {
   total
 }
 
+pub fn Tree.fits_in(self, room: Int) -> Bool {
+  (@size() catch _ { return false }) <= room
+}
+
 pub fn add(total: ByteCount, more: ByteCount) -> ByteCount {
   ByteCount.of(total + more) else fail TooLarge {}
 }
