@@ -271,6 +271,22 @@ test "the link never goes back to an old copy that someone is removing" with sce
   })
 }
 
+test "an operator who points the link back at the old copy loses neither" with scenarios {
+  with_site(() => {
+    set_up_retirement()
+    (result, is_repointed) = apply_with_change(() => {
+      if io.real_path(at("links/x")) != "/site/b/x" or not io.exists(at("a/x")) { return false }
+      io.remove(at("links/x"))
+      fixtures.link("/site/a/x", "links/x")
+      true
+    }) else return
+
+    expect on_disk(() => is_whole("x", 4) catch _ { false })
+    expect (result.exit_code, on_disk(listing))
+      == if is_repointed { (1, "a/x c/scratch") } else { (0, "b/x c/scratch") }
+  })
+}
+
 test "a signal at any moment leaves one copy, and nothing to tidy" with scenarios {
   with_site(() => {
     set_up_retirement()

@@ -77,7 +77,8 @@ pub fn move_run<E>(
   claim before discard(_, _) {
     last switch_link(_, _, _, target) returned _
       and target == to
-      and last set_spare_aside returned true
+      and last set_spare_aside returned some(spare)
+      and spare == from
   }
 
   (old_home, new_home) = (site.volumes[from].folder, site.volumes[to].folder)
@@ -112,7 +113,7 @@ pub fn move_run<E>(
   }
 
   switch_link(site, run, from, to)
-  if set_spare_aside(site, record) {
+  if set_spare_aside(site, record) == from {
     site.links.folder.remove(record_name)
     return discard(old_home, outgoing)
   }
@@ -181,7 +182,7 @@ pub fn tidy(site: Site) {
 
   var trouble: Trouble? = none
   if read_record(site) is some(record) {
-    if not set_spare_aside(site, record) { trouble = :two_copies(record) }
+    if set_spare_aside(site, record) is none { trouble = :two_copies(record) }
     site.links.folder.remove(record_name)
   }
 
@@ -217,10 +218,11 @@ fn volume_of(site: Site, copied: Replica) -> VolumeId {
     else fail Trouble.unknown_volume(copied.volume)
 }
 
-// Hides the copy that the link doesn't lead to. Returns false if it's there, but has to be kept.
-fn set_spare_aside(site: Site, record: Record) -> Bool {
+// Hides the copy that the link doesn't lead to. Returns that copy's volume, or none if it's there
+// but has to be kept.
+fn set_spare_aside(site: Site, record: Record) -> VolumeId? {
   // A copy is left hidden only if it was found unchanged under its hidden name.
-  claim if succeeds and result and is_untouched called {
+  claim if succeeds and result is not none and is_untouched called {
     last is_untouched(_, name, _) returned true and name == outgoing
   }
 
@@ -234,19 +236,30 @@ fn set_spare_aside(site: Site, record: Record) -> Bool {
   }
 
   linked = routes.public_copy(site, run)
-  (spare, expected) = if linked == to { (from, record.original) } else { (to, record.duplicate) }
+  (kept, spare, expected) = if linked == to {
+    (to, from, record.original)
+  } else {
+    (from, to, record.duplicate)
+  }
+
   folder = site.volumes[spare].folder
-  if not folder.exists(run) { return true }
-  if linked != from and linked != to { return false }
+  if not folder.exists(run) { return spare }
+  if linked != kept { return none }
+
+  // The wait may be long, and someone may point the link back meanwhile.
   _ = tasks.uncanceled(forever, () => tasks.sleep(Duration.from_seconds(site.config.grace_seconds)))
-  kept = site.volumes[if spare == from { to } else { from }].folder
-  if kept.stat(run)?.kind != :folder or not is_untouched(folder, run, expected) { return false }
+  if not is_untouched(folder, run, expected) or not is_published(site, kept, run) { return none }
 
   // Once it's renamed, nobody new can find it, so the check after that misses nothing.
   folder.rename_new(run, outgoing)
-  if is_untouched(folder, outgoing, expected) { return true }
+  if is_untouched(folder, outgoing, expected) and is_published(site, kept, run) { return spare }
   folder.rename_new(outgoing, run)
-  false
+  none
+}
+
+// Whether the run's link leads to a folder on that volume.
+fn is_published(site: Site, volume: VolumeId, run: Str) -> Bool {
+  site.volumes[volume].folder.stat(run)?.kind == :folder and routes.public_copy(site, run) == volume
 }
 
 fn discard(volume: io.Folder, name: Str) {
