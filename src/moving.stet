@@ -79,6 +79,7 @@ pub fn move_run<E>(
       and target == to
       and last set_spare_aside returned some(spare)
       and spare == from
+      and remove_record returned _
   }
 
   (old_home, new_home) = (site.volumes[from].folder, site.volumes[to].folder)
@@ -93,7 +94,7 @@ pub fn move_run<E>(
     copying.verify(source, tree, new_home, incoming, pause)
   } catch e {
     // A change to the run can show up as nearly any failure.
-    if not is_untouched(old_home, run, original) { fail InUse {} }
+    if not is_untouched(site, from, run, original) { fail InUse {} }
     if e is io.Error(io.Error { reason: :full, .. }) {
       fail OutOfSpace {
         fitted: min(trees.scan(new_home, incoming)?.size() else 0, tree.size() - 1),
@@ -108,18 +109,18 @@ pub fn move_run<E>(
   record = Record { run, original, duplicate }
   save_record(site.links.folder, record)
   new_home.rename_new(incoming, run)
-  if not is_untouched(new_home, run, duplicate) or not is_untouched(old_home, run, original) {
+  if not is_untouched(site, to, run, duplicate) or not is_untouched(site, from, run, original) {
     fail InUse {}
   }
 
   switch_link(site, run, from, to)
   if set_spare_aside(site, record) == from {
-    site.links.folder.remove(record_name)
+    remove_record(site)
     return discard(old_home, outgoing)
   }
 
   // A writer had already found the old copy, which makes that the complete one.
-  if has_lost_nothing(old_home, run, tree) and is_untouched(new_home, run, duplicate) {
+  if has_lost_nothing(old_home, run, tree) and is_untouched(site, to, run, duplicate) {
     switch_link(site, run, to, from)
   }
 
@@ -142,9 +143,10 @@ fn has_writer(volume: io.Folder, name: Str, tree: Tree) -> Bool {
   false
 }
 
-fn is_untouched(volume: io.Folder, name: Str, expected: Replica) -> Bool {
-  tree = trees.scan(volume, name) else return false
-  tree.fingerprint() == expected.fingerprint and not has_writer(volume, name, tree)
+fn is_untouched(site: Site, volume: VolumeId, name: Str, expected: Replica) -> Bool {
+  folder = site.volumes[volume].folder
+  tree = trees.scan(folder, name) else return false
+  tree.fingerprint() == expected.fingerprint and not has_writer(folder, name, tree)
 }
 
 fn switch_link(site: Site, run: Str, from: VolumeId, to: VolumeId) {
@@ -176,6 +178,16 @@ pub fn has_unfinished_move(site: Site) -> Bool { site.links.folder.exists(record
 
 // Finishes a move whose link was switched, undoes any other, and removes the program's leftovers.
 pub fn tidy(site: Site) {
+  // The record is all that protects a hidden copy, so it stays until that copy has been judged.
+  claim before remove_record(_) {
+    last read_record returned some(saved)
+      and last set_spare_aside(_, judged) returned _
+      and judged == saved
+  }
+
+  // Nothing is removed from a volume while there's a record, or one that can't be read.
+  claim before discard(_, _) { last read_record returned none or remove_record returned _ }
+
   // What a killed run left may not be durable yet, and a power cut mustn't take it back later.
   site.links.folder.sync()
   for volume in site.volumes { volume.folder.sync() }
@@ -183,7 +195,7 @@ pub fn tidy(site: Site) {
   var trouble: Trouble? = none
   if read_record(site) is some(record) {
     if set_spare_aside(site, record) is none { trouble = :two_copies(record) }
-    site.links.folder.remove(record_name)
+    remove_record(site)
   }
 
   if site.links.folder.exists(draft) { site.links.folder.remove(draft) }
@@ -203,6 +215,8 @@ fn save_record(links: io.Folder, record: Record) {
   links.rename(draft, record_name)
 }
 
+fn remove_record(site: Site) { site.links.folder.remove(record_name) }
+
 fn read_record(site: Site) -> Record? {
   saved = site.links.folder.read(record_name) catch io.Error { reason: :missing, .. } {
     return none
@@ -221,19 +235,34 @@ fn volume_of(site: Site, copied: Replica) -> VolumeId {
 // Hides the copy that the link doesn't lead to. Returns that copy's volume, or none if it's there
 // but has to be kept.
 fn set_spare_aside(site: Site, record: Record) -> VolumeId? {
-  // A copy is left hidden only if it was found unchanged under its hidden name.
-  claim if succeeds and result is not none and is_untouched called {
-    last is_untouched(_, name, _) returned true and name == outgoing
+  // A copy is only hidden if it's as the record describes it, and the link leads to another.
+  claim before hide(_, volume, run) { run == record.run and is_spare(site, record, volume, run) }
+
+  // It's only left hidden if that was still so afterward.
+  claim if succeeds {
+    after hide(_, volume, _) returned _ {
+      if result is none {
+        unhide(_, volume, record.run) returned _
+      } else {
+        result == volume and is_spare(site, record, volume, outgoing)
+      }
+    }
+  }
+
+  // A copy that was hidden before a crash gets its name back, and is judged again.
+  claim if succeeds {
+    after volume_of returned volume { unhide(_, volume, record.run) returned _ }
   }
 
   run = record.run
   (from, to) = (volume_of(site, record.original), volume_of(site, record.duplicate))
+  if from == to {
+    fail Trouble.bad_record(site.links.folder.name_of(record_name))
+  }
 
   // While there's a record, a hidden copy hasn't passed its last check.
-  for id in [from, to] {
-    folder = site.volumes[id].folder
-    if folder.exists(outgoing) { folder.rename_new(outgoing, run) }
-  }
+  unhide(site, from, run)
+  unhide(site, to, run)
 
   linked = routes.public_copy(site, run)
   (kept, spare, expected) = if linked == to {
@@ -242,19 +271,44 @@ fn set_spare_aside(site: Site, record: Record) -> VolumeId? {
     (from, to, record.duplicate)
   }
 
-  folder = site.volumes[spare].folder
-  if not folder.exists(run) { return spare }
+  if not site.volumes[spare].folder.exists(run) { return spare }
   if linked != kept { return none }
 
   // The wait may be long, and someone may point the link back meanwhile.
   _ = tasks.uncanceled(forever, () => tasks.sleep(Duration.from_seconds(site.config.grace_seconds)))
-  if not is_untouched(folder, run, expected) or not is_published(site, kept, run) { return none }
+  if not is_untouched(site, spare, run, expected) or not is_published(site, kept, run) {
+    return none
+  }
 
   // Once it's renamed, nobody new can find it, so the check after that misses nothing.
-  folder.rename_new(run, outgoing)
-  if is_untouched(folder, outgoing, expected) and is_published(site, kept, run) { return spare }
-  folder.rename_new(outgoing, run)
+  hide(site, spare, run)
+  if is_untouched(site, spare, outgoing, expected) and is_published(site, kept, run) {
+    return spare
+  }
+
+  unhide(site, spare, run)
   none
+}
+
+// Whether the latest checks found `name` on that volume to be the copy that the record has there,
+// unchanged, and found the run's link leading to a folder on another volume.
+spec fn is_spare(site: Site, record: Record, volume: VolumeId, name: Str) -> Bool {
+  last is_untouched(_, checked_volume, checked_name, expected) returned true
+    and (checked_volume, checked_name) == (volume, name)
+    and (expected == record.original or expected == record.duplicate)
+    and site.config.volumes.get(volume)?.name == expected.volume
+    and last is_published(_, kept, run) returned true
+    and run == record.run
+    and kept != volume
+}
+
+fn hide(site: Site, volume: VolumeId, run: Str) {
+  site.volumes[volume].folder.rename_new(run, outgoing)
+}
+
+fn unhide(site: Site, volume: VolumeId, run: Str) {
+  folder = site.volumes[volume].folder
+  if folder.exists(outgoing) { folder.rename_new(outgoing, run) }
 }
 
 // Whether the run's link leads to a folder on that volume.

@@ -139,3 +139,25 @@ test "nothing is removed on the word of a record that can't be used" {
   expect tidy(reopen()) fails Trouble.bad_record(_)
   expect listing() == "a/x b/x links/{record_name}"
 }
+
+test "a record that names one volume twice doesn't make the only copy a spare" {
+  opened = sample()
+  tree = trees.scan(opened.volumes[0].folder, "x") else panic("it was just made")
+  only = Replica { volume: "a", fingerprint: tree.fingerprint() }
+  save_record(opened.links.folder, Record { run: "x", original: only, duplicate: only })
+  expect tidy(opened) fails Trouble.bad_record(_)
+  expect is_whole("x", 3)
+}
+
+test "after a crash, a hidden copy is judged again before it's removed" {
+  opened = switched()
+  hide(opened, 0, "x")
+  if each(false, true) {
+    io.save(at("a/{outgoing}/late"), "output")
+    expect tidy(opened) fails Trouble.two_copies(_)
+    expect listing() == "a/x b/x" and io.exists(at("a/x/late"))
+  } else {
+    tidy(opened)
+    expect listing() == "b/x"
+  }
+}
