@@ -26,6 +26,21 @@ table Exit     | code: u8 {
   failed       | 3
 }
 
+// The claims on a move and on tidying cover all that changes the site, apart from its lock.
+claim never uses files except [
+  files.read,
+  site.open_to_edit,
+  applying.lock,
+  moving.move_run,
+  moving.tidy,
+]
+
+claim never uses moving.move_run except [applying.carry_out]
+
+// Nothing is ever removed unless it has one of the program's own hidden names.
+claim before io.Folder.remove(_, path, _) { path.starts_with(site.own_prefix) }
+claim before io.Folder.remove_tree(_, path, _) { path.starts_with(site.own_prefix) }
+
 fn load_config() -> Config {
   settings.load(() => {
     file = match cli.given<Command>() {

@@ -65,12 +65,39 @@ pub fn move_run<E>(
   pause: fn() fails E | io.Error | TooLarge,
   confirm: fn() fails E | io.Error | TooLarge,
 ) {
+  // It changes files only by these steps.
+  claim never uses files except [
+    files.read,
+    pause,
+    confirm,
+    io.Folder.sync_tree,
+    copying.copy_tree,
+    save_record,
+    publish,
+    switch_link,
+    set_spare_aside,
+    remove_record,
+    discard,
+  ]
+
   // No more is copied than there's room for.
   claim before copying.copy_tree(_, listed, _, _, _) { listed.fits_in(room) }
 
   // The link isn't touched until a copy has been made durable and verified, and is on record.
   claim before switch_link(_, _, _, _) {
     copying.copy_tree returned _ and copying.verify returned _ and save_record returned _
+  }
+
+  // The link is only switched once both copies have been found unchanged under the run's name, and
+  // only switched back to an original that has lost no file.
+  claim before switch_link(_, name, _, target) {
+    name == run
+      and is_untouched(_, to, run, _) returned true
+      and if target == to {
+        is_untouched(_, from, run, _) returned true
+      } else {
+        target == from and last has_lost_nothing returned true
+      }
   }
 
   // The original isn't removed until the link has been switched, and it has passed its last check.
@@ -108,7 +135,7 @@ pub fn move_run<E>(
   duplicate = Replica { volume: site.config.volumes[to].name, fingerprint: copied.fingerprint() }
   record = Record { run, original, duplicate }
   save_record(site.links.folder, record)
-  new_home.rename_new(incoming, run)
+  publish(new_home, run)
   if not is_untouched(site, to, run, duplicate) or not is_untouched(site, from, run, original) {
     fail InUse {}
   }
@@ -126,6 +153,8 @@ pub fn move_run<E>(
 
   fail InUse {}
 }
+
+fn publish(volume: io.Folder, run: Str) { volume.rename_new(incoming, run) }
 
 fn has_lost_nothing(volume: io.Folder, name: Str, earlier: Tree) -> Bool {
   now = trees.scan(volume, name) else return false
@@ -178,6 +207,14 @@ pub fn has_unfinished_move(site: Site) -> Bool { site.links.folder.exists(record
 
 // Finishes a move whose link was switched, undoes any other, and removes the program's leftovers.
 pub fn tidy(site: Site) {
+  claim never uses files except [
+    files.read,
+    io.Folder.sync,
+    io.Folder.remove,
+    set_spare_aside,
+    discard,
+  ]
+
   // The record is all that protects a hidden copy, so it stays until that copy has been judged.
   claim before remove_record(_) {
     last read_record returned some(saved)
@@ -235,6 +272,8 @@ fn volume_of(site: Site, copied: Replica) -> VolumeId {
 // Hides the copy that the link doesn't lead to. Returns that copy's volume, or none if it's there
 // but has to be kept.
 fn set_spare_aside(site: Site, record: Record) -> VolumeId? {
+  claim never uses files except [files.read, hide, unhide]
+
   // A copy is only hidden if it's as the record describes it, and the link leads to another.
   claim before hide(_, volume, run) { run == record.run and is_spare(site, record, volume, run) }
 
