@@ -26,7 +26,7 @@ SPEC.md leaves these open. Each has the answer that the program gives today.
 - A size is the files' lengths in whole blocks of 4 KiB, plus a block for each folder and link. Holes
   count, since a copy fills them in. A file with several names in one run counts once.
 - Whatever else is on a volume counts toward its load, and never moves. A retiring volume that still
-  holds any isn't empty. `lost+found` is ignored.
+  holds any, even an empty file, isn't empty. `lost+found` is ignored.
 - A folder with no link keeps the run of that name, and that run's partners, off its volume.
 - A run stays where it is if it holds a mount, a pipe, a socket, a device or a relative link that leads
   out of it. It also stays if a link on a volume or among the links leads into it without going
@@ -50,4 +50,4 @@ SPEC.md leaves these open. Each has the answer that the program gives today.
   `apply` stops if its plans lead back to where the runs have already been.
 - A new link holds the volume's path as the config spells it.
 - Names that begin with `.rebalance-`, among the links or at the top of a volume, are the program's.
-  Only the lock file outlasts an `apply`.
+  Of those that it makes, only the lock file outlasts an `apply`. Any other counts toward the load.

@@ -20,7 +20,7 @@ import ./trees { TooLarge, Tree }
 
 // At the top of a volume.
 pub const incoming = own_prefix + "incoming"
-const outgoing = own_prefix + "outgoing"
+pub const outgoing = own_prefix + "outgoing"
 
 // In the folder of links.
 const record_name = own_prefix + "move"

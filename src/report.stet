@@ -64,7 +64,7 @@ pub fn shortfalls(found: Survey, end: Layout, tolerance: Tolerance) -> List<Text
   }
 
   for id, volume in end.volumes {
-    if volume.is_retiring and volume.other_bytes > 0 {
+    if volume.is_retiring and found.unlinked.any(spot => spot.volume == id) {
       lines.push(
         "{volume.name} is retiring, and holds {size(volume.other_bytes)} that no run's link leads to"
       )

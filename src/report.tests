@@ -171,3 +171,14 @@ test shown_above {
   2.04, 2.0        => "2.04"
   2.000000001, 2.0 => "2.000000001"
 }
+
+test "a retiring volume that holds only an empty file isn't empty" with scenarios {
+  scenarios.run(program.main, autostart: false, () => {
+    on_disk(fixtures.make_site)
+    scenarios.write_file("/site/a/marker", "")
+    configure([10, 10, 10], retiring: "a")
+    outcome = run_command(each("plan site.json", "apply site.json"))
+    expect outcome.exit_code == 1
+    expect outcome.stdout.ends_with("a is retiring, and holds 0 B that no run's link leads to\n")
+  })
+}

@@ -71,9 +71,11 @@ fn link_target(path: Str) -> Text? {
   }
 }
 
-// The run's copy that its public link leads to, if the link is there and leads to a volume.
-pub fn public_copy(site: Site, run: Str) -> VolumeId? {
-  target = try link_target("{site.links.real_path}/{run}")
-  end = try follow(site, site.links.real_path, target).end
-  if end.name == run { end.volume } else { none }
+// The way that the run's public link takes, if it's there and leads to that name on a volume.
+pub fn public_route(site: Site, run: Str) -> Route? {
+  route = follow(site, site.links.real_path, try link_target("{site.links.real_path}/{run}"))
+  if route.end?.name == run { route } else { none }
 }
+
+// The volume that the run's public link leads to.
+pub fn public_copy(site: Site, run: Str) -> VolumeId? { public_route(site, run)?.end?.volume }

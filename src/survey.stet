@@ -2,6 +2,7 @@
 import io
 import system
 import ./layout { ByteCount, Layout, Run, RunSize, Volume, VolumeId }
+import ./moving
 import ./routes { Spot }
 import ./site { Root, Site, own_prefix }
 import ./trees { Entry, Tree }
@@ -20,6 +21,7 @@ pub table Stay    | text: Str {
 pub data Survey {
   layout: Layout,
   stays: Map<Text, Stay>,  // by the name of the run
+  unlinked: List<Spot>,    // what the volumes hold apart from runs
   warnings: List<Text>,
 }
 
@@ -58,9 +60,9 @@ fn Findings.measure(edit self, site: Site, id: VolumeId) -> Volume {
     tree = trees.scan(root.folder, name) else continue
     held = trees.add(held, tree.size())
 
-    // The program's own files are the copy that's being made, or are about to be removed. So their
-    // space counts as available.
-    if name.starts_with(own_prefix) { continue }
+    // These are the copy that's being made, or are about to be removed. So their space counts as
+    // available.
+    if name == moving.incoming or name == moving.outgoing { continue }
     @note_links(site, "{root.real_path}/{name}", tree)
     @items.push(Item {
       spot: Spot { volume: id, name },
@@ -121,10 +123,11 @@ fn Findings.read_links(edit self, site: Site) {
   folders = Set.of(@items.filter(item => item.is_folder).map(item => copy item.spot))
   for name in site.links.folder.list_names() {
     if name.starts_with(own_prefix) or name == "lost+found" { continue }
-    if routes.public_copy(site, name) is some(volume) {
-      spot = Spot { volume, name }
+    if routes.public_route(site, name) is some(route) and route.end is some(spot) {
+      volume = spot.volume
       if folders.has(spot) {
         @published.add(spot)
+        @linked_directly.extend(route.passes.filter(passed => passed != spot))
         continue
       }
 
@@ -180,7 +183,8 @@ fn Findings.into_survey(take self, site: Site, take volumes: List<Volume>) -> Su
   }
 
   layout = Layout { volumes, runs, homes }
-  Survey { layout, stays, warnings: @warnings + oddities(site, layout, unlinked) }
+  warnings = @warnings + oddities(site, layout, unlinked)
+  Survey { layout, stays, unlinked, warnings }
 }
 
 // A name in the config that matches nothing may be a typing mistake, but runs also expire.

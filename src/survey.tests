@@ -2,6 +2,7 @@ import file_details
 import system { FakeDisk, FileTime }
 import ./config { Config }
 import ./fixtures { add_folder, add_run, at, block, config_with, link, make_site }
+import ./moving
 
 with Fs, Disk, FileInfo, FileControl = FakeDisk.new()
 
@@ -88,4 +89,19 @@ test "a link to nothing is reported, and stops everything if its volume looks un
   expect surveyed(config).warnings == ["the link expired doesn't lead to a folder"]
   link("/site/c/z", "links/z")
   expect surveyed(config) fails LooksUnmounted { volume: "c", link: "z" }
+}
+
+test "only what tidying removes counts as available" {
+  config = sample()
+  add_folder("c", moving.incoming, 2)
+  add_folder("c", moving.outgoing, 3)
+  add_folder("c", "{moving.incoming}.saved", 4)
+  expect surveyed(config).layout.volumes[2].other_bytes == 4 * block
+}
+
+test "a run stays if another's public link leads through it" {
+  config = sample()
+  add_folder("a", "z", 2)
+  link("/site/a/x/../z", "links/z")
+  expect surveyed(config).stays == Map.of_pairs([("x", Stay.linked_directly)])
 }
