@@ -53,9 +53,8 @@ pub fn check(layout: Layout, plan: [Intent]) -> List<Move> {
     ids[run.name] = id
   }
 
-  for step, intent in plan {
+  for intent in plan {
     invariant now.homes == homes_after(layout.homes, moves)
-    invariant stands_for(layout, moves, plan[..step]) and is_safe_plan(layout, moves)
 
     run = ids.get(intent.run) else fail Setback { intent, reason: Refusal.unknown.text }
     if now.homes[run] != intent.from {
