@@ -35,7 +35,8 @@ claim never uses files except [
   moving.tidy,
 ]
 
-claim never uses moving.move_run except [applying.carry_out]
+claim never uses moving.move_run except [applying.make_move]
+claim never uses applying.make_move except [applying.carry_out]
 
 // Nothing is ever removed unless it has one of the program's own hidden names.
 claim before io.Folder.remove(_, path, _) { path.starts_with(site.own_prefix) }

@@ -83,6 +83,10 @@ pub fn move_run<E>(
   // No more is copied than there's room for.
   claim before copying.copy_tree(_, listed, _, _, _) { listed.fits_in(room) }
 
+  // The record lasts for as long as the run has two copies that may be needed.
+  claim before publish(_, _) { save_record returned _ }
+  claim before remove_record(_) { last set_spare_aside returned some(_) }
+
   // The link isn't touched until a copy has been made durable and verified, and is on record.
   claim before switch_link(_, _, _, _) {
     copying.copy_tree returned _ and copying.verify returned _ and save_record returned _
@@ -216,10 +220,12 @@ pub fn tidy(site: Site) {
   ]
 
   // The record is all that protects a hidden copy, so it stays until that copy has been judged.
-  claim before remove_record(_) {
-    last read_record returned some(saved)
-      and last set_spare_aside(_, judged) returned _
-      and judged == saved
+  claim before io.Folder.remove(_, name, _) {
+    if name != draft {
+      last read_record returned some(saved)
+        and last set_spare_aside(_, judged) returned _
+        and judged == saved
+    }
   }
 
   // Nothing is removed from a volume while there's a record, or one that can't be read.
