@@ -36,7 +36,7 @@ SPEC.md leaves these open. Each has the answer that the program gives today.
   copies have changed, the old one has lost files, or the change is found after a crash, both are kept
   and `apply` stops with 3.
 - A gap of exactly the tolerance is level. Gaps are rounded up to nine decimal places.
-- If someone points a link back at the old copy before that is removed, the move is undone.
+- If someone points a link back at the old copy during a move, that copy is kept.
 - An exchange, or a move that overshoots, is only made if it closes a gap or narrows it by half the
   tolerance. A volume that's above its allowance is relieved whatever the tolerance.
 - A name in `pinned` or `apart` that matches no run is only a warning, since runs expire.
