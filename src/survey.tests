@@ -105,3 +105,17 @@ test "a run stays if another's public link leads through it" {
   link("/site/a/x/../z", "links/z")
   expect surveyed(config).stays == Map.of_pairs([("x", Stay.linked_directly)])
 }
+
+test "a run stays if another's public link climbs out of it, after its own public link" {
+  config = sample()
+  add_folder("a", "z", 2)
+  link("x/../z", "links/z")
+  expect surveyed(config).stays == Map.of_pairs([("x", Stay.linked_directly)])
+}
+
+test "a run stays if a link reaches it by way of a link beside that one" {
+  config = sample()
+  link("/site/a", "b/y/store")
+  link("store/x/data", "b/y/start")
+  expect surveyed(config).stays == Map.of_pairs([("x", Stay.linked_directly)])
+}
