@@ -1,4 +1,5 @@
 import file_details
+import random
 import system { FakeDisk, FileTime }
 import ./config { Config }
 import ./fixtures { add_folder, add_run, at, block, config_with, link, make_site }
@@ -118,4 +119,41 @@ test "a run stays if a link reaches it by way of a link beside that one" {
   link("/site/a", "b/y/store")
   link("store/x/data", "b/y/start")
   expect surveyed(config).stays == Map.of_pairs([("x", Stay.linked_directly)])
+}
+
+// Makes a link to wherever a few steps lead, through folders and earlier links. Returns a path to
+// the link that doesn't depend on where any run is.
+fn draw_link(edit rng: random.Rng, name: Str) -> Text {
+  folder = ["links", "links/x", "links/y", "a"][rng.below(4)]
+  is_absolute = rng.below(2) == 0
+  start = if is_absolute { "." } else { folder }
+  var steps: Text = "."
+  for _ in 0..=rng.below(4) {
+    here = "{start}/{steps}"
+    var choices = io.list_names(at(here)).filter(choice => choice != "data")
+    if io.real_path(at(here)) != "/site" { choices.push("..") }
+    steps.add("/{choices[rng.below(choices.size)]}")
+  }
+
+  link(if is_absolute { "/site/{steps}" } else { steps }, "{folder}/{name}")
+  "{folder}/{name}"
+}
+
+// The disk itself follows the links. Each folder is known by its file `data`.
+test "once every run that may move has moved, each link leads where it did" {
+  opened = site.open_to_edit(sample())
+  for folder in [".", "a", "b", "c", "links"] { io.save(at("{folder}/data"), folder) }
+  var rng = random.new(each(0..1000)), ends = Map<Text, List<u8>>()
+  for id in 0..=rng.below(3) {
+    path = draw_link(edit rng, "link{id}")
+    ends[path] = io.read(at("{path}/data"))
+  }
+
+  layout = take_survey(opened).layout
+  for id, run in layout.runs {
+    if run.is_pinned { continue }
+    moving.move_run(opened, run.name, layout.homes[id], 2, run.size, () => {}, () => {})
+  }
+
+  for path, end in ends { expect io.read(at("{path}/data")) == end }
 }
