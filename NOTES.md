@@ -30,7 +30,7 @@ SPEC.md leaves these open. Each has the answer that the program gives today.
 - A folder with no link keeps the run of that name, and that run's partners, off its volume.
 - A run stays where it is if it holds a mount, a pipe, a socket, a device or a relative link that leads
   out of it. It also stays if a link on a volume or among the links leads into it without going
-  through its public link. `latest -> gfs-06` is fine.
+  through its public link, or climbs out of it by `..`. `latest -> gfs-06` is fine.
 - A run that's open for writing, or that changes during its move, is left for the next `apply`.
 - If a write reaches only the old copy just after the switch, the link is switched back. If both
   copies have changed, the old one has lost files, or the change is found after a crash, both are kept

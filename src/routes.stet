@@ -18,22 +18,27 @@ pub data Route {
 
 // `folder` is the real path of the folder that has the link.
 pub fn follow(site: Site, folder: Str, target: Str) -> Route {
-  var route = Route {}, public_names = Set<Text>(), links_followed = 0
+  var route = Route {}, links_followed = 0
+  var public_names = Set<Text>(), reached_publicly = Map<Text, Spot>()
   var here: Text = if target.starts_with("/") { "" } else { folder }
   var pending = names_in(target).reversed()
   while pending.pop() is some(name) {
     if name == ".." {
+      // What's above a run depends on where the run is, however it was reached.
+      if reached_publicly.get(here) is some(spot) { route.passes.push(spot) }
       here = parent_of(here)
       continue
     }
 
-    // A run that's reached through its public link can still be reached after it moves.
+    // A run that's reached through its public link can still be reached after it moves. That
+    // doesn't excuse a second visit by another way.
+    next = "{here}/{name}"
     if here == site.links.real_path { public_names.add(name) }
-    if spot_at(site, here, name) is some(spot) and not public_names.has(name) {
-      route.passes.push(spot)
+    if spot_at(site, here, name) is some(spot) {
+      if public_names.has(name) { reached_publicly[next] = spot } else { route.passes.push(spot) }
+      _ = public_names.swap_remove(name)
     }
 
-    next = "{here}/{name}"
     if link_target(next) is some(onward) {
       links_followed += 1
       if links_followed > max_links { return route }

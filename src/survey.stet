@@ -109,11 +109,13 @@ fn stays_inside(entry: Entry) -> Bool {
   entry.target is some(target) and system.link_stays_inside(entry.path, target)
 }
 
-// Notes what the links in a tree depend on, outside that tree's own relative paths.
+// Notes what the links in a tree depend on.
 fn Findings.note_links(edit self, site: Site, top: Str, tree: Tree) {
+  // If one link leads out of the tree, any other may leave by way of it.
+  if tree.entries.all(entry => entry.target is none or stays_inside(entry)) { return }
+
   for entry in tree.entries {
     target = entry.target else continue
-    if stays_inside(entry) { continue }
     path = if entry.path.is_empty() { top } else { "{top}/{entry.path}" }
     @linked_directly.extend(routes.follow(site, routes.parent_of(path), target).passes)
   }
