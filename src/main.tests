@@ -324,3 +324,25 @@ test "a run that's open for writing is left, and the others are moved" with scen
     expect on_disk(listing) == "a/x b/y c/scratch"
   })
 }
+
+test "a run isn't moved to a partner whose folder has another name than its link" with scenarios {
+  with_site(() => {
+    set_up_retirement(`, "apart": [["x", "y"]]`)
+    on_disk(() => {
+      add_folder("b", "y.v2", 1)
+      fixtures.link("/site/b/y.v2", "links/y")
+    })
+
+    expect run_command("apply site.json").exit_code == 0
+    expect on_disk(listing) == "b/y.v2 c/scratch c/x"
+  })
+}
+
+test "a run that's pinned by a second link's name stays" with scenarios {
+  with_site(() => {
+    set_up_retirement(`, "pinned": ["latest"]`)
+    on_disk(() => fixtures.link("x", "links/latest"))
+    expect run_command("apply site.json").exit_code == 1
+    expect on_disk(listing) == "a/x c/scratch"
+  })
+}
