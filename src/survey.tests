@@ -3,6 +3,7 @@ import random
 import system { FakeDisk, FileTime }
 import ./config { Config }
 import ./fixtures { add_folder, add_run, at, block, config_with, link, make_site }
+import ./layout { Move }
 import ./moving
 
 with Fs, Disk, FileInfo, FileControl = FakeDisk.new()
@@ -156,4 +157,28 @@ test "once every run that may move has moved, each link leads where it did" {
   }
 
   for path, end in ends { expect io.read(at("{path}/data")) == end }
+}
+
+// Some of the ways in which a name among the links can lead to run x on a.
+const ways_to_x: List<Text> = ["x", "x/data", "/site/links/x", "/site/a/x"]
+
+test "whatever name among the links is pinned, what it leads to can't move" {
+  config = sample()
+  link(each(ways_to_x), "links/first")
+  layout = surveyed(Config { ..config, pinned: [each("first", "x", "x/")] }).layout
+  expect layout.refusal(Move { run: 0, to: 2 }) == :pinned
+  expect layout.refusal(Move { run: 1, to: 2 }) is none
+}
+
+test "whatever names among the links are apart, what they lead to can't be brought together" {
+  config = sample()
+  add_folder("b", "renamed", 1)
+  add_folder("b", "2027/second", 1)
+  link(each(ways_to_x), "links/first")
+  link(each("y", "y/data", "/site/b/y", "../b/renamed", "/site/b/2027/second"), "links/second")
+  layout = surveyed(Config { ..config, apart: [[each("first", "x", "x/"), "second"]] }).layout
+  expect layout.refusal(Move { run: 0, to: 1 }) is not none
+
+  elsewhere = Move { run: 0, to: 2 }
+  expect layout.refusal(elsewhere) == surveyed(config).layout.refusal(elsewhere)
 }
