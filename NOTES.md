@@ -39,7 +39,9 @@ SPEC.md leaves these open. Each has the answer that the program gives today.
 - If someone points a link back at the old copy during a move, that copy is kept.
 - An exchange, or a move that overshoots, is only made if it closes a gap or narrows it by half the
   tolerance. A volume that's above its allowance is relieved whatever the tolerance.
-- A name in `pinned` or `apart` that matches no run is only a warning, since runs expire.
+- A name in `pinned` or `apart` that isn't a run's, but leads from the links onto a volume, also stands
+  for the folder at the top of that volume that it leads into. One that matches nothing is only a
+  warning, since runs expire.
 - The volumes and the folder of links can't be inside one another.
 - A volume that's empty, though a run's link leads to it, is taken to be unmounted, and stops the work.
 - A file that can't be read, a copy that fails verification, or an owner or attribute that can't be

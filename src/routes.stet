@@ -84,3 +84,21 @@ pub fn public_route(site: Site, run: Str) -> Route? {
 
 // The volume that the run's public link leads to.
 pub fn public_copy(site: Site, run: Str) -> VolumeId? { public_route(site, run)?.end?.volume }
+
+// What holds the data that this name among the links leads to, if that's on a volume.
+pub fn holder_of(site: Site, name: Str) -> Spot? {
+  named = system.any_path("{site.links.real_path}/{name}")
+  path = io.real_path(named) catch io.Error {
+    reason: :missing | :not_folder | :denied | :invalid,
+    ..,
+  } {
+    return none
+  }
+
+  for volume, root in site.volumes {
+    below = path.strip_prefix("{root.real_path}/") else continue
+    return Spot { volume, name: below.cut('/').0 }
+  }
+
+  none
+}

@@ -146,8 +146,10 @@ fn Findings.read_links(edit self, site: Site) {
 }
 
 fn Findings.into_survey(take self, site: Site, take volumes: List<Volume>) -> Survey {
+  aliases = @find_aliases(site)
+  apart = site.config.apart.map(names => with_holders(names, aliases))
   var groups_of = Map<Text, List<Size>>()
-  for group, names in site.config.apart {
+  for group, names in apart {
     for name in names { groups_of.get_or_insert(name, []).push_unique(group) }
   }
 
@@ -160,13 +162,13 @@ fn Findings.into_survey(take self, site: Site, take volumes: List<Volume>) -> Su
     unlinked.push(item.spot)
     barred_from.get_or_insert(item.spot.name, []).push_unique(item.spot.volume)
     for group in groups_of.get(item.spot.name) else [] {
-      for name in site.config.apart[group] {
+      for name in apart[group] {
         barred_from.get_or_insert(name, []).push_unique(item.spot.volume)
       }
     }
   }
 
-  pinned = Set.of(site.config.pinned)
+  pinned = Set.of(with_holders(site.config.pinned, aliases))
   var runs = List<Run>(), homes = List<VolumeId>(), stays = Map<Text, Stay>()
   for item in @items {
     if not @published.has(item.spot) { continue }
@@ -185,18 +187,38 @@ fn Findings.into_survey(take self, site: Site, take volumes: List<Volume>) -> Su
   }
 
   layout = Layout { volumes, runs, homes }
-  warnings = @warnings + oddities(site, layout, unlinked)
+  warnings = @warnings + second_copies(layout, unlinked)
   Survey { layout, stays, unlinked, warnings }
 }
 
-// A name in the config that matches nothing may be a typing mistake, but runs also expire.
-fn oddities(site: Site, layout: Layout, unlinked: [Spot]) -> List<Text> {
-  names = Set.of(layout.runs.map(run => copy run.name))
+// A name in the config may not be a run's, and still be a link to something on a volume. Returns
+// the name at the top of that volume for each.
+fn Findings.find_aliases(edit self, site: Site) -> Map<Text, Text> {
   configured = Set.of(site.config.pinned + site.config.apart.flat_map(group => copy group))
-  configured.difference(names).map(name => "the config names {name}, but there's no such run")
-    + unlinked
-      .filter(spot => names.has(spot.name))
-      .map(
-        spot => "{layout.volumes[spot.volume].name} has another {spot.name}, which isn't the linked one"
-      )
+  var aliases = Map<Text, Text>()
+  for name in configured.difference(Set.of(@published.map(spot => copy spot.name))) {
+    if routes.holder_of(site, name) is some(spot) {
+      aliases[name] = spot.name
+      volume = site.config.volumes[spot.volume].name
+      @warnings.push("the config names {name}, which is taken to mean {spot.name} on {volume}")
+    } else {
+      // It may be a typing mistake, but runs also expire.
+      @warnings.push("the config names {name}, but there's no such run")
+    }
+  }
+
+  aliases
+}
+
+fn with_holders(names: [Text], aliases: Map<Text, Text>) -> List<Text> {
+  names + names.filter_map(name => copy aliases.get(name))
+}
+
+fn second_copies(layout: Layout, unlinked: [Spot]) -> List<Text> {
+  names = Set.of(layout.runs.map(run => copy run.name))
+  unlinked
+    .filter(spot => names.has(spot.name))
+    .map(
+      spot => "{layout.volumes[spot.volume].name} has another {spot.name}, which isn't the linked one"
+    )
 }
