@@ -1,5 +1,6 @@
 #!/usr/bin/env python3
 """Tries the built program, $PROGRAM, on what a fake disk can't show. It runs in an empty folder."""
+import ctypes
 import json
 import os
 import random
@@ -12,6 +13,13 @@ from pathlib import Path
 
 PROGRAM = os.environ["PROGRAM"]
 MIB = 1 << 20
+
+
+def obey_modes():
+    """Gives up root's right to ignore modes, so that they bind the program as they do a run's owner."""
+    drop_from_bounding_set, dac_override, dac_read_search = 24, 1, 2
+    for capability in [dac_override, dac_read_search]:
+        ctypes.CDLL(None).prctl(drop_from_bounding_set, capability, 0, 0, 0)
 
 
 class Site:
@@ -38,11 +46,12 @@ class Site:
         (self.links / name).symlink_to(run)
         return run
 
-    def start(self):
-        return subprocess.Popen([PROGRAM, "apply", self.top / "site.json"], stdout=subprocess.PIPE, text=True)
+    def start(self, as_owner=False):
+        return subprocess.Popen([PROGRAM, "apply", self.top / "site.json"], stdout=subprocess.PIPE, text=True,
+                                preexec_fn=obey_modes if as_owner else None)
 
-    def apply(self, exit_code=0):
-        process = self.start()
+    def apply(self, exit_code=0, as_owner=False):
+        process = self.start(as_owner)
         output = process.communicate()[0]
         assert process.returncode == exit_code, (process.returncode, output)
         return output
@@ -80,6 +89,7 @@ def test_details_are_kept():
     (run / "tables").symlink_to("/usr/./share")
     try:
         os.setxattr(run / "wind", "user.model", b"gfs")
+        os.setxattr(run / "wind", "system.posix_acl_access", acl_for(1234))
         os.setxattr(run / "out", "system.posix_acl_access", acl_for(1234))
         os.setxattr(site.top / "b", "system.posix_acl_default", acl_for(4321))  # It mustn't be inherited.
     except OSError:
@@ -88,7 +98,7 @@ def test_details_are_kept():
         path.chmod(mode)
 
     before = describe(run)
-    site.apply()
+    site.apply(as_owner=True)
     moved = site.top / "b" / name
     assert (site.links / name).resolve() == moved.resolve() and not run.exists()
     assert describe(moved) == before
