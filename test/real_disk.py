@@ -1,6 +1,8 @@
 #!/usr/bin/env python3
 """Tries the built program, $PROGRAM, on what a fake disk can't show. It runs in an empty folder."""
 import ctypes
+import errno
+import itertools
 import json
 import os
 import random
@@ -106,6 +108,26 @@ def test_details_are_kept():
         folder.chmod(0o700)  # So that the test's folder can be removed.
 
 
+def test_every_mix_of_mode_and_attributes(as_owner):
+    site = Site(f"mixes-{as_owner}", {"a": MIB, "b": MIB}, retiring="a")
+    run = site.add_run("a", "x", {})
+    values = {"user.model": b"gfs", "system.posix_acl_access": acl_for(12), "system.posix_acl_default": acl_for(34)}
+    subsets = [names for count in range(4) for names in itertools.combinations(values, count)]
+    for n, (is_folder, mode, names) in enumerate(itertools.product([False, True], [0o500, 0o750, 0o6555], subsets)):
+        path = run / str(n)
+        path.mkdir() if is_folder else path.touch()
+        for name in names:
+            try:
+                os.setxattr(path, name, values[name])
+            except OSError as error:  # A file can't have a default ACL, and some disks have no attributes.
+                assert error.errno in [errno.EACCES, errno.ENOTSUP]
+        path.chmod(mode)
+
+    before = describe(run)
+    site.apply(as_owner=as_owner)
+    assert describe(site.top / "b/x") == before
+
+
 def test_open_file_holds_a_run():
     site = Site("writer", {"a": MIB, "b": MIB}, retiring="a")
     run = site.add_run("a", "x", {"log": b"step 1"})
@@ -167,6 +189,8 @@ def test_many_runs():
 
 
 test_details_are_kept()
+test_every_mix_of_mode_and_attributes(as_owner=False)
+test_every_mix_of_mode_and_attributes(as_owner=True)
 test_open_file_holds_a_run()
 test_reader_never_misses_despite_kills()
 test_many_runs()
