@@ -98,9 +98,10 @@ pub fn make_link(top: io.Folder, path: Str, target: Str) {
 fn copy_details(source: io.Folder, entry: Entry, top: io.Folder) {
   original = entry.details
   if original.kind is not :link {
-    for (attribute, value) in attributes_of(source, entry.path) {
-      set_attribute(top, entry.path, attribute, value)
-    }
+    // An ACL may take away the owner's right to write, which setting a user's attribute needs.
+    var kept = attributes_of(source, entry.path)
+    kept.sort_by(((name, _)) => not name.starts_with("user."))
+    for (name, value) in kept { set_attribute(top, entry.path, name, value) }
   }
 
   file_details.set_metadata(
