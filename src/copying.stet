@@ -2,12 +2,10 @@
 import file_details
 import io
 import system
+import ./attributes
 import ./trees { Entry, TooLarge, Tree }
 
 const chunk_size = 1 << 20
-
-const acl_names: List<Text> = ["system.posix_acl_access", "system.posix_acl_default"]
-const empty_acl: [u8; 4] = [2, 0, 0, 0]  // Setting this removes an ACL.
 
 // The copy differs from the original at `path`.
 pub data Mismatch { path: Text }
@@ -29,9 +27,7 @@ pub fn copy_tree<E>(
   top = volume.subfolder(name)
 
   // Otherwise the copy would inherit the volume's default ACL, and more people might read it.
-  for (attribute, _) in attributes_of(top, "") {
-    if acl_names.has(attribute) { set_attribute(top, "", attribute, empty_acl) }
-  }
+  attributes.remove_acls(top)
 
   var buffer = List.filled(chunk_size, u8(0))
   for entry in tree.entries[1..] {
@@ -97,13 +93,7 @@ pub fn make_link(top: io.Folder, path: Str, target: Str) {
 
 fn copy_details(source: io.Folder, entry: Entry, top: io.Folder) {
   original = entry.details
-  if original.kind is not :link {
-    // An ACL may take away the owner's right to write, which setting a user's attribute needs.
-    var kept = attributes_of(source, entry.path)
-    kept.sort_by(((name, _)) => not name.starts_with("user."))
-    for (name, value) in kept { set_attribute(top, entry.path, name, value) }
-  }
-
+  if original.kind is not :link { attributes.copy_all(source, entry.path, top) }
   file_details.set_metadata(
     top,
     entry.path,
@@ -113,44 +103,6 @@ fn copy_details(source: io.Folder, entry: Entry, top: io.Folder) {
     user: original.user,
     group: original.group,
   )
-}
-
-// Calls `use` with the file or folder at `path`, opened.
-fn with_handle<R: Owned>(
-  top: io.Folder,
-  path: Str,
-  use: fn(system.OpenFile) -> R fails io.Error,
-) -> R {
-  if path.is_empty() { return use(top.handle) }
-  if top.stat(path)?.kind == :folder { return use(top.subfolder(path).handle) }
-  use(top.open(path).handle)
-}
-
-fn set_attribute(top: io.Folder, path: Str, name: Str, value: [u8]) {
-  outcome = with_handle(top, path, file => FileControl.set_attribute(file, name, value))
-  if outcome is :failed(reason) { fail top.error(path, reason) }
-}
-
-// Users' own extended attributes, and ACLs. The others, such as Lustre's striping, describe how one
-// disk stores the file.
-fn is_kept(attribute: Str) -> Bool {
-  attribute.starts_with("user.") or acl_names.has(attribute) or attribute == "system.nfs4_acl"
-}
-
-fn attributes_of(top: io.Folder, path: Str) -> List<(Text, List<u8>)> {
-  with_handle(top, path, file => {
-    names = file_details.attributes(file) catch io.Error { reason: :unsupported, .. } { [] }
-    var kept = List<(Text, List<u8>)>()
-    for name in names.map(raw => system.decode_file_name(raw)).sorted() {
-      if not is_kept(name) { continue }
-      match FileInfo.get_attribute(file, name) {
-        :ok(value) => kept.push((name, value))
-        :failed(reason) => fail top.error(path, reason)
-      }
-    }
-
-    kept
-  })
 }
 
 // Reads back the copy `name` in `volume`, and fails unless it has the same names, bytes and details
@@ -172,7 +124,7 @@ pub fn verify<E>(
     mismatch = Mismatch { path: top.name_of(entry.path) }
     if not looks_alike(entry, copied.entries[index]) { fail mismatch }
     if entry.details.kind is :link or entry.same_as is not none { continue }
-    if attributes_of(source, entry.path) != attributes_of(top, entry.path) { fail mismatch }
+    if attributes.list(source, entry.path) != attributes.list(top, entry.path) { fail mismatch }
     if entry.details.kind is not :file { continue }
 
     (original, duplicate) = (source.open(entry.path), top.open(entry.path))

@@ -16,7 +16,7 @@ fn copy_sample() -> (io.Folder, Tree, io.Folder) {
   link("out/wind", "a/run/short")
   source = io.Folder.open_to_edit(at("a/run"))
   source.save(system.decode_file_name([0xff, '\n']), "")
-  set_attribute(source, "log", "user.model", "gfs")
+  attributes.set(source, "log", "user.model", "gfs")
   file_details.set_metadata(source, "log", mode: 0o440, modified: long_ago, user: 7, group: 8)
   file_details.set_metadata(source, "out", mode: 0o2550, modified: long_ago)
 
@@ -35,7 +35,7 @@ test "a copy has the original's bytes, links and details, even after a power cut
   top = io.Folder.open_to_read(at("b/copy"))
   expect top.read("out/wind") == wind and top.read(system.decode_file_name([0xff, '\n'])).is_empty()
   expect file_details.link_target_in(top, "short") == "out/wind".bytes
-  expect attributes_of(top, "log") == [("user.model", copy "gfs".bytes)]
+  expect attributes.list(top, "log") == [("user.model", copy "gfs".bytes)]
   expect file_details.metadata_in(top, "same") is some(log)
     and (log.mode, log.user, log.group, log.links, log.modified) == (0o440, 7, 8, 2, long_ago)
   expect file_details.metadata_in(top, "out") is some(out)
@@ -57,7 +57,7 @@ test "any damage to the copy is noticed, even if its times look right" {
     :lost_link => top.rename("short", "shorn")
     :mode => file_details.set_metadata(top, "log", mode: 0o444)
     :owner => file_details.set_metadata(top, "log", user: 9)
-    :attribute => set_attribute(top, "out/wind", "user.model", "ifs")
+    :attribute => attributes.set(top, "out/wind", "user.model", "ifs")
   }
 
   file_details.set_metadata(wind, modified: wind_time)

@@ -1,0 +1,59 @@
+// The extended attributes that a copy keeps.
+import file_details
+import io
+import system
+
+const acl_names: List<Text> = ["system.posix_acl_access", "system.posix_acl_default"]
+const empty_acl: [u8; 4] = [2, 0, 0, 0]  // Setting this removes an ACL.
+
+pub fn remove_acls(top: io.Folder) {
+  for (attribute, _) in list(top, "") {
+    if acl_names.has(attribute) { set(top, "", attribute, empty_acl) }
+  }
+}
+
+// Gives `path` below `top` the attributes that it has below `source`.
+pub fn copy_all(source: io.Folder, path: Str, top: io.Folder) {
+  // An ACL may take away the owner's right to write, which setting a user's attribute needs.
+  var kept = list(source, path)
+  kept.sort_by(((name, _)) => not name.starts_with("user."))
+  for (name, value) in kept { set(top, path, name, value) }
+}
+
+// Calls `use` with the file or folder at `path`, opened.
+fn with_handle<R: Owned>(
+  top: io.Folder,
+  path: Str,
+  use: fn(system.OpenFile) -> R fails io.Error,
+) -> R {
+  if path.is_empty() { return use(top.handle) }
+  if top.stat(path)?.kind == :folder { return use(top.subfolder(path).handle) }
+  use(top.open(path).handle)
+}
+
+pub fn set(top: io.Folder, path: Str, name: Str, value: [u8]) {
+  outcome = with_handle(top, path, file => FileControl.set_attribute(file, name, value))
+  if outcome is :failed(reason) { fail top.error(path, reason) }
+}
+
+// Users' own extended attributes, and ACLs. The others, such as Lustre's striping, describe how one
+// disk stores the file.
+fn is_kept(attribute: Str) -> Bool {
+  attribute.starts_with("user.") or acl_names.has(attribute) or attribute == "system.nfs4_acl"
+}
+
+pub fn list(top: io.Folder, path: Str) -> List<(Text, List<u8>)> {
+  with_handle(top, path, file => {
+    names = file_details.attributes(file) catch io.Error { reason: :unsupported, .. } { [] }
+    var kept = List<(Text, List<u8>)>()
+    for name in names.map(raw => system.decode_file_name(raw)).sorted() {
+      if not is_kept(name) { continue }
+      match FileInfo.get_attribute(file, name) {
+        :ok(value) => kept.push((name, value))
+        :failed(reason) => fail top.error(path, reason)
+      }
+    }
+
+    kept
+  })
+}
