@@ -2,6 +2,7 @@
 import sim
 import tasks
 import server/scenarios { CommandResult, main_host, run_command, write_file }
+import ./attributes
 import ./fixtures { add_folder, add_run, at, configure, is_whole, listing, make_site, on_disk }
 
 fn with_site(scene: fn()) {
@@ -344,5 +345,16 @@ test "a run that's pinned by a second link's name stays" with scenarios {
     on_disk(() => fixtures.link("x", "links/latest"))
     expect run_command("apply site.json").exit_code == 1
     expect on_disk(listing) == "a/x c/scratch"
+  })
+}
+
+test "an attribute that's set on the run's top folder at any moment is kept" with scenarios {
+  with_site(() => {
+    set_up_retirement()
+    _ = apply_with_change(() => {
+      attributes.set(io.Folder.open_to_edit(at("links/x")), "", "user.keep", "forever")
+    }) else return
+
+    expect on_disk(() => attributes.list(io.Folder.open_to_read(at("links/x")), "")).size == 1
   })
 }
