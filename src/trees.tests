@@ -1,4 +1,5 @@
 import system { FakeDisk }
+import ./attributes
 import ./fixtures { at, block, link }
 
 with Fs, Disk, FileInfo, FileControl = FakeDisk.new()
@@ -51,4 +52,23 @@ test "sizes that can't be added up are refused" {
   var tree = scanned(sample(), "run")
   tree.entries[1].details.size = each(1 << 60, Int.max_value())
   expect tree.size() fails TooLarge {}
+}
+
+type Detail = mode | user | group | time | new_attribute | attribute_value
+
+test "a fingerprint covers each detail that a copy keeps, on each kind of entry" {
+  site = sample()
+  (top, path) = (site.subfolder("run"), each("", "out", "out/wind"))
+  attributes.set(top, path, "user.model", "gfs")
+  before = scanned(site, "run").fingerprint()
+  match each(Detail.all) {
+    :mode => file_details.set_metadata(top, path, mode: 0o711)
+    :user => file_details.set_metadata(top, path, user: 7)
+    :group => file_details.set_metadata(top, path, group: 7)
+    :time => file_details.set_metadata(top, path, modified: system.FileTime.from_seconds(7))
+    :new_attribute => attributes.set(top, path, "user.keep", "")
+    :attribute_value => attributes.set(top, path, "user.model", "ifs")
+  }
+
+  expect scanned(site, "run").fingerprint() != before
 }
