@@ -6,9 +6,12 @@ import system
 const acl_names: List<Text> = ["system.posix_acl_access", "system.posix_acl_default"]
 const empty_acl: [u8; 4] = [2, 0, 0, 0]  // Setting this removes an ACL.
 
+// `value` is none if it has just been removed, or can't be asked for because its name isn't UTF-8.
+pub data Attribute { name: Text, value: List<u8>? }
+
 pub fn remove_acls(top: io.Folder) {
-  for (attribute, _) in list(top, "") {
-    if acl_names.has(attribute) { set(top, "", attribute, empty_acl) }
+  for attribute in list(top, "") {
+    if acl_names.has(attribute.name) { set(top, "", attribute.name, empty_acl) }
   }
 }
 
@@ -16,8 +19,11 @@ pub fn remove_acls(top: io.Folder) {
 pub fn copy_all(source: io.Folder, path: Str, top: io.Folder) {
   // An ACL may take away the owner's right to write, which setting a user's attribute needs.
   var kept = list(source, path)
-  kept.sort_by(((name, _)) => not name.starts_with("user."))
-  for (name, value) in kept { set(top, path, name, value) }
+  kept.sort_by(attribute => not attribute.name.starts_with("user."))
+  for attribute in kept {
+    value = attribute.value else fail source.error(path, :unsupported)
+    set(top, path, attribute.name, value)
+  }
 }
 
 // Calls `use` with the file or folder at `path`, opened.
@@ -42,14 +48,15 @@ fn is_kept(attribute: Str) -> Bool {
   attribute.starts_with("user.") or acl_names.has(attribute) or attribute == "system.nfs4_acl"
 }
 
-pub fn list(top: io.Folder, path: Str) -> List<(Text, List<u8>)> {
+pub fn list(top: io.Folder, path: Str) -> List<Attribute> {
   with_handle(top, path, file => {
     names = file_details.attributes(file) catch io.Error { reason: :unsupported, .. } { [] }
-    var kept = List<(Text, List<u8>)>()
+    var kept = List<Attribute>()
     for name in names.map(raw => system.decode_file_name(raw)).sorted() {
       if not is_kept(name) { continue }
       match FileInfo.get_attribute(file, name) {
-        :ok(value) => kept.push((name, value))
+        :ok(value) => kept.push(Attribute { name, value })
+        :failed(:missing) => kept.push(Attribute { name, value: none })
         :failed(reason) => fail top.error(path, reason)
       }
     }

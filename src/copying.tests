@@ -35,7 +35,8 @@ test "a copy has the original's bytes, links and details, even after a power cut
   top = io.Folder.open_to_read(at("b/copy"))
   expect top.read("out/wind") == wind and top.read(system.decode_file_name([0xff, '\n'])).is_empty()
   expect file_details.link_target_in(top, "short") == "out/wind".bytes
-  expect attributes.list(top, "log") == [("user.model", copy "gfs".bytes)]
+  expect attributes.list(top, "log")
+    == [attributes.Attribute { name: "user.model", value: copy "gfs".bytes }]
   expect file_details.metadata_in(top, "same") is some(log)
     and (log.mode, log.user, log.group, log.links, log.modified) == (0o440, 7, 8, 2, long_ago)
   expect file_details.metadata_in(top, "out") is some(out)

@@ -6,6 +6,7 @@ import io
 import sha256
 import system
 import unix
+import ./attributes { Attribute }
 import ./layout { ByteCount }
 
 // Sizes are counted in whole blocks, since that's how disks give out space.
@@ -20,7 +21,8 @@ pub data Entry {
 }
 
 // The top comes first, and each folder comes before what's in it.
-pub data Tree { entries: List<Entry> } where not entries.is_empty()
+pub data Tree { entries: List<Entry>, top_attributes: List<Attribute> = [] }
+  where not entries.is_empty()
 
 // Sparse files can claim any size.
 pub data TooLarge {}
@@ -71,7 +73,7 @@ fn scan_folder(folder: io.Folder, top: unix.Metadata) -> Tree {
     if is_mounted { :skip } else { :enter }
   })
 
-  Tree { entries }
+  Tree { entries, top_attributes: attributes.list(folder, "") }
 }
 
 pub fn Tree.top(self) -> read unix.Metadata { @entries[0].details }
@@ -105,6 +107,11 @@ pub fn Tree.fingerprint(self) -> Text {
     changed = if entry.path.is_empty() { found.modified } else { found.changed }
     hash.add("{entry.path}\0{found.kind} {found.inode} {found.size} {found.modified} {changed} ")
     hash.add("{found.mode} {found.user} {found.group}\0")
+  }
+
+  // A rename alters the top's change time, so that can't stand for its attributes.
+  for attribute in @top_attributes {
+    hash.add("{attribute.name}\0{codec.hex(attribute.value else [])}\0")
   }
 
   codec.hex(hash.digest())

@@ -61,7 +61,13 @@ test "a fingerprint covers each detail that a copy keeps, on each kind of entry"
   (top, path) = (site.subfolder("run"), each("", "out", "out/wind"))
   attributes.set(top, path, "user.model", "gfs")
   before = scanned(site, "run").fingerprint()
-  match each(Detail.all) {
+  detail = each(Detail.all)
+
+  // On the fake disk, unlike on Linux, setting an attribute leaves the change time as it was. So
+  // test/real_disk.py has these cases.
+  if detail is :new_attribute | :attribute_value and not path.is_empty() { return }
+
+  match detail {
     :mode => file_details.set_metadata(top, path, mode: 0o711)
     :user => file_details.set_metadata(top, path, user: 7)
     :group => file_details.set_metadata(top, path, group: 7)

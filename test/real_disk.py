@@ -11,6 +11,7 @@ import struct
 import subprocess
 import threading
 import time
+from multiprocessing.pool import ThreadPool
 from pathlib import Path
 
 PROGRAM = os.environ["PROGRAM"]
@@ -128,6 +129,23 @@ def test_every_mix_of_mode_and_attributes(as_owner):
     assert describe(site.top / "b/x") == before
 
 
+def test_late_attribute_is_kept(path, name):
+    site = Site(f"late-{path}-{name}", {"a": MIB, "b": MIB}, retiring="a", grace_seconds=3)
+    run = site.add_run("a", "x", {"wind": b"1"})
+    (run / "out").mkdir()
+    try:
+        os.setxattr(run / path, "user.model", b"gfs")
+    except OSError:
+        return  # This disk has no extended attributes.
+
+    process = site.start()
+    while process.poll() is None and os.readlink(site.links / "x") == str(run):
+        time.sleep(0.02)
+    os.setxattr(run / path, name, b"late")
+    process.communicate()
+    assert process.returncode == 1 and os.getxattr(site.links / "x" / path, name) == b"late"
+
+
 def test_open_file_holds_a_run():
     site = Site("writer", {"a": MIB, "b": MIB}, retiring="a")
     run = site.add_run("a", "x", {"log": b"step 1"})
@@ -191,6 +209,8 @@ def test_many_runs():
 test_details_are_kept()
 test_every_mix_of_mode_and_attributes(as_owner=False)
 test_every_mix_of_mode_and_attributes(as_owner=True)
+with ThreadPool(6) as pool:
+    pool.starmap(test_late_attribute_is_kept, itertools.product(["", "out", "wind"], ["user.keep", "user.model"]))
 test_open_file_holds_a_run()
 test_reader_never_misses_despite_kills()
 test_many_runs()
