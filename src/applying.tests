@@ -278,3 +278,41 @@ test "the rules hold whenever new output arrives during a move" {
   was_reached = apply_with_event(made, operation, event)
   if operation == 400 { expect not was_reached }  // So no moment was left out.
 }
+
+// Run r3 has to leave a.
+fn retirement() -> Sample {
+  make_site()
+  var made = Sample { config: Config { ..config_with(10), tolerance_percent: 100.0 } }
+  made.add_run("a", "r3", 2)
+  made.config.volumes[0].retiring = true
+  made
+}
+
+// Runs an apply while the volume's path is an empty folder, as it is before a disk is mounted.
+fn apply_without(made: Sample, volume: Str) -> Bool {
+  io.rename(at(volume), at("away"))
+  io.make_folders(at(volume))
+  has_ended = try_apply(made.config)
+  io.remove(at(volume))
+  io.rename(at("away"), at(volume))
+  has_ended
+}
+
+test "a move isn't tidied up while its old volume is unmounted" {
+  var made = retirement()
+  made.add_run("a", "r2", 2)
+  made.config.pinned = ["r2"]
+  for operation in 1..400 {
+    _ = apply_with_event(made, operation, :kill)
+    if io.real_path(at("links/r3")) == "/site/b/r3" { break }
+  }
+
+  expect not apply_without(made, "a")
+  expect try_apply(made.config) and fixtures.listing() == "a/r2 b/r3"
+}
+
+test "a volume that apply has emptied isn't taken to be unmounted" {
+  made = retirement()
+  link("/site/a/expired", "links/expired")
+  expect apply(site.open_to_edit(made.config))
+}
