@@ -316,3 +316,19 @@ test "a volume that apply has emptied isn't taken to be unmounted" {
   link("/site/a/expired", "links/expired")
   expect apply(site.open_to_edit(made.config))
 }
+
+// No other link leads to either volume, so there may be only the record to go by.
+test "wherever a move on record is cut off, nothing is done until both its volumes are back" {
+  made = retirement()
+  operation = each(1..=400)
+  was_reached = apply_with_event(made, operation, :kill)
+  if operation == 400 { expect not was_reached }
+  if not moving.has_unfinished_move(site.open_to_read(made.config)) { return }
+
+  before = fixtures.listing()
+  for volume in ["a", "b"] {
+    expect not apply_without(made, volume) and fixtures.listing() == before
+  }
+
+  check_apply(made)
+}
