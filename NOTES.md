@@ -43,7 +43,8 @@ SPEC.md leaves these open. Each has the answer that the program gives today.
   for the folder at the top of that volume that it leads into. One that matches nothing is only a
   warning, since runs expire.
 - The volumes and the folder of links can't be inside one another.
-- A volume that's empty, though a run's link leads to it, is taken to be unmounted, and stops the work.
+- A volume that's empty at the start, though a run's link leads to it, is taken to be unmounted, and
+  stops the work. An empty one with an unfinished move stops `apply` too.
 - A file that can't be read, a copy that fails verification, or an owner or attribute that can't be
   kept stops the work with 3. Pin that run to go on without it.
 - A disk that fills up sooner than it said, as under a quota, gets no more than it took for the rest of

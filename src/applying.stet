@@ -24,7 +24,14 @@ data Lessons {
 
 // Returns whether the goal is met at the end.
 pub fn apply(site: Site) -> Bool {
+  // Tidying would take a copy that's out of sight for one that's gone.
+  claim before moving.tidy(_) {
+    lock returned _ and survey.check_mounted returned _ and moving.check_record returned _
+  }
+
   _locks = lock(site) catch io.Error { reason: :busy, .. } { fail AlreadyRunning {} }
+  survey.check_mounted(site)
+  moving.check_record(site)
   if moving.has_unfinished_move(site) { io.write_stdout("Tidying up after an interrupted move.\n") }
   moving.tidy(site)
 

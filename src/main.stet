@@ -55,9 +55,11 @@ fn load_config() -> Config {
 // Returns whether the plan would meet the goal.
 fn show_plan(take config: Config) -> Bool {
   claim never uses files except [files.read]
+  claim before survey.take_survey(_) { survey.check_mounted returned _ }
 
   tolerance = config.tolerance_percent
   opened = site.open_to_read(config)
+  survey.check_mounted(opened)
   var found = survey.take_survey(opened)
   if moving.has_unfinished_move(opened) {
     found.warnings.push("a move is under way or was interrupted, so this plan may be out of date")

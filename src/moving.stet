@@ -40,7 +40,7 @@ pub data InUse {}
 pub data OutOfSpace { fitted: Int }
 
 // These need a person.
-pub type Trouble = two_copies(Record) | unknown_volume(Text) | bad_record(Text)
+pub type Trouble = two_copies(Record) | unknown_volume(Text) | empty_volume(Text) | bad_record(Text)
 
 Trouble is Shown {
   fn text(self) -> LogLine {
@@ -48,6 +48,7 @@ Trouble is Shown {
       :two_copies(record) => "{record.run} was changed during its move, so its copies on {record.original.volume} and {record.duplicate.volume} were both kept. Compare them, and remove the one that its link doesn't lead to"
       :unknown_volume(name) =>
         "a move is unfinished on the volume {name}, so put that back in the config"
+      :empty_volume(name) => "a move is unfinished on the volume {name}, which is empty. Mount it, or if it really is empty, make a folder lost+found in it"
       :bad_record(path) => "{path} is damaged. Check for a run with two copies, and then remove it"
     }
   }
@@ -208,6 +209,17 @@ fn switch_link(site: Site, run: Str, from: VolumeId, to: VolumeId) {
 }
 
 pub fn has_unfinished_move(site: Site) -> Bool { site.links.folder.exists(record_name) }
+
+// A move on record has left a copy on each of its volumes, so an empty one is taken to be
+// unmounted.
+pub fn check_record(site: Site) {
+  record = read_record(site) else return
+  for replica in [record.original, record.duplicate] {
+    if site.volumes[volume_of(site, replica)].folder.list_names().is_empty() {
+      fail Trouble.empty_volume(replica.volume)
+    }
+  }
+}
 
 // Finishes a move whose link was switched, undoes any other, and removes the program's leftovers.
 pub fn tidy(site: Site) {

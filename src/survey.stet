@@ -34,6 +34,22 @@ LooksUnmounted is Shown {
   }
 }
 
+// Once is enough, since the volumes are held open. Later on, one may be empty because its runs have
+// been moved.
+pub fn check_mounted(site: Site) {
+  // The links are read first, since a new run's folder is made before its link.
+  var linked = Map<VolumeId, Text>()
+  for link in site.links.folder.list_names() {
+    if routes.public_copy(site, link) is some(volume) { linked[volume] = link }
+  }
+
+  for volume, link in linked {
+    if site.volumes[volume].folder.list_names().is_empty() {
+      fail LooksUnmounted { volume: site.config.volumes[volume].name, link }
+    }
+  }
+}
+
 // Something at the top of a volume, which may or may not be a run.
 data Item { spot: Spot, size: ByteCount, is_folder: Bool, stay: Stay? }
 
@@ -126,15 +142,10 @@ fn Findings.read_links(edit self, site: Site) {
   for name in site.links.folder.list_names() {
     if name.starts_with(own_prefix) or name == "lost+found" { continue }
     if routes.public_route(site, name) is some(route) and route.end is some(spot) {
-      volume = spot.volume
       if folders.has(spot) {
         @published.add(spot)
         @linked_directly.extend(route.passes.filter(passed => passed != spot))
         continue
-      }
-
-      if site.volumes[volume].folder.list_names().is_empty() {
-        fail LooksUnmounted { volume: site.config.volumes[volume].name, link: name }
       }
 
       @warnings.push("the link {name} doesn't lead to a folder")

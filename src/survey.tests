@@ -89,8 +89,9 @@ test "a link to nothing is reported, and stops everything if its volume looks un
   config = sample()
   link("/site/b/expired", "links/expired")
   expect surveyed(config).warnings == ["the link expired doesn't lead to a folder"]
+  check_mounted(site.open_to_read(config))
   link("/site/c/z", "links/z")
-  expect surveyed(config) fails LooksUnmounted { volume: "c", link: "z" }
+  expect check_mounted(site.open_to_read(config)) fails LooksUnmounted { volume: "c", link: "z" }
 }
 
 test "only what tidying removes counts as available" {
