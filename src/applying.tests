@@ -332,3 +332,69 @@ test "wherever a move on record is cut off, nothing is done until both its volum
 
   check_apply(made)
 }
+
+// A disk on which a copy in b takes `overhead` bytes more than its files' lengths. Blocks may be
+// large, or a file system may set space aside for a file that's growing.
+type Wasteful { free: Int, overhead: Int, questions: Int = 0 }
+
+Wasteful is Disk {
+  fn free_space(edit self, f: system.OpenFile) -> Disk.free_space {
+    @questions += 1
+    if @questions > 1000 { panic("the apply goes on for ever") }
+    if FileInfo.real_path_of(f) != :ok("/site/b") { return Disk.free_space(f) }
+    is_copying = Fs.is_folder("/site/b/{moving.incoming}")
+    :ok(max(@free - load_of("b") - if is_copying { @overhead } else { 0 }, 0))
+  }
+
+  forward open,
+    write_at,
+    open_like,
+    open_to_change,
+    open_above,
+    save_target,
+    draft,
+    draft_in_turn,
+    draft_like,
+    create_to_replace,
+    publish,
+    copy_range,
+    read_at,
+    read_at_yielding,
+    sync,
+    sync_yielding,
+    resize,
+    reserve,
+    truncate_and_reopen,
+    size,
+    stat_file,
+    lock,
+    is_locked,
+    sync_parent,
+    unlink,
+    keep_open,
+    close,
+    real_path
+}
+
+// Two seconds pass between readings, so that every copy is a long one.
+type Hurried { readings: Int = 0 }
+
+Hurried is Clock {
+  fn monotonic(edit self) -> MonotonicTime {
+    @readings += 1
+    Clock.monotonic() + 2s * @readings
+  }
+
+  forward now, monotonic_micros
+}
+
+test "a copy that takes its own room isn't begun again and again" {
+  var made = retirement()
+  made.config.volumes[2].capacity = Capacity { bytes: 5 * block }
+  io.save(at("a/r3/second"), new_output)
+  with Disk = Wasteful { free: 6 * block, overhead: 3 * block }, Clock = Hurried {} {
+    expect try_apply(made.config)
+  }
+
+  expect fixtures.listing() == "c/r3"
+}
