@@ -398,3 +398,12 @@ test "a copy that takes its own room isn't begun again and again" {
 
   expect fixtures.listing() == "c/r3"
 }
+
+test "an apply ends and empties the volume, whatever room and overhead one disk has" {
+  var made = retirement()
+  made.add_run("a", "r4", 3)
+  made.config.volumes[2].capacity = Capacity { bytes: 5 * block }
+  disk = Wasteful { free: each(0..9) * block, overhead: each(0..6) * block }
+  with Disk = take disk, Clock = Hurried {} { expect apply(site.open_to_edit(made.config)) }
+  made.expect_links_whole()
+}
