@@ -49,6 +49,8 @@ SPEC.md leaves these open. Each has the answer that the program gives today.
   kept stops the work with 3. Pin that run to go on without it.
 - A disk that fills up sooner than it said, as under a quota, gets no more than it took for the rest of
   that `apply`.
+- If a copy is given up, and what stopped it has gone once it's removed, that `apply` doesn't send that
+  run to that volume again. The copy may itself have taken the room.
 - Volumes that share a disk each count its free space, so their plans may have to be made again.
   `apply` stops if its plans lead back to where the runs have already been.
 - A new link holds the volume's path as the config spells it.

@@ -19,7 +19,8 @@ AlreadyRunning is Shown {
 // What failed moves have shown that a survey doesn't. Without it, the next plan would repeat them.
 data Lessons {
   in_use: Set<Text> = Set(),
-  ceilings: Map<VolumeId, Int> = Map(),  // The disk refused more than this, as under a quota.
+  ceilings: Map<VolumeId, Int> = Map(),       // The disk refused more than this, as under a quota.
+  barred: Map<Text, List<VolumeId>> = Map(),  // by the name of the run
 }
 
 // Returns whether the goal is met at the end.
@@ -91,6 +92,8 @@ fn Lessons.applied_to(self, take found: Survey) -> Survey {
       run.is_pinned = true
       found.stays[run.name] = :in_use
     }
+
+    if @barred.get(run.name) is some(volumes) { run.barred.extend(volumes) }
   }
 
   for id, ceiling in @ceilings {
@@ -174,6 +177,13 @@ fn make_move(site: Site, intent: Intent, size: RunSize, edit lessons: Lessons) {
       OutOfSpace(full) => {
         lessons.ceilings[intent.to] = look(site, lessons).layout.load(intent.to) + full.fitted
         fail Setback { intent, reason: "its disk filled up" }
+      }
+      Setback(setback) => {
+        // If the obstacle has gone with the copy, it may have been the copy, as when a disk gives
+        // files more space than their lengths. Then another try would end in the same way.
+        _ = recheck(site, lessons, [intent]) catch Setback(_) { fail setback }
+        lessons.barred.get_or_insert(intent.run, []).push(intent.to)
+        fail setback
       }
       else => fail e
     }
