@@ -358,3 +358,37 @@ test "an attribute that's set on the run's top folder at any moment is kept" wit
     expect on_disk(() => attributes.list(io.Folder.open_to_read(at("links/x")), "")).size == 1
   })
 }
+
+// Run x overfills a. During each of the first two moves, a scratch folder goes, and a new one
+// overfills the volume that x is moving to.
+fn apply_chased_by_output() -> CommandResult {
+  on_disk(() => {
+    add_run("a", "x", 4)
+    add_folder("a", "scratch", 7)
+    add_folder("b", "tables", 1)
+    add_folder("c", "tables", 2)
+  })
+
+  configure([10, 10, 10], `, "tolerance_percent": 100, "grace_seconds": 10`)
+  (result, _) = tasks.all(
+    () => run_command("apply site.json"),
+    () => {
+      for wait in [5s, 10s] {
+        _ = tasks.sleep(wait)
+        on_disk(() => {
+          io.remove_tree(at("a/scratch"))
+          add_folder("links/x/..", "fresh", 7)
+        })
+      }
+    },
+  )
+  result
+}
+
+test "new output is planned for, though the runs are back where they began" with scenarios {
+  with_site(() => {
+    result = apply_chased_by_output()
+    expect result.stdout.lines().filter(line => line.starts_with("Moved")).join("; ")
+      == "Moved: x, a -> b; Moved: x, b -> a; Moved: x, a -> c"
+  })
+}
