@@ -30,6 +30,11 @@ pub fn apply(site: Site) -> Bool {
     lock returned _ and survey.check_mounted returned _ and moving.check_record returned _
   }
 
+  // It never ends on measurements that it hasn't planned for.
+  claim if succeeds {
+    after survey.take_survey returned _ { planner.plan returned _ }
+  }
+
   _locks = lock(site) catch io.Error { reason: :busy, .. } { fail AlreadyRunning {} }
   survey.check_mounted(site)
   moving.check_record(site)
