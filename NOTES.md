@@ -52,7 +52,7 @@ SPEC.md leaves these open. Each has the answer that the program gives today.
 - If a copy is given up, and what stopped it has gone once it's removed, that `apply` doesn't send that
   run to that volume again. The copy may itself have taken the room.
 - Volumes that share a disk each count its free space, so their plans may have to be made again.
-  `apply` stops if its plans lead back to where the runs have already been.
+  `apply` stops if the runs are back where they have been, and its plan is the same as it was then.
 - A new link holds the volume's path as the config spells it.
 - Names that begin with `.rebalance-`, among the links or at the top of a volume, are the program's.
   Of those that it makes, only the lock file outlasts an `apply`. Any other counts toward the load.

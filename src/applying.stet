@@ -23,6 +23,9 @@ data Lessons {
   barred: Map<Text, List<VolumeId>> = Map(),  // by the name of the run
 }
 
+// A plan, and how things stood when it was made.
+data Attempt { homes: Map<Text, VolumeId>, lessons: Lessons, plan: List<Intent> }
+
 // Returns whether the goal is met at the end.
 pub fn apply(site: Site) -> Bool {
   // Tidying would take a copy that's out of sight for one that's gone.
@@ -42,21 +45,21 @@ pub fn apply(site: Site) -> Bool {
   moving.tidy(site)
 
   var lessons = Lessons {}, found = survey.take_survey(site)
-  var history: List<(Map<Text, VolumeId>, Lessons)> = [(placement(found.layout), lessons)]
+  var tried = List<Attempt>()
   var moves = planner.plan(found.layout, site.config.tolerance_percent)
   io.write_stdout(report.notes(found) + report.plan(found.layout, moves))
   while not moves.is_empty() {
-    moves_made = carry_out(site, intents.named(found.layout, moves), edit lessons)
-    found = look(site, lessons)
-
     // If a removed copy frees no space, as under a snapshot, each plan may undo the one before.
-    state = (placement(found.layout), copy lessons)
-    if moves_made > 0 and history.has(state) {
+    plan = intents.named(found.layout, moves)
+    attempt = Attempt { homes: placement(found.layout), lessons, plan }
+    if tried.has(attempt) {
       io.write_stdout("Stopping, because the plans are going around in a circle.\n")
       break
     }
 
-    history.push(state)
+    moves_made = carry_out(site, plan, edit lessons)
+    if moves_made > 0 { tried.push(attempt) }
+    found = look(site, lessons)
     moves = planner.plan(found.layout, site.config.tolerance_percent)
     if not moves.is_empty() { io.write_stdout(report.plan(found.layout, moves)) }
   }
