@@ -231,3 +231,9 @@ test "the largest and smallest amounts can be mixed" (seed: Int) {
     .score()
     .beats(Board(start.after(plan(start, 0.1, effort: 500))).score(), 0.1)
 }
+
+test "the plan relieves every volume, though one search only reaches a few of them" {
+  var start = holding([[51, 51], [51, 51], [51, 51], [51, 51], []])
+  start.volumes[4] = Volume { name: "large", allowance: 10_000, other_bytes: 8_000 }
+  expect loads_after(start, plan(start, 100.0, effort: 40)) == [51, 51, 51, 51, 8_204]
+}
