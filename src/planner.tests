@@ -237,3 +237,10 @@ test "the plan relieves every volume, though one search only reaches a few of th
   start.volumes[4] = Volume { name: "large", allowance: 10_000, other_bytes: 8_000 }
   expect loads_after(start, plan(start, 100.0, effort: 40)) == [51, 51, 51, 51, 8_204]
 }
+
+// Otherwise apply, which plans again after its last move, would do more than plan has shown.
+test "a plan leaves nothing for the next one" (seed: Int, count: u8, effort: u8) {
+  start = samples.tight(seed, 4, count % 20)
+  end = start.after(plan(start, 2.0, effort))
+  expect plan(end, 2.0, effort).is_empty()
+}
