@@ -13,9 +13,15 @@ const usual_effort = 2_000_000
 pub fn plan(start: Layout, tolerance: Tolerance, effort: Int = usual_effort) -> List<Move> {
   claim is_safe_plan(start, result)
 
-  moves = shortcuts.shorten(start, propose(start, tolerance, effort))
-  _ = start.after(moves) catch refusal { panic("the planner broke a rule: {refusal.text}") }
-  moves
+  // A search may get further from where the last one ended. Apply would find that out when it plans
+  // again, so the plan has to show it. Each round improves the layout, so they come to an end.
+  var moves = List<Move>()
+  loop {
+    end = start.after(moves) catch refusal { panic("the planner broke a rule: {refusal.text}") }
+    more = propose(end, tolerance, effort)
+    if more.is_empty() { return moves }
+    moves = shortcuts.shorten(start, moves + more)
+  }
 }
 
 fn propose(start: Layout, tolerance: Tolerance, effort: Int) -> List<Move> {
