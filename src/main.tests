@@ -392,3 +392,18 @@ test "new output is planned for, though the runs are back where they began" with
       == "Moved: x, a -> b; Moved: x, b -> a; Moved: x, a -> c"
   })
 }
+
+test "a name that a model replaces at any moment doesn't stop the work" with scenarios {
+  with_site(() => {
+    set_up_retirement()
+    name = each("c/work", "c/scratch/work")
+    is_link = each(false, true)
+    on_disk(() => if is_link { fixtures.link("/usr", name) } else { io.make_folders(at(name)) })
+    (result, _) = apply_with_change(() => {
+      io.remove(at(name))
+      io.save(at(name), "")
+    }) else return
+
+    expect result.exit_code == 0 and result.stderr == ""
+  })
+}
