@@ -1,3 +1,4 @@
+import sim
 import system { FakeDisk }
 import ./attributes
 import ./fixtures { at, block, link }
@@ -77,4 +78,42 @@ test "a fingerprint covers each detail that a copy keeps, on each kind of entry"
   }
 
   expect scanned(site, "run").fingerprint() != before
+}
+
+type Kind = file | folder | link | nothing
+
+fn Kind.make(self, path: Str) {
+  io.remove_tree(at(path))
+  match self {
+    :file => io.save(at(path), "")
+    :folder => io.make_folders(at("{path}/inner"))
+    :link => link("elsewhere", path)
+    :nothing => {}
+  }
+}
+
+test "whatever a name turns into, at whatever moment, a scan goes on and lists the rest" {
+  _ = sample()
+  path = each("work", "run/middle")
+  (was, becomes) = (each(Kind.all), each(Kind.all))
+  was.make(path)
+  operation = each(1..=50)
+  (exit_code, changed) = sim.pause_at_file_operation(
+    operation,
+    1m,
+    () => sim.process(
+      () => {
+        site = io.Folder.open_to_read(at(""))
+        _ = scan(site, "work")
+        expect scanned(site, "run").entries.count(entry => not entry.path.starts_with("middle"))
+          == 6
+        0
+      } catch e {
+        panic("the scan failed: {e}")
+      }
+    ),
+    _ => becomes.make(path) catch e { panic("the test couldn't use the disk: {e}") },
+  )
+  expect exit_code == 0
+  if operation == 50 { expect changed is none }  // So no moment was left out.
 }
