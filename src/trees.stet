@@ -31,13 +31,24 @@ TooLarge is Shown {
   fn text(self) -> LogLine { "the files on a volume add up to more than 1 EiB" }
 }
 
-// Lists `name` and all that's below it, without following links. Returns none if it's missing.
+// Lists `name` and all that's below it, without following links. Returns none if it's missing,
+// or has just been replaced by another kind of thing.
 pub fn scan(parent: io.Folder, name: Str) -> Tree? {
   top = try file_details.metadata_in(parent, name)
   match top.kind {
-    :folder => scan_folder(parent.subfolder(name), top)
+    :folder => {
+      folder = parent.subfolder(name) catch io.Error { reason: :not_folder | :link, .. } {
+        return none
+      }
+
+      scan_folder(folder, top)
+    }
     :link => {
-      target = system.decode_file_name(file_details.link_target_in(parent, name))
+      raw = file_details.link_target_in(parent, name) catch io.Error { reason: :invalid, .. } {
+        return none
+      }
+
+      target = system.decode_file_name(raw)
       Tree { entries: [Entry { path: "", details: top, target }] }
     }
     else => Tree { entries: [Entry { path: "", details: top }] }
@@ -49,16 +60,18 @@ pub fn scan(parent: io.Folder, name: Str) -> Tree? {
 fn scan_folder(folder: io.Folder, top: unix.Metadata) -> Tree {
   var entries: List<Entry> = [Entry { path: "", details: top }], first_names = Map<Int, Text>()
   file_trees.walk_in(folder, found => {
-    if found.event is :failed(reason) and reason is not :missing {
+    path = system.decode_file_name(found.relative_path)
+    if found.event is :failed(reason) and not is_folder_gone(folder, path, reason) {
       fail file_trees.error_at(found, reason)
     }
 
-    // Models make and remove files all the time, so one may be gone before it's looked at.
+    // Models make and remove files all the time, so one may be gone or replaced before it's looked
+    // at.
     if found.event is not :found(_) { return :skip }
     details = file_trees.metadata_of(found) else return :skip
-    var entry = Entry { path: system.decode_file_name(found.relative_path), details }
+    var entry = Entry { path, details }
     if details.kind is :link {
-      target = file_trees.link_target_of(found) catch io.Error { reason: :missing, .. } {
+      target = file_trees.link_target_of(found) catch io.Error { reason: :missing | :invalid, .. } {
         return :skip
       }
 
@@ -74,6 +87,12 @@ fn scan_folder(folder: io.Folder, top: unix.Metadata) -> Tree {
   })
 
   Tree { entries, top_attributes: attributes.list(folder, "") }
+}
+
+// Whether a walk couldn't enter `path` because it had been removed or replaced.
+fn is_folder_gone(top: io.Folder, path: Str, reason: system.FsError) -> Bool {
+  reason is :missing | :not_folder
+    or (reason is :denied and file_details.metadata_in(top, path)?.kind != :folder)
 }
 
 pub fn Tree.top(self) -> read unix.Metadata { @entries[0].details }
