@@ -117,3 +117,10 @@ test "whatever a name turns into, at whatever moment, a scan goes on and lists t
   expect exit_code == 0
   if operation == 50 { expect changed is none }  // So no moment was left out.
 }
+
+test "a folder that can't be read stops a scan, and is named in full" {
+  site = sample()
+  path = each("run", "run/out")
+  file_details.chmod(at(path), 0o000)
+  expect scan(site, "run") fails io.error(at(path), :denied)
+}
