@@ -46,7 +46,8 @@ SPEC.md leaves these open. Each has the answer that the program gives today.
 - A volume that's empty at the start, though a run's link leads to it, is taken to be unmounted, and
   stops the work. An empty one with an unfinished move stops `apply` too.
 - A file that can't be read, a copy that fails verification, or an owner or attribute that can't be
-  kept stops the work with 3. Pin that run to go on without it.
+  kept stops the work with 3. Pin that run to go on without it. A folder that can't be read stops it
+  even then, since the volume can't be measured.
 - A disk that fills up sooner than it said, as under a quota, gets no more than it took for the rest of
   that `apply`.
 - If a copy is given up, and what stopped it has gone once it's removed, that `apply` doesn't send that

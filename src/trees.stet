@@ -62,7 +62,7 @@ fn scan_folder(folder: io.Folder, top: unix.Metadata) -> Tree {
   file_trees.walk_in(folder, found => {
     path = system.decode_file_name(found.relative_path)
     if found.event is :failed(reason) and not is_folder_gone(folder, path, reason) {
-      fail file_trees.error_at(found, reason)
+      fail folder.error(path, reason)
     }
 
     // Models make and remove files all the time, so one may be gone or replaced before it's looked
