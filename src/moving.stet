@@ -93,6 +93,13 @@ pub fn move_run<E>(
     copying.copy_tree returned _ and copying.verify returned _ and save_record returned _
   }
 
+  // What's verified is the finished copy, against the listing that it was made from.
+  claim before copying.verify(_, expected, _, name, _) {
+    name == incoming
+      and last copying.copy_tree(_, listed, _, incoming, _) returned _
+      and listed == expected
+  }
+
   // The link is only switched once both copies have been found unchanged under the run's name, and
   // only switched back to an original that has lost no file.
   claim before switch_link(_, name, _, target) {

@@ -161,3 +161,25 @@ test "after a crash, a hidden copy is judged again before it's removed" {
     expect listing() == "b/x"
   }
 }
+
+test "a copy that the disk has damaged isn't published" {
+  opened = sample()
+  io.save(at("a/x/last"), "")
+
+  // This comes before the copy is given its times, so only its bytes show the damage.
+  var pauses = 0
+  expect move_run(
+    opened,
+    "x",
+    0,
+    1,
+    3 * block,
+    () => {
+      if pauses == 2 { io.open_to_write(at("b/{incoming}/data")).write_at(9, "?") }
+      pauses += 1
+    },
+    () => {},
+  ) fails copying.Mismatch { .. }
+  tidy(opened)
+  expect listing() == "a/x" and is_whole("x", 3)
+}
