@@ -1,6 +1,7 @@
 // rebalance plan CONFIG
 // rebalance apply CONFIG
 import cli
+import file_details
 import io
 import settings
 import sockets
@@ -11,6 +12,7 @@ import ./planner
 import ./report
 import ./site
 import ./survey
+import ./copying
 
 // Evens out storage volumes, or empties a retiring one, by moving whole forecast runs.
 type Command =
@@ -41,6 +43,32 @@ claim never uses applying.make_move except [applying.carry_out]
 // Nothing is ever removed unless it has one of the program's own hidden names.
 claim before io.Folder.remove(_, path, _) { path.starts_with(site.own_prefix) }
 claim before io.Folder.remove_tree(_, path, _) { path.starts_with(site.own_prefix) }
+
+// A rename may remove what it replaces, so only a new link or record is renamed in that way.
+claim before io.Folder.rename(_, from, _, _) { from == moving.draft }
+
+// No other call can remove anything.
+claim never uses files except [
+  files.read,
+  site.open_to_edit,
+  applying.lock,
+  copying.make_link,
+  FileControl.set_attribute,
+  file_details.make_hard_link_in,
+  file_details.set_metadata,
+  io.File.add,
+  io.File.close,
+  io.File.sync,
+  io.File.write_at,
+  io.Folder.create_new,
+  io.Folder.make_folders,
+  io.Folder.remove,
+  io.Folder.remove_tree,
+  io.Folder.rename,
+  io.Folder.rename_new,
+  io.Folder.sync,
+  io.Folder.sync_tree,
+]
 
 fn load_config() -> Config {
   settings.load(() => {

@@ -24,7 +24,7 @@ pub const outgoing = own_prefix + "outgoing"
 
 // In the folder of links.
 const record_name = own_prefix + "move"
-const draft = own_prefix + "draft"  // the next record or link
+pub const draft = own_prefix + "draft"  // the next record or link
 
 data Record { run: Text, original: Replica, duplicate: Replica }
 
