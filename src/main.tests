@@ -407,3 +407,14 @@ test "a name that a model replaces at any moment doesn't stop the work" with sce
     expect result.exit_code == 0 and result.stderr == ""
   })
 }
+
+test "the old copy stays for the grace period after the switch, and then goes" with scenarios {
+  with_site(() => {
+    set_up_retirement(`, "grace_seconds": 60`)
+    process = scenarios.start_command("apply site.json")
+    _ = tasks.sleep(59s)
+    expect on_disk(() => io.real_path(at("links/x"))) == "/site/b/x"
+    expect on_disk(listing) == "a/x b/x c/scratch links/.rebalance-move"
+    expect process.wait_for_exit(2s) == 0 and on_disk(listing) == "b/x c/scratch"
+  })
+}
