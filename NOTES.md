@@ -12,6 +12,15 @@ SPEC.md leaves these open. Each has the answer that the program gives today.
 - **What if runs that must stay apart already share a volume?** They are separated before anything
   else, if that's possible. Otherwise that is reported, and the rest of the work goes on.
 - **What if the goal is out of reach?** The program does the part that it can, and says what is left.
+- **Must a run's folder have its link's name, at the top of a volume?** Yes. Any other never moves. It
+  keeps its partners off its volume, but one that's already there isn't moved away or reported.
+- **Does a reader hold a run back?** No. Its old copy goes after the grace period. The alternative is to
+  search this machine's processes, which would still miss other machines'.
+- **Does a run move if the system can't tell whether it's open for writing, as on a network disk?** Yes,
+  once it's quiet. Otherwise nothing on such a disk could move.
+- **Is room kept for new output?** No. A copy may take the last of an allowance, and is given up at the
+  next measurement if output has arrived. Reserving the copy's space would make the model fail instead.
+- **Must verifying read from the disk itself?** No. It reads after a sync, usually from the cache.
 
 ## Rules that must always hold
 1. No step takes a volume past its allowance, counting both copies of the run that is moving.
