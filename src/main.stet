@@ -7,12 +7,12 @@ import settings
 import sockets
 import ./applying
 import ./config { Config }
+import ./copying
 import ./moving
 import ./planner
 import ./report
 import ./site
 import ./survey
-import ./copying
 
 // Evens out storage volumes, or empties a retiring one, by moving whole forecast runs.
 type Command =

@@ -88,11 +88,9 @@ pub fn public_copy(site: Site, run: Str) -> VolumeId? { public_route(site, run)?
 // What holds the data that this name among the links leads to, if that's on a volume.
 pub fn holder_of(site: Site, name: Str) -> Spot? {
   named = system.any_path("{site.links.real_path}/{name}")
-  path = io.real_path(named) catch io.Error {
-    reason: :missing | :not_folder | :denied | :invalid,
-    ..,
-  } {
-    return none
+  path = io.real_path(named) catch e {
+    if e.reason is :missing | :not_folder | :denied | :invalid { return none }
+    fail e
   }
 
   for volume, root in site.volumes {
