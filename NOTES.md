@@ -1,26 +1,7 @@
 # Notes
 
 ## Open questions
-SPEC.md leaves these open. Each has the answer that the program gives today.
-
-- **May a retiring volume be a temporary stop?** No. It may be failing, and an interrupted job would
-  leave more on it than before. So a few tight layouts that could be emptied that way are not.
-- **What is a volume's allowance?** Its configured capacity, or what it holds plus its disk's free
-  space if that is less.
-- **What is level?** The fullest and the emptiest volume are within a tolerance of each other, as
-  shares of their allowances. Retiring volumes don't count.
-- **What if runs that must stay apart already share a volume?** They are separated before anything
-  else, if that's possible. Otherwise that is reported, and the rest of the work goes on.
-- **What if the goal is out of reach?** The program does the part that it can, and says what is left.
-- **Must a run's folder have its link's name, at the top of a volume?** Yes. Any other never moves. It
-  keeps its partners off its volume, but one that's already there isn't moved away or reported.
-- **Does a reader hold a run back?** No. Its old copy goes after the grace period. The alternative is to
-  search this machine's processes, which would still miss other machines'.
-- **Does a run move if the system can't tell whether it's open for writing, as on a network disk?** Yes,
-  once it's quiet. Otherwise nothing on such a disk could move.
-- **Is room kept for new output?** No. A copy may take the last of an allowance, and is given up at the
-  next measurement if output has arrived. Reserving the copy's space would make the model fail instead.
-- **Must verifying read from the disk itself?** No. It reads after a sync, usually from the cache.
+None.
 
 ## Rules that must always hold
 1. No step takes a volume past its allowance, counting both copies of the run that is moving.
@@ -30,8 +11,30 @@ SPEC.md leaves these open. Each has the answer that the program gives today.
 5. No output is lost: a copy is removed only if the link leads to the other one, and nobody has
    changed it since the two were compared.
 6. Asking for a plan changes nothing on disk.
+7. A run's copy is never removed under a lock that a job on this machine took before that copy's grace
+   period ended.
 
 ## Other rules
+- A retiring volume is never a temporary stop, so a few tight layouts that could be emptied that way
+  are not.
+- A volume's allowance is its capacity, or what it holds plus its disk's free space if that is less.
+- Levelness compares shares of the allowances. Retiring volumes don't count.
+- Partners that already share a volume are separated before anything else, if that's possible.
+  Otherwise that is reported, and the rest of the work goes on.
+- If the goal is out of reach, the program does the part that it can, and says what is left.
+- A folder never moves unless it's at the top of a volume, and has its link's name.
+- A reader doesn't hold a run back, and the machine's processes aren't searched. A job holds one back
+  by a `flock` lock, shared or exclusive, on the run's top folder. A lock below that means nothing.
+- A locked copy is treated as one that has a file open for writing: before the copy, before the switch,
+  after the grace period, and when tidying. The reason that's printed has the word "locked".
+- `apply` never waits for a job's lock, and keeps a job waiting for only a moment. `plan` doesn't look
+  for locks.
+- The volumes may be network disks. Where the system can't tell whether a run is open for writing, or
+  the disk has no locks, the run moves once it's quiet.
+- No room is kept for new output. A copy may take the last of an allowance, and is given up at the next
+  measurement if output has arrived.
+- Verifying reads after a sync, and needn't read from the disk itself.
+- A volume needs no marker file.
 - A size is the files' lengths in whole blocks of 4 KiB, plus a block for each folder and link. Holes
   count, since a copy fills them in. A file with several names in one run counts once.
 - Whatever else is on a volume counts toward its load, and never moves. A retiring volume that still
