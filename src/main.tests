@@ -339,6 +339,66 @@ test "a run isn't moved to a partner whose folder has another name than its link
   })
 }
 
+// The links x and y must stay apart, and lead to these folders.
+fn set_up_partners(x: Str, y: Str, more: Str = "") {
+  on_disk(() => {
+    for (name, folder) in [("x", x), ("y", y)] {
+      io.make_folders(at(folder))
+      fixtures.link("/site/{folder}", "links/{name}")
+    }
+  })
+
+  configure([10, 10, 10], `, "tolerance_percent": 100, "apart": [["x", "y"]]` + more)
+}
+
+test "a run is moved away from a partner whose folder is renamed or nested" with scenarios {
+  with_site(() => {
+    (top, folder) = each(("a/y.v2", "a/y.v2"), ("a/2027", "a/2027/y"))
+    set_up_partners("a/x", folder)
+    for command in ["plan", "apply"] {
+      result = run_command("{command} site.json")
+      expect result.exit_code == 0
+      expect result.stdout.contains("Plan: 1 move\n1.  x  4.1 kB  a -> b\n")
+    }
+
+    expect on_disk(listing) == "{top} b/x"
+    expect on_disk(() => io.real_path(at("links/y"))) == "/site/{folder}"
+  })
+}
+
+test "a pinned run beside a renamed partner is reported" with scenarios {
+  with_site(() => {
+    set_up_partners("a/x", "a/y.v2", `, "pinned": ["x"]`)
+    result = run_command(each("plan site.json", "apply site.json"))
+    expect result.exit_code == 1 and on_disk(listing) == "a/x a/y.v2"
+    expect result.stdout.contains(
+      "Not reached: x shares a with a run that it must stay apart from: it's pinned"
+    )
+  })
+}
+
+test "two nested partners are reported if they share a volume" with scenarios {
+  with_site(() => {
+    (y, exit_code) = each(("a/2027/y", 1), ("b/2027/y", 0))
+    set_up_partners("a/2027/x", y)
+    result = run_command(each("plan site.json", "apply site.json"))
+    expect result.exit_code == exit_code and result.stdout.contains("No moves to make.")
+    expect result.stdout.contains("Not reached: x shares a with") == (exit_code == 1)
+  })
+}
+
+test "two names for one run aren't in conflict" with scenarios {
+  with_site(() => {
+    on_disk(() => {
+      add_run("a", "x", 2)
+      fixtures.link("x", "links/latest")
+    })
+
+    configure([10, 10, 10], `, "tolerance_percent": 100, "apart": [["x", "latest"]]`)
+    expect run_command("apply site.json").exit_code == 0 and on_disk(listing) == "a/x"
+  })
+}
+
 test "a run that's pinned by a second link's name stays" with scenarios {
   with_site(() => {
     set_up_retirement(`, "pinned": ["latest"]`)
