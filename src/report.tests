@@ -182,3 +182,87 @@ test "a retiring volume that holds only an empty file isn't empty" with scenario
     expect outcome.stdout.ends_with("a is retiring, and holds 0 B that no run's link leads to\n")
   })
 }
+
+// Two runs, and three more links that lead into a run or to some other folder. Returns the links.
+fn draw_links(edit rng: random.Rng) -> List<Text> {
+  fixtures.make_site()
+  for run in ["x", "y"] { add_run(volume_names[rng.below(2)], run, 2) }
+  folders: List<Text> = ["old", "x.v2", "2027", "2027/one", "2027/one/out", "2027/one.v2"]
+  for name in ["p", "q", "r"] {
+    folder = if rng.below(3) == 0 {
+      ["links/x", "links/x/one", "links/x/two", "links/y/one"][rng.below(4)]
+    } else {
+      "{volume_names[rng.below(2)]}/{folders[rng.below(folders.size)]}"
+    }
+
+    io.make_folders(at(folder))
+    fixtures.link("/site/{folder}", "links/{name}")
+  }
+
+  ["x", "y", "p", "q", "r"]
+}
+
+fn volume_of(link: Str) -> Text {
+  io.real_path(at("links/{link}")).split('/').get(2) else panic("it's on a volume")
+}
+
+// The disk itself says which partners lead to separate folders, and where those are.
+fn separate_partners(apart: [List<Text>]) -> List<(Text, Text)> {
+  var pairs = List<(Text, Text)>()
+  for group in apart {
+    for one in group {
+      for other in group {
+        (here, there) = (at("links/{one}"), at("links/{other}"))
+        if not io.is_within(here, there) and not io.is_within(there, here) {
+          pairs.push((one, other))
+        }
+      }
+    }
+  }
+
+  pairs
+}
+
+fn partners_together(apart: [List<Text>]) -> List<(Text, Text)> {
+  separate_partners(apart).filter(((one, other)) => volume_of(one) == volume_of(other))
+}
+
+// Whether `run` has a partner beside it that it could leave, for a volume that has none.
+fn could_get_away(run: Str, apart: [List<Text>]) -> Bool {
+  var taken = Set<Text>()
+  for (one, other) in separate_partners(apart) {
+    folder = at("links/{run}")
+    if io.is_within(at("links/{one}"), folder) and not io.is_within(at("links/{other}"), folder) {
+      taken.add(volume_of(other))
+    }
+  }
+
+  taken.has(volume_of(run)) and taken.size < volume_names.size
+}
+
+test "wherever their links lead, partners are separated or reported" (seed: Int) with scenarios {
+  scenarios.run(program.main, autostart: false, () => {
+    var rng = random.new(seed)
+    links = on_disk(() => draw_links(edit rng))
+    apart = List.filled_by(2, _ => links.filter(_ => rng.below(2) == 0))
+    pinned = ["x", "y"].filter(_ => rng.below(3) == 0)
+    rules = `, "pinned": ` + json.encode(pinned) + `, "apart": ` + json.encode(apart)
+    configure([100, 100, 100], rules + `, "tolerance_percent": 100`)
+    before = on_disk(() => partners_together(apart))
+
+    planned = run_command("plan site.json")
+    applied = run_command("apply site.json")
+    together = on_disk(() => partners_together(apart))
+    expect together.all(pair => before.has(pair))
+    expect ["x", "y"].all(run => pinned.has(run) or not on_disk(() => could_get_away(run, apart)))
+    for outcome in [planned, applied] {
+      expect outcome.exit_code == if together.is_empty() { 0 } else { 1 }
+      for (one, other) in together {
+        volume = on_disk(() => volume_of(one))
+        expect [one, other].any(
+          name => outcome.stdout.contains("Not reached: {name} shares {volume} with")
+        )
+      }
+    }
+  })
+}
