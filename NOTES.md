@@ -13,6 +13,7 @@ None.
 6. Asking for a plan changes nothing on disk.
 7. A run's copy is never removed under a lock that a job on this machine took before that copy's grace
    period ended.
+8. `apply` never exits with 0 while two partners' links lead to separate folders on one volume.
 
 ## Other rules
 - A retiring volume is never a temporary stop, so a few tight layouts that could be emptied that way
@@ -22,7 +23,10 @@ None.
 - Partners that already share a volume are separated before anything else, if that's possible.
   Otherwise that is reported, and the rest of the work goes on.
 - If the goal is out of reach, the program does the part that it can, and says what is left.
-- A folder never moves unless it's at the top of a volume, and has its link's name.
+- A folder is only a run if it's at the top of a volume, and has its link's name. Any other never moves,
+  unless it's inside a run. If its link is named in `apart`, it's a partner like a pinned run.
+- Two names in `apart` that lead to the same folder, or one into the other, are no conflict. Separate
+  folders inside one top folder are, even inside a run. A link to a file counts as one to a folder.
 - A reader doesn't hold a run back, and the machine's processes aren't searched. A job holds one back
   by a `flock` lock, shared or exclusive, on the run's top folder. A lock below that means nothing.
 - A locked copy is treated as one that has a file open for writing: before the copy, before the switch,
@@ -39,7 +43,8 @@ None.
   count, since a copy fills them in. A file with several names in one run counts once.
 - Whatever else is on a volume counts toward its load, and never moves. A retiring volume that still
   holds any, even an empty file, isn't empty. `lost+found` is ignored.
-- A folder with no link keeps the run of that name, and that run's partners, off its volume.
+- A folder with no link keeps the run of that name, and that run's partners, off its volume. For a
+  renamed or nested partner, so does a folder with the same path on another volume.
 - A run stays where it is if it holds a mount, a pipe, a socket, a device or a relative link that leads
   out of it. It also stays if a link on a volume or among the links leads into it without going
   through its public link, or climbs out of it by `..`. `latest -> gfs-06` is fine.
@@ -52,8 +57,7 @@ None.
 - An exchange, or a move that overshoots, is only made if it closes a gap or narrows it by half the
   tolerance. A volume that's above its allowance is relieved whatever the tolerance.
 - A name in `pinned` or `apart` that isn't a run's, but leads from the links onto a volume, also stands
-  for the folder at the top of that volume that it leads into. One that matches nothing is only a
-  warning, since runs expire.
+  for any run that it leads into. One that matches nothing is only a warning, since runs expire.
 - The volumes and the folder of links can't be inside one another.
 - A volume that's empty at the start, though a run's link leads to it, is taken to be unmounted, and
   stops the work. An empty one with an unfinished move stops `apply` too.

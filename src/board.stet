@@ -48,6 +48,11 @@ pub fn Board.new(layout: Layout) -> Board {
     movable: List.filled(layout.volumes.size, List<RunId>()),
   }
 
+  // A group's fixed folders on one volume count as one, since no move could separate them.
+  for id, volume in layout.volumes {
+    for group in volume.fixed_groups { board.members[(group, id)] = 1 }
+  }
+
   for run, home in layout.homes { board.put_down(run, home) }
   board
 }
@@ -81,7 +86,7 @@ pub fn Board.fullness(self, volume: VolumeId) -> F64 {
   100.0 * F64(@loads[volume]) / F64(@layout.volumes[volume].allowance)
 }
 
-// Whether `volume` holds a run that `run` must stay apart from.
+// Whether `volume` holds a run or a fixed folder that `run` must stay apart from.
 pub fn Board.has_partner(self, run: RunId, volume: VolumeId) -> Bool {
   itself = if @home_of(run) == volume { 1 } else { 0 }
   @layout.runs[run].groups.any(group => (@members.get((group, volume)) else 0) > itself)

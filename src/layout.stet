@@ -16,6 +16,7 @@ pub data Volume {
   allowance: ByteCount,
   other_bytes: ByteCount = 0,  // what it holds apart from runs
   is_retiring: Bool = false,
+  fixed_groups: List<Size> = [],  // Each of these groups has a folder here that isn't a run.
 }
 
 pub data Run {
@@ -62,6 +63,7 @@ pub spec fn is_safe(layout: Layout, homes: [VolumeId], move: Move) -> Bool {
     and homes.get(move.run) != move.to
     and not volume.is_retiring
     and not run.barred.has(move.to)
+    and (every group in run.groups { not volume.fixed_groups.has(group) })
     and (every other in 0..homes.size {
       if must_stay_apart(layout.runs, move.run, other) { homes[other] != move.to }
     })
@@ -93,6 +95,7 @@ pub fn Layout.refusal(self, move: Move) -> Refusal? {
   if run.is_pinned { return :pinned }
   if @homes[move.run] == move.to { return :already_there }
   if volume.is_retiring or run.barred.has(move.to) { return :closed }
+  if run.groups.any(group => volume.fixed_groups.has(group)) { return :partner_there }
   for other, home in @homes {
     if home == move.to and run.shares_group(@runs[other]) { return :partner_there }
   }

@@ -136,6 +136,7 @@ test "no step overfills a volume or brings partners together" (seed: Int, count:
     moving = start.runs[move.run]
     volume = start.volumes[move.to]
     expect not moving.is_pinned and not volume.is_retiring and homes[move.run] != move.to
+    expect not volume.fixed_groups.any(group => moving.groups.has(group))
 
     var held = volume.other_bytes + moving.size
     for id, run in start.runs {

@@ -68,6 +68,26 @@ pub proof fn partners_only_share_their_first_home(
   }
 }
 
+// A run that must stay apart from a folder that never moves is only on that folder's volume if it
+// hasn't moved yet.
+pub proof fn fixed_partners_are_never_joined(
+  start: Layout,
+  moves: [Move],
+  step: Size,
+  run: Size,
+  volume: Size,
+) {
+  require is_safe_plan(start, moves), step <= moves.size
+  require run < start.runs.size, volume < start.volumes.size
+  require any group in start.runs[run].groups { start.volumes[volume].fixed_groups.has(group) }
+  require has_copy(start, moves, step, run, volume)
+  claim start.homes[run] == volume and every move in moves[..step] { move.run != run }
+
+  if step > 0 {
+    fixed_partners_are_never_joined(start, moves, step - 1, run, volume)
+  }
+}
+
 // A pinned run is never anywhere new, and a retiring volume never has a run that it didn't start
 // with.
 pub proof fn pins_and_retirements_hold(

@@ -3,7 +3,7 @@ import printf
 import unicode
 import ./board { Board, Tolerance }
 import ./layout { Layout, Move, VolumeId }
-import ./survey { Survey }
+import ./survey { Partner, Survey }
 
 pub fn size(bytes: Int) -> Text { printf.format_size(bytes, :decimal) }
 
@@ -54,15 +54,14 @@ pub fn shortfalls(found: Survey, end: Layout, tolerance: Tolerance) -> List<Text
   for id, run in end.runs {
     home = end.volumes[end.homes[id]]
     why = found.stays.get(run.name)?.text else "no safe way to move it was found"
-    if board.has_partner(id, end.homes[id]) {
-      lines.push("{run.name} shares {home.name} with a run that it must stay apart from: {why}")
-    }
+    if board.has_partner(id, end.homes[id]) { lines.push(clash(run.name, home.name, why)) }
 
     if home.is_retiring {
       lines.push("{run.name} stays on {home.name}, which is retiring: {why}")
     }
   }
 
+  lines.append(other_clashes(found, end))
   for id, volume in end.volumes {
     if volume.is_retiring and found.unlinked.any(spot => spot.volume == id) {
       lines.push(
@@ -80,6 +79,42 @@ pub fn shortfalls(found: Survey, end: Layout, tolerance: Tolerance) -> List<Text
   }
 
   lines
+}
+
+fn clash(name: Str, volume: Str, why: Str) -> Text {
+  "{name} shares {volume} with a run that it must stay apart from: {why}"
+}
+
+// A line for each name in `apart` that isn't a run's, and ends up beside a partner.
+fn other_clashes(found: Survey, end: Layout) -> List<Text> {
+  var lines = Set<Text>()
+  for group in found.partners {
+    for partner in group {
+      holder = partner.run.map(run => copy end.runs[run].name)
+      if holder == partner.name or not group.any(other => are_together(partner, other, end)) {
+        continue
+      }
+
+      why = if holder is some(run) {
+        "it leads into {run}"
+      } else {
+        "its folder is renamed or nested"
+      }
+
+      lines.add(clash(partner.name, end.volumes[home_of(partner, end)].name, why))
+    }
+  }
+
+  lines.keys()
+}
+
+// Two names that lead to the same folder, or one into the other, are no conflict.
+fn are_together(a: Partner, b: Partner, end: Layout) -> Bool {
+  home_of(a, end) == home_of(b, end) and not a.place.holds(b.place) and not b.place.holds(a.place)
+}
+
+fn home_of(partner: Partner, end: Layout) -> VolumeId {
+  if partner.run is some(run) { end.homes[run] } else { partner.place.volume }
 }
 
 // It has one decimal place, or as many as it takes to show that `points` is above the tolerance.

@@ -11,6 +11,18 @@ const max_links = 40
 // A name at the top of a volume.
 pub data Spot { volume: VolumeId, name: Text }
 
+// Something on a volume, at any depth.
+pub data Place { volume: VolumeId, path: Text }
+
+pub fn Place.top(self) -> Spot { Spot { volume: @volume, name: @path.cut('/').0 } }
+
+// Whether `other` is this place, or is inside it.
+pub fn Place.holds(self, other: Place) -> Bool {
+  other.volume == @volume
+    and other.path.strip_prefix(@path) is some(rest)
+    and (rest.is_empty() or rest.starts_with("/"))
+}
+
 pub data Route {
   passes: List<Spot> = [],  // The link would break if one of these moved.
   end: Spot? = none,        // It's none unless the link leads to just such a name.
@@ -85,8 +97,8 @@ pub fn public_route(site: Site, run: Str) -> Route? {
 // The volume that the run's public link leads to.
 pub fn public_copy(site: Site, run: Str) -> VolumeId? { public_route(site, run)?.end?.volume }
 
-// What holds the data that this name among the links leads to, if that's on a volume.
-pub fn holder_of(site: Site, name: Str) -> Spot? {
+// What this name among the links leads to, if that's on a volume.
+pub fn place_of(site: Site, name: Str) -> Place? {
   named = system.any_path("{site.links.real_path}/{name}")
   path = io.real_path(named) catch e {
     if e.reason is :missing | :not_folder | :denied | :invalid { return none }
@@ -95,7 +107,7 @@ pub fn holder_of(site: Site, name: Str) -> Spot? {
 
   for volume, root in site.volumes {
     below = path.strip_prefix("{root.real_path}/") else continue
-    return Spot { volume, name: below.cut('/').0 }
+    return Place { volume, path: below }
   }
 
   none

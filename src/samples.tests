@@ -44,5 +44,6 @@ pub fn tight(seed: Int, volume_count: Size, run_count: Size) -> Layout {
     })
   }
 
+  if rng.below(3) == 0 { volumes[rng.below(volume_count)].fixed_groups.push(0) }
   Layout { volumes, runs, homes }
 }

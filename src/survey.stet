@@ -1,9 +1,9 @@
 // Measures the volumes, and works out which runs there are and which of them may move.
 import io
 import system
-import ./layout { ByteCount, Layout, Run, RunSize, Volume, VolumeId }
+import ./layout { ByteCount, Layout, Run, RunId, RunSize, Volume, VolumeId }
 import ./moving
-import ./routes { Spot }
+import ./routes { Place, Spot }
 import ./site { Root, Site, own_prefix }
 import ./trees { Entry, Tree }
 
@@ -18,10 +18,14 @@ pub table Stay    | text: Str {
   linked_directly | "a link leads into it without using its public link"
 }
 
+// What a name in `apart` leads to. `run` is the run that holds it. Without one, it never moves.
+pub data Partner { name: Text, place: Place, run: RunId? }
+
 pub data Survey {
   layout: Layout,
-  stays: Map<Text, Stay>,  // by the name of the run
-  unlinked: List<Spot>,    // what the volumes hold apart from runs
+  stays: Map<Text, Stay>,         // by the name of the run
+  unlinked: List<Spot>,           // what the volumes hold apart from runs
+  partners: List<List<Partner>>,  // by group
   warnings: List<Text>,
 }
 
@@ -158,25 +162,11 @@ fn Findings.read_links(edit self, site: Site) {
 
 fn Findings.into_survey(take self, site: Site, take volumes: List<Volume>) -> Survey {
   aliases = @find_aliases(site)
-  apart = site.config.apart.map(names => with_holders(names, aliases))
-  var groups_of = Map<Text, List<Size>>()
-  for group, names in apart {
-    for name in names { groups_of.get_or_insert(name, []).push_unique(group) }
-  }
-
-  // A folder with no link may be a run that isn't published yet, or a second copy of one. So it
-  // keeps out the run of that name, and that run's partners.
-  var barred_from = Map<Text, List<VolumeId>>(), unlinked = List<Spot>()
+  var unlinked = List<Spot>()
   for item in @items {
     if @published.has(item.spot) { continue }
     volumes[item.spot.volume].other_bytes += item.size
     unlinked.push(item.spot)
-    barred_from.get_or_insert(item.spot.name, []).push_unique(item.spot.volume)
-    for group in groups_of.get(item.spot.name) else [] {
-      for name in apart[group] {
-        barred_from.get_or_insert(name, []).push_unique(item.spot.volume)
-      }
-    }
   }
 
   pinned = Set.of(with_holders(site.config.pinned, aliases))
@@ -192,24 +182,89 @@ fn Findings.into_survey(take self, site: Site, take volumes: List<Volume>) -> Su
       name,
       size: RunSize(item.size),  // A folder takes at least a block.
       is_pinned: stays.has(name),
-      groups: groups_of.get(name) else [],
-      barred: barred_from.get(name) else [],
     })
   }
 
-  layout = Layout { volumes, runs, homes }
+  var layout = Layout { volumes, runs, homes }
+  partners = keep_apart(edit layout, site, aliases, unlinked)
   warnings = @warnings + second_copies(layout, unlinked)
-  Survey { layout, stays, unlinked, warnings }
+  Survey { layout, stays, unlinked, partners, warnings }
+}
+
+// Puts the runs and the fixed folders in their groups, and returns each group's partners.
+//
+// A folder with no link may be a run that isn't published yet, or a second copy of one. So it keeps
+// out the run of that name, and that run's partners.
+fn keep_apart(
+  edit layout: Layout,
+  site: Site,
+  aliases: Map<Text, Place>,
+  unlinked: [Spot],
+) -> List<List<Partner>> {
+  var ids = Map<Text, RunId>(), strays = Map<Text, List<VolumeId>>()
+  for id, run in layout.runs { ids[run.name] = id }
+  for spot in unlinked {
+    strays.get_or_insert(spot.name, []).push(spot.volume)
+    if ids.get(spot.name) is some(run) { layout.runs[run].barred.push(spot.volume) }
+  }
+
+  var groups = List<List<Partner>>()
+  for group, names in site.config.apart {
+    partners = names.filter_map(name => find_partner(name, layout, ids, aliases))
+    var barred = Set.of(names.flat_map(name => copy (strays.get(name) else [])))
+    for partner in partners {
+      for volume in strays.get(partner.place.top().name) else [] {
+        // Many volumes may have a folder such as 2027, so a nested partner's whole path counts.
+        if partner.run is not none or has_path(site.volumes[volume], partner.place.path) {
+          barred.add(volume)
+        }
+      }
+    }
+
+    for partner in partners {
+      if partner.run is some(run) {
+        layout.runs[run].groups.push_unique(group)
+        for volume in barred { layout.runs[run].barred.push_unique(volume) }
+      } else {
+        layout.volumes[partner.place.volume].fixed_groups.push_unique(group)
+      }
+    }
+
+    groups.push(partners)
+  }
+
+  groups
+}
+
+fn find_partner(
+  name: Str,
+  layout: Layout,
+  ids: Map<Text, RunId>,
+  aliases: Map<Text, Place>,
+) -> Partner? {
+  if ids.get(name) is some(run) {
+    return Partner { name, place: Place { volume: layout.homes[run], path: name }, run }
+  }
+
+  place = try aliases.get(name)
+  namesake = ids.get(place.top().name)
+  is_in_run = namesake is some(run) and layout.homes[run] == place.volume
+  Partner { name, place, run: if is_in_run { namesake } else { none } }
+}
+
+fn has_path(root: Root, path: Str) -> Bool {
+  root.folder.exists(path) catch io.Error { reason: :not_folder | :link, .. } { false }
 }
 
 // A name in the config may not be a run's, and still be a link to something on a volume. Returns
-// the name at the top of that volume for each.
-fn Findings.find_aliases(edit self, site: Site) -> Map<Text, Text> {
+// where each of those leads.
+fn Findings.find_aliases(edit self, site: Site) -> Map<Text, Place> {
   configured = Set.of(site.config.pinned + site.config.apart.flat_map(group => copy group))
-  var aliases = Map<Text, Text>()
+  var aliases = Map<Text, Place>()
   for name in configured.difference(Set.of(@published.map(spot => copy spot.name))) {
-    if routes.holder_of(site, name) is some(spot) {
-      aliases[name] = spot.name
+    if routes.place_of(site, name) is some(place) {
+      aliases[name] = place
+      spot = place.top()
       volume = site.config.volumes[spot.volume].name
       @warnings.push("the config names {name}, which is taken to mean {spot.name} on {volume}")
     } else {
@@ -221,8 +276,8 @@ fn Findings.find_aliases(edit self, site: Site) -> Map<Text, Text> {
   aliases
 }
 
-fn with_holders(names: [Text], aliases: Map<Text, Text>) -> List<Text> {
-  names + names.filter_map(name => copy aliases.get(name))
+fn with_holders(names: [Text], aliases: Map<Text, Place>) -> List<Text> {
+  names + names.filter_map(name => aliases.get(name)?.top().name)
 }
 
 fn second_copies(layout: Layout, unlinked: [Spot]) -> List<Text> {

@@ -52,6 +52,17 @@ test "a folder with no link keeps out its namesake and that run's partners" {
   expect found.warnings == ["c has another x, which isn't the linked one"]
 }
 
+test "a second copy of a nested partner keeps a run out, but the folder above it doesn't" {
+  config = Config { ..sample(), apart: [["x", "nested"]] }
+  add_folder("a", "2027/run", 1)
+  link("/site/a/2027/run", "links/nested")
+  add_folder("b", "2027/run", 1)
+  if each(false, true) { add_folder("c", "2027/other", 1) } else { io.save(at("c/2027"), "") }
+  layout = surveyed(config).layout
+  expect layout.refusal(Move { run: 0, to: 1 }) == :closed
+  expect layout.refusal(Move { run: 0, to: 2 }) is none
+}
+
 test "a run stays if moving it would break something" {
   config = sample()
   io.make_folders(at("links/by-day"))
