@@ -1,6 +1,7 @@
 // These tests run the real main on a simulated machine.
 import sim
 import tasks
+import unix
 import server/scenarios { CommandResult, main_host, run_command, write_file }
 import ./attributes
 import ./fixtures { add_folder, add_run, at, configure, is_whole, listing, make_site, on_disk }
@@ -448,8 +449,7 @@ fn apply_chased_by_output() -> CommandResult {
 test "new output is planned for, though the runs are back where they began" with scenarios {
   with_site(() => {
     result = apply_chased_by_output()
-    expect result.stdout.lines().filter(line => line.starts_with("Moved")).join("; ")
-      == "Moved: x, a -> b; Moved: x, b -> a; Moved: x, a -> c"
+    expect moved_lines(result.stdout) == "Moved: x, a -> b; Moved: x, b -> a; Moved: x, a -> c"
   })
 }
 
@@ -476,5 +476,23 @@ test "the old copy stays for the grace period after the switch, and then goes" w
     expect on_disk(() => io.real_path(at("links/x"))) == "/site/b/x"
     expect on_disk(listing) == "a/x b/x c/scratch links/.rebalance-move"
     expect process.wait_for_exit(2s) == 0 and on_disk(listing) == "b/x c/scratch"
+  })
+}
+
+fn moved_lines(stdout: Str) -> Text {
+  stdout.lines().filter(line => line.starts_with("Moved")).join("; ")
+}
+
+test "a move that's finished after a signal is reported, and no other begins" with scenarios {
+  with_site(() => {
+    (signal, exit_code) = each((unix.SignalKind.int, 130), (:term, 143), (:hup, 129))
+    set_up_retirement(each(`, "grace_seconds": 3`, `, "grace_seconds": 60`))
+    on_disk(() => add_run("a", "y", 2))
+    process = scenarios.start_command("apply site.json")
+    _ = tasks.sleep(1s)
+    process.signal(signal)
+    expect process.wait_for_exit(1m) == exit_code
+    expect moved_lines(process.stdout()) == "Moved: x, a -> b" and process.stderr() == ""
+    expect on_disk(listing) == "a/y b/x c/scratch"
   })
 }
