@@ -496,3 +496,80 @@ test "a move that's finished after a signal is reported, and no other begins" wi
     expect on_disk(listing) == "a/y b/x c/scratch"
   })
 }
+
+// The "Moved" lines that are due for these runs from a, going by the disk alone.
+fn lines_due(runs: [Text]) -> Text {
+  held = on_disk(listing).split(' ').map(name => copy name)
+  var lines = List<Text>()
+  for run in runs {
+    for volume in ["b", "c"] {
+      if held.has("{volume}/{run}") and not held.has("a/{run}") {
+        lines.push("Moved: {run}, a -> {volume}")
+      }
+    }
+  }
+
+  lines.join("; ")
+}
+
+test "whenever a signal arrives, the moves that were made are reported, and no other"
+    with scenarios {
+  with_site(() => {
+    set_up_retirement()
+    on_disk(() => add_run("a", "y", 2))
+    process = scenarios.start_command("apply site.json")
+    operation = each(1..=last_operation)
+    (exit_code, at_signal) = sim.pause_at_file_operation(
+      operation,
+      1m,
+      () => process.wait_for_exit(1m),
+      _ => {
+        process.signal(:term)
+        on_disk(listing)
+      },
+    )
+    if operation == last_operation { expect at_signal is none }
+
+    held = at_signal else return
+    expect exit_code == 143 and not process.stderr().contains("standard output")
+    expect moved_lines(process.stdout()) == lines_due(["x", "y"])
+    has_y_begun = held.contains("c/{moving.incoming}") or held.contains("c/y")
+    expect has_y_begun or not on_disk(listing).contains("c/y")
+  })
+}
+
+test "whatever fails, a move is reported by the apply that finishes it, unless that's killed"
+    with scenarios {
+  with_site(() => {
+    set_up_retirement()
+    first = simulate(() => run_command("apply site.json"))
+    is_unfinished = on_disk(listing).contains("links/.rebalance-move")
+    second = run_command("apply site.json")
+    if first.exit_code == 137 and not is_unfinished { return }
+
+    finisher = if is_unfinished or first.stdout.count("Moved") == 0 { second } else { first }
+    expect moved_lines(finisher.stdout) == lines_due(["x"])
+  })
+}
+
+// Keeps a file of that copy open for writing, from a second after the switch.
+fn hold_open(folder: Str, time: Duration) {
+  _ = tasks.sleep(1s)
+  _file = on_disk(() => io.open_to_write(at("{folder}/data")))
+  _ = tasks.sleep(time)
+}
+
+test "however long each copy is held, a move is reported just if it's finished" with scenarios {
+  with_site(() => {
+    set_up_retirement(`, "grace_seconds": 10`)
+    (old_time, new_time) = (each(5s, 15s, 25s), each(5s, 15s, 25s))
+    (result, _, _) = tasks.all(
+      () => run_command("apply site.json"),
+      () => hold_open("a/x", old_time),
+      () => hold_open("b/x", new_time),
+    )
+    expect moved_lines(result.stdout) == lines_due(["x"])
+    expect result.stdout.contains("Moved")
+      != (result.stdout.contains("Planning again") or result.exit_code == 3)
+  })
+}
