@@ -14,6 +14,8 @@ None.
 7. A run's copy is never removed under a lock that a job on this machine took before that copy's grace
    period ended.
 8. `apply` never exits with 0 while two partners' links lead to separate folders on one volume.
+9. Every move that `apply` makes is reported, unless it's killed outright or its output can't be
+   written.
 
 ## Other rules
 - A retiring volume is never a temporary stop, so a few tight layouts that could be emptied that way
@@ -52,6 +54,10 @@ None.
 - If a write reaches only the old copy just after the switch, the link is switched back. If both
   copies have changed, the old one has lost files, or the change is found after a crash, both are kept
   and `apply` stops with 3.
+- A move gets its "Moved" line from the `apply` that finishes it, even by tidying up after another, and
+  even if removing the old copy then fails. One that ends with both copies kept gets only that error.
+- After a signal, a move that's been switched waits out its grace period and is finished. No further
+  move begins, and the program ends by that signal. The "Moved" line then waits 5 s for a reader.
 - A gap of exactly the tolerance is level. Gaps are rounded up to nine decimal places.
 - If someone points a link back at the old copy during a move, that copy is kept.
 - An exchange, or a move that overshoots, is only made if it closes a gap or narrows it by half the

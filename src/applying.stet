@@ -16,6 +16,9 @@ AlreadyRunning is Shown {
   fn text(self) -> LogLine { "another rebalance is at work on these volumes" }
 }
 
+// A signal has ended the work, between two moves.
+pub data Stopped {}
+
 // What failed moves have shown that a survey doesn't. Without it, the next plan would repeat them.
 data Lessons {
   in_use: Set<Text> = Set(),
@@ -29,7 +32,7 @@ data Attempt { homes: Map<Text, VolumeId>, lessons: Lessons, plan: List<Intent> 
 // Returns whether the goal is met at the end.
 pub fn apply(site: Site) -> Bool {
   // Tidying would take a copy that's out of sight for one that's gone.
-  claim before moving.tidy(_) {
+  claim before moving.tidy(_, _) {
     lock returned _ and survey.check_mounted returned _ and moving.check_record returned _
   }
 
@@ -41,19 +44,19 @@ pub fn apply(site: Site) -> Bool {
   _locks = lock(site) catch io.Error { reason: :busy, .. } { fail AlreadyRunning {} }
   survey.check_mounted(site)
   moving.check_record(site)
-  if moving.has_unfinished_move(site) { io.write_stdout("Tidying up after an interrupted move.\n") }
-  moving.tidy(site)
+  if moving.has_unfinished_move(site) { print("Tidying up after an interrupted move.\n") }
+  with_report(site, (edit finished) => moving.tidy(site, edit finished))
 
   var lessons = Lessons {}, found = survey.take_survey(site)
   var tried = List<Attempt>()
   var moves = planner.plan(found.layout, site.config.tolerance_percent)
-  io.write_stdout(report.notes(found) + report.plan(found.layout, moves))
+  print(report.notes(found) + report.plan(found.layout, moves))
   while not moves.is_empty() {
     // If a removed copy frees no space, as under a snapshot, each plan may undo the one before.
     plan = intents.named(found.layout, moves)
     attempt = Attempt { homes: placement(found.layout), lessons, plan }
     if tried.has(attempt) {
-      io.write_stdout("Stopping, because the plans are going around in a circle.\n")
+      print("Stopping, because the plans are going around in a circle.\n")
       break
     }
 
@@ -61,14 +64,41 @@ pub fn apply(site: Site) -> Bool {
     if moves_made > 0 { tried.push(attempt) }
     found = look(site, lessons)
     moves = planner.plan(found.layout, site.config.tolerance_percent)
-    if not moves.is_empty() { io.write_stdout(report.plan(found.layout, moves)) }
+    if not moves.is_empty() { print(report.plan(found.layout, moves)) }
   }
 
   shortfalls = report.shortfalls(found, found.layout, site.config.tolerance_percent)
-  io.write_stdout(
-    "\n" + report.loads([("now", found.layout)]) + report.labeled("Not reached", shortfalls)
-  )
+  print("\n" + report.loads([("now", found.layout)]) + report.labeled("Not reached", shortfalls))
   shortfalls.is_empty()
+}
+
+fn print(text: Str) {
+  io.write_stdout(text) catch io.Error { reason: :canceled, .. } { fail Stopped {} }
+}
+
+fn stop_if_signaled() {
+  if tasks.sleep(0s) is not :woke { fail Stopped {} }
+}
+
+// Reports any move that `work` finishes, even if the work then fails or a signal has arrived.
+fn with_report<E>(site: Site, work: fn(edit Intent?) fails E) {
+  var finished: Intent? = none
+  work(edit finished) catch e {
+    report_move(site, finished) catch _ {}  // The work's failure matters more.
+    fail e
+  }
+
+  report_move(site, finished)
+  stop_if_signaled()
+}
+
+fn report_move(site: Site, finished: Intent?) {
+  intent = finished else return
+  route = "{site.config.volumes[intent.from].name} -> {site.config.volumes[intent.to].name}"
+  line = report.labeled("Moved", ["{intent.run}, {route}"])
+
+  // The limit lets a signal end the program, though nobody is reading its output.
+  print(line) catch Stopped(_) { tasks.uncanceled(5s, () => io.write_stdout(line)) }
 }
 
 // A lock on a file holds across machines. Those on the folders keep out a run with another folder
@@ -114,30 +144,31 @@ fn Lessons.applied_to(self, take found: Survey) -> Survey {
 
 // Makes moves until one is no longer possible. Returns how many it made.
 fn carry_out(site: Site, plan: [Intent], edit lessons: Lessons) -> Int {
-  claim before make_move(_, intent, _, _) {
+  claim before make_move(_, intent, _, _, _) {
     last recheck(_, _, checked) returned _ and checked.first() == intent
   }
 
   // Each move is safe on the latest survey, and that was taken after the move before it.
-  claim before moving.move_run(_, run, from, to, room, _, _) {
+  claim before moving.move_run(_, run, from, to, room, _, _, _) {
     (after moving.move_run returned _ { survey.take_survey returned _ })
       and last survey.take_survey returned found
       and is_permitted(found.layout, Intent { run, from, to }, room)
   }
 
   for step, intent in plan {
-    route = "{site.config.volumes[intent.from].name} -> {site.config.volumes[intent.to].name}"
     {
       // A run isn't sent to a temporary stop for the sake of a move that can no longer follow.
       size = recheck(site, lessons, plan[step..])
-      make_move(site, intent, size, edit lessons)
+      stop_if_signaled()
+      with_report(
+        site,
+        (edit finished) => make_move(site, intent, size, edit lessons, edit finished),
+      )
     } catch Setback(setback) {
       blocked = "{setback.intent.run} can't go to {site.config.volumes[setback.intent.to].name}"
-      io.write_stdout(report.labeled("Planning again", ["{blocked}: {setback.reason}"]))
+      print(report.labeled("Planning again", ["{blocked}: {setback.reason}"]))
       return step
     }
-
-    io.write_stdout(report.labeled("Moved", ["{intent.run}, {route}"]))
   }
 
   plan.size
@@ -156,7 +187,13 @@ fn recheck(site: Site, lessons: Lessons, plan: [Intent]) -> RunSize {
   now.runs[moves[0].run].size
 }
 
-fn make_move(site: Site, intent: Intent, size: RunSize, edit lessons: Lessons) {
+fn make_move(
+  site: Site,
+  intent: Intent,
+  size: RunSize,
+  edit lessons: Lessons,
+  edit finished: Intent?,
+) {
   // A copy is only put on record, and so published, if the move is still safe on a survey that was
   // taken after the copy had been verified.
   claim before moving.save_record(_, _) {
@@ -174,11 +211,13 @@ fn make_move(site: Site, intent: Intent, size: RunSize, edit lessons: Lessons) {
     size,
     pause: () => keep_watch(site, lessons, intent, edit next_check),
     confirm: () => { _ = recheck(site, lessons, [intent]) },
+    finished: edit finished,
   ) catch e {
     // Even after a signal, half a copy shouldn't be left on a volume that's nearly full.
-    tasks.uncanceled(forever, () => moving.tidy(site))
+    tasks.uncanceled(forever, () => moving.tidy(site, edit finished))
     match e {
       InUse(_) => {
+        if finished is not none { return }  // The old copy was let go while tidying waited.
         lessons.in_use.add(intent.run)
         fail Setback { intent, reason: survey.Stay.in_use.text }
       }

@@ -109,8 +109,11 @@ fn show_plan(take config: Config) -> Bool {
 // Returns whether the goal is met. A signal ends the program, once the move in hand is tidied up.
 fn apply(take config: Config) -> Bool {
   opened = site.open_to_edit(config)
-  (is_goal_met, received) =
-    sockets.until_signal([:int, :term, :hup], forever, () => applying.apply(opened))
+  (is_goal_met, received) = sockets.until_signal(
+    [:int, :term, :hup],
+    forever,
+    () => applying.apply(opened) catch applying.Stopped(_) { false },
+  )
   if received is some(signal) { Signals.exit_with_signal(signal) }
   is_goal_met
 }

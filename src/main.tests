@@ -518,7 +518,7 @@ test "whenever a signal arrives, the moves that were made are reported, and no o
     set_up_retirement()
     on_disk(() => add_run("a", "y", 2))
     process = scenarios.start_command("apply site.json")
-    operation = each(1..=last_operation)
+    operation = each(1..=2 * last_operation)
     (exit_code, at_signal) = sim.pause_at_file_operation(
       operation,
       1m,
@@ -528,7 +528,7 @@ test "whenever a signal arrives, the moves that were made are reported, and no o
         on_disk(listing)
       },
     )
-    if operation == last_operation { expect at_signal is none }
+    if operation == 2 * last_operation { expect at_signal is none }
 
     held = at_signal else return
     expect exit_code == 143 and not process.stderr().contains("standard output")
@@ -538,17 +538,15 @@ test "whenever a signal arrives, the moves that were made are reported, and no o
   })
 }
 
-test "whatever fails, a move is reported by the apply that finishes it, unless that's killed"
+test "whatever fails, a move is reported by the apply that finishes it, if that can print"
     with scenarios {
   with_site(() => {
     set_up_retirement()
     first = simulate(() => run_command("apply site.json"))
-    is_unfinished = on_disk(listing).contains("links/.rebalance-move")
-    second = run_command("apply site.json")
-    if first.exit_code == 137 and not is_unfinished { return }
-
-    finisher = if is_unfinished or first.stdout.count("Moved") == 0 { second } else { first }
-    expect moved_lines(finisher.stdout) == lines_due(["x"])
+    is_finished = not lines_due(["x"]).is_empty() and not on_disk(listing).contains("links/")
+    is_excused = first.exit_code == 137 or first.stderr.contains("standard output")
+    finisher = if is_finished { first } else { run_command("apply site.json") }
+    expect moved_lines(finisher.stdout) == lines_due(["x"]) or (is_finished and is_excused)
   })
 }
 

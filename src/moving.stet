@@ -13,6 +13,7 @@ import io
 import json { Json }
 import tasks
 import ./copying
+import ./intents { Intent }
 import ./layout { VolumeId }
 import ./routes { Spot }
 import ./site { Site, own_prefix }
@@ -56,7 +57,7 @@ Trouble is Shown {
 
 // If this fails, call `tidy`. `room` is how many bytes are known to fit on the new volume. It calls
 // `pause` often while it copies, and `confirm` once it has a verified copy. Either may fail, to
-// call the move off.
+// call the move off. It sets `finished` once the move is sure to stand, though it may fail later.
 pub fn move_run<E>(
   site: Site,
   run: Str,
@@ -65,6 +66,7 @@ pub fn move_run<E>(
   room: Int,
   pause: fn() fails E | io.Error | TooLarge,
   confirm: fn() fails E | io.Error | TooLarge,
+  edit finished: Intent?,
 ) {
   // It changes files only by these steps.
   claim never uses files except [
@@ -121,6 +123,14 @@ pub fn move_run<E>(
       and remove_record returned _
   }
 
+  // The caller learns of the move just if the original was set aside, whatever fails afterward.
+  claim finished
+    == if last set_spare_aside returned some(spare) and spare == from {
+      Intent { run, from, to }
+    } else {
+      old finished
+    }
+
   (old_home, new_home) = (site.volumes[from].folder, site.volumes[to].folder)
   tree = trees.scan(old_home, run) else fail InUse {}
   original = Replica { volume: site.config.volumes[from].name, fingerprint: tree.fingerprint() }
@@ -154,6 +164,7 @@ pub fn move_run<E>(
 
   switch_link(site, run, from, to)
   if set_spare_aside(site, record) == from {
+    finished = Intent { run, from, to }
     remove_record(site)
     return discard(old_home, outgoing)
   }
@@ -229,7 +240,8 @@ pub fn check_record(site: Site) {
 }
 
 // Finishes a move whose link was switched, undoes any other, and removes the program's leftovers.
-pub fn tidy(site: Site) {
+// It sets `finished` as `move_run` does.
+pub fn tidy(site: Site, edit finished: Intent?) {
   claim never uses files except [
     files.read,
     io.Folder.sync,
@@ -256,7 +268,12 @@ pub fn tidy(site: Site) {
 
   var trouble: Trouble? = none
   if read_record(site) is some(record) {
-    if set_spare_aside(site, record) is none { trouble = :two_copies(record) }
+    (from, to) = (volume_of(site, record.original), volume_of(site, record.duplicate))
+    match set_spare_aside(site, record) {
+      some(spare) => if spare == from { finished = Intent { run: record.run, from, to } }
+      none => trouble = :two_copies(record)
+    }
+
     remove_record(site)
   }
 

@@ -13,8 +13,23 @@ fn sample() -> Site {
   reopen()
 }
 
+const a_to_b = Intent { run: "x", from: 0, to: 1 }
+
 fn move_x(opened: Site) {
-  move_run(opened, "x", 0, 1, 3 * block, () => {}, () => {})
+  move_x_with(opened, () => {}, () => {})
+}
+
+fn move_x_with(opened: Site, pause: fn() fails io.Error, confirm: fn() fails io.Error) {
+  var finished: Intent? = none
+  move_run(opened, "x", 0, 1, 3 * block, () => pause(), () => confirm(), edit finished)
+  expect finished == a_to_b
+}
+
+// Returns the move that tidying finished.
+fn tidy_up(opened: Site) -> Intent? {
+  var finished: Intent? = none
+  tidy(opened, edit finished)
+  finished
 }
 
 test "a move leaves one copy, and the link leads to it" {
@@ -40,7 +55,7 @@ test "a power cut at any point leaves the link whole, and tidying leaves one cop
 
   Disk.restart(each(0..6))
   expect is_whole("x", 3)
-  tidy(reopen())
+  _ = tidy_up(reopen())
   expect is_whole("x", 3) and (listing() == "b/x" or (listing() == "a/x" and not is_finished))
 }
 
@@ -63,12 +78,8 @@ test "a run that changes while it's copied isn't moved" {
   is_removal = each(false, true)
   change = each(0..2)
   var pauses = 0
-  expect move_run(
+  expect move_x_with(
     opened,
-    "x",
-    0,
-    1,
-    3 * block,
     () => {
       if pauses == change {
         if is_removal { io.remove(at("a/x/data")) } else { io.save(at("a/x/new"), "") }
@@ -78,25 +89,21 @@ test "a run that changes while it's copied isn't moved" {
     },
     () => {},
   ) fails InUse {}
-  tidy(opened)
+  expect tidy_up(opened) is none
   expect listing() == "a/x"
 }
 
 test "a link that someone has repointed is left alone, and so are both copies" {
   opened = sample()
-  expect move_run(
+  expect move_x_with(
     opened,
-    "x",
-    0,
-    1,
-    3 * block,
     () => {},
     () => {
       io.remove(at("links/x"))
       link("/archive/x", "links/x")
     },
   ) fails InUse {}
-  expect tidy(opened) fails Trouble.two_copies(_)
+  expect tidy_up(opened) fails Trouble.two_copies(_)
   expect listing() == "a/x b/x" and file_details.link_target(at("links/x")) == "/archive/x".bytes
 }
 
@@ -119,14 +126,14 @@ fn switched() -> Site {
 test "after a crash, an old copy that has new output is kept" {
   opened = switched()
   io.save(at("a/x/late"), "output")
-  expect tidy(opened) fails Trouble.two_copies(_)
+  expect tidy_up(opened) fails Trouble.two_copies(_)
   expect listing() == "a/x b/x"
 }
 
 test "after a crash, the old copy is kept if the new one is gone" {
   opened = switched()
   io.remove_tree(at("b/x"))
-  expect tidy(opened) fails Trouble.two_copies(_)
+  expect tidy_up(opened) fails Trouble.two_copies(_)
   expect listing() == "a/x"
 }
 
@@ -134,9 +141,9 @@ test "nothing is removed on the word of a record that can't be used" {
   _ = switched()
   var config = config_with(10)
   config.volumes[0].name = "renamed"
-  expect tidy(site.open_to_edit(config)) fails Trouble.unknown_volume("a")
+  expect tidy_up(site.open_to_edit(config)) fails Trouble.unknown_volume("a")
   io.save(at("links/{record_name}"), "\{")
-  expect tidy(reopen()) fails Trouble.bad_record(_)
+  expect tidy_up(reopen()) fails Trouble.bad_record(_)
   expect listing() == "a/x b/x links/{record_name}"
 }
 
@@ -145,7 +152,7 @@ test "a record that names one volume twice doesn't make the only copy a spare" {
   tree = trees.scan(opened.volumes[0].folder, "x") else panic("it was just made")
   only = Replica { volume: "a", fingerprint: tree.fingerprint() }
   save_record(opened.links.folder, Record { run: "x", original: only, duplicate: only })
-  expect tidy(opened) fails Trouble.bad_record(_)
+  expect tidy_up(opened) fails Trouble.bad_record(_)
   expect is_whole("x", 3)
 }
 
@@ -154,11 +161,10 @@ test "after a crash, a hidden copy is judged again before it's removed" {
   hide(opened, 0, "x")
   if each(false, true) {
     io.save(at("a/{outgoing}/late"), "output")
-    expect tidy(opened) fails Trouble.two_copies(_)
+    expect tidy_up(opened) fails Trouble.two_copies(_)
     expect listing() == "a/x b/x" and io.exists(at("a/x/late"))
   } else {
-    tidy(opened)
-    expect listing() == "b/x"
+    expect tidy_up(opened) == a_to_b and listing() == "b/x"
   }
 }
 
@@ -168,18 +174,14 @@ test "a copy that the disk has damaged isn't published" {
 
   // This comes before the copy is given its times, so only its bytes show the damage.
   var pauses = 0
-  expect move_run(
+  expect move_x_with(
     opened,
-    "x",
-    0,
-    1,
-    3 * block,
     () => {
       if pauses == 2 { io.open_to_write(at("b/{incoming}/data")).write_at(9, "?") }
       pauses += 1
     },
     () => {},
   ) fails copying.Mismatch { .. }
-  tidy(opened)
+  expect tidy_up(opened) is none
   expect listing() == "a/x" and is_whole("x", 3)
 }

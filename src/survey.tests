@@ -3,6 +3,7 @@ import random
 import system { FakeDisk, FileTime }
 import ./config { Config }
 import ./fixtures { add_folder, add_run, at, block, config_with, link, make_site }
+import ./intents { Intent }
 import ./layout { Move }
 import ./moving
 
@@ -165,7 +166,17 @@ test "once every run that may move has moved, each link leads where it did" {
   layout = take_survey(opened).layout
   for id, run in layout.runs {
     if run.is_pinned { continue }
-    moving.move_run(opened, run.name, layout.homes[id], 2, run.size, () => {}, () => {})
+    var finished: Intent? = none
+    moving.move_run(
+      opened,
+      run.name,
+      layout.homes[id],
+      2,
+      run.size,
+      () => {},
+      () => {},
+      edit finished,
+    )
   }
 
   for path, end in ends { expect io.read(at("{path}/data")) == end }

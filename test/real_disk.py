@@ -2,6 +2,7 @@
 """Tries the built program, $PROGRAM, on what a fake disk can't show. It runs in an empty folder."""
 import ctypes
 import errno
+import fcntl
 import itertools
 import json
 import os
@@ -49,9 +50,13 @@ class Site:
         (self.links / name).symlink_to(run)
         return run
 
-    def start(self, as_owner=False):
-        return subprocess.Popen([PROGRAM, "apply", self.top / "site.json"], stdout=subprocess.PIPE, text=True,
-                                preexec_fn=obey_modes if as_owner else None)
+    def start(self, as_owner=False, stdout=subprocess.PIPE, stderr=None):
+        return subprocess.Popen([PROGRAM, "apply", self.top / "site.json"], stdout=stdout, stderr=stderr,
+                                text=True, preexec_fn=obey_modes if as_owner else None)
+
+    def wait_for_switch(self, process, run):
+        while process.poll() is None and os.readlink(self.links / run.name) == str(run):
+            time.sleep(0.02)
 
     def apply(self, exit_code=0, as_owner=False):
         process = self.start(as_owner)
@@ -139,8 +144,7 @@ def test_late_attribute_is_kept(path, name):
         return  # This disk has no extended attributes.
 
     process = site.start()
-    while process.poll() is None and os.readlink(site.links / "x") == str(run):
-        time.sleep(0.02)
+    site.wait_for_switch(process, run)
     os.setxattr(run / path, name, b"late")
     process.communicate()
     assert process.returncode == 1 and os.getxattr(site.links / "x" / path, name) == b"late"
@@ -152,6 +156,31 @@ def test_open_file_holds_a_run():
     with open(run / "log", "a"):
         assert "it's being written to" in site.apply(exit_code=1)
     site.apply()
+
+
+def test_move_is_reported_after_signal(number):
+    site = Site(f"signal-{number}", {"a": MIB, "b": MIB}, retiring="a", grace_seconds=3)
+    run = site.add_run("a", "x", {"wind": b"1", "rain": b"2"})
+    site.add_run("a", "y", {"wind": b"1"})
+    process = site.start(stderr=subprocess.STDOUT)
+    site.wait_for_switch(process, run)
+    process.send_signal(number)
+    output = process.communicate()[0]
+    assert process.returncode == -number and output.endswith("a -> b\nMoved: x, a -> b\n"), output
+    assert [os.listdir(volume) for volume in site.volumes] == [["y"], ["x"]]
+
+
+def test_signal_ends_an_apply_that_nobody_reads():
+    site = Site("unread", {"a": MIB, "b": MIB}, retiring="a", grace_seconds=3)
+    run = site.add_run("a", "x", {"wind": b"1"})
+    reader, writer = os.pipe()
+    size = fcntl.fcntl(writer, fcntl.F_SETPIPE_SZ, 4096)
+    process = site.start(stdout=writer, stderr=subprocess.DEVNULL)
+    site.wait_for_switch(process, run)
+    os.read(reader, size)
+    os.write(writer, bytes(size))
+    process.terminate()
+    assert process.wait(timeout=60) == -signal.SIGTERM and site.names() == ["x"]
 
 
 def test_reader_never_misses_despite_kills():
@@ -206,11 +235,17 @@ def test_many_runs():
         assert (site.links / f"r{n}").resolve().parent != (site.links / f"r{n + 1}").resolve().parent
 
 
+# The program would inherit it if one of these were ignored, as in a background job.
+signal.signal(signal.SIGINT, signal.default_int_handler)
+signal.signal(signal.SIGHUP, signal.SIG_DFL)
+
 test_details_are_kept()
 test_every_mix_of_mode_and_attributes(as_owner=False)
 test_every_mix_of_mode_and_attributes(as_owner=True)
 with ThreadPool(6) as pool:
     pool.starmap(test_late_attribute_is_kept, itertools.product(["", "out", "wind"], ["user.keep", "user.model"]))
+    pool.map(test_move_is_reported_after_signal, [signal.SIGINT, signal.SIGTERM, signal.SIGHUP])
+test_signal_ends_an_apply_that_nobody_reads()
 test_open_file_holds_a_run()
 test_reader_never_misses_despite_kills()
 test_many_runs()
