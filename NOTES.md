@@ -51,9 +51,9 @@ None.
   out of it. It also stays if a link on a volume or among the links leads into it without going
   through its public link, or climbs out of it by `..`. `latest -> gfs-06` is fine.
 - A run that's open for writing, or that changes during its move, is left for the next `apply`.
-- If a write reaches only the old copy just after the switch, the link is switched back. If both
-  copies have changed, the old one has lost files, or the change is found after a crash, both are kept
-  and `apply` stops with 3.
+- If a write or a lock reaches only the old copy just after the switch, the link is switched back. If
+  both copies are changed or locked, the old one has lost files, or this is found after a crash, both
+  are kept and `apply` stops with 3.
 - A move gets its "Moved" line from the `apply` that finishes it, even by tidying up after another, and
   even if removing the old copy then fails. One that ends with both copies kept gets only that error.
 - After a signal, a move that's been switched waits out its grace period and is finished. No further

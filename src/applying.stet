@@ -8,7 +8,7 @@ import ./moving { InUse, OutOfSpace }
 import ./planner
 import ./report
 import ./site { Site, own_prefix }
-import ./survey { Survey }
+import ./survey { Stay, Survey }
 
 pub data AlreadyRunning {}
 
@@ -21,7 +21,7 @@ pub data Stopped {}
 
 // What failed moves have shown that a survey doesn't. Without it, the next plan would repeat them.
 data Lessons {
-  in_use: Set<Text> = Set(),
+  in_use: Map<Text, Stay> = Map(),            // by the name of the run
   ceilings: Map<VolumeId, Int> = Map(),       // The disk refused more than this, as under a quota.
   barred: Map<Text, List<VolumeId>> = Map(),  // by the name of the run
 }
@@ -126,9 +126,9 @@ fn Lessons.applied_to(self, take found: Survey) -> Survey {
   }
 
   for edit run in found.layout.runs {
-    if @in_use.has(run.name) {
+    if @in_use.get(run.name) is some(stay) {
       run.is_pinned = true
-      found.stays[run.name] = :in_use
+      found.stays[run.name] = stay
     }
 
     if @barred.get(run.name) is some(volumes) { run.barred.extend(volumes) }
@@ -216,10 +216,11 @@ fn make_move(
     // Even after a signal, half a copy shouldn't be left on a volume that's nearly full.
     tasks.uncanceled(forever, () => moving.tidy(site, edit finished))
     match e {
-      InUse(_) => {
+      InUse(in_use) => {
         if finished is not none { return }  // The old copy was let go while tidying waited.
-        lessons.in_use.add(intent.run)
-        fail Setback { intent, reason: survey.Stay.in_use.text }
+        stay: Stay = if in_use is :locked { :locked } else { :in_use }
+        lessons.in_use[intent.run] = stay
+        fail Setback { intent, reason: stay.text }
       }
       OutOfSpace(full) => {
         lessons.ceilings[intent.to] = look(site, lessons).layout.load(intent.to) + full.fitted

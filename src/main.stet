@@ -61,6 +61,7 @@ claim never uses files except [
   io.File.sync,
   io.File.write_at,
   io.Folder.create_new,
+  io.Folder.lock,
   io.Folder.make_folders,
   io.Folder.remove,
   io.Folder.remove_tree,

@@ -34,8 +34,12 @@ data Replica { volume: Text, fingerprint: Text }
 
 Record is Json { is_saved = true }
 
-// Somebody is writing to the run, or has changed it or its link.
-pub data InUse {}
+pub type InUse =
+  | changed  // Somebody is writing to the run, or has changed it or its link.
+  | locked   // A job has a lock on its top folder.
+
+// What became of the copy that the link doesn't lead to.
+type Spare = set_aside(VolumeId) | kept(InUse)
 
 // The disk was full once it had taken this many bytes, which is less than the run.
 pub data OutOfSpace { fitted: Int }
@@ -46,7 +50,7 @@ pub type Trouble = two_copies(Record) | unknown_volume(Text) | empty_volume(Text
 Trouble is Shown {
   fn text(self) -> LogLine {
     match self {
-      :two_copies(record) => "{record.run} was changed during its move, so its copies on {record.original.volume} and {record.duplicate.volume} were both kept. Compare them, and remove the one that its link doesn't lead to"
+      :two_copies(record) => "{record.run} was locked or changed during its move, so its copies on {record.original.volume} and {record.duplicate.volume} were both kept. Compare them, and remove the one that its link doesn't lead to once no job is using it"
       :unknown_volume(name) =>
         "a move is unfinished on the volume {name}, so put that back in the config"
       :empty_volume(name) => "a move is unfinished on the volume {name}, which is empty. Mount it, or if it really is empty, make a folder lost+found in it"
@@ -73,6 +77,7 @@ pub fn move_run<E>(
     files.read,
     pause,
     confirm,
+    io.Folder.lock,
     io.Folder.sync_tree,
     copying.copy_tree,
     save_record,
@@ -83,12 +88,14 @@ pub fn move_run<E>(
     discard,
   ]
 
-  // No more is copied than there's room for.
-  claim before copying.copy_tree(_, listed, _, _, _) { listed.fits_in(room) }
+  // No more is copied than there's room for, and nothing that was found locked.
+  claim before copying.copy_tree(_, listed, _, _, _) {
+    listed.fits_in(room) and last is_locked(_, from, run) returned false
+  }
 
   // The record lasts for as long as the run has two copies that may be needed.
   claim before publish(_, _) { save_record returned _ }
-  claim before remove_record(_) { last set_spare_aside returned some(_) }
+  claim before remove_record(_) { last set_spare_aside returned :set_aside(_) }
 
   // The link isn't touched until a copy has been made durable and verified, and is on record.
   claim before switch_link(_, _, _, _) {
@@ -102,13 +109,13 @@ pub fn move_run<E>(
       and listed == expected
   }
 
-  // The link is only switched once both copies have been found unchanged under the run's name, and
-  // only switched back to an original that has lost no file.
+  // The link is only switched once both copies have been found unchanged and unlocked under the
+  // run's name, and only switched back to an original that has lost no file.
   claim before switch_link(_, name, _, target) {
     name == run
-      and is_untouched(_, to, run, _) returned true
+      and find_use(_, to, run, _) returned none
       and if target == to {
-        is_untouched(_, from, run, _) returned true
+        find_use(_, from, run, _) returned none
       } else {
         target == from and last has_lost_nothing returned true
       }
@@ -118,23 +125,24 @@ pub fn move_run<E>(
   claim before discard(_, _) {
     last switch_link(_, _, _, target) returned _
       and target == to
-      and last set_spare_aside returned some(spare)
+      and last set_spare_aside returned :set_aside(spare)
       and spare == from
       and remove_record returned _
   }
 
   // The caller learns of the move just if the original was set aside, whatever fails afterward.
   claim finished
-    == if last set_spare_aside returned some(spare) and spare == from {
+    == if last set_spare_aside returned :set_aside(spare) and spare == from {
       Intent { run, from, to }
     } else {
       old finished
     }
 
   (old_home, new_home) = (site.volumes[from].folder, site.volumes[to].folder)
-  tree = trees.scan(old_home, run) else fail InUse {}
+  tree = trees.scan(old_home, run) else fail InUse.changed
   original = Replica { volume: site.config.volumes[from].name, fingerprint: tree.fingerprint() }
-  if not tree.fits_in(room) or has_writer(old_home, run, tree) { fail InUse {} }
+  if is_locked(site, from, run) { fail InUse.locked }
+  if not tree.fits_in(room) or has_writer(old_home, run, tree) { fail InUse.changed }
 
   copied = {
     source = old_home.subfolder(run)
@@ -143,7 +151,7 @@ pub fn move_run<E>(
     copying.verify(source, tree, new_home, incoming, pause)
   } catch e {
     // A change to the run can show up as nearly any failure.
-    if not is_untouched(site, from, run, original) { fail InUse {} }
+    if find_use(site, from, run, original) is some(in_use) { fail in_use }
     if e is io.Error(io.Error { reason: :full, .. }) {
       fail OutOfSpace {
         fitted: min(trees.scan(new_home, incoming)?.size() else 0, tree.size() - 1),
@@ -158,23 +166,23 @@ pub fn move_run<E>(
   record = Record { run, original, duplicate }
   save_record(site.links.folder, record)
   publish(new_home, run)
-  if not is_untouched(site, to, run, duplicate) or not is_untouched(site, from, run, original) {
-    fail InUse {}
-  }
+  if find_use(site, to, run, duplicate) is some(in_use) { fail in_use }
+  if find_use(site, from, run, original) is some(in_use) { fail in_use }
 
   switch_link(site, run, from, to)
-  if set_spare_aside(site, record) == from {
+  fate = set_spare_aside(site, record)
+  if fate == :set_aside(from) {
     finished = Intent { run, from, to }
     remove_record(site)
     return discard(old_home, outgoing)
   }
 
-  // A writer had already found the old copy, which makes that the complete one.
-  if has_lost_nothing(old_home, run, tree) and is_untouched(site, to, run, duplicate) {
+  // A writer or a job had already found the old copy, which makes that the one to keep.
+  if has_lost_nothing(old_home, run, tree) and find_use(site, to, run, duplicate) is none {
     switch_link(site, run, to, from)
   }
 
-  fail InUse {}
+  fail if fate is :kept(in_use) { in_use } else { InUse.changed }
 }
 
 fn publish(volume: io.Folder, run: Str) { volume.rename_new(incoming, run) }
@@ -195,10 +203,28 @@ fn has_writer(volume: io.Folder, name: Str, tree: Tree) -> Bool {
   false
 }
 
-fn is_untouched(site: Site, volume: VolumeId, name: Str, expected: Replica) -> Bool {
+// Whether a job has a lock on the folder. The only way to tell is to take one, and drop it at once.
+fn is_locked(site: Site, volume: VolumeId, name: Str) -> Bool {
+  _probe = site.volumes[volume].folder.subfolder(name).lock(wait: 0s) catch e {
+    if e.reason is :busy { return true }
+    if e.reason is :unsupported | :missing | :not_folder | :link { return false }
+    fail e
+  }
+
+  false
+}
+
+// Returns none if the copy is as expected, and nobody is writing to it or has locked it.
+fn find_use(site: Site, volume: VolumeId, name: Str, expected: Replica) -> InUse? {
+  claim if succeeds and result is none { last is_locked(_, volume, name) returned false }
+
   folder = site.volumes[volume].folder
-  tree = trees.scan(folder, name) else return false
-  tree.fingerprint() == expected.fingerprint and not has_writer(folder, name, tree)
+  tree = trees.scan(folder, name) else return InUse.changed
+  is_untouched = tree.fingerprint() == expected.fingerprint and not has_writer(folder, name, tree)
+
+  // This comes last, since a job may arrive during a long scan.
+  if is_locked(site, volume, name) { return InUse.locked }
+  if is_untouched { none } else { InUse.changed }
 }
 
 fn switch_link(site: Site, run: Str, from: VolumeId, to: VolumeId) {
@@ -222,7 +248,7 @@ fn switch_link(site: Site, run: Str, from: VolumeId, to: VolumeId) {
   }
 
   links.sync()
-  if routes.public_copy(site, run) != from { fail InUse {} }
+  if routes.public_copy(site, run) != from { fail InUse.changed }
   links.rename(draft, run)
 }
 
@@ -270,8 +296,8 @@ pub fn tidy(site: Site, edit finished: Intent?) {
   if read_record(site) is some(record) {
     (from, to) = (volume_of(site, record.original), volume_of(site, record.duplicate))
     match set_spare_aside(site, record) {
-      some(spare) => if spare == from { finished = Intent { run: record.run, from, to } }
-      none => trouble = :two_copies(record)
+      :set_aside(spare) => if spare == from { finished = Intent { run: record.run, from, to } }
+      :kept(_) => trouble = :two_copies(record)
     }
 
     remove_record(site)
@@ -311,10 +337,9 @@ fn volume_of(site: Site, copied: Replica) -> VolumeId {
     else fail Trouble.unknown_volume(copied.volume)
 }
 
-// Hides the copy that the link doesn't lead to. Returns that copy's volume, or none if it's there
-// but has to be kept.
-fn set_spare_aside(site: Site, record: Record) -> VolumeId? {
-  claim never uses files except [files.read, hide, unhide]
+// Hides the copy that the link doesn't lead to, if it's there and needn't be kept.
+fn set_spare_aside(site: Site, record: Record) -> Spare {
+  claim never uses files except [files.read, io.Folder.lock, hide, unhide]
 
   // A copy is only hidden if it's as the record describes it, and the link leads to another.
   claim before hide(_, volume, run) { run == record.run and is_spare(site, record, volume, run) }
@@ -322,10 +347,10 @@ fn set_spare_aside(site: Site, record: Record) -> VolumeId? {
   // It's only left hidden if that was still so afterward.
   claim if succeeds {
     after hide(_, volume, _) returned _ {
-      if result is none {
+      if result is :kept(_) {
         unhide(_, volume, record.run) returned _
       } else {
-        result == volume and is_spare(site, record, volume, outgoing)
+        result == :set_aside(volume) and is_spare(site, record, volume, outgoing)
       }
     }
   }
@@ -352,29 +377,26 @@ fn set_spare_aside(site: Site, record: Record) -> VolumeId? {
     (from, to, record.duplicate)
   }
 
-  if not site.volumes[spare].folder.exists(run) { return spare }
-  if linked != kept { return none }
+  if not site.volumes[spare].folder.exists(run) { return :set_aside(spare) }
+  if linked != kept { return :kept(:changed) }
 
   // The wait may be long, and someone may point the link back meanwhile.
   _ = tasks.uncanceled(forever, () => tasks.sleep(Duration.from_seconds(site.config.grace_seconds)))
-  if not is_untouched(site, spare, run, expected) or not is_published(site, kept, run) {
-    return none
-  }
+  if find_use(site, spare, run, expected) is some(in_use) { return :kept(in_use) }
+  if not is_published(site, kept, run) { return :kept(:changed) }
 
   // Once it's renamed, nobody new can find it, so the check after that misses nothing.
   hide(site, spare, run)
-  if is_untouched(site, spare, outgoing, expected) and is_published(site, kept, run) {
-    return spare
-  }
-
+  in_use = find_use(site, spare, outgoing, expected)
+  if in_use is none and is_published(site, kept, run) { return :set_aside(spare) }
   unhide(site, spare, run)
-  none
+  :kept(in_use else :changed)
 }
 
 // Whether the latest checks found `name` on that volume to be the copy that the record has there,
-// unchanged, and found the run's link leading to a folder on another volume.
+// unchanged and unlocked, and found the run's link leading to a folder on another volume.
 spec fn is_spare(site: Site, record: Record, volume: VolumeId, name: Str) -> Bool {
-  last is_untouched(_, checked_volume, checked_name, expected) returned true
+  last find_use(_, checked_volume, checked_name, expected) returned none
     and (checked_volume, checked_name) == (volume, name)
     and (expected == record.original or expected == record.duplicate)
     and site.config.volumes.get(volume)?.name == expected.volume

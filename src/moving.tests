@@ -62,14 +62,37 @@ test "a power cut at any point leaves the link whole, and tidying leaves one cop
 test "a run isn't moved while it's open for writing" {
   opened = sample()
   _writer = io.open_to_write(at("a/x/data"))
-  expect move_x(opened) fails InUse {}
+  expect move_x(opened) fails InUse.changed
   expect listing() == "a/x"
+}
+
+test "a run isn't copied while its top folder is locked" {
+  opened = sample()
+  _lock = io.Folder.open_to_edit(at("links/x")).lock(shared: each(false, true))
+  expect move_x(opened) fails InUse.locked
+  expect listing() == "a/x"
+}
+
+test "a lock below the top folder means nothing" {
+  opened = sample()
+  io.make_folders(at("a/x/out"))
+  _lock = io.Folder.open_to_edit(at("a/x/out")).lock()
+  var finished: Intent? = none
+  move_run(opened, "x", 0, 1, 4 * block, () => {}, () => {}, edit finished)
+  expect listing() == "b/x"
+}
+
+test "a run moves if its disk has no locks" {
+  opened = sample()
+  Fs.has_flock = false
+  move_x(opened)
+  expect listing() == "b/x"
 }
 
 test "a run that has outgrown its room isn't copied" {
   opened = sample()
   io.save(at("a/x/more"), "output")
-  expect move_x(opened) fails InUse {}
+  expect move_x(opened) fails InUse.changed
   expect listing() == "a/x"
 }
 
@@ -88,7 +111,7 @@ test "a run that changes while it's copied isn't moved" {
       pauses += 1
     },
     () => {},
-  ) fails InUse {}
+  ) fails InUse.changed
   expect tidy_up(opened) is none
   expect listing() == "a/x"
 }
@@ -102,7 +125,7 @@ test "a link that someone has repointed is left alone, and so are both copies" {
       io.remove(at("links/x"))
       link("/archive/x", "links/x")
     },
-  ) fails InUse {}
+  ) fails InUse.changed
   expect tidy_up(opened) fails Trouble.two_copies(_)
   expect listing() == "a/x b/x" and file_details.link_target(at("links/x")) == "/archive/x".bytes
 }
@@ -126,6 +149,14 @@ fn switched() -> Site {
 test "after a crash, an old copy that has new output is kept" {
   opened = switched()
   io.save(at("a/x/late"), "output")
+  expect tidy_up(opened) fails Trouble.two_copies(_)
+  expect listing() == "a/x b/x"
+}
+
+test "after a crash, an old copy that's locked is kept, even if it had been hidden" {
+  opened = switched()
+  _lock = io.Folder.open_to_edit(at("a/x")).lock(shared: each(false, true))
+  if each(false, true) { hide(opened, 0, "x") }
   expect tidy_up(opened) fails Trouble.two_copies(_)
   expect listing() == "a/x b/x"
 }

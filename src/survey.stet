@@ -12,6 +12,7 @@ pub table Stay    | text: Str {
   pinned          | "it's pinned"
   recent          | "it was written to recently"
   in_use          | "it's being written to, or has been changed"
+  locked          | "a job has locked it"
   special_file    | "it holds a pipe, a socket or a device"
   mount           | "a disk is mounted in it"
   link_out        | "it holds a relative link that leads out of it"

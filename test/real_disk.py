@@ -158,6 +158,39 @@ def test_open_file_holds_a_run():
     site.apply()
 
 
+def start_job(folder, kind="-s"):
+    """Starts a job as README.md shows. It has its lock on return, and reads `wind` once its input ends."""
+    job = subprocess.Popen(["flock", kind, ".", "sh", "-c", "echo ready && cat && cat wind"], cwd=folder,
+                           stdin=subprocess.PIPE, stdout=subprocess.PIPE, text=True)
+    assert job.stdout.readline() == "ready\n"
+    return job
+
+
+def test_lock_holds_a_run(kind):
+    site = Site(f"lock{kind}", {"a": MIB, "b": MIB}, retiring="a")
+    site.add_run("a", "x", {"wind": b"1"})
+    site.add_run("a", "y", {"wind": b"2"})
+    job = start_job(site.links / "x", kind)
+    assert "Not reached: x stays on a, which is retiring: a job has locked it" in site.apply(exit_code=1)
+    assert [os.listdir(volume) for volume in site.volumes] == [["x"], ["y"]]
+    assert job.communicate()[0] == "1"
+    site.apply()
+
+
+def test_late_lock_keeps_its_copy(is_new_copy_locked):
+    site = Site(f"late-lock-{is_new_copy_locked}", {"a": MIB, "b": MIB}, retiring="a", grace_seconds=3)
+    run = site.add_run("a", "x", {"wind": b"1"})
+    process = site.start(stderr=subprocess.STDOUT)
+    site.wait_for_switch(process, run)
+    jobs = [start_job(run)] + ([start_job(site.links / "x")] if is_new_copy_locked else [])
+    assert "locked" in process.communicate()[0]
+    assert all(job.communicate()[0] == "1" for job in jobs)
+    if is_new_copy_locked:
+        assert process.returncode == 3 and site.names() == ["x", "x"]
+    else:
+        assert process.returncode == 1 and site.names() == ["x"] and os.readlink(site.links / "x") == str(run)
+
+
 def test_move_is_reported_after_signal(number):
     site = Site(f"signal-{number}", {"a": MIB, "b": MIB}, retiring="a", grace_seconds=3)
     run = site.add_run("a", "x", {"wind": b"1", "rain": b"2"})
@@ -244,6 +277,8 @@ test_every_mix_of_mode_and_attributes(as_owner=False)
 test_every_mix_of_mode_and_attributes(as_owner=True)
 with ThreadPool(6) as pool:
     pool.starmap(test_late_attribute_is_kept, itertools.product(["", "out", "wind"], ["user.keep", "user.model"]))
+    pool.map(test_lock_holds_a_run, ["-s", "-x"])
+    pool.map(test_late_lock_keeps_its_copy, [False, True])
     pool.map(test_move_is_reported_after_signal, [signal.SIGINT, signal.SIGTERM, signal.SIGHUP])
 test_signal_ends_an_apply_that_nobody_reads()
 test_open_file_holds_a_run()
