@@ -37,6 +37,8 @@ None.
   for locks.
 - The volumes may be network disks. Where the system can't tell whether a run is open for writing, or
   the disk has no locks, the run moves once it's quiet.
+- On a volume with no `flock`, an `apply` that has another folder of links isn't kept out. The folder of
+  links needs `flock` or locks on ranges of bytes, or else `apply` stops with 3.
 - No room is kept for new output. A copy may take the last of an allowance, and is given up at the next
   measurement if output has arrived.
 - Verifying reads after a sync, and needn't read from the disk itself.

@@ -105,9 +105,18 @@ fn report_move(site: Site, finished: Intent?) {
 // of links, which would use the same hidden names on the volumes.
 fn lock(site: Site) -> (io.File, List<io.Lock>) {
   file = site.links.folder.open_to_write(own_prefix + "lock")
-  file.lock(wait: 0s)
+  file.lock(wait: 0s) catch io.Error { reason: :unsupported, .. } {
+    // A disk that has no flock may still lock a range of bytes.
+    if Disk.lock(file.handle, 0, 1, :exclusive) is :failed(reason) { fail file.error(reason) }
+  }
+
   var folders = List<io.Lock>()
-  for volume in site.volumes { folders.push(volume.folder.lock(wait: 0s)) }
+  for volume in site.volumes {
+    folders.push(volume.folder.lock(wait: 0s) catch io.Error { reason: :unsupported, .. } {
+      continue
+    })
+  }
+
   (file, folders)
 }
 

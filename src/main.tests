@@ -152,6 +152,8 @@ test "whatever fails, the links stay whole, and a second apply finishes the job"
 test "of two applies at once, one steps back" with scenarios {
   with_site(() => {
     set_up_exchange()
+    has_flock = each(true, false)
+    main_host().edit_disk(disk => disk.has_flock = has_flock)
     results = simulate(only: [], () => tasks.map_index(2, _ => run_command("apply site.json")))
     refused = CommandResult {
       exit_code: 3,
