@@ -84,7 +84,7 @@ fn stop_if_signaled() {
 fn with_report<E>(site: Site, work: fn(edit Intent?) fails E) {
   var finished: Intent? = none
   work(edit finished) catch e {
-    report_move(site, finished) catch _ {}  // The work's failure matters more.
+    report_move(site, finished) catch lost { io.print_error("rebalance: {lost}") }
     fail e
   }
 

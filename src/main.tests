@@ -540,6 +540,18 @@ test "whenever a signal arrives, the moves that were made are reported, and no o
   })
 }
 
+test "a line that can't be written is mentioned, though the work failed first" with scenarios {
+  with_site(() => {
+    set_up_retirement(`, "grace_seconds": 3`)
+    process = scenarios.start_command("apply site.json")
+    _ = tasks.sleep(1s)
+    process.close_output()
+    Disk.sync.answer_next(:failed(:other))
+    expect process.wait_for_exit(1m) == 3 and on_disk(listing) == "b/x c/scratch"
+    expect process.stderr().contains("standard output") and process.stderr().lines().size == 2
+  })
+}
+
 test "whatever fails, a move is reported by the apply that finishes it, if that can print"
     with scenarios {
   with_site(() => {
