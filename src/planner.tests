@@ -172,7 +172,8 @@ fn reachable(start: Layout) -> List<Layout> {
 // The goal, in the words of NOTES.md.
 fn meets_goal(layout: Layout, tolerance: Int) -> Bool {
   for a, run in layout.runs {
-    if layout.volumes[layout.homes[a]].is_retiring { return false }
+    home = layout.volumes[layout.homes[a]]
+    if home.is_retiring or home.fixed_groups.any(group => run.groups.has(group)) { return false }
     for b in 0..a {
       if layout.homes[a] == layout.homes[b] and run.shares_group(layout.runs[b]) { return false }
     }

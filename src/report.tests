@@ -227,17 +227,22 @@ fn partners_together(apart: [List<Text>]) -> List<(Text, Text)> {
   separate_partners(apart).filter(((one, other)) => volume_of(one) == volume_of(other))
 }
 
-// Whether `run` has a partner beside it that it could leave, for a volume that has none.
+// Whether `run` has a partner beside it that it could leave, for a volume that has neither a
+// partner nor what may be a second copy of one.
 fn could_get_away(run: Str, apart: [List<Text>]) -> Bool {
-  var taken = Set<Text>()
+  var taken = Set<Text>(), is_beside_one = false
   for (one, other) in separate_partners(apart) {
     folder = at("links/{run}")
-    if io.is_within(at("links/{one}"), folder) and not io.is_within(at("links/{other}"), folder) {
-      taken.add(volume_of(other))
+    if not io.is_within(at("links/{one}"), folder) or io.is_within(at("links/{other}"), folder) {
+      continue
     }
+
+    if volume_of(other) == volume_of(run) { is_beside_one = true }
+    path = io.real_path(at("links/{other}")).trim_prefix("/site/{volume_of(other)}/")
+    taken.extend(volume_names.filter(volume => io.exists(at("{volume}/{path}"))))
   }
 
-  taken.has(volume_of(run)) and taken.size < volume_names.size
+  is_beside_one and taken.size < volume_names.size
 }
 
 test "wherever their links lead, partners are separated or reported" (seed: Int) with scenarios {
