@@ -1,7 +1,9 @@
 # Notes
 
 ## Open questions
-None.
+- Should a stale entry stay stale once the program has itself moved its run to the entry's volume? By
+  the ticket's words it's then in force, so that's what both commands do, though that run may never
+  grow. An `until` ends it.
 
 ## Rules that must always hold
 1. No step takes a volume past its allowance, counting both copies of the run that is moving.
@@ -16,12 +18,15 @@ None.
 8. `apply` never exits with 0 while two partners' links lead to separate folders on one volume.
 9. Every move that `apply` makes is reported, unless it's killed outright or its output can't be
    written.
+10. No move, even to a temporary stop, takes room that's kept for an expected run.
+11. An expected run never moves, and no run that must stay apart from it is ever brought onto its volume.
+12. The exit code is only 0 if, at the end, every volume has all the room that it should keep.
 
 ## Other rules
 - A retiring volume is never a temporary stop, so a few tight layouts that could be emptied that way
   are not.
 - A volume's allowance is its capacity, or what it holds plus its disk's free space if that is less.
-- Levelness compares shares of the allowances. Retiring volumes don't count.
+- Levelness compares shares of the allowances, with kept room as load. Retiring volumes don't count.
 - Partners that already share a volume are separated before anything else, if that's possible.
   Otherwise that is reported, and the rest of the work goes on.
 - If the goal is out of reach, the program does the part that it can, and says what is left.
@@ -39,8 +44,18 @@ None.
   the disk has no locks, the run moves once it's quiet.
 - On a volume with no `flock`, an `apply` that has another folder of links isn't kept out. The folder of
   links needs `flock` or locks on ranges of bytes, or else `apply` stops with 3.
-- No room is kept for new output. A copy may take the last of an allowance, and is given up at the next
-  measurement if output has arrived.
+- Room is only kept for output that's in `expected`. A copy may take the rest of an allowance, and is
+  given up at the next measurement if other output has arrived.
+- Making even part of the kept room comes before emptying a retiring volume. What has to be freed includes
+  any load above the allowance, which also gets its own "Not reached" line. A run that has reached its
+  size isn't named among those that room is kept for.
+- An entry's link is judged at every measurement, so an entry may go stale or come into force during an
+  `apply`. A link to a folder off the volumes makes it stale. One to a file or to nothing doesn't.
+- A stale entry's run may be moved to the entry's volume, and the rest of the plan then counts the entry
+  as in force. So that volume is never its temporary stop.
+- In `apart`, another link's name only stands for an expected run once it leads to something.
+- A name of only white space is blank in `expected`. Entries that add up to more than 1 EiB on a volume,
+  which is the most that one can hold, are a mistake in the config too.
 - Verifying reads after a sync, and needn't read from the disk itself.
 - A volume needs no marker file.
 - A size is the files' lengths in whole blocks of 4 KiB, plus a block for each folder and link. Holes
