@@ -34,7 +34,7 @@ pub fn Score.beats(self, other: Score, tolerance: Tolerance) -> Bool {
 
 pub type Board {
   pub readonly layout: Layout,
-  pub readonly loads: List<Int>,
+  pub readonly loads: List<Int>,            // Kept room counts as load.
   pub readonly movable: List<List<RunId>>,  // each volume's unpinned runs, smallest first
   pub readonly steps: List<Step> = [],
   members: Map<(Size, VolumeId), Int> = Map(),  // how many runs of a group are on a volume
@@ -44,7 +44,7 @@ pub type Board {
 pub fn Board.new(layout: Layout) -> Board {
   var board = Board {
     layout,
-    loads: layout.volumes.map(volume => Int(volume.other_bytes)),
+    loads: layout.volumes.map(volume => volume.other_bytes + volume.kept),
     movable: List.filled(layout.volumes.size, List<RunId>()),
   }
 
@@ -61,7 +61,7 @@ pub fn Board.size_of(self, run: RunId) -> Int { @layout.runs[run].size }
 
 pub fn Board.home_of(self, run: RunId) -> VolumeId { @layout.homes[run] }
 
-// This is negative for a volume that's above its allowance.
+// This is negative for a volume that's above its allowance, or lacks room that it should keep.
 pub fn Board.room(self, volume: VolumeId) -> Int {
   @layout.volumes[volume].allowance - @loads[volume]
 }
@@ -145,7 +145,7 @@ pub fn Board.score(self) -> Score {
   var emptiest = Share { load: Int.max_value(), allowance: 1 }
   for id, volume in @layout.volumes {
     if volume.is_retiring {
-      score.stranded += @loads[id] - volume.other_bytes
+      score.stranded += @loads[id] - volume.other_bytes - volume.kept
     } else if volume.allowance > 0 {
       score.overflow += max(-@room(id), 0)
       share = @share(id)

@@ -15,6 +15,7 @@ pub data Volume {
   name: Text,
   allowance: ByteCount,
   other_bytes: ByteCount = 0,  // what it holds apart from runs
+  kept: ByteCount = 0,         // room for what expected runs have yet to write
   is_retiring: Bool = false,
   fixed_groups: List<Size> = [],  // Each of these groups has a folder here that isn't a run.
 }
@@ -67,7 +68,8 @@ pub spec fn is_safe(layout: Layout, homes: [VolumeId], move: Move) -> Bool {
     and (every other in 0..homes.size {
       if must_stay_apart(layout.runs, move.run, other) { homes[other] != move.to }
     })
-    and volume.other_bytes + run_bytes(layout.runs, homes, move.to) + run.size <= volume.allowance
+    and volume.other_bytes + run_bytes(layout.runs, homes, move.to) + volume.kept + run.size
+      <= volume.allowance
 }
 
 pub fn Run.shares_group(self, other: Run) -> Bool { @groups.any(group => other.groups.has(group)) }
@@ -100,7 +102,7 @@ pub fn Layout.refusal(self, move: Move) -> Refusal? {
     if home == move.to and run.shares_group(@runs[other]) { return :partner_there }
   }
 
-  if run.size > volume.allowance - @load(move.to) { return :no_room }
+  if run.size > volume.allowance - volume.kept - @load(move.to) { return :no_room }
   none
 }
 

@@ -20,6 +20,14 @@ test "a move may fill a volume to its allowance, and not a byte more" {
   expect sample().refusal(Move { run: 1, to: 2 }) == :no_room
 }
 
+test "a move may not take a byte of kept room" {
+  var layout = sample()
+  layout.volumes[2].kept = 30
+  expect layout.refusal(Move { run: 2, to: 2 }) is none
+  layout.volumes[2].kept = 31
+  expect layout.refusal(Move { run: 2, to: 2 }) == :no_room
+}
+
 test "runs of one group are kept apart, whichever of them moves" {
   expect sample().refusal(Move { run: 0, to: 1 }) == :partner_there
   expect sample().refusal(Move { run: 2, to: 0 }) == :partner_there

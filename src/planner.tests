@@ -122,6 +122,13 @@ test "partners that start together are separated" {
   expect homes[0] != homes[1]
 }
 
+test "kept room counts as load when leveling" {
+  var start = holding([[10, 10, 10, 10], [10, 10, 10, 10]])
+  start.volumes[0].kept = 40
+  end = start.after(plan(start, 2.0))
+  expect (end.load(0), end.load(1)) == (20, 60)
+}
+
 test "there may be no runs, no volumes or no allowance" {
   var start = holding([[], []])
   start.volumes[0].allowance = 0
@@ -145,7 +152,7 @@ test "no step overfills a volume or brings partners together" (seed: Int, count:
       expect not run.groups.any(group => moving.groups.has(group))
     }
 
-    expect held <= volume.allowance
+    expect held + volume.kept <= volume.allowance
     homes[move.run] = move.to
   }
 }
@@ -182,8 +189,8 @@ fn meets_goal(layout: Layout, tolerance: Int) -> Bool {
   var shares = List<(Int, Int)>()
   for id, volume in layout.volumes {
     if volume.is_retiring or volume.allowance == 0 { continue }
-    if layout.load(id) > volume.allowance { return false }
-    shares.push((layout.load(id), volume.allowance))
+    if layout.load(id) + volume.kept > volume.allowance { return false }
+    shares.push((layout.load(id) + volume.kept, volume.allowance))
   }
 
   shares.all(a => shares.all(b => 100 * (a.0 * b.1 - b.0 * a.1) <= tolerance * a.1 * b.1))

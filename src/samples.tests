@@ -45,5 +45,9 @@ pub fn tight(seed: Int, volume_count: Size, run_count: Size) -> Layout {
   }
 
   if rng.below(3) == 0 { volumes[rng.below(volume_count)].fixed_groups.push(0) }
+  for edit volume in volumes {
+    if not volume.is_retiring and rng.below(5) == 0 { volume.kept = 1 + rng.below(40) }
+  }
+
   Layout { volumes, runs, homes }
 }
