@@ -11,12 +11,13 @@ pub data Step { run: RunId, from: VolumeId, to: VolumeId }
 // What is still wrong with a layout, most important first.
 pub data Score {
   clashes: Int,    // runs that have to leave so that no partners share a volume
+  lacking: i128,   // bytes that have to be freed on volumes that keep room
   stranded: i128,  // bytes of runs on retiring volumes
   overflow: i128,  // bytes above the other volumes' allowances
-  spread: F64,     // percentage points between the fullest of those and the emptiest
+  spread: F64,     // percentage points between the fullest open volume and the emptiest
 }
 
-pub fn Score.has_misplaced_runs(self) -> Bool { @clashes > 0 or @stranded > 0 }
+pub fn Score.has_misplaced_runs(self) -> Bool { @clashes > 0 or @lacking > 0 or @stranded > 0 }
 
 pub fn Score.is_finished(self, tolerance: Tolerance) -> Bool {
   not @has_misplaced_runs() and @overflow == 0 and @spread <= tolerance
@@ -24,8 +25,8 @@ pub fn Score.is_finished(self, tolerance: Tolerance) -> Bool {
 
 // Whether this is enough of an improvement to be worth more copying.
 pub fn Score.beats(self, other: Score, tolerance: Tolerance) -> Bool {
-  mine = (@clashes, @stranded, @overflow)
-  theirs = (other.clashes, other.stranded, other.overflow)
+  mine = (@clashes, @lacking, @stranded, @overflow)
+  theirs = (other.clashes, other.lacking, other.stranded, other.overflow)
   if mine != theirs { return mine < theirs }
   other.spread > tolerance
     and @spread < other.spread
@@ -64,6 +65,11 @@ pub fn Board.home_of(self, run: RunId) -> VolumeId { @layout.homes[run] }
 // This is negative for a volume that's above its allowance, or lacks room that it should keep.
 pub fn Board.room(self, volume: VolumeId) -> Int {
   @layout.volumes[volume].allowance - @loads[volume]
+}
+
+// How much has to be freed before the volume has all the room that it should keep.
+pub fn Board.lacking(self, volume: VolumeId) -> Int {
+  if @layout.volumes[volume].kept > 0 { max(-@room(volume), 0) } else { 0 }
 }
 
 // The volumes that can be given runs.
@@ -140,14 +146,15 @@ pub fn Board.undo_to(edit self, count: Int) {
 pub fn Board.moves(self) -> List<Move> { @steps.map(step => Move { run: step.run, to: step.to }) }
 
 pub fn Board.score(self) -> Score {
-  var score = Score { clashes: @clashes, stranded: 0, overflow: 0, spread: 0.0 }
+  var score = Score { clashes: @clashes, lacking: 0, stranded: 0, overflow: 0, spread: 0.0 }
   var fullest = Share { load: 0, allowance: 1 }
   var emptiest = Share { load: Int.max_value(), allowance: 1 }
   for id, volume in @layout.volumes {
+    score.lacking += @lacking(id)
     if volume.is_retiring {
       score.stranded += @loads[id] - volume.other_bytes - volume.kept
     } else if volume.allowance > 0 {
-      score.overflow += max(-@room(id), 0)
+      if volume.kept == 0 { score.overflow += max(-@room(id), 0) }
       share = @share(id)
       if share.exceeds(fullest) { fullest = share }
       if emptiest.exceeds(share) { emptiest = share }

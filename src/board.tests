@@ -19,5 +19,13 @@ test "the score counts clashes, stranded bytes, overflow and spread" {
   var layout = samples.holding([[60, 45], [30], [7, 8]])
   layout.volumes[2].is_retiring = true
   for run in 0..3 { layout.runs[run].groups = [0] }
-  expect Board(layout).score() == Score { clashes: 1, stranded: 15, overflow: 5, spread: 75.0 }
+  expect Board(layout).score()
+    == Score { clashes: 1, lacking: 0, stranded: 15, overflow: 5, spread: 75.0 }
+}
+
+test "room is lacking on a volume that's above its allowance, or has none" {
+  var layout = samples.holding([[60, 45], [], [30]])
+  layout.volumes[1].allowance = 0
+  for edit volume in layout.volumes { volume.kept = 20 }
+  expect Board(layout).score() is Score { lacking: 45, overflow: 0, .. }
 }

@@ -1,5 +1,5 @@
-// Moves the runs that can't stay where they are: those beside a partner, and those on a retiring
-// volume.
+// Moves the runs that can't stay where they are: those beside a partner, then those in room that
+// should be kept, and then those on a retiring volume.
 import ./board { Board }
 import ./layout { RunId, VolumeId }
 import ./transfers { Transfer }
@@ -8,30 +8,63 @@ import ./transfers { Transfer }
 // large gaps for the runs that are still to come.
 pub type Packing = even | tight
 
+// The most room that could be made on a volume, once that has proved to be too little.
+type Reach = Map<VolumeId, Int>
+
 // Moves as many of those runs as it can find a place for.
 pub fn clear(edit board: Board, packing: Packing) {
-  // The most room that could be made on a volume, once that has proved to be too little.
-  var reach = Map<VolumeId, Int>()
-  for run in misplaced_runs(board) {
-    if not is_misplaced(board, run) { continue }
+  var reach: Reach = Map()
+  runs = misplaced_runs(board)
+  clashing = runs.count(run => board.has_partner(run, board.home_of(run)))
+  for run in runs[..clashing] {
+    if is_misplaced(board, run) { move_away(edit board, run, packing, edit reach) }
+  }
 
-    mark = board.steps.size
-    if packing is :tight and board.destinations(run) is [last] { gather_in_time(edit board, last) }
-    if move_directly(edit board, run, packing) { continue }
+  make_kept_room(edit board, packing)
+  for run in runs[clashing..] {
+    if is_misplaced(board, run) { move_away(edit board, run, packing, edit reach) }
+  }
+}
+
+// If the run fits nowhere, others make way for it. If that fails too, nothing is moved.
+fn move_away(edit board: Board, run: RunId, packing: Packing, edit reach: Reach) {
+  mark = board.steps.size
+  if packing is :tight and board.destinations(run) is [last] { gather_in_time(edit board, last) }
+  if move_directly(edit board, run, packing) { return }
+  board.undo_to(mark)
+
+  for to in board.open_volumes().sorted_by(volume => -board.room(volume)) {
+    if not board.admits(run, to) { continue }
+    if reach.get(to) is some(most) and most < board.size_of(run) { continue }
+
+    if evict_partners(edit board, run, to) {
+      make_room(edit board, to, board.size_of(run))
+      if board.try_move(run, to) { return }
+      reach[to] = board.room(to)
+    }
+
     board.undo_to(mark)
+  }
+}
 
-    for to in board.open_volumes().sorted_by(volume => -board.room(volume)) {
-      if not board.admits(run, to) { continue }
-      if reach.get(to) is some(most) and most < board.size_of(run) { continue }
+// A volume may end up with room to spare, which the next round can give to another.
+fn make_kept_room(edit board: Board, packing: Packing) {
+  loop {
+    mark = board.steps.size
+    var reach: Reach = Map()
+    for volume in board.open_volumes() {
+      if board.lacking(volume) == 0 { continue }
 
-      if evict_partners(edit board, run, to) {
-        make_room(edit board, to, board.size_of(run))
-        if board.try_move(run, to) { break }
-        reach[to] = board.room(to)
+      // This copies least, but may spend a large gap on small runs.
+      if packing is :even { make_room(edit board, volume, 0) }
+      for run in board.movable[volume].reversed() {
+        if board.lacking(board.home_of(run)) > 0 { move_away(edit board, run, packing, edit reach) }
       }
 
-      board.undo_to(mark)
+      make_room(edit board, volume, 0)
     }
+
+    if board.steps.size == mark { return }
   }
 }
 

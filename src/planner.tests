@@ -129,6 +129,39 @@ test "kept room counts as load when leveling" {
   expect (end.load(0), end.load(1)) == (20, 60)
 }
 
+// The first volume should keep 40 of its 100.
+fn keeping_room(volumes: [List<RunSize>]) -> Layout {
+  var layout = holding(volumes)
+  layout.volumes[0].kept = 40
+  layout
+}
+
+test "room is made whatever the tolerance, though the volumes end up less level" {
+  expect plan(keeping_room([[61], [39]]), 100.0, effort: 0) == [Move { run: 0, to: 1 }]
+}
+
+test "room is made by an exchange" {
+  start = keeping_room([[35, 35], [20, 60], [80]])
+  expect start.after(plan(start, 100.0, effort: 0)).load(0) <= 60
+}
+
+test "free space is gathered to make room, before a retiring volume can have it" {
+  var start = keeping_room([[65], [20, 30], [70], [30, 30]])
+  start.volumes[3].is_retiring = true
+  expect start.after(plan(start, 100.0, effort: 0)).load(0) <= 60
+}
+
+test "the last gap goes to a partner, then to making room, and then to a retiring volume" {
+  var start = keeping_room([[60, 30], [60], [35], [25, 75]])
+  start.volumes[2].is_retiring = true
+  for run in [0, 2, 5] { start.runs[run].is_pinned = true }
+  effort = each(0, usual_effort)
+  expect plan(start, 100.0, effort) == [Move { run: 1, to: 1 }]
+
+  for run in [4, 5] { start.runs[run].groups = [0] }
+  expect plan(start, 100.0, effort) == [Move { run: 4, to: 1 }]
+}
+
 test "there may be no runs, no volumes or no allowance" {
   var start = holding([[], []])
   start.volumes[0].allowance = 0
@@ -188,7 +221,7 @@ fn meets_goal(layout: Layout, tolerance: Int) -> Bool {
 
   var shares = List<(Int, Int)>()
   for id, volume in layout.volumes {
-    if volume.is_retiring or volume.allowance == 0 { continue }
+    if volume.is_retiring or (volume.allowance == 0 and volume.kept == 0) { continue }
     if layout.load(id) + volume.kept > volume.allowance { return false }
     shares.push((layout.load(id) + volume.kept, volume.allowance))
   }
@@ -200,6 +233,27 @@ test "on a small layout, the plan reaches the goal if any order of moves does" (
   start = samples.tight(seed, 3, 6)
   is_possible = reachable(start).any(layout => meets_goal(layout, 10))
   expect meets_goal(start.after(plan(start, 10.0)), 10) == is_possible
+}
+
+// What has to be freed in all, worked out without the board.
+fn room_lacking(layout: Layout) -> Int {
+  var total = 0
+  for id, volume in layout.volumes {
+    if volume.kept > 0 {
+      total += max(layout.load(id) + volume.kept - volume.allowance, 0)
+    }
+  }
+
+  total
+}
+
+test "on a small layout, only separating partners keeps any room from being made" (seed: Int) {
+  var start = samples.tight(seed, 3, 6)
+  start.volumes[0] = Volume { ..start.volumes[0], kept: 50, is_retiring: false }
+  end = start.after(plan(start, 10.0))
+  rivals =
+    reachable(start).filter(rival => Board(rival).score().clashes <= Board(end).score().clashes)
+  expect rivals.all(rival => room_lacking(rival) >= room_lacking(end))
 }
 
 test "the search solves layouts that the quick methods can't" {
@@ -234,6 +288,7 @@ test "the largest and smallest amounts can be mixed" (seed: Int) {
 
   for edit volume in start.volumes {
     volume.allowance = [0, 1, volume.allowance, 1 << 57, 1 << 60][rng.below(5)]
+    if volume.kept > 0 { volume.kept = [1, volume.kept, 1 << 60][rng.below(3)] }
   }
 
   expect not Board(start)
