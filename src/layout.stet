@@ -14,10 +14,21 @@ pub type RunId = Size
 pub data Volume {
   name: Text,
   allowance: ByteCount,
-  other_bytes: ByteCount = 0,  // what it holds apart from runs
-  kept: ByteCount = 0,         // room for what expected runs have yet to write
+  other_bytes: ByteCount = 0,     // what it holds apart from runs
+  kept: ByteCount = 0,            // room for what expected runs have yet to write
+  expected: List<Expected> = [],  // those runs, for the report
   is_retiring: Bool = false,
   fixed_groups: List<Size> = [],  // Each of these groups has a folder here that isn't a run.
+}
+
+// An expected run, and what it has yet to write.
+pub data Expected { run: Text, kept: ByteCount }
+
+pub fn Volume.keep_room_for(edit self, take expected: Expected) {
+  require @kept + expected.kept <= max_bytes
+
+  @kept += expected.kept
+  @expected.push(expected)
 }
 
 pub data Run {

@@ -30,15 +30,18 @@ pub fn plan(start: Layout, moves: [Move]) -> Text {
 pub fn loads(columns: [(Str, read Layout)]) -> Text {
   volumes = columns[0].1.volumes
   var rows: List<List<Text>> = [["volume", "allowance"]]
+  has_kept = volumes.any(volume => not volume.expected.is_empty())
+  if has_kept { rows[0].push("kept") }
   for (title, _) in columns { rows[0].push(title) }
   for id, volume in volumes {
     name = if volume.is_retiring { "{volume.name} (retiring)" } else { volume.name }
     var row: List<Text> = [name, size(volume.allowance)]
+    if has_kept { row.push(size(volume.kept)) }
     for (_, layout) in columns { row.push(load(layout, id)) }
     rows.push(row)
   }
 
-  unicode.format_table(rows, [:left, :right, :right, :right])
+  unicode.format_table(rows, [:left, :right, :right, :right, :right])
 }
 
 fn load(layout: Layout, volume: VolumeId) -> Text {
@@ -67,9 +70,11 @@ pub fn shortfalls(found: Survey, end: Layout, tolerance: Tolerance) -> List<Text
       lines.push(
         "{volume.name} is retiring, and holds {size(volume.other_bytes)} that no run's link leads to"
       )
-    } else if not volume.is_retiring and board.room(id) < 0 {
-      lines.push("{volume.name} is {size(-board.room(id))} above its allowance")
+    } else if not volume.is_retiring and end.load(id) > volume.allowance {
+      lines.push("{volume.name} is {size(end.load(id) - volume.allowance)} above its allowance")
     }
+
+    if lack_of_room(end, id) is some(line) { lines.push(line) }
   }
 
   spread = board.score().spread
@@ -79,6 +84,14 @@ pub fn shortfalls(found: Survey, end: Layout, tolerance: Tolerance) -> List<Text
   }
 
   lines
+}
+
+fn lack_of_room(end: Layout, id: VolumeId) -> Text? {
+  volume = end.volumes[id]
+  lacking = end.load(id) + volume.kept - volume.allowance
+  if volume.kept == 0 or lacking <= 0 { return none }
+  runs = volume.expected.filter(entry => entry.kept > 0).map(entry => copy entry.run)
+  "{volume.name} lacks room for {runs.join(", ")}: {size(lacking)} more has to be freed"
 }
 
 fn clash(name: Str, volume: Str, why: Str) -> Text {

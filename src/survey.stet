@@ -1,6 +1,7 @@
 // Measures the volumes, and works out which runs there are and which of them may move.
 import io
 import system
+import ./expecting { Expectations }
 import ./layout { ByteCount, Layout, Run, RunId, RunSize, Volume, VolumeId }
 import ./moving
 import ./routes { Place, Spot }
@@ -59,6 +60,7 @@ pub fn check_mounted(site: Site) {
 data Item { spot: Spot, size: ByteCount, is_folder: Bool, stay: Stay? }
 
 data Findings {
+  expected: Expectations,
   items: List<Item> = [],
   linked_directly: Set<Spot> = Set(),
   published: Set<Spot> = Set(),  // what the public links lead to
@@ -66,13 +68,13 @@ data Findings {
 }
 
 pub fn take_survey(site: Site) -> Survey {
-  var findings = Findings {}, volumes = List<Volume>()
+  var findings = Findings { expected: expecting.find(site) }, volumes = List<Volume>()
   for id in 0..site.volumes.size { volumes.push(findings.measure(site, id)) }
   findings.read_links(site)
   findings.into_survey(site, volumes)
 }
 
-// The result's `other_bytes` are still to be filled in.
+// The result's `other_bytes` and kept room are still to be filled in.
 fn Findings.measure(edit self, site: Site, id: VolumeId) -> Volume {
   (root, configured) = (site.volumes[id], site.config.volumes[id])
   var held: ByteCount = 0
@@ -170,6 +172,7 @@ fn Findings.into_survey(take self, site: Site, take volumes: List<Volume>) -> Su
     unlinked.push(item.spot)
   }
 
+  @keep_room(edit volumes)
   pinned = Set.of(with_holders(site.config.pinned, aliases))
   var runs = List<Run>(), homes = List<VolumeId>(), stays = Map<Text, Stay>()
   for item in @items {
@@ -190,6 +193,14 @@ fn Findings.into_survey(take self, site: Site, take volumes: List<Volume>) -> Su
   partners = keep_apart(edit layout, site, aliases, unlinked)
   warnings = @warnings + second_copies(layout, unlinked)
   Survey { layout, stays, unlinked, partners, warnings }
+}
+
+fn Findings.keep_room(self, edit volumes: List<Volume>) {
+  begun = @items.filter(item => @expected.in_force.has(item.spot))
+  held = Map.of(begun, item => (copy item.spot, item.size))
+  for spot, size in @expected.in_force {
+    volumes[spot.volume].keep_room_for(expecting.remainder(spot.name, size, held.get(spot) else 0))
+  }
 }
 
 // Puts the runs and the fixed folders in their groups, and returns each group's partners.
