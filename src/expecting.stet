@@ -1,5 +1,5 @@
-// The config's expected runs, and the room that's kept for them.
-import ./layout { ByteCount, Expected }
+// Works out where runs are expected.
+import ./layout { ByteCount }
 import ./routes { Spot }
 import ./site { Site }
 
@@ -15,9 +15,4 @@ pub fn find(site: Site) -> Expectations {
   }
 
   found
-}
-
-// `held` is what the run's folder has already.
-pub fn remainder(run: Str, size: ByteCount, held: ByteCount) -> Expected {
-  Expected { run, kept: max(size - held, 0) }
 }

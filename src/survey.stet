@@ -2,7 +2,7 @@
 import io
 import system
 import ./expecting { Expectations }
-import ./layout { ByteCount, Layout, Run, RunId, RunSize, Volume, VolumeId }
+import ./layout { ByteCount, Expected, Layout, Run, RunId, RunSize, Volume, VolumeId }
 import ./moving
 import ./routes { Place, Spot }
 import ./site { Root, Site, own_prefix }
@@ -61,6 +61,7 @@ data Item { spot: Spot, size: ByteCount, is_folder: Bool, stay: Stay? }
 
 data Findings {
   expected: Expectations,
+  written: Map<Spot, ByteCount> = Map(),  // what expected runs hold already
   items: List<Item> = [],
   linked_directly: Set<Spot> = Set(),
   published: Set<Spot> = Set(),  // what the public links lead to
@@ -87,8 +88,10 @@ fn Findings.measure(edit self, site: Site, id: VolumeId) -> Volume {
     // available.
     if name == moving.incoming or name == moving.outgoing { continue }
     @note_links(site, "{root.real_path}/{name}", tree)
+    spot = Spot { volume: id, name }
+    if @expected.in_force.has(spot) { @written[spot] = tree.size() }
     @items.push(Item {
-      spot: Spot { volume: id, name },
+      spot,
       size: tree.size(),
       is_folder: tree.top().kind is :folder,
       stay: obstacle(site, root, tree),
@@ -96,8 +99,37 @@ fn Findings.measure(edit self, site: Site, id: VolumeId) -> Volume {
   }
 
   capacity = configured.capacity.bytes
-  allowance = if free_space(root) is some(free) { min(capacity, held + free) } else { capacity }
+  var allowance = allowance_of(root, capacity, held)
+
+  // What an expected run has written since its scan mustn't count both as space that's gone and as
+  // room to keep. Such output can only make either reading too low.
+  if allowance < capacity {
+    late = @late_output(root, id)
+    if late > 0 {
+      allowance = max(allowance, allowance_of(root, capacity, trees.add(held, late)))
+    }
+  }
+
   Volume { name: configured.name, allowance, is_retiring: configured.retiring }
+}
+
+// How much of their kept room the volume's expected runs have used since they were scanned.
+fn Findings.late_output(self, root: Root, volume: VolumeId) -> ByteCount {
+  if not @expected.in_force.any((spot, _) => spot.volume == volume) { return 0 }
+
+  var total: ByteCount = 0
+  for name in root.folder.list_names() {
+    spot = Spot { volume, name }
+    size = @expected.in_force.get(spot) else continue
+    tree = trees.scan(root.folder, name) else continue
+    total += max(min(tree.size(), size) - (@written.get(spot) else 0), 0)
+  }
+
+  total
+}
+
+fn allowance_of(root: Root, capacity: ByteCount, held: ByteCount) -> ByteCount {
+  if free_space(root) is some(free) { min(capacity, held + free) } else { capacity }
 }
 
 // Returns none if the disk doesn't say.
@@ -196,10 +228,9 @@ fn Findings.into_survey(take self, site: Site, take volumes: List<Volume>) -> Su
 }
 
 fn Findings.keep_room(self, edit volumes: List<Volume>) {
-  begun = @items.filter(item => @expected.in_force.has(item.spot))
-  held = Map.of(begun, item => (copy item.spot, item.size))
   for spot, size in @expected.in_force {
-    volumes[spot.volume].keep_room_for(expecting.remainder(spot.name, size, held.get(spot) else 0))
+    kept = max(size - (@written.get(spot) else 0), 0)
+    volumes[spot.volume].keep_room_for(Expected { run: spot.name, kept })
   }
 }
 

@@ -1,7 +1,8 @@
 import file_details
 import random
+import sim
 import system { FakeDisk, FileTime }
-import ./config { Config }
+import ./config { Capacity, Config, ExpectedRun }
 import ./fixtures { add_folder, add_run, at, block, config_with, link, make_site }
 import ./intents { Intent }
 import ./layout { Move }
@@ -36,6 +37,24 @@ test "an allowance is no more than the disk can give" {
   Fs.free_bytes = 7 * block + 1
   expect surveyed(config).layout.volumes.map(volume => volume.allowance)
     == [10 * block, 9 * block + 1, 7 * block + 1]
+}
+
+test "expected output counts once on a nearly full disk, whenever in a survey it arrives" {
+  entry = ExpectedRun { run: "n", volume: "a", size: Capacity { bytes: 5 * block } }
+  config = Config { ..sample(), expected: [entry] }
+  Fs.free_bytes = 5 * block
+  io.make_folders(at("a/n"))
+  operation = each(1..=200)
+  (found, written) = sim.pause_at_file_operation(
+    operation,
+    1m,
+    () => surveyed(config),
+    _ => io.save(at("a/n/data"), fixtures.contents_of("n", 4)),
+  )
+  if operation == 200 { expect written is none }
+
+  a = found.layout.volumes[0]
+  expect a.allowance - found.layout.load(0) - a.kept == block
 }
 
 test "pins and groups come from the config, and unknown names are reported" {
