@@ -111,3 +111,74 @@ test "expected output at any moment of a move is no reason to give it up" with s
     }
   })
 }
+
+test "what a run holds already isn't kept again, and it stays once it has reached its size"
+    with scenarios {
+  with_runs([("a", "x", 14)], () => {
+    (blocks, kept, verdict) = each(
+      (5, "12.3 kB", "a lacks room for n: 8.2 kB more has to be freed"),
+      (9, " 0 B", "a is 12.3 kB above its allowance"),
+    )
+    is_linked = each(false, true)
+    on_disk(() => {
+      if is_linked { add_run("a", "n", blocks) } else { add_folder("a", "n", blocks) }
+      add_folder("b", "scratch", 5)
+      add_folder("c", "scratch", 1)
+    })
+
+    configure_with(entry(), x_is_pinned)
+    result = run_command(each("plan site.json", "apply site.json"))
+    expect result.exit_code == 1 and result.stdout.starts_with("No moves to make.")
+    expect result.stdout.contains("\na         81.9 kB  " + kept) and not_reached(result) == verdict
+  })
+}
+
+const x_and_n_are_apart = `, "apart": [["x", "n"]]`
+
+// The run n may have nothing yet, a folder, or its link too.
+fn begin_n() {
+  stage = each(0..3)
+  on_disk(() => {
+    if stage == 1 { add_folder("a", "n", 3) }
+    if stage == 2 { add_run("a", "n", 3) }
+  })
+}
+
+test "a partner is moved away from an expected run, with no note" with scenarios {
+  with_runs([("a", "x", 2)], () => {
+    begin_n()
+    configure_with(entry(), x_and_n_are_apart + each("", `, "pinned": ["n"]`))
+    result = run_command(each("plan site.json", "apply site.json"))
+    expect result.exit_code == 0
+      and result.stdout.starts_with("Plan: 1 move\n1.  x  8.2 kB  a -> b")
+  })
+}
+
+test "a partner isn't sent to an expected run" with scenarios {
+  with_runs([("b", "x", 2)], () => {
+    begin_n()
+    configure_with(entry(), x_and_n_are_apart, retiring: "b")
+    result = run_command(each("plan site.json", "apply site.json"))
+    expect result.exit_code == 1 and result.stdout.starts_with("No moves to make.")
+  })
+}
+
+test "partners that stay together are reported, even if both are only expected" with scenarios {
+  with_runs([], () => {
+    begin_n()
+    why = each("it's pinned", "it's expected there")
+    if why == "it's pinned" {
+      on_disk(() => add_run("a", "x", 2))
+      configure_with(entry(), x_and_n_are_apart + x_is_pinned)
+    } else {
+      configure_with(entry() + ", " + entry("x"), x_and_n_are_apart)
+    }
+
+    result = run_command(each("plan site.json", "apply site.json"))
+    expect result.exit_code == 1 and result.stdout.starts_with("No moves to make.")
+    expect not_reached(result).split_text("; ").list().sorted() == [
+      "n shares a with a run that it must stay apart from: it's expected there",
+      "x shares a with a run that it must stay apart from: {why}",
+    ]
+  })
+}

@@ -3,7 +3,7 @@ import printf
 import unicode
 import ./board { Board, Tolerance }
 import ./layout { Layout, Move, VolumeId }
-import ./survey { Partner, Survey }
+import ./survey { Partner, Stay, Survey }
 
 pub fn size(bytes: Int) -> Text { printf.format_size(bytes, :decimal) }
 
@@ -108,13 +108,16 @@ fn other_clashes(found: Survey, end: Layout) -> List<Text> {
         continue
       }
 
+      home = end.volumes[home_of(partner, end)]
       why = if holder is some(run) {
         "it leads into {run}"
+      } else if home.expected.any(entry => entry.run == partner.name) {
+        Stay.expected.text
       } else {
         "its folder is renamed or nested"
       }
 
-      lines.add(clash(partner.name, end.volumes[home_of(partner, end)].name, why))
+      lines.add(clash(partner.name, home.name, why))
     }
   }
 
@@ -143,7 +146,7 @@ fn shown_above(points: F64, tolerance: Tolerance) -> Text {
 // The survey's warnings, and the runs that are held back by something other than the config.
 pub fn notes(found: Survey) -> Text {
   held = found.stays.filter_map((name, stay) => {
-    if stay is :pinned { none } else { "{name} can't move: {stay.text}" }
+    if stay is :pinned | :expected { none } else { "{name} can't move: {stay.text}" }
   })
 
   labeled("Note", found.warnings + held)

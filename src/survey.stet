@@ -11,6 +11,7 @@ import ./trees { Entry, Tree }
 // Why a run can't move.
 pub table Stay    | text: Str {
   pinned          | "it's pinned"
+  expected        | "it's expected there"
   recent          | "it was written to recently"
   in_use          | "it's being written to, or has been changed"
   locked          | "a job has locked it"
@@ -212,6 +213,7 @@ fn Findings.into_survey(take self, site: Site, take volumes: List<Volume>) -> Su
     name = item.spot.name
     if item.stay is some(stay) { stays[name] = stay }
     if @linked_directly.has(item.spot) { stays[name] = :linked_directly }
+    if @expected.in_force.has(item.spot) { stays[name] = :expected }
     if pinned.has(name) { stays[name] = :pinned }
     homes.push(item.spot.volume)
     runs.push(Run {
@@ -222,7 +224,8 @@ fn Findings.into_survey(take self, site: Site, take volumes: List<Volume>) -> Su
   }
 
   var layout = Layout { volumes, runs, homes }
-  partners = keep_apart(edit layout, site, aliases, unlinked)
+  awaited = @expected.in_force.keys().filter(spot => not @published.has(spot))
+  partners = keep_apart(edit layout, site, aliases, unlinked, awaited)
   warnings = @warnings + second_copies(layout, unlinked)
   Survey { layout, stays, unlinked, partners, warnings }
 }
@@ -237,12 +240,14 @@ fn Findings.keep_room(self, edit volumes: List<Volume>) {
 // Puts the runs and the fixed folders in their groups, and returns each group's partners.
 //
 // A folder with no link may be a run that isn't published yet, or a second copy of one. So it keeps
-// out the run of that name, and that run's partners.
+// out the run of that name, and that run's partners. `awaited` are the expected runs that aren't
+// published yet. Each counts as a fixed folder, even before it has one.
 fn keep_apart(
   edit layout: Layout,
   site: Site,
   aliases: Map<Text, Place>,
   unlinked: [Spot],
+  awaited: [Spot],
 ) -> List<List<Partner>> {
   var ids = Map<Text, RunId>(), strays = Map<Text, List<VolumeId>>()
   for id, run in layout.runs { ids[run.name] = id }
@@ -251,9 +256,15 @@ fn keep_apart(
     if ids.get(spot.name) is some(run) { layout.runs[run].barred.push(spot.volume) }
   }
 
+  awaited_on = Map.of(awaited, spot => (copy spot.name, spot.volume))
   var groups = List<List<Partner>>()
   for group, names in site.config.apart {
-    partners = names.filter_map(name => find_partner(name, layout, ids, aliases))
+    var partners = names.filter_map(name => find_partner(name, layout, ids, aliases))
+    for name in names {
+      volume = awaited_on.get(name) else continue
+      partners.push(Partner { name, place: Place { volume, path: name }, run: none })
+    }
+
     var barred = Set.of(names.flat_map(name => copy (strays.get(name) else [])))
     for partner in partners {
       for volume in strays.get(partner.place.top().name) else [] {
@@ -303,6 +314,7 @@ fn has_path(root: Root, path: Str) -> Bool {
 // where each of those leads.
 fn Findings.find_aliases(edit self, site: Site) -> Map<Text, Place> {
   configured = Set.of(site.config.pinned + site.config.apart.flat_map(group => copy group))
+  expected = Set.of(@expected.in_force.map((spot, _) => copy spot.name))
   var aliases = Map<Text, Place>()
   for name in configured.difference(Set.of(@published.map(spot => copy spot.name))) {
     if routes.place_of(site, name) is some(place) {
@@ -310,7 +322,7 @@ fn Findings.find_aliases(edit self, site: Site) -> Map<Text, Place> {
       spot = place.top()
       volume = site.config.volumes[spot.volume].name
       @warnings.push("the config names {name}, which is taken to mean {spot.name} on {volume}")
-    } else {
+    } else if not expected.has(name) {
       // It may be a typing mistake, but runs also expire.
       @warnings.push("the config names {name}, but there's no such run")
     }
