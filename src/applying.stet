@@ -62,7 +62,10 @@ pub fn apply(site: Site) -> Bool {
 
     moves_made = carry_out(site, plan, edit lessons)
     if moves_made > 0 { tried.push(attempt) }
+    noted = Set.of(found.stale)
     found = look(site, lessons)
+    newly_stale = found.stale.filter(note => not noted.has(note))
+    if not newly_stale.is_empty() { print(report.labeled("Note", newly_stale)) }
     moves = planner.plan(found.layout, site.config.tolerance_percent)
     if not moves.is_empty() { print(report.plan(found.layout, moves)) }
   }

@@ -32,7 +32,7 @@ pub data VolumeConfig { name: Name, path: Path, capacity: Capacity, retiring: Bo
   where is_absolute(path), "needs an absolute path"
 
 // A run that's going to write `size` in all to its folder on that volume.
-pub data ExpectedRun { run: RunName, volume: Text, size: Capacity }
+pub data ExpectedRun { run: RunName, volume: Text, size: Capacity, until: Moment? = none }
 
 pub Config is Json
 

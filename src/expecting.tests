@@ -41,6 +41,8 @@ test "a mistake in an entry is named" with scenarios {
   with_runs([], () => {
     (entries, message) = each(
       (entry(bytes: 0), "must be a size"),
+      (entry_until("2099-01-01T00:00:00"), "until"),
+      (entry_until("2099-02-30T00:00:00Z"), "until"),
       (entry(volume: "d"), "unknown volume"),
       (entry(volume: "c"), "retiring volume"),
       (entry() + ", " + entry(volume: "b"), "expected twice"),
@@ -180,5 +182,70 @@ test "partners that stay together are reported, even if both are only expected" 
       "n shares a with a run that it must stay apart from: it's expected there",
       "x shares a with a run that it must stay apart from: {why}",
     ]
+  })
+}
+
+fn entry_until(time: Str) -> Text { entry(more: `, "until": "` + time + `"`) }
+
+// The run y only has to leave a if n's entry is in force.
+fn expect_note(note: Str?) {
+  result = run_command(each("plan site.json", "apply site.json"))
+  expect result.exit_code == 0 and result.stdout.contains("kept") == (note is none)
+  expect result.stdout.starts_with(
+    if note is some(why) {
+      "Note: n is no longer expected: {why}\nNo moves"
+    } else {
+      "Plan: 1 move"
+    }
+  )
+}
+
+test "an entry is ignored once its time has passed" with scenarios {
+  with_runs([("a", "x", 10), ("a", "y", 6)], () => {
+    soon = "{Clock.now() + 30m}".trim_suffix("Z")
+    (time, note) = each<(Text, Text?)>(
+      ("2099-01-01T00:00:00Z", none),
+      ("{soon}-01:00", none),
+      ("{soon}+01:00", "its until, {Clock.now() - 30m}, has passed"),
+    )
+    configure_with(entry_until(time), x_is_pinned)
+    expect_note(note)
+  })
+}
+
+test "an entry is ignored just if its link leads to another folder" with scenarios {
+  with_runs([("a", "x", 10), ("a", "y", 6)], () => {
+    (target, kind) =
+      (each("b/n", "a/n.v2", "a/n/out", "elsewhere/n"), each("folder", "file", "nothing"))
+    on_disk(() => {
+      io.make_folders(at(routes.parent_of(target)))
+      if kind == "folder" { io.make_folders(at(target)) }
+      if kind == "file" { io.save(at("{target}.txt"), "") }
+      fixtures.link(
+        if kind == "folder" { "/site/{target}" } else { "/site/{target}.txt" },
+        "links/n",
+      )
+    })
+
+    configure_with(entry(), x_is_pinned)
+    expect_note(
+      if kind == "folder" { "its link leads to /site/{target}, and not to /site/a/n" } else { none }
+    )
+  })
+}
+
+test "during an apply, a link can make an entry stale, but the time can't" with scenarios {
+  with_runs([("a", "x", 13), ("a", "y", 6), ("c", "w", 1)], () => {
+    configure_with(entry_until("{Clock.now() + 5s}"), `, "pinned": ["x", "w"], "grace_seconds": 10`)
+    is_elsewhere = each(false, true)
+    (result, _) = tasks.all(
+      () => run_command("apply site.json"),
+      () => {
+        _ = tasks.sleep(1s)
+        if is_elsewhere { on_disk(() => add_run("b", "n", 2)) }
+      },
+    )
+    expect result.stdout.count("Note: n is no longer expected") == if is_elsewhere { 1 } else { 0 }
+    expect result.exit_code == if is_elsewhere { 0 } else { 1 }
   })
 }

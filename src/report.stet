@@ -149,7 +149,7 @@ pub fn notes(found: Survey) -> Text {
     if stay is :pinned | :expected { none } else { "{name} can't move: {stay.text}" }
   })
 
-  labeled("Note", found.warnings + held)
+  labeled("Note", found.stale + found.warnings + held)
 }
 
 // Run names come from the disk, so they may hold anything.

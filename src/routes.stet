@@ -97,14 +97,24 @@ pub fn public_route(site: Site, run: Str) -> Route? {
 // The volume that the run's public link leads to.
 pub fn public_copy(site: Site, run: Str) -> VolumeId? { public_route(site, run)?.end?.volume }
 
-// What this name among the links leads to, if that's on a volume.
-pub fn place_of(site: Site, name: Str) -> Place? {
-  named = system.any_path("{site.links.real_path}/{name}")
-  path = io.real_path(named) catch e {
+fn real_path(path: Str) -> Text? {
+  io.real_path(system.any_path(path)) catch e {
     if e.reason is :missing | :not_folder | :denied | :invalid { return none }
     fail e
   }
+}
 
+// The real path of the folder that the run's link leads to, even if that's on no volume.
+pub fn linked_folder(site: Site, run: Str) -> Text? {
+  link = "{site.links.real_path}/{run}"
+  if link_target(link) is none { return none }
+  path = try real_path(link)
+  if io.stat(system.any_path(path))?.kind == :folder { path } else { none }
+}
+
+// What this name among the links leads to, if that's on a volume.
+pub fn place_of(site: Site, name: Str) -> Place? {
+  path = try real_path("{site.links.real_path}/{name}")
   for volume, root in site.volumes {
     below = path.strip_prefix("{root.real_path}/") else continue
     return Place { volume, path: below }

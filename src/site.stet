@@ -8,8 +8,8 @@ pub const own_prefix = ".rebalance-"
 // A folder that the config names. `real_path` has no links in it.
 pub data Root { folder: io.Folder, real_path: Text }
 
-// `volumes` are in the config's order.
-pub data Site { config: Config, links: Root, volumes: List<Root> }
+// `volumes` are in the config's order. `began` is when the command did.
+pub data Site { config: Config, links: Root, volumes: List<Root>, began: Moment }
 
 // Two folders that have to be separate aren't.
 pub data Overlap { inner: Text, outer: Text }
@@ -27,6 +27,8 @@ pub fn open_to_edit(take config: Config) -> Site {
 }
 
 fn open(take config: Config, open_folder: fn(Path) -> io.Folder fails io.Error) -> Site {
+  began = Clock.now()
+
   // A volume that's counted twice would let a run be "moved" onto itself.
   paths: List<Path> = [copy config.links] + config.volumes.map(volume => copy volume.path)
   for a, inner in paths {
@@ -43,5 +45,5 @@ fn open(take config: Config, open_folder: fn(Path) -> io.Folder fails io.Error) 
   }
 
   links = roots.remove(0)
-  Site { config, links, volumes: roots }
+  Site { config, links, volumes: roots, began }
 }

@@ -30,6 +30,7 @@ pub data Survey {
   unlinked: List<Spot>,           // what the volumes hold apart from runs
   partners: List<List<Partner>>,  // by group
   warnings: List<Text>,
+  stale: List<Text>,  // a note on each expected run's entry that's ignored
 }
 
 // An empty mount point looks like a volume with plenty of room, but it's on the system's own disk.
@@ -227,7 +228,7 @@ fn Findings.into_survey(take self, site: Site, take volumes: List<Volume>) -> Su
   awaited = @expected.in_force.keys().filter(spot => not @published.has(spot))
   partners = keep_apart(edit layout, site, aliases, unlinked, awaited)
   warnings = @warnings + second_copies(layout, unlinked)
-  Survey { layout, stays, unlinked, partners, warnings }
+  Survey { layout, stays, unlinked, partners, warnings, stale: @expected.stale }
 }
 
 fn Findings.keep_room(self, edit volumes: List<Volume>) {
