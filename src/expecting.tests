@@ -249,3 +249,12 @@ test "during an apply, a link can make an entry stale, but the time can't" with 
     expect result.exit_code == if is_elsewhere { 0 } else { 1 }
   })
 }
+
+test "the plan foresees that a move brings a stale entry into force" with scenarios {
+  with_runs([("a", "x", 10), ("a", "y", 6), ("b", "w", 2), ("c", "n", 2)], () => {
+    configure_with(entry(), `, "pinned": ["x", "w"], "apart": [["n", "w"]]`, retiring: "c")
+    result = run_command(each("plan site.json", "apply site.json"))
+    expect result.stdout.contains("Plan: 2 moves\n1.  n   8.2 kB  c -> a\n2.  y  24.6 kB  a -> b\n")
+    expect result.exit_code == 0 and result.stdout.count("Plan") == 1
+  })
+}

@@ -24,11 +24,13 @@ pub data Volume {
 // An expected run, and what it has yet to write.
 pub data Expected { run: Text, kept: ByteCount }
 
-pub fn Volume.keep_room_for(edit self, take expected: Expected) {
-  require @kept + expected.kept <= max_bytes
+// `held` is what the run's folder has already.
+pub fn Volume.keep_room_for(edit self, run: Str, size: ByteCount, held: ByteCount) {
+  require @kept + size <= max_bytes
 
-  @kept += expected.kept
-  @expected.push(expected)
+  kept = max(size - held, 0)
+  @kept += kept
+  @expected.push(Expected { run, kept })
 }
 
 pub data Run {
@@ -37,7 +39,11 @@ pub data Run {
   is_pinned: Bool = false,
   groups: List<Size> = [],      // Two runs that are in the same group must stay apart.
   barred: List<VolumeId> = [],  // volumes that it can't be moved to
+  stale_entry: StaleEntry? = none,
 }
+
+// An entry in `expected` that's only ignored because its run is on another volume.
+pub data StaleEntry { volume: VolumeId, size: ByteCount }
 
 // `homes` has the volume of each run.
 pub data Layout { volumes: List<Volume>, runs: List<Run>, homes: List<VolumeId> }
@@ -147,4 +153,18 @@ pub fn Layout.after(self, moves: [Move]) -> Layout {
   }
 
   now
+}
+
+// A stale entry is in force again once its run is on its volume, as the next survey would find.
+pub fn Layout.with_entries_revived(take self) -> Layout {
+  for id, home in @homes {
+    edit run = @runs[id]
+    if run.stale_entry is some(entry) and entry.volume == home {
+      @volumes[home].keep_room_for(run.name, entry.size, held: run.size)
+      run.is_pinned = true
+      run.stale_entry = none
+    }
+  }
+
+  self
 }

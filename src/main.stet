@@ -95,7 +95,10 @@ fn show_plan(take config: Config) -> Bool {
   }
 
   moves = planner.plan(found.layout, tolerance)
-  end = found.layout.after(moves) catch _ { panic("a plan has been checked") }
+  end = found.layout.after(moves).with_entries_revived() catch _ {
+    panic("a plan has been checked")
+  }
+
   shortfalls = report.shortfalls(found, end, tolerance)
   io.write_stdout(
     report.notes(found)

@@ -13,12 +13,39 @@ const usual_effort = 2_000_000
 pub fn plan(start: Layout, tolerance: Tolerance, effort: Int = usual_effort) -> List<Move> {
   claim is_safe_plan(start, result)
 
+  moves = plan_in_rounds(start, tolerance, effort)
+
+  // A move that brings a stale entry into force changes the goal, and pins its run. So the plan
+  // starts afresh from there, and that move can't be a temporary stop.
+  at = moves.find_where(move => start.runs[move.run].stale_entry?.volume == move.to)
+    else return moves
+  var first = copy moves[..at + 1]
+  if moves[at + 1..].any(later => later.run == moves[at].run) {
+    var barred = copy start
+    barred.runs[moves[at].run].barred.push(moves[at].to)
+    first = plan(barred, tolerance, effort)
+    if first.is_empty() { return first }
+  }
+
+  whole = first + plan(checked_end(start, first).with_entries_revived(), tolerance, effort)
+  _ = checked_end(start, whole)
+  whole
+}
+
+fn checked_end(start: Layout, moves: [Move]) -> Layout {
+  claim is_safe_plan(start, moves)
+
+  start.after(moves) catch refusal { panic("the planner broke a rule: {refusal.text}") }
+}
+
+fn plan_in_rounds(start: Layout, tolerance: Tolerance, effort: Int) -> List<Move> {
+  claim is_safe_plan(start, result)
+
   // A search may get further from where the last one ended. Apply would find that out when it plans
   // again, so the plan has to show it. Each round improves the layout, so they come to an end.
   var moves = List<Move>()
   loop {
-    end = start.after(moves) catch refusal { panic("the planner broke a rule: {refusal.text}") }
-    more = propose(end, tolerance, effort)
+    more = propose(checked_end(start, moves), tolerance, effort)
     if more.is_empty() { return moves }
     moves = shortcuts.shorten(start, moves + more)
   }

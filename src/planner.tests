@@ -1,5 +1,5 @@
 import random
-import ./layout { RunSize, Volume }
+import ./layout { RunSize, StaleEntry, Volume }
 import ./samples { holding }
 
 fn loads_after(start: Layout, moves: [Move]) -> List<Int> { Board(start.after(moves)).loads }
@@ -160,6 +160,17 @@ test "the last gap goes to a partner, then to making room, and then to a retirin
 
   for run in [4, 5] { start.runs[run].groups = [0] }
   expect plan(start, 100.0, effort) == [Move { run: 4, to: 1 }]
+}
+
+test "a run doesn't stop where its stale entry would come into force, and pin it" {
+  var start = holding([[50, 45], [40, 35], [], []])
+  for id in [2, 3] {
+    start.volumes[id] = Volume { name: "spare", allowance: 240, other_bytes: 204 }
+  }
+
+  start.runs[3].stale_entry = StaleEntry { volume: 2, size: 35 }
+  expect plan(start, 2.0)
+    == [Move { run: 3, to: 3 }, Move { run: 1, to: 1 }, Move { run: 3, to: 0 }]
 }
 
 test "there may be no runs, no volumes or no allowance" {

@@ -2,7 +2,7 @@
 import io
 import system
 import ./expecting { Expectations }
-import ./layout { ByteCount, Expected, Layout, Run, RunId, RunSize, Volume, VolumeId }
+import ./layout { ByteCount, Layout, Run, RunId, RunSize, Volume, VolumeId }
 import ./moving
 import ./routes { Place, Spot }
 import ./site { Root, Site, own_prefix }
@@ -206,7 +206,10 @@ fn Findings.into_survey(take self, site: Site, take volumes: List<Volume>) -> Su
     unlinked.push(item.spot)
   }
 
-  @keep_room(edit volumes)
+  for spot, size in @expected.in_force {
+    volumes[spot.volume].keep_room_for(spot.name, size, held: @written.get(spot) else 0)
+  }
+
   pinned = Set.of(with_holders(site.config.pinned, aliases))
   var runs = List<Run>(), homes = List<VolumeId>(), stays = Map<Text, Stay>()
   for item in @items {
@@ -221,6 +224,7 @@ fn Findings.into_survey(take self, site: Site, take volumes: List<Volume>) -> Su
       name,
       size: RunSize(item.size),  // A folder takes at least a block.
       is_pinned: stays.has(name),
+      stale_entry: @expected.linked_elsewhere.get(name),
     })
   }
 
@@ -229,13 +233,6 @@ fn Findings.into_survey(take self, site: Site, take volumes: List<Volume>) -> Su
   partners = keep_apart(edit layout, site, aliases, unlinked, awaited)
   warnings = @warnings + second_copies(layout, unlinked)
   Survey { layout, stays, unlinked, partners, warnings, stale: @expected.stale }
-}
-
-fn Findings.keep_room(self, edit volumes: List<Volume>) {
-  for spot, size in @expected.in_force {
-    kept = max(size - (@written.get(spot) else 0), 0)
-    volumes[spot.volume].keep_room_for(Expected { run: spot.name, kept })
-  }
 }
 
 // Puts the runs and the fixed folders in their groups, and returns each group's partners.
