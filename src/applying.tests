@@ -2,7 +2,7 @@
 import random
 import sim
 import system { FakeDisk, FakeStdout }
-import ./config { Capacity, Config, VolumeConfig }
+import ./config { Capacity, Config, ExpectedRun, VolumeConfig }
 import ./fixtures { at, block, config_with, contents_of, link, make_site, volume_names }
 
 // A file that a model has written. It can be read at `path`, it took `bytes` of the volume, and the
@@ -74,6 +74,10 @@ fn load_of(volume: Str) -> Int {
   load
 }
 
+fn size_of(folder: Str) -> Int {
+  if Fs.is_folder("/site/{folder}") { block + load_of(folder) } else { 0 }
+}
+
 // The runs that have any file in a volume, or in a folder on one.
 fn runs_in(folder: Str) -> Set<Text> {
   var runs = Set<Text>()
@@ -90,7 +94,7 @@ data Start { held: List<Set<Text>>, printed: Int }
 
 // Output may itself overfill a volume or join a partner, even under a copy that has begun. But the
 // program has to measure again between printing a line and beginning a copy.
-fn is_copy_allowed(volume: VolumeConfig, start: Start) -> Bool {
+fn Sample.is_copy_allowed(self, volume: VolumeConfig, start: Start) -> Bool {
   incoming = "{volume.name}/{moving.incoming}"
 
   // Until there's a plan, any copy is one that an earlier apply left.
@@ -102,7 +106,14 @@ fn is_copy_allowed(volume: VolumeConfig, start: Start) -> Bool {
   (copied, held) = (runs_in(incoming), runs_in(volume.name))
   joins_partner = (copied.has("r3") and held.has("late")) or (copied.has("late") and held.has("r3"))
   if joins_partner and not unseen.any(arrival => arrival.is_late_run()) { return false }
-  load_of(volume.name) - unseen.sum(arrival => arrival.bytes) <= volume.capacity.bytes
+  var needed = load_of(volume.name) - unseen.sum(arrival => arrival.bytes)
+  for entry in @config.expected {
+    if entry.volume == volume.name {
+      needed += max(entry.size.bytes - size_of("{volume.name}/{entry.run}"), 0)
+    }
+  }
+
+  needed <= volume.capacity.bytes
 }
 
 // The rules of NOTES.md, judged by the files alone.
@@ -113,9 +124,16 @@ fn Sample.is_respected(self, start: Start) -> Bool {
       return false
     }
 
-    if not is_copy_allowed(volume, start) { return false }
+    if not @is_copy_allowed(volume, start) { return false }
     if held.has("r0") and held.has("r1") { return false }
     if held.has("r2") != start.held[id].has("r2") { return false }
+
+    for entry in @config.expected {
+      is_here = entry.volume == volume.name
+      partners = @config.apart.filter(group => group.has(entry.run)).flat_map(group => copy group)
+      if is_here and partners.any(run => run != entry.run and held.has(run)) { return false }
+      if not is_here and held.has(entry.run) { return false }
+    }
 
     var own = copy start.held[id]
     if arrivals.any(arrival => arrival.is_late_run()) { own.add("late") }
@@ -257,6 +275,26 @@ test "the rules hold through faults, restarts and new output" (seed: Int) {
   for _ in 0..5 {
     retiring = rng.below(4)
     for id in 0..3 { made.config.volumes[id].retiring = id == retiring }
+    _ = apply_with_event(made, 1 + rng.below(900), draw_event(edit rng))
+  }
+
+  check_apply(made)
+}
+
+// Run r1 is still growing on b, and n, which must stay apart from r0, is yet to begin on c.
+test "kept room and expected runs are respected through faults and new output" (seed: Int) {
+  set_time_limit(120s)
+  var made = sample(seed), rng = random.new(seed)
+  made.config.apart.push(["r0", "n"])
+  made.config.volumes[0].retiring = rng.below(2) == 0
+  for (run, id) in [("r1", 1), ("n", 2)] {
+    edit volume = made.config.volumes[id]
+    volume.capacity = Capacity { bytes: volume.capacity.bytes + rng.below(10) * block }
+    size = Capacity { bytes: (1 + rng.below(12)) * block }
+    made.config.expected.push(ExpectedRun { run, volume: volume.name, size })
+  }
+
+  for _ in 0..2 {
     _ = apply_with_event(made, 1 + rng.below(900), draw_event(edit rng))
   }
 

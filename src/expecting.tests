@@ -1,10 +1,9 @@
 // The real main with expected runs, on a simulated machine. Sizes are in blocks.
 import io
-import json
 import sim
 import tasks
 import server/scenarios { CommandResult, run_command }
-import ./fixtures { add_folder, add_run, at, block, configure, listing, on_disk }
+import ./fixtures { add_folder, add_run, at, block, configure, entry, listing, on_disk }
 import ./main as program
 
 fn with_runs(runs: [(Str, Str, Int)], scene: fn()) {
@@ -16,10 +15,6 @@ fn with_runs(runs: [(Str, Str, Int)], scene: fn()) {
 
     scene()
   })
-}
-
-fn entry(run: Str = "n", volume: Str = "a", bytes: Int = 8 * block, more: Str = "") -> Text {
-  `{"run": ` + json.quote(run) + `, "volume": "` + volume + `", "size": "` + "{bytes}\"{more}\}"
 }
 
 // The volumes a and b hold 20 blocks each, and c is too small for any run.
@@ -82,7 +77,7 @@ test "entries add up, and the runs that lack room are named" with scenarios {
     result = run_command(each("plan site.json", "apply site.json"))
     expect result.exit_code == 1 and result.stdout.contains("1.  y  8.2 kB  a -> b")
     expect not_reached(result)
-      == "a lacks room for n, m: 20.5 kB more has to be freed; "
+      == "a lacks room for m, n: 20.5 kB more has to be freed; "
         + "the volumes are 125.0 points apart, and the tolerance is 100"
   })
 }

@@ -1,6 +1,7 @@
 // A small site for tests: the links are in /site/links, and the volumes are /site/a, b and c.
 import file_details
 import io
+import json
 import system
 import server/scenarios { main_host, write_file }
 import ./config { Capacity, Config, VolumeConfig }
@@ -91,4 +92,9 @@ pub fn configure(blocks: [Int], more: Str = "", retiring: Str = "") {
     "site.json",
     `{"links": "/site/links", "quiet_seconds": 0, "volumes": [` + volumes.join(", ") + "]{more}\}",
   )
+}
+
+// An entry of the config's `expected`, as JSON.
+pub fn entry(run: Str = "n", volume: Str = "a", bytes: Int = 8 * block, more: Str = "") -> Text {
+  `{"run": ` + json.quote(run) + `, "volume": "` + volume + `", "size": "` + "{bytes}\"{more}\}"
 }

@@ -91,7 +91,7 @@ fn lack_of_room(end: Layout, id: VolumeId) -> Text? {
   lacking = end.load(id) + volume.kept - volume.allowance
   if volume.kept == 0 or lacking <= 0 { return none }
   runs = volume.expected.filter(entry => entry.kept > 0).map(entry => copy entry.run)
-  "{volume.name} lacks room for {runs.join(", ")}: {size(lacking)} more has to be freed"
+  "{volume.name} lacks room for {runs.sorted().join(", ")}: {size(lacking)} more has to be freed"
 }
 
 fn clash(name: Str, volume: Str, why: Str) -> Text {

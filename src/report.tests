@@ -16,6 +16,7 @@ data Model {
   unlinked: List<Folder> = [],
   pinned: List<Text> = [],
   apart: List<List<Text>> = [],
+  expected: List<Folder> = [],
   tolerance: Int,
 }
 
@@ -39,6 +40,14 @@ fn draw(seed: Int) -> Model {
     model.unlinked.push(Folder { name: "scratch", volume, blocks: 1 + rng.below(9) })
   }
 
+  // A run, which may be on another volume, a folder with no link, or nothing yet.
+  for name in ["r0", "r1", "scratch", "n"] {
+    volume = volume_names[rng.below(3)]
+    if volume == model.retiring or rng.below(4) > 0 { continue }
+    model.expected.push(Folder { name, volume, blocks: 1 + rng.below(20) })
+    if name == "n" { model.apart.push([name, ["r0", "r2"][rng.below(2)]]) }
+  }
+
   // Where it can be, the gap is exactly the tolerance, though neither share may be a round number.
   spread = model.spread_in_60ths()
   if spread % 3 == 0 and 0 < spread <= 60 { model.tolerance = spread * 100 / 60 }
@@ -53,11 +62,25 @@ fn Model.set_up(self) {
   })
 
   rules = `, "pinned": ` + json.encode(@pinned) + `, "apart": ` + json.encode(@apart)
-  configure(@capacities, rules + `, "tolerance_percent": ` + "{@tolerance}", @retiring)
+  entries = @expected.map(entry => fixtures.entry(entry.name, entry.volume, entry.blocks * block))
+  expected = `, "expected": [` + entries.join(", ") + "]"
+  configure(@capacities, rules + expected + `, "tolerance_percent": ` + "{@tolerance}", @retiring)
 }
 
 fn blocks_on(folders: [Folder], volume: Str) -> Int {
   folders.sum(folder => if folder.volume == volume { folder.blocks } else { 0 })
+}
+
+fn Model.in_force(self) -> List<Folder> {
+  @expected.filter(entry => @runs.all(run => run.name != entry.name or run.volume == entry.volume))
+}
+
+// What each entry that's in force has yet to write.
+fn Model.kept(self) -> List<Folder> {
+  @in_force().map(entry => {
+    held = blocks_on((@runs + @unlinked).filter(folder => folder.name == entry.name), entry.volume)
+    Folder { ..entry, blocks: max(entry.blocks - held, 0) }
+  })
 }
 
 // Each open volume's load in 60ths of its capacity, which every capacity divides.
@@ -65,7 +88,7 @@ fn Model.spread_in_60ths(self) -> Int {
   var shares = List<Int>()
   for id, volume in volume_names {
     if volume == @retiring { continue }
-    shares.push(blocks_on(@runs + @unlinked, volume) * 60 / @capacities[id])
+    shares.push(blocks_on(@runs + @unlinked + @kept(), volume) * 60 / @capacities[id])
   }
 
   (shares.max() else 0) - (shares.min() else 0)
@@ -73,9 +96,17 @@ fn Model.spread_in_60ths(self) -> Int {
 
 fn Model.reasons(self) -> List<Text> {
   var lines = List<Text>()
-  for run in @runs {
-    why = if @pinned.has(run.name) { "it's pinned" } else { "no safe way to move it was found" }
-    neighbors = @runs.filter(other => other != run and other.volume == run.volume)
+  runs = @runs + @in_force().filter(entry => @runs.all(run => run.name != entry.name))
+  for run in runs {
+    why = if @pinned.has(run.name) {
+      "it's pinned"
+    } else if @in_force().any(entry => entry.name == run.name) {
+      "it's expected there"
+    } else {
+      "no safe way to move it was found"
+    }
+
+    neighbors = runs.filter(other => other != run and other.volume == run.volume)
     if neighbors.any(other => @apart.any(pair => pair.has(run.name) and pair.has(other.name))) {
       lines.push("{run.name} shares {run.volume} with a run that it must stay apart from: {why}")
     }
@@ -95,6 +126,13 @@ fn Model.reasons(self) -> List<Text> {
 
     if volume != @retiring and load > @capacities[id] {
       lines.push("{volume} is {size((load - @capacities[id]) * block)} above its allowance")
+    }
+
+    waiting = @kept().filter(entry => entry.volume == volume and entry.blocks > 0)
+    lacking = load + blocks_on(waiting, volume) - @capacities[id]
+    if not waiting.is_empty() and lacking > 0 {
+      names = waiting.map(entry => copy entry.name).sorted().join(", ")
+      lines.push("{volume} lacks room for {names}: {size(lacking * block)} more has to be freed")
     }
   }
 
