@@ -1,0 +1,111 @@
+#!/usr/bin/env python3
+"""Tries the built program, $PROGRAM, on sites with expected runs. It runs in an empty folder."""
+import itertools
+import json
+import os
+import shutil
+import subprocess
+from pathlib import Path
+
+TOP = Path("site").absolute()
+N = {"run": "n", "volume": "a", "size": "40MB"}
+
+
+def check(runs, moves, exit_code, expected=(N,), volumes="ab", retiring=None, unlinked=(), **settings):
+    """`runs` has each folder's size in MB. Plan and apply have to agree, and this returns the plan."""
+    for folder in ["links", *volumes]:
+        (TOP / folder).mkdir(parents=True)
+    for path, size in runs.items():
+        (TOP / path).mkdir()
+        with open(TOP / path / "data", "wb") as file:
+            file.truncate(size * 10**6)
+        if path not in unlinked:
+            (TOP / "links" / Path(path).name).symlink_to(TOP / path)
+
+    capacities = volumes if isinstance(volumes, dict) else dict.fromkeys(volumes, "100MB")
+    config = {
+        "links": str(TOP / "links"), "expected": expected,
+        "tolerance_percent": 100, "quiet_seconds": 0, "grace_seconds": 0,
+        "volumes": [{"name": name, "path": str(TOP / name), "capacity": capacity, "retiring": name == retiring}
+                    for name, capacity in capacities.items()],
+    }
+    Path("site.json").write_text(json.dumps(config | settings))
+    plan, applied = (subprocess.run([os.environ["PROGRAM"], command, "site.json"], capture_output=True, text=True)
+                     for command in ["plan", "apply"])
+    assert plan.returncode == applied.returncode == exit_code, (plan, applied)
+    made = lines(applied.stdout, "Moved")
+    assert (len(made) if isinstance(moves, int) else made) == moves, applied
+    assert plan.stdout.count(" -> ") == len(made), plan
+    assert lines(plan.stdout, "Not reached") == lines(applied.stdout, "Not reached"), (plan, applied)
+    names = [name for volume in volumes for name in os.listdir(TOP / volume)]
+    assert sorted(names) == sorted(Path(path).name for path in runs)
+    shutil.rmtree(TOP)
+    return plan.stdout
+
+
+def lines(output, label):
+    return [line.removeprefix(f"{label}: ") for line in output.splitlines() if line.startswith(f"{label}: ")]
+
+
+def row(output, volume):
+    return next(" ".join(line.split()) for line in output.splitlines() if line.startswith(f"{volume} "))
+
+
+def test_room_is_made_unless_the_entry_is_stale():
+    runs = {"a/x": 50, "a/y": 30}
+    for entry in [N, N | {"until": "2099-01-01T00:00:00+05:30"}, N | {"run": "n" * 300}]:
+        plan = check(runs, ["y, a -> b"], 0, [entry], pinned=["x"])
+        assert row(plan, "a") == "a 100.0 MB 40.0 MB 80.0 MB 80.0% 50.0 MB 50.0%"
+    for entry, more in [(N | {"until": "2020-01-01T00:00:00Z"}, {}), (N, {"b/n": 10})]:
+        plan = check(runs | more, [], 0, [entry], pinned=["x"])
+        assert plan.startswith("Note: n is no longer expected") and "kept" not in row(plan, "volume")
+
+
+def test_room_that_cannot_be_made():
+    runs, lack = {"a/x": 50, "a/y": 30}, "a lacks room for n: 20.0 MB more has to be freed"
+    cases = [({}, "40.0 MB", lack), ({"a/n": 25}, "15.0 MB", lack),
+             ({"a/n": 45}, "0 B", "a is 25.0 MB above its allowance")]
+    for (more, kept, reason), unlinked in itertools.product(cases, [[], ["a/n"]]):
+        plan = check(runs | more, [], 1, unlinked=unlinked, pinned=["x", "y"])
+        assert reason in lines(plan, "Not reached") and row(plan, "a").startswith(f"a 100.0 MB {kept} ")
+
+
+def test_not_a_byte_of_kept_room_is_taken():
+    for size, moves, exit_code in [("19984640", ["z, b -> a"], 0), ("19984641", [], 1)]:
+        check({"a/x": 50, "b/z": 30}, moves, exit_code, [N | {"size": size}], retiring="b", pinned=["x"])
+
+
+def test_a_stop_takes_no_kept_room():
+    runs = {"a/gfs-00": 50, "a/gfs-06": 45, "b/gfs-12": 40, "b/gfs-18": 35, "c/reanalysis": 204}
+    for size, moves, exit_code in [("5MB", 0, 1), ("500kB", 3, 0)]:
+        check(runs, moves, exit_code, [N | {"volume": "c", "size": size}], {"a": "100MB", "b": "100MB", "c": "240MB"},
+              pinned=["reanalysis"], apart=[["gfs-00", "gfs-12"]], tolerance_percent=2)
+
+
+def test_partners():
+    apart = [["x", "n"]]
+    assert "no such run" not in check({"a/x": 10}, ["x, a -> b"], 0, apart=apart)
+    assert "Not reached: x shares a " in check({"a/x": 10}, [], 1, apart=apart, pinned=["x"])
+    assert "Not reached: x shares a " in check({}, [], 1, [N, N | {"run": "x", "size": "10MB"}], apart=apart)
+    check({"b/x": 10}, [], 1, apart=apart, retiring="b")
+
+
+def test_leveling():
+    runs = {f"{volume}/{volume}{n}": 10 for volume in "ab" for n in range(4)}
+    plan = check(runs, 2, 0, tolerance_percent=2)
+    assert row(plan, "a").endswith("20.0 MB 20.0%") and row(plan, "b").endswith("60.0 MB 60.0%")
+
+
+def test_room_comes_before_retiring():
+    runs = {"a/x": 50, "a/y": 30, "b/w": 60, "c/z": 35}
+    plan = check(runs, ["y, a -> b"], 1, volumes="abc", retiring="c", pinned=["x", "w"])
+    assert lines(plan, "Not reached") == ["z stays on c, which is retiring: no safe way to move it was found"]
+
+
+test_room_is_made_unless_the_entry_is_stale()
+test_room_that_cannot_be_made()
+test_not_a_byte_of_kept_room_is_taken()
+test_a_stop_takes_no_kept_room()
+test_partners()
+test_leveling()
+test_room_comes_before_retiring()
