@@ -3,7 +3,7 @@ import io
 import tasks
 import ./copying
 import ./intents { Intent, Setback, is_permitted }
-import ./layout { ByteCount, Layout, RunSize, VolumeId }
+import ./layout { ByteCount, Layout, RunSize, VolumeId, has_kept_room }
 import ./moving { InUse, OutOfSpace }
 import ./planner
 import ./report
@@ -41,6 +41,9 @@ pub fn apply(site: Site) -> Bool {
     after survey.take_survey returned _ { planner.plan returned _ }
   }
 
+  // The goal is only met if the last measurements show all the room that should be kept.
+  claim if succeeds and result { was_kept_room_found() }
+
   _locks = lock(site) catch io.Error { reason: :busy, .. } { fail AlreadyRunning {} }
   survey.check_mounted(site)
   moving.check_record(site)
@@ -52,6 +55,8 @@ pub fn apply(site: Site) -> Bool {
   var moves = planner.plan(found.layout, site.config.tolerance_percent)
   print(report.notes(found) + report.plan(found.layout, moves))
   while not moves.is_empty() {
+    invariant if has_kept_room(found.layout) { was_kept_room_found() }
+
     // If a removed copy frees no space, as under a snapshot, each plan may undo the one before.
     plan = intents.named(found.layout, moves)
     attempt = Attempt { homes: placement(found.layout), lessons, plan }
@@ -131,11 +136,17 @@ fn placement(layout: Layout) -> Map<Text, VolumeId> {
 
 fn look(site: Site, lessons: Lessons) -> Survey { lessons.applied_to(survey.take_survey(site)) }
 
+spec fn was_kept_room_found() -> Bool {
+  last survey.take_survey returned found and has_kept_room(found.layout)
+}
+
 fn Lessons.applied_to(self, take found: Survey) -> Survey {
   // Lessons only forbid. They never permit a move that the measurements don't.
   claim every intent: Intent, size: Int {
     if is_permitted(result.layout, intent, size) { is_permitted(old found.layout, intent, size) }
   }
+
+  claim if has_kept_room(result.layout) { has_kept_room(old found.layout) }
 
   for edit run in found.layout.runs {
     if @in_use.get(run.name) is some(stay) {

@@ -72,6 +72,14 @@ pub spec fn run_bytes(runs: [Run], homes: [VolumeId], volume: Int) -> Int {
   range_list(0, runs.size).sum(run => if homes.get(run) == volume { runs[run].size } else { 0 })
 }
 
+// Whether every volume has all the room that it should keep.
+pub spec fn has_kept_room(layout: Layout) -> Bool {
+  every id, volume in layout.volumes {
+    volume.kept
+      <= max(volume.allowance - volume.other_bytes - run_bytes(layout.runs, layout.homes, id), 0)
+  }
+}
+
 // Whether `move` may be made while the runs are at `homes`.
 pub spec fn is_safe(layout: Layout, homes: [VolumeId], move: Move) -> Bool {
   if move.run >= layout.runs.size or move.to >= layout.volumes.size { return false }

@@ -15,6 +15,20 @@ spec fn peak(start: Layout, moves: [Move], step: Int, volume: Int) -> Int {
   })
 }
 
+// What `volume` holds when that step begins.
+spec fn load_before(start: Layout, moves: [Move], step: Int, volume: Int) -> Int {
+  start.volumes[volume].other_bytes
+    + run_bytes(start.runs, homes_after(start.homes, moves[..step]), volume)
+}
+
+proof fn peak_lies_between(start: Layout, moves: [Move], step: Size, volume: Size) {
+  require step < moves.size, volume < start.volumes.size, moves[step].run < start.runs.size
+  claim load_before(start, moves, step + 1, volume) <= peak(start, moves, step, volume)
+  claim peak(start, moves, step, volume)
+    <= load_before(start, moves, step, volume)
+      + if moves[step].to == volume { start.runs[moves[step].run].size } else { 0 }
+}
+
 // A volume stays within its allowance. One that began above it never holds more than it did then.
 pub proof fn nothing_overflows(start: Layout, moves: [Move], step: Size, volume: Size) {
   require is_safe_plan(start, moves), step < moves.size, volume < start.volumes.size
@@ -23,7 +37,32 @@ pub proof fn nothing_overflows(start: Layout, moves: [Move], step: Size, volume:
     start.volumes[volume].other_bytes + run_bytes(start.runs, start.homes, volume),
   )
 
-  if step > 0 { nothing_overflows(start, moves, step - 1, volume) }
+  peak_lies_between(start, moves, step, volume)
+  if step > 0 {
+    peak_lies_between(start, moves, step - 1, volume)
+    nothing_overflows(start, moves, step - 1, volume)
+  }
+}
+
+// A volume that is given a run, even for a temporary stop, has all the room that it should keep
+// during that step and every later one.
+pub proof fn kept_room_is_never_taken(
+  start: Layout,
+  moves: [Move],
+  since: Size,
+  step: Size,
+  volume: Size,
+) {
+  require is_safe_plan(start, moves), since <= step < moves.size, volume < start.volumes.size
+  require moves[since].to == volume
+  claim peak(start, moves, step, volume) + start.volumes[volume].kept
+    <= start.volumes[volume].allowance
+
+  peak_lies_between(start, moves, step, volume)
+  if step > since {
+    peak_lies_between(start, moves, step - 1, volume)
+    kept_room_is_never_taken(start, moves, since, step - 1, volume)
+  }
 }
 
 // Two runs that must stay apart, and aren't together when step `since` begins, have no copies on

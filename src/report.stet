@@ -2,7 +2,7 @@
 import printf
 import unicode
 import ./board { Board, Tolerance }
-import ./layout { Layout, Move, VolumeId }
+import ./layout { Layout, Move, VolumeId, has_kept_room }
 import ./survey { Partner, Stay, Survey }
 
 pub fn size(bytes: Int) -> Text { printf.format_size(bytes, :decimal) }
@@ -52,6 +52,8 @@ fn load(layout: Layout, volume: VolumeId) -> Text {
 
 // What keeps `end` from the goal. It's empty if nothing does.
 pub fn shortfalls(found: Survey, end: Layout, tolerance: Tolerance) -> List<Text> {
+  claim if result.is_empty() { has_kept_room(end) }
+
   board = Board(end)
   var lines = List<Text>()
   for id, run in end.runs {
