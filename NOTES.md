@@ -54,8 +54,8 @@
 - A stale entry's run may be moved to the entry's volume, and the rest of the plan then counts the entry
   as in force. So that volume is never its temporary stop.
 - In `apart`, another link's name only stands for an expected run once it leads to something.
-- A name of only white space is blank in `expected`. Entries that add up to more than 1 EiB on a volume,
-  which is the most that one can hold, are a mistake in the config too.
+- In `expected`, a name of only white space or with a NUL is a mistake too. So are entries that add up to
+  more than 1 EiB on a volume, which is the most that one can hold.
 - Verifying reads after a sync, and needn't read from the disk itself.
 - A volume needs no marker file.
 - A size is the files' lengths in whole blocks of 4 KiB, plus a block for each folder and link. Holes
