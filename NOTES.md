@@ -1,9 +1,10 @@
 # Notes
 
 ## Open questions
-- Should a stale entry stay stale once the program has itself moved its run to the entry's volume? By
-  the ticket's words it's then in force, so that's what both commands do, though that run may never
-  grow. An `until` ends it.
+- The ticket on `copy_limit` says that work that's only left for later doesn't make the exit code 1. But
+  rules 8 and 12 forbid a 0 while partners share a volume or kept room is lacking, and it doesn't name
+  them. So they hold: if the limit leaves either undone, the exit code is 1, which raises the scheduler's
+  alarm. Should those two rules give way to the limit?
 
 ## Rules that must always hold
 1. No step takes a volume past its allowance, counting both copies of the run that is moving.
@@ -21,6 +22,7 @@
 10. No move, even to a temporary stop, takes room that's kept for an expected run.
 11. An expected run never moves, and no run that must stay apart from it is ever brought onto its volume.
 12. The exit code is only 0 if, at the end, every volume has all the room that it should keep.
+13. One `apply` never copies more than `copy_limit`.
 
 ## Other rules
 - A retiring volume is never a temporary stop, so a few tight layouts that could be emptied that way
@@ -51,11 +53,17 @@
   size isn't named among those that room is kept for.
 - An entry's link is judged at every measurement, so an entry may go stale or come into force during an
   `apply`. A link to a folder off the volumes makes it stale. One to a file or to nothing doesn't.
-- A stale entry's run may be moved to the entry's volume, and the rest of the plan then counts the entry
-  as in force. So that volume is never its temporary stop.
+- An entry is in force once its run is on its volume, whoever moved it there. So a plan that moves a
+  stale entry's run there counts the entry from then on, and that volume is never its temporary stop.
 - In `apart`, another link's name only stands for an expected run once it leads to something.
 - In `expected`, a name of only white space or with a NUL is a mistake too. So are entries that add up to
   more than 1 EiB on a volume, which is the most that one can hold.
+- `apply` stops before the first move that would pass `copy_limit`, though a later one may be smaller.
+  Each copy that it begins counts at its run's full size, as last measured, even if it's given up. A run
+  that's found locked or open for writing before its copy costs nothing, and nor does tidying up.
+- A run that's larger than `copy_limit` can't move. It gets a note, unless it's pinned or expected.
+- Work that's left for later only gets a "Not reached" line if it's separating partners or making kept
+  room, and the exit code would otherwise be 0.
 - Verifying reads after a sync, and needn't read from the disk itself.
 - A volume needs no marker file.
 - A size is the files' lengths in whole blocks of 4 KiB, plus a block for each folder and link. Holes
