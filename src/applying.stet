@@ -67,10 +67,10 @@ pub fn apply(site: Site) -> Bool {
 
     moves_made = carry_out(site, plan, edit lessons)
     if moves_made > 0 { tried.push(attempt) }
-    noted = Set.of(found.stale)
+    noted = Set.of(report.lasting_notes(found))
     found = look(site, lessons)
-    newly_stale = found.stale.filter(note => not noted.has(note))
-    if not newly_stale.is_empty() { print(report.labeled("Note", newly_stale)) }
+    new_notes = report.lasting_notes(found).filter(note => not noted.has(note))
+    if not new_notes.is_empty() { print(report.labeled("Note", new_notes)) }
     moves = planner.plan(found.layout, site.config.tolerance_percent)
     if not moves.is_empty() { print(report.plan(found.layout, moves)) }
   }

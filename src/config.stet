@@ -11,6 +11,7 @@ pub data Config {
   pinned: List<Text> = [],
   apart: List<List<Text>> = [],  // No two runs of one list may share a volume.
   expected: List<ExpectedRun> = [],
+  copy_limit: Capacity? = none,  // the most that one apply may copy
   tolerance_percent: Tolerance = 2.0,
   quiet_seconds: Seconds = 600,  // A run that was written to this recently isn't moved.
   grace_seconds: Seconds = 1,  // how long the old copy outlives its link, for readers on their way

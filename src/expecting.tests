@@ -4,18 +4,7 @@ import sim
 import tasks
 import server/scenarios { CommandResult, run_command }
 import ./fixtures { add_folder, add_run, at, block, configure, entry, listing, on_disk }
-import ./main as program
-
-fn with_runs(runs: [(Str, Str, Int)], scene: fn()) {
-  scenarios.run(program.main, autostart: false, () => {
-    on_disk(() => {
-      fixtures.make_site()
-      for (volume, name, blocks) in runs { add_run(volume, name, blocks) }
-    })
-
-    scene()
-  })
-}
+import ./scenes { not_reached, with_runs }
 
 // The volumes a and b hold 20 blocks each, and c is too small for any run.
 fn configure_with(entries: Str, more: Str = "", retiring: Str = "") {
@@ -24,10 +13,6 @@ fn configure_with(entries: Str, more: Str = "", retiring: Str = "") {
     `, "tolerance_percent": 100, "expected": [` + entries + "]" + more,
     retiring,
   )
-}
-
-fn not_reached(result: CommandResult) -> Text {
-  result.stdout.lines().filter_map(line => copy line.strip_prefix("Not reached: ")).join("; ")
 }
 
 const x_is_pinned = `, "pinned": ["x"]`

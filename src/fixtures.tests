@@ -75,7 +75,7 @@ pub fn on_disk<R>(work: fn() -> R fails io.Error) -> R {
 // fields.
 pub fn configure(blocks: [Int], more: Str = "", retiring: Str = "") {
   var volumes = List<Text>()
-  for id, name in volume_names {
+  for id, name in volume_names[..blocks.size] {
     volumes.push(
       `{"name": "`
         + name

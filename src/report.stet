@@ -147,11 +147,21 @@ fn shown_above(points: F64, tolerance: Tolerance) -> Text {
 
 // The survey's warnings, and the runs that are held back by something other than the config.
 pub fn notes(found: Survey) -> Text {
-  held = found.stays.filter_map((name, stay) => {
-    if stay is :pinned | :expected { none } else { "{name} can't move: {stay.text}" }
-  })
+  labeled(
+    "Note",
+    found.stale + found.warnings + held(found, stay => stay is not :pinned | :expected),
+  )
+}
 
-  labeled("Note", found.stale + found.warnings + held)
+// The notes that apply prints even if they only arise while it's at work.
+pub fn lasting_notes(found: Survey) -> List<Text> {
+  found.stale + held(found, stay => stay is :too_large)
+}
+
+fn held(found: Survey, is_noted: fn(Stay) -> Bool) -> List<Text> {
+  found.stays.filter_map((name, stay) => {
+    if is_noted(stay) { "{name} can't move: {stay.text}" } else { none }
+  })
 }
 
 // Run names come from the disk, so they may hold anything.

@@ -19,6 +19,7 @@ pub table Stay    | text: Str {
   mount           | "a disk is mounted in it"
   link_out        | "it holds a relative link that leads out of it"
   linked_directly | "a link leads into it without using its public link"
+  too_large       | "it's larger than the copy limit"
 }
 
 // What a name in `apart` leads to. `run` is the run that holds it. Without one, it never moves.
@@ -217,6 +218,10 @@ fn Findings.into_survey(take self, site: Site, take volumes: List<Volume>) -> Su
     name = item.spot.name
     if item.stay is some(stay) { stays[name] = stay }
     if @linked_directly.has(item.spot) { stays[name] = :linked_directly }
+    if site.config.copy_limit is some(limit) and item.size > limit.bytes {
+      stays[name] = :too_large
+    }
+
     if @expected.in_force.has(item.spot) { stays[name] = :expected }
     if pinned.has(name) { stays[name] = :pinned }
     homes.push(item.spot.volume)
