@@ -53,7 +53,7 @@ pub fn apply(site: Site) -> Bool {
   var lessons = Lessons {}, found = survey.take_survey(site)
   var tried = List<Attempt>()
   var moves = planner.plan(found.layout, site.config.tolerance_percent)
-  print(report.notes(found) + report.plan(found.layout, moves))
+  print(report.notes(found) + report.plan(found.layout, moves, moves.size))
   while not moves.is_empty() {
     invariant if has_kept_room(found.layout) { was_kept_room_found() }
 
@@ -72,7 +72,7 @@ pub fn apply(site: Site) -> Bool {
     new_notes = report.lasting_notes(found).filter(note => not noted.has(note))
     if not new_notes.is_empty() { print(report.labeled("Note", new_notes)) }
     moves = planner.plan(found.layout, site.config.tolerance_percent)
-    if not moves.is_empty() { print(report.plan(found.layout, moves)) }
+    if not moves.is_empty() { print(report.plan(found.layout, moves, moves.size)) }
   }
 
   shortfalls = report.shortfalls(found, found.layout, site.config.tolerance_percent)

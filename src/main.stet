@@ -6,6 +6,7 @@ import io
 import settings
 import sockets
 import ./applying
+import ./budget { Budget }
 import ./config { Config }
 import ./copying
 import ./moving
@@ -95,19 +96,18 @@ fn show_plan(take config: Config) -> Bool {
   }
 
   moves = planner.plan(found.layout, tolerance)
-  end = found.layout.after(moves).with_entries_revived() catch _ {
-    panic("a plan has been checked")
-  }
-
-  shortfalls = report.shortfalls(found, end, tolerance)
+  count = Budget(opened.config).moves_that_fit(found.layout, moves)
+  stop = planner.outcome(found.layout, moves[..count])
+  reasons = report.reasons(found, stop, moves[count..], tolerance)
   io.write_stdout(
     report.notes(found)
-      + report.plan(found.layout, moves)
+      + report.plan(found.layout, moves, count)
       + "\n"
-      + report.loads([("now", found.layout), ("after", end)])
-      + report.labeled("Not reached", shortfalls)
+      + report.loads([("now", found.layout), ("after", stop)])
+      + report.left_for_later(stop, moves[count..])
+      + report.labeled("Not reached", reasons)
   )
-  shortfalls.is_empty()
+  reasons.is_empty()
 }
 
 // Returns whether the goal is met. A signal ends the program, once the move in hand is tidied up.

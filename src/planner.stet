@@ -27,9 +27,14 @@ pub fn plan(start: Layout, tolerance: Tolerance, effort: Int = usual_effort) -> 
     if first.is_empty() { return first }
   }
 
-  whole = first + plan(checked_end(start, first).with_entries_revived(), tolerance, effort)
+  whole = first + plan(outcome(start, first), tolerance, effort)
   _ = checked_end(start, whole)
   whole
+}
+
+// The layout that a survey would find once these moves of a plan have been made.
+pub fn outcome(start: Layout, moves: [Move]) -> Layout {
+  checked_end(start, moves).with_entries_revived()
 }
 
 fn checked_end(start: Layout, moves: [Move]) -> Layout {

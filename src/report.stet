@@ -3,16 +3,17 @@ import printf
 import unicode
 import ./board { Board, Tolerance }
 import ./layout { Layout, Move, VolumeId, has_kept_room }
+import ./planner
 import ./survey { Partner, Stay, Survey }
 
 pub fn size(bytes: Int) -> Text { printf.format_size(bytes, :decimal) }
 
-// A line for each move, under a heading.
-pub fn plan(start: Layout, moves: [Move]) -> Text {
-  if moves.is_empty() { return "No moves to make.\n" }
+// A line for each of the first `count` moves, under a heading.
+pub fn plan(start: Layout, moves: [Move], count: Size) -> Text {
+  if count == 0 { return "No moves to make.\n" }
 
   var homes = copy start.homes, rows = List<List<Text>>()
-  for step, move in moves {
+  for step, move in moves[..count] {
     run = start.runs[move.run]
     is_stop = moves[step + 1..].any(later => later.run == move.run)
     route = "{start.volumes[homes[move.run]].name} -> {start.volumes[move.to].name}"
@@ -22,8 +23,16 @@ pub fn plan(start: Layout, moves: [Move]) -> Text {
     homes[move.run] = move.to
   }
 
-  "Plan: {moves.size.with_noun("move", "moves")}\n"
-    + unicode.format_table(rows, [:right, :left, :right])
+  "Plan: {count.with_noun("move", "moves")}\n" + unicode.format_table(rows, [:right, :left, :right])
+}
+
+pub fn left_for_later(layout: Layout, later: [Move]) -> Text {
+  if later.is_empty() { return "" }
+
+  var total: i128 = 0
+  for move in later { total += layout.runs[move.run].size }
+  amount = if total <= Int.max_value() { size(Int(total)) } else { "at least 8 EiB" }
+  "Left for later: {later.size.with_noun("move", "moves")}, {amount}\n"
 }
 
 // A line for each volume, with a column of loads for each of the titled layouts.
@@ -48,6 +57,34 @@ fn load(layout: Layout, volume: VolumeId) -> Text {
   (bytes, allowance) = (layout.load(volume), layout.volumes[volume].allowance)
   share = if allowance == 0 { "-" } else { "{(100.0 * F64(bytes) / F64(allowance)).to_fixed(1)}%" }
   "{size(bytes)} {share.pad_start(6)}"
+}
+
+// The "Not reached" lines for work that ends at `stop`, and leaves the moves `later` to other runs.
+pub fn reasons(found: Survey, stop: Layout, later: [Move], tolerance: Tolerance) -> List<Text> {
+  claim if result.is_empty() { has_kept_room(stop) }
+
+  lines = shortfalls(found, planner.outcome(stop, later), tolerance)
+  if lines.is_empty() { urgent_work(found, stop) } else { lines }
+}
+
+// It's never a success to leave partners together or kept room lacking, even until the next apply.
+fn urgent_work(found: Survey, stop: Layout) -> List<Text> {
+  claim if result.is_empty() { has_kept_room(stop) }
+
+  board = Board(stop)
+  var lines = List<Text>()
+  for id, run in stop.runs {
+    if not board.has_partner(id, stop.homes[id]) { continue }
+    why = found.stays.get(run.name)?.text else "the copy limit comes before they're separated"
+    lines.push(clash(run.name, stop.volumes[stop.homes[id]].name, why))
+  }
+
+  lines.append(other_clashes(found, stop))
+  for id in 0..stop.volumes.size {
+    if lack_of_room(stop, id) is some(line) { lines.push(line) }
+  }
+
+  lines
 }
 
 // What keeps `end` from the goal. It's empty if nothing does.
