@@ -1,9 +1,11 @@
 // Carries out a plan one move at a time, and plans again when the volumes change under it.
 import io
 import tasks
+import ./board { Tolerance }
+import ./budget { Budget }
 import ./copying
 import ./intents { Intent, Setback, is_permitted }
-import ./layout { ByteCount, Layout, RunSize, VolumeId, has_kept_room }
+import ./layout { ByteCount, Layout, Move, RunSize, VolumeId, has_kept_room }
 import ./moving { InUse, OutOfSpace }
 import ./planner
 import ./report
@@ -29,7 +31,10 @@ data Lessons {
 // A plan, and how things stood when it was made.
 data Attempt { homes: Map<Text, VolumeId>, lessons: Lessons, plan: List<Intent> }
 
-// Returns whether the goal is met at the end.
+// How many moves of a plan were made. `later` are the rest, if only the copy limit held them back.
+data Progress { moves_made: Int, later: List<Intent> = [] }
+
+// Returns whether the goal is met at the end, apart from work that can be left for later.
 pub fn apply(site: Site) -> Bool {
   // Tidying would take a copy that's out of sight for one that's gone.
   claim before moving.tidy(_, _) {
@@ -51,10 +56,11 @@ pub fn apply(site: Site) -> Bool {
   with_report(site, (edit finished) => moving.tidy(site, edit finished))
 
   var lessons = Lessons {}, found = survey.take_survey(site)
-  var tried = List<Attempt>()
+  var tried = List<Attempt>(), budget = Budget(site.config)
   var moves = planner.plan(found.layout, site.config.tolerance_percent)
-  print(report.notes(found) + report.plan(found.layout, moves, moves.size))
-  while not moves.is_empty() {
+  var count = budget.moves_that_fit(found.layout, moves)
+  print(report.notes(found) + report.plan(found.layout, moves, count))
+  while count > 0 {
     invariant if has_kept_room(found.layout) { was_kept_room_found() }
 
     // If a removed copy frees no space, as under a snapshot, each plan may undo the one before.
@@ -62,22 +68,36 @@ pub fn apply(site: Site) -> Bool {
     attempt = Attempt { homes: placement(found.layout), lessons, plan }
     if tried.has(attempt) {
       print("Stopping, because the plans are going around in a circle.\n")
+      moves.clear()
       break
     }
 
-    moves_made = carry_out(site, plan, edit lessons)
-    if moves_made > 0 { tried.push(attempt) }
+    progress = carry_out(site, plan, edit lessons, edit budget)
+    if progress.moves_made > 0 { tried.push(attempt) }
     noted = Set.of(report.lasting_notes(found))
     found = look(site, lessons)
     new_notes = report.lasting_notes(found).filter(note => not noted.has(note))
     if not new_notes.is_empty() { print(report.labeled("Note", new_notes)) }
-    moves = planner.plan(found.layout, site.config.tolerance_percent)
-    if not moves.is_empty() { print(report.plan(found.layout, moves, moves.size)) }
+    moves = plan_again(found.layout, progress.later, site.config.tolerance_percent)
+    count = budget.moves_that_fit(found.layout, moves)
+    if count > 0 { print(report.plan(found.layout, moves, count)) }
   }
 
-  shortfalls = report.shortfalls(found, found.layout, site.config.tolerance_percent)
-  print("\n" + report.loads([("now", found.layout)]) + report.labeled("Not reached", shortfalls))
-  shortfalls.is_empty()
+  reasons = report.reasons(found, found.layout, moves, site.config.tolerance_percent)
+  print(
+    "\n"
+      + report.loads([("now", found.layout)])
+      + report.left_for_later(found.layout, moves)
+      + report.labeled("Not reached", reasons)
+  )
+  reasons.is_empty()
+}
+
+// The moves that were held back come first, if they're still safe. A fresh plan might begin with a
+// smaller one, and apply would then go on past the place where its plan said that it would stop.
+fn plan_again(now: Layout, later: [Intent], tolerance: Tolerance) -> List<Move> {
+  first = intents.check(now, later) catch Setback(_) { List<Move>() }
+  first + planner.plan(planner.outcome(now, first), tolerance)
 }
 
 fn print(text: Str) {
@@ -165,14 +185,14 @@ fn Lessons.applied_to(self, take found: Survey) -> Survey {
   found
 }
 
-// Makes moves until one is no longer possible. Returns how many it made.
-fn carry_out(site: Site, plan: [Intent], edit lessons: Lessons) -> Int {
-  claim before make_move(_, intent, _, _, _) {
+// Makes moves until one is no longer possible, or would go past the copy limit.
+fn carry_out(site: Site, plan: [Intent], edit lessons: Lessons, edit budget: Budget) -> Progress {
+  claim before make_move(_, intent, _, _, _, _) {
     last recheck(_, _, checked) returned _ and checked.first() == intent
   }
 
   // Each move is safe on the latest survey, and that was taken after the move before it.
-  claim before moving.move_run(_, run, from, to, room, _, _, _) {
+  claim before moving.move_run(_, run, from, to, room, _, _, _, _) {
     (after moving.move_run returned _ { survey.take_survey returned _ })
       and last survey.take_survey returned found
       and is_permitted(found.layout, Intent { run, from, to }, room)
@@ -183,18 +203,19 @@ fn carry_out(site: Site, plan: [Intent], edit lessons: Lessons) -> Int {
       // A run isn't sent to a temporary stop for the sake of a move that can no longer follow.
       size = recheck(site, lessons, plan[step..])
       stop_if_signaled()
+      if not budget.allows(size) { return Progress { moves_made: step, later: plan[step..] } }
       with_report(
         site,
-        (edit finished) => make_move(site, intent, size, edit lessons, edit finished),
+        (edit finished) => make_move(site, intent, size, edit lessons, edit finished, edit budget),
       )
     } catch Setback(setback) {
       blocked = "{setback.intent.run} can't go to {site.config.volumes[setback.intent.to].name}"
       print(report.labeled("Planning again", ["{blocked}: {setback.reason}"]))
-      return step
+      return Progress { moves_made: step }
     }
   }
 
-  plan.size
+  Progress { moves_made: plan.size }
 }
 
 // Measures the volumes again, and fails unless these moves are still safe. Returns the size that
@@ -216,6 +237,7 @@ fn make_move(
   size: RunSize,
   edit lessons: Lessons,
   edit finished: Intent?,
+  edit budget: Budget,
 ) {
   // A copy is only put on record, and so published, if the move is still safe on a survey that was
   // taken after the copy had been verified.
@@ -235,6 +257,7 @@ fn make_move(
     pause: () => keep_watch(site, lessons, intent, edit next_check),
     confirm: () => { _ = recheck(site, lessons, [intent]) },
     finished: edit finished,
+    budget: edit budget,
   ) catch e {
     // Even after a signal, half a copy shouldn't be left on a volume that's nearly full.
     tasks.uncanceled(forever, () => moving.tidy(site, edit finished))

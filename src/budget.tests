@@ -1,8 +1,9 @@
 // The real main with a copy limit, on a simulated machine. Sizes are in blocks.
 import io
+import sim
 import tasks
 import server/scenarios { CommandResult, run_command }
-import ./fixtures { add_run, at, block, configure, entry, listing, on_disk }
+import ./fixtures { add_folder, add_run, at, block, configure, entry, listing, on_disk }
 import ./scenes { labeled, not_reached, with_runs }
 
 fn limit_of(blocks: Int) -> Text { `, "copy_limit": "` + "{blocks * block}\"" }
@@ -81,7 +82,7 @@ test "only what the whole plan wouldn't reach is reported" with scenarios {
   with_runs(four_on_a[each(0..2)..], () => {
     has_w = on_disk(listing).contains("a/w")
     configure([100, 100], limit_of(25) + `, "pinned": ["w"]`, retiring: "a")
-    result = run_command("plan site.json")
+    result = run_command(each("plan site.json", "apply site.json"))
     expect result.stdout.contains("Plan: 2 moves\n")
     expect verdict(result)
       == if has_w {
@@ -100,7 +101,11 @@ test "partners that are left together are no success" with scenarios {
       "y shares a with a run that it must stay apart from: the copy limit comes before they're separated",
       "z shares a with a run that it must stay apart from: it's pinned",
     ]
-    expect verdict(run_command("plan site.json")) == ("1 move, 41.0 kB", lines.join("; "), 1)
+    for command in ["plan", "apply"] {
+      expect verdict(run_command("{command} site.json")) == ("1 move, 41.0 kB", lines.join("; "), 1)
+    }
+
+    expect verdict(run_command("apply site.json")) == ("", "", 0)
   })
 }
 
@@ -108,7 +113,105 @@ test "kept room that's left lacking is no success" with scenarios {
   with_runs(four_on_a, () => {
     expected = `, "tolerance_percent": 100, "expected": [` + entry(bytes: 75 * block) + "]"
     configure([100, 100], limit_of(15) + expected)
-    expect verdict(run_command("plan site.json"))
-      == ("1 move, 41.0 kB", "a lacks room for n: 20.5 kB more has to be freed", 1)
+    for command in ["plan", "apply"] {
+      expect verdict(run_command("{command} site.json"))
+        == ("1 move, 41.0 kB", "a lacks room for n: 20.5 kB more has to be freed", 1)
+    }
+
+    expect verdict(run_command("apply site.json")) == ("", "", 0)
+  })
+}
+
+test "apply stops at the limit, and the next one goes on" with scenarios {
+  with_runs(four_on_a, () => {
+    configure([100, 100], limit_of(15))
+    stdout = """
+      Plan: 1 move
+      1.  w  41.0 kB  a -> b
+      Moved: w, a -> b
+
+      volume  allowance              now
+      a        409.6 kB  122.9 kB  30.0%
+      b        409.6 kB   41.0 kB  10.0%
+      Left for later: 1 move, 41.0 kB
+
+      """
+    expect run_command("apply site.json") == CommandResult { stdout }
+    expect verdict(run_command("apply site.json")) == ("", "", 0)
+    expect on_disk(listing) == "a/y a/z b/w b/x"
+  })
+}
+
+test "a smaller move doesn't go ahead of one that doesn't fit" with scenarios {
+  with_runs([("a", "x", 20), ("a", "y", 15), ("a", "z", 2)], () => {
+    configure([100, 100], limit_of(25), retiring: "a")
+    expect verdict(run_command("apply site.json")) == ("2 moves, 69.6 kB", "", 0)
+    expect on_disk(listing) == "a/y a/z b/x"
+  })
+}
+
+// From where it stops, a fresh plan would begin by sending w back, and that would fit.
+test "apply stops where its plan said, though a fresh plan would begin with a move that fits"
+    with scenarios {
+  with_runs([("a", "w", 23), ("a", "x", 24), ("a", "y", 26), ("a", "z", 4), ("b", "v", 36)], () => {
+    on_disk(() => {
+      add_folder("a", "scratch", 8)
+      add_folder("b", "scratch", 3)
+    })
+
+    configure([125, 81], limit_of(50) + `, "tolerance_percent": 5`)
+    planned = run_command("plan site.json")
+    applied = run_command("apply site.json")
+    expect labeled(applied, "Moved") == "w, a -> b" and verdict(applied) == verdict(planned)
+  })
+}
+
+test "a copy that's given up counts, and one that was never begun doesn't" with scenarios {
+  with_runs([("a", "x", 5)], () => {
+    scenarios.write_file("/site/a/x/last", "the sixth block")
+    limit = each(11, 12)
+    configure([20, 20, 20], limit_of(limit) + `, "tolerance_percent": 100`, retiring: "a")
+    operation = each(1..=500)
+    (result, is_filled) = sim.pause_at_file_operation(
+      operation,
+      1m,
+      () => run_command("apply site.json"),
+      _ => on_disk(() => add_folder("b", "fresh", 16)),
+    )
+    if is_filled is none { return }
+    expect operation < 500  // So no moment was left out.
+
+    copies = scenarios.count_writes_containing("the sixth block")
+    expect copies * 6 <= limit
+    if limit == 11 and on_disk(listing) == "a/x b/fresh" {
+      expect copies == 1 and verdict(result) == ("1 move, 24.6 kB", "", 0)
+    } else if on_disk(listing) != "b/fresh b/x" {
+      expect on_disk(listing) == "b/fresh c/x" and verdict(result) == ("", "", 0)
+    }
+  })
+}
+
+test "a run that's found locked or open for writing costs nothing" with scenarios {
+  with_runs([("a", "x", 10), ("a", "y", 9), ("a", "z", 8)], () => {
+    configure([100, 100], limit_of(10), retiring: "a")
+    _job = on_disk(() => io.Folder.open_to_edit(at("a/x")).lock(wait: 1s))
+    _writer = on_disk(() => io.open_to_write(at("a/y/data")))
+    result = run_command("apply site.json")
+    expect on_disk(listing) == "a/x a/y b/z" and labeled(result, "Left for later") == ""
+  })
+}
+
+test "a run counts at the size that it has when its turn comes" with scenarios {
+  with_runs([("a", "x", 5), ("a", "y", 10)], () => {
+    configure([100, 100], limit_of(15) + `, "grace_seconds": 10`, retiring: "a")
+    (result, _) = tasks.all(
+      () => run_command("apply site.json"),
+      () => {
+        _ = tasks.sleep(1s)
+        on_disk(() => io.save(at("a/x/more"), "output"))
+      },
+    )
+    expect result.stdout.starts_with("Plan: 2 moves") and on_disk(listing) == "a/x b/y"
+    expect verdict(result) == ("1 move, 24.6 kB", "", 0)
   })
 }

@@ -12,9 +12,10 @@ import file_details
 import io
 import json { Json }
 import tasks
+import ./budget { Budget }
 import ./copying
 import ./intents { Intent }
-import ./layout { VolumeId }
+import ./layout { ByteCount, VolumeId }
 import ./routes { Spot }
 import ./site { Site, own_prefix }
 import ./trees { TooLarge, Tree }
@@ -62,15 +63,17 @@ Trouble is Shown {
 // If this fails, call `tidy`. `room` is how many bytes are known to fit on the new volume. It calls
 // `pause` often while it copies, and `confirm` once it has a verified copy. Either may fail, to
 // call the move off. It sets `finished` once the move is sure to stand, though it may fail later.
+// If it begins a copy, it spends `room` of the budget.
 pub fn move_run<E>(
   site: Site,
   run: Str,
   from: VolumeId,
   to: VolumeId,
-  room: Int,
+  room: ByteCount,
   pause: fn() fails E | io.Error | TooLarge,
   confirm: fn() fails E | io.Error | TooLarge,
   edit finished: Intent?,
+  edit budget: Budget,
 ) {
   // It changes files only by these steps.
   claim never uses files except [
@@ -147,6 +150,7 @@ pub fn move_run<E>(
   copied = {
     source = old_home.subfolder(run)
     source.sync_tree()  // Otherwise a power cut could undo a change that the fingerprint covers.
+    budget.spend(room)
     copying.copy_tree(source, tree, new_home, incoming, pause)
     copying.verify(source, tree, new_home, incoming, pause)
   } catch e {

@@ -2,6 +2,7 @@ import file_details
 import random
 import sim
 import system { FakeDisk, FileTime }
+import ./budget { Budget }
 import ./config { Capacity, Config, ExpectedRun }
 import ./fixtures { add_folder, add_run, at, block, config_with, link, make_site }
 import ./intents { Intent }
@@ -185,7 +186,7 @@ test "once every run that may move has moved, each link leads where it did" {
   layout = take_survey(opened).layout
   for id, run in layout.runs {
     if run.is_pinned { continue }
-    var finished: Intent? = none
+    var finished: Intent? = none, budget = Budget(opened.config)
     moving.move_run(
       opened,
       run.name,
@@ -195,6 +196,7 @@ test "once every run that may move has moved, each link leads where it did" {
       () => {},
       () => {},
       edit finished,
+      edit budget,
     )
   }
 
