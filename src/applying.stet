@@ -1,12 +1,13 @@
 // Carries out a plan one move at a time, and plans again when the volumes change under it.
 import io
 import tasks
-import ./board { Tolerance }
 import ./budget { Budget }
+import ./config { Config }
 import ./copying
 import ./intents { Intent, Setback, is_permitted }
 import ./layout { ByteCount, Layout, Move, RunSize, VolumeId, has_kept_room }
 import ./moving { InUse, OutOfSpace }
+import ./pacing
 import ./planner
 import ./report
 import ./site { Site, own_prefix }
@@ -57,7 +58,7 @@ pub fn apply(site: Site) -> Bool {
 
   var lessons = Lessons {}, found = survey.take_survey(site)
   var tried = List<Attempt>(), budget = Budget(site.config)
-  var moves = planner.plan(found.layout, site.config.tolerance_percent)
+  var moves = pacing.plan(found.layout, site.config)
   var count = budget.moves_that_fit(found.layout, moves)
   print(report.notes(found) + report.plan(found.layout, moves, count))
   while count > 0 {
@@ -78,7 +79,7 @@ pub fn apply(site: Site) -> Bool {
     found = look(site, lessons)
     new_notes = report.lasting_notes(found).filter(note => not noted.has(note))
     if not new_notes.is_empty() { print(report.labeled("Note", new_notes)) }
-    moves = plan_again(found.layout, progress.later, site.config.tolerance_percent)
+    moves = plan_again(found.layout, progress.later, site.config)
     count = budget.moves_that_fit(found.layout, moves)
     if count > 0 { print(report.plan(found.layout, moves, count)) }
   }
@@ -95,9 +96,9 @@ pub fn apply(site: Site) -> Bool {
 
 // The moves that were held back come first, if they're still safe. A fresh plan might begin with a
 // smaller one, and apply would then go on past the place where its plan said that it would stop.
-fn plan_again(now: Layout, later: [Intent], tolerance: Tolerance) -> List<Move> {
+fn plan_again(now: Layout, later: [Intent], config: Config) -> List<Move> {
   first = intents.check(now, later) catch Setback(_) { List<Move>() }
-  first + planner.plan(planner.outcome(now, first), tolerance)
+  first + pacing.plan(planner.outcome(now, first), config)
 }
 
 fn print(text: Str) {

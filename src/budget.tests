@@ -150,19 +150,38 @@ test "a smaller move doesn't go ahead of one that doesn't fit" with scenarios {
   })
 }
 
-// From where it stops, a fresh plan would begin by sending w back, and that would fit.
+fn add_scratch(on_a: Int, on_b: Int) {
+  on_disk(() => {
+    add_folder("a", "scratch", on_a)
+    add_folder("b", "scratch", on_b)
+  })
+}
+
 test "apply stops where its plan said, though a fresh plan would begin with a move that fits"
     with scenarios {
-  with_runs([("a", "w", 23), ("a", "x", 24), ("a", "y", 26), ("a", "z", 4), ("b", "v", 36)], () => {
-    on_disk(() => {
-      add_folder("a", "scratch", 8)
-      add_folder("b", "scratch", 3)
-    })
+  with_runs(
+    [("a", "x", 21), ("a", "z", 16), ("b", "v", 11), ("b", "w", 31), ("b", "y", 11)],
+    () => {
+      add_scratch(5, 8)
+      configure([70, 85], limit_of(50))
+      planned = run_command("plan site.json")
+      applied = run_command("apply site.json")
+      expect labeled(applied, "Moved") == "x, a -> b; v, b -> a"
+      expect verdict(applied) == verdict(planned)
+        and verdict(planned) == ("2 moves, 192.5 kB", "", 0)
+    },
+  )
+}
 
-    configure([125, 81], limit_of(50) + `, "tolerance_percent": 5`)
-    planned = run_command("plan site.json")
-    applied = run_command("apply site.json")
-    expect labeled(applied, "Moved") == "w, a -> b" and verdict(applied) == verdict(planned)
+// Once w has gone to b, the planner's usual plan begins by sending it back.
+test "one apply doesn't undo what the last one did, over and over" with scenarios {
+  with_runs([("a", "w", 23), ("a", "x", 24), ("a", "y", 26), ("a", "z", 4), ("b", "v", 36)], () => {
+    add_scratch(8, 3)
+    configure([125, 81], limit_of(40) + `, "tolerance_percent": 5`)
+    for move in ["w, a -> b", "v, b -> a", "x, a -> b", ""] {
+      result = run_command("apply site.json")
+      expect labeled(result, "Moved") == move and result.exit_code == 0
+    }
   })
 }
 

@@ -10,6 +10,7 @@ import ./budget { Budget }
 import ./config { Config }
 import ./copying
 import ./moving
+import ./pacing
 import ./planner
 import ./report
 import ./site
@@ -95,7 +96,7 @@ fn show_plan(take config: Config) -> Bool {
     found.warnings.push("a move is under way or was interrupted, so this plan may be out of date")
   }
 
-  moves = planner.plan(found.layout, tolerance)
+  moves = pacing.plan(found.layout, opened.config)
   count = Budget(opened.config).moves_that_fit(found.layout, moves)
   stop = planner.outcome(found.layout, moves[..count])
   reasons = report.reasons(found, stop, moves[count..], tolerance)

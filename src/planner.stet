@@ -7,13 +7,21 @@ import ./search
 import ./shortcuts
 
 // How many moves a search may consider. This takes about a second.
-const usual_effort = 2_000_000
+pub const usual_effort = 2_000_000
+
+// A search finds the fewest moves, if it finds any. The quick methods try to copy few bytes.
+pub type Approach = quick_methods_first | search_first
 
 // The plan may fall short of the goal, and is empty if nothing can be improved.
-pub fn plan(start: Layout, tolerance: Tolerance, effort: Int = usual_effort) -> List<Move> {
+pub fn plan(
+  start: Layout,
+  tolerance: Tolerance,
+  effort: Int = usual_effort,
+  approach: Approach = :quick_methods_first,
+) -> List<Move> {
   claim is_safe_plan(start, result)
 
-  moves = plan_in_rounds(start, tolerance, effort)
+  moves = plan_in_rounds(start, tolerance, effort, approach)
 
   // A move that brings a stale entry into force changes the goal, and pins its run. So the plan
   // starts afresh from there, and that move can't be a temporary stop.
@@ -23,11 +31,11 @@ pub fn plan(start: Layout, tolerance: Tolerance, effort: Int = usual_effort) -> 
   if moves[at + 1..].any(later => later.run == moves[at].run) {
     var barred = copy start
     barred.runs[moves[at].run].barred.push(moves[at].to)
-    first = plan(barred, tolerance, effort)
+    first = plan(barred, tolerance, effort, approach)
     if first.is_empty() { return first }
   }
 
-  whole = first + plan(outcome(start, first), tolerance, effort)
+  whole = first + plan(outcome(start, first), tolerance, effort, approach)
   _ = checked_end(start, whole)
   whole
 }
@@ -43,12 +51,23 @@ fn checked_end(start: Layout, moves: [Move]) -> Layout {
   start.after(moves) catch refusal { panic("the planner broke a rule: {refusal.text}") }
 }
 
-fn plan_in_rounds(start: Layout, tolerance: Tolerance, effort: Int) -> List<Move> {
+fn plan_in_rounds(
+  start: Layout,
+  tolerance: Tolerance,
+  effort: Int,
+  approach: Approach,
+) -> List<Move> {
   claim is_safe_plan(start, result)
+
+  var moves = List<Move>()
+  if approach is :search_first {
+    var board = Board(start)
+    search.search(edit board, tolerance, effort)
+    moves = board.moves()
+  }
 
   // A search may get further from where the last one ended. Apply would find that out when it plans
   // again, so the plan has to show it. Each round improves the layout, so they come to an end.
-  var moves = List<Move>()
   loop {
     more = propose(checked_end(start, moves), tolerance, effort)
     if more.is_empty() { return moves }

@@ -1,0 +1,65 @@
+// Chooses a plan that can be spread over several applies. Each apply plans afresh, so one that
+// begins halfway through an exchange might undo it, and the next begin it again, for ever.
+import ./budget { Budget }
+import ./config { Config }
+import ./layout { Layout, Move, is_safe_plan }
+import ./planner { Approach, usual_effort }
+
+// It looks ahead until it has planned this many moves. Circles come in a plan's last few.
+const moves_ahead = 200
+
+// What becomes of a layout if each apply plans in the same way.
+type Course = goes_on | joins_a_circle | comes_back
+
+// This is the planner's usual plan, unless the copy limit would make that go around in a circle.
+pub fn plan(start: Layout, config: Config, effort: Int = usual_effort) -> List<Move> {
+  claim is_safe_plan(start, result)
+
+  usual = planner.plan(start, config.tolerance_percent, effort)
+  usual_course = look_ahead(start, usual, config, effort, :quick_methods_first)
+  if usual_course is :goes_on { return usual }
+
+  // The rest of a shortest plan is itself a shortest plan.
+  shortest = planner.plan(start, config.tolerance_percent, effort, :search_first)
+  if look_ahead(start, shortest, config, effort, :search_first) is :goes_on { return shortest }
+
+  // The moves that lead up to a circle may still do some good.
+  if usual_course is :joins_a_circle { usual } else { [] }
+}
+
+fn look_ahead(
+  start: Layout,
+  first_plan: [Move],
+  config: Config,
+  effort: Int,
+  approach: Approach,
+) -> Course {
+  budget = Budget(config)
+  if budget.moves_that_fit(start, first_plan) == first_plan.size { return :goes_on }
+
+  var seen: List<Layout> = [as_surveyed(start)]
+  var now = copy start, moves = copy first_plan, planned = moves.size
+  loop {
+    if moves.is_empty() or planned > moves_ahead { return :goes_on }
+    now = as_surveyed(planner.outcome(now, moves[..budget.moves_that_fit(now, moves)]))
+    if seen.find(now) is some(at) {
+      return if at == 0 { :comes_back } else { :joins_a_circle }
+    }
+
+    seen.push(now)
+    moves = planner.plan(now, config.tolerance_percent, effort, approach)
+    planned += moves.size
+  }
+}
+
+// A survey lists the runs by volume and then by name, and that order settles the planner's ties.
+fn as_surveyed(layout: Layout) -> Layout {
+  order = List
+    .filled_by(layout.runs.size, run => run)
+    .sorted_by(run => (layout.homes[run], layout.runs[run].name[..]))
+  Layout {
+    volumes: layout.volumes,
+    runs: order.map(run => copy layout.runs[run]),
+    homes: order.map(run => layout.homes[run]),
+  }
+}
