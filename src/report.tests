@@ -6,6 +6,7 @@ import random
 import server/scenarios { CommandResult, main_host, run_command }
 import ./fixtures { add_folder, add_run, at, block, configure, on_disk, volume_names }
 import ./main as program
+import ./scenes
 
 data Folder { name: Text, volume: Text, blocks: Int }
 
@@ -18,6 +19,7 @@ data Model {
   apart: List<List<Text>> = [],
   expected: List<Folder> = [],
   tolerance: Int,
+  copy_limit: Int? = none,
 }
 
 fn draw(seed: Int) -> Model {
@@ -64,7 +66,12 @@ fn Model.set_up(self) {
   rules = `, "pinned": ` + json.encode(@pinned) + `, "apart": ` + json.encode(@apart)
   entries = @expected.map(entry => fixtures.entry(entry.name, entry.volume, entry.blocks * block))
   expected = `, "expected": [` + entries.join(", ") + "]"
-  configure(@capacities, rules + expected + `, "tolerance_percent": ` + "{@tolerance}", @retiring)
+  limit = if @copy_limit is some(blocks) { `, "copy_limit": "` + "{blocks * block}\"" } else { "" }
+  configure(
+    @capacities,
+    rules + expected + limit + `, "tolerance_percent": ` + "{@tolerance}",
+    @retiring,
+  )
 }
 
 fn blocks_on(folders: [Folder], volume: Str) -> Int {
@@ -102,6 +109,8 @@ fn Model.reasons(self) -> List<Text> {
       "it's pinned"
     } else if @in_force().any(entry => entry.name == run.name) {
       "it's expected there"
+    } else if @copy_limit is some(limit) and run.blocks > limit {
+      "it's larger than the copy limit"
     } else {
       "no safe way to move it was found"
     }
@@ -150,13 +159,23 @@ fn Model.expect_verdict(self, outcome: CommandResult) {
   expect outcome.exit_code == if @reasons().is_empty() { 0 } else { 1 }
 }
 
-// Makes the moves that a printed plan lists.
-fn Model.follow(edit self, plan: Str) {
+// Makes the moves that a printed plan lists. Returns how many blocks they copy.
+fn Model.follow(edit self, plan: Str) -> Int {
+  var copied = 0
   for line in plan.lines() {
     [_, name, _, _, from, "->", to, ..] = line.words().list() else continue
     edit run = @runs.first_where(run => run.name == name) else panic("{name} isn't a run")
     expect run.volume == from
     run.volume = to
+    copied += run.blocks
+  }
+
+  copied
+}
+
+fn Model.expect_on_disk(self) {
+  for run in @runs {
+    expect on_disk(() => io.real_path(at("links/{run.name}"))) == "/site/{run.volume}/{run.name}"
   }
 }
 
@@ -166,15 +185,12 @@ fn check_verdicts(take model: Model) {
     changes = main_host().edit_disk(disk => disk.changes_tried)
     planned = run_command("plan site.json")
     expect main_host().edit_disk(disk => disk.changes_tried) == changes
-    model.follow(planned.stdout)
+    _ = model.follow(planned.stdout)
     model.expect_verdict(planned)
 
     // Nothing else changes the site, so apply has to end where the plan said.
     applied = run_command("apply site.json")
-    for run in model.runs {
-      expect on_disk(() => io.real_path(at("links/{run.name}"))) == "/site/{run.volume}/{run.name}"
-    }
-
+    model.expect_on_disk()
     model.expect_verdict(applied)
   })
 }
@@ -182,6 +198,42 @@ fn check_verdicts(take model: Model) {
 test "plan and apply give each reason that the goal isn't met, and no other" (seed: Int)
     with scenarios {
   check_verdicts(draw(seed))
+}
+
+// Runs plan and apply until nothing is left for later.
+fn check_limited_verdicts(take model: Model, limit: Int) {
+  model.copy_limit = limit
+  scenarios.run(program.main, autostart: false, () => {
+    model.set_up()
+    for _ in 0..30 {
+      planned = run_command("plan site.json")
+      copied = model.follow(planned.stdout)
+      applied = run_command("apply site.json")
+      model.expect_on_disk()
+      later = scenes.labeled(applied, "Left for later")
+      expect copied <= limit and later == scenes.labeled(planned, "Left for later")
+      if later.is_empty() {
+        model.expect_verdict(planned)
+        return model.expect_verdict(applied)
+      }
+
+      is_urgent = model.reasons().any(line => line.contains(" shares ") or line.contains(" lacks "))
+      expect copied > 0 and applied.exit_code == planned.exit_code
+      expect applied.exit_code == if scenes.not_reached(applied).is_empty() { 0 } else { 1 }
+      expect not is_urgent or applied.exit_code == 1
+    }
+
+    panic("the work is never finished")
+  })
+}
+
+test "with a copy limit, each apply ends where plan said, and the last has the whole verdict" (
+  seed: Int,
+  limit: u8,
+) with scenarios {
+  var model = draw(seed)
+  model.pinned.truncate(1)  // This leaves more to do.
+  check_limited_verdicts(model, 5 + limit % 12)
 }
 
 test "volumes that are exactly the tolerance apart are level" with scenarios {
