@@ -1,5 +1,6 @@
 // Chooses a plan that can be spread over several applies. Each apply plans afresh, so one that
 // begins halfway through an exchange might undo it, and the next begin it again, for ever.
+import ./board { Board }
 import ./budget { Budget }
 import ./config { Config }
 import ./layout { Layout, Move, is_safe_plan }
@@ -16,7 +17,11 @@ pub fn plan(start: Layout, config: Config, effort: Int = usual_effort) -> List<M
   claim is_safe_plan(start, result)
 
   usual = planner.plan(start, config.tolerance_percent, effort)
-  usual_course = look_ahead(start, usual, config, effort, :quick_methods_first)
+  if Budget(config).moves_that_fit(start, usual) == usual.size { return usual }
+
+  // A search for a goal that's out of reach takes seconds, so it isn't repeated for each apply.
+  effort_ahead = if is_search_futile(start, usual, config) { 0 } else { effort }
+  usual_course = look_ahead(start, usual, config, effort_ahead, :quick_methods_first)
   if usual_course is :goes_on { return usual }
 
   // The rest of a shortest plan is itself a shortest plan.
@@ -27,6 +32,11 @@ pub fn plan(start: Layout, config: Config, effort: Int = usual_effort) -> List<M
   if usual_course is :joins_a_circle { usual } else { [] }
 }
 
+fn is_search_futile(start: Layout, usual: [Move], config: Config) -> Bool {
+  not Board(planner.outcome(start, usual)).score().is_finished(config.tolerance_percent)
+    and usual == planner.plan(start, config.tolerance_percent, effort: 0)
+}
+
 fn look_ahead(
   start: Layout,
   first_plan: [Move],
@@ -35,8 +45,6 @@ fn look_ahead(
   approach: Approach,
 ) -> Course {
   budget = Budget(config)
-  if budget.moves_that_fit(start, first_plan) == first_plan.size { return :goes_on }
-
   var seen: List<Layout> = [as_surveyed(start)]
   var now = copy start, moves = copy first_plan, planned = moves.size
   loop {
