@@ -1,7 +1,7 @@
 // Carries out a plan one move at a time, and plans again when the volumes change under it.
 import io
 import tasks
-import ./budget { Budget }
+import ./budget { Budget, is_remainder }
 import ./config { Config }
 import ./copying
 import ./intents { Intent, Setback, is_permitted }
@@ -50,6 +50,9 @@ pub fn apply(site: Site) -> Bool {
   // The goal is only met if the last measurements show all the room that should be kept.
   claim if succeeds and result { was_kept_room_found() }
 
+  // Each copy is paid for from what the last one left of the limit, so together they never pass it.
+  claim before Budget.spend(now, _) { is_remainder(Budget(site.config), now) }
+
   _locks = lock(site) catch io.Error { reason: :busy, .. } { fail AlreadyRunning {} }
   survey.check_mounted(site)
   moving.check_record(site)
@@ -63,6 +66,7 @@ pub fn apply(site: Site) -> Bool {
   print(report.notes(found) + report.plan(found.layout, moves, count))
   while count > 0 {
     invariant if has_kept_room(found.layout) { was_kept_room_found() }
+    invariant is_remainder(Budget(site.config), budget)
 
     // If a removed copy frees no space, as under a snapshot, each plan may undo the one before.
     plan = intents.named(found.layout, moves)
@@ -199,7 +203,12 @@ fn carry_out(site: Site, plan: [Intent], edit lessons: Lessons, edit budget: Bud
       and is_permitted(found.layout, Intent { run, from, to }, room)
   }
 
+  claim before Budget.spend(now, _) { is_remainder(old budget, now) }
+  claim is_remainder(old budget, budget)
+
   for step, intent in plan {
+    invariant is_remainder(old budget, budget)
+
     {
       // A run isn't sent to a temporary stop for the sake of a move that can no longer follow.
       size = recheck(site, lessons, plan[step..])
@@ -240,6 +249,10 @@ fn make_move(
   edit finished: Intent?,
   edit budget: Budget,
 ) {
+  proved require budget.allows(size)
+  claim before Budget.spend(now, _) { is_remainder(old budget, now) }
+  claim is_remainder(old budget, budget)
+
   // A copy is only put on record, and so published, if the move is still safe on a survey that was
   // taken after the copy had been verified.
   claim before moving.save_record(_, _) {

@@ -39,6 +39,7 @@ claim never uses files except [
   moving.tidy,
 ]
 
+claim never uses copying.copy_tree except [moving.move_run]
 claim never uses moving.move_run except [applying.make_move]
 claim never uses applying.make_move except [applying.carry_out]
 

@@ -12,7 +12,7 @@ import file_details
 import io
 import json { Json }
 import tasks
-import ./budget { Budget }
+import ./budget { Budget, is_remainder }
 import ./copying
 import ./intents { Intent }
 import ./layout { ByteCount, VolumeId }
@@ -75,6 +75,8 @@ pub fn move_run<E>(
   edit finished: Intent?,
   edit budget: Budget,
 ) {
+  proved require budget.allows(room)
+
   // It changes files only by these steps.
   claim never uses files except [
     files.read,
@@ -95,6 +97,15 @@ pub fn move_run<E>(
   claim before copying.copy_tree(_, listed, _, _, _) {
     listed.fits_in(room) and last is_locked(_, from, run) returned false
   }
+
+  // There's one copy at most, and it's paid for in full before it begins.
+  claim copying.copy_tree.calls.size <= 1
+  claim before copying.copy_tree(_, listed, _, _, _) {
+    last Budget.spend(_, size) returned _ and listed.fits_in(size)
+  }
+
+  claim before Budget.spend(now, _) { is_remainder(old budget, now) }
+  claim is_remainder(old budget, budget)
 
   // The record lasts for as long as the run has two copies that may be needed.
   claim before publish(_, _) { save_record returned _ }
