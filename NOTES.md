@@ -65,7 +65,7 @@
 - Work that's left for later only gets a "Not reached" line if it's separating partners or making kept
   room, and the exit code would otherwise be 0.
 - No plan is saved, so the next `apply` may choose other moves than those that were left for later. If
-  the usual plans would undo each other for ever, both commands try the plan with the fewest moves. If
+  the usual plans would undo each other for ever, both commands search for a plan with fewer moves. If
   that would too, they stop once the circle is reached, and report the goal as out of reach.
 - Verifying reads after a sync, and needn't read from the disk itself.
 - A volume needs no marker file.

@@ -6,7 +6,7 @@ import ./config { Config }
 import ./layout { Layout, Move, is_safe_plan }
 import ./planner { Approach, usual_effort }
 
-// It looks ahead until it has planned this many moves. Circles come in a plan's last few.
+// It looks ahead until it has planned this many moves. Circles have only been seen in short plans.
 const moves_ahead = 200
 
 // What becomes of a layout if each apply plans in the same way.
