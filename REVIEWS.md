@@ -82,3 +82,93 @@ README.md or NOTES.md names the first four. I tried them all, and each could hur
   note and exit code 0.
 - **`trusted.*` and `security.capability` attributes are dropped** with no note. README.md only promises
   ACLs and user attributes, but NOTES.md says that an attribute that can't be kept stops the work.
+
+## 2027-01-08, a second review, at c274e20
+The code hasn't changed since the review above, so its bugs are still open. I looked where it didn't, and
+number on from its list. Bug 6 is the worst in either review, since it leaves public links leading nowhere.
+
+**Tried,** all with the built program on real folders:
+- A volume, the folder of links and the config, each replaced during an `apply`.
+- Moves between two kinds of disk, ext4 and tmpfs, with large attributes, far-off times, and kills after the
+  switch of runs with odd names. Runs that share files, and one run of 200,000 files.
+- 3,540 drawn small sites on which one move within the limit would separate partners or make kept room.
+  60 nearly full sites of up to 12 volumes and 1,500 runs, planned and timed with and without a limit.
+- 300 applies raced by a job that kept appending through the public link. No write failed or was lost.
+- `nohup`, `timeout`, repeated signals, file leases, limits on file size and open files, a full output,
+  links and pipes under the program's own names, and misspelled or repeated keys. I found no bug in these.
+
+Still not tried: another user than root, a real quota, a mount, a network disk or a power cut.
+
+### Bugs, worst first
+The notation and the usual settings are as above.
+
+**6. If a volume is renamed or replaced during an `apply`, the moved runs' links lead nowhere, and it exits
+with 0.**
+- Input: x (300) and y (30) are on a, which is retiring. b is empty, and both have 1000MB. As soon as
+  `b/.rebalance-incoming` appears, run `mv b b.old`, with or without a `mkdir b` after it.
+- Right: both links still lead to their copies on a, and `apply` says that b has changed. SPEC.md says that
+  every run's public link leads to a complete copy throughout, and neither run depended on b.
+- Seen: the copies went to `b.old`, the links were switched to `b/x` and `b/y`, which didn't exist, and the
+  originals were removed. It printed two "Moved" lines and exited with 0. That includes y, whose move began
+  after the rename. The only copies were then on no volume of the config.
+- It's much the same if `links` is a symbolic link to `v1`, and `cp -a v1 v2; ln -sfn v2 links` is run at
+  that moment. `links/x` and `links/y` were left leading to the removed originals, with exit code 0.
+- If a is swapped for a copy of itself instead, a file that's then written to `links/y/late` is gone from
+  `links/y` once y has moved. `apply` showed a as empty and exited with 0, though both runs were still there.
+
+**7. Less urgent moves come first, and use up the limit while kept room is lacking or partners are together.**
+- Input: x (34) and y (19) are on a, and b is empty. c is retiring, and has z (44). n is expected on a with
+  60MB, and `copy_limit` is 50MB.
+- Right: x or y goes to b, z is left for later, and the exit code is 0, as happens with a tolerance of 100.
+  README.md says that making room comes before emptying a retiring volume.
+- Seen: only z moves. Then it says "a lacks room for n: 13.0 MB more has to be freed", and exits with 1. So
+  a forecast that starts before the next `apply` doesn't fit.
+- Partners too: p (19) is on a, q (44) and r (39) are on b, and x (24) and y (29) are on c, which is retiring.
+  x and y must stay apart, the tolerance is 10, and the limit is 50MB. Either could go straight to a, and
+  NOTES.md says that they're separated before anything else. The only move levels r from b to a. Then it
+  says "the copy limit comes before they're separated", and exits with 1.
+- On 160 of the 3,540 drawn sites, the listed moves left the urgent work undone. On 49 of those, none of them
+  moved a partner, or a run from the volume that lacked room.
+
+**8. An attribute that's too large for the new disk is taken for a full disk, which can make uneven volumes
+count as level.**
+- Input: a is on tmpfs, and has x (20) and p (40, pinned). b is on ext4 with 80 GB free, and has q (30,
+  pinned). x's file has an attribute `user.history` of 8,000 bytes, which is more than that ext4 takes.
+- Right: it names the file and stops with 3, as NOTES.md says of an attribute that can't be kept.
+- Seen: "x can't go to b: its disk filled up". It then gives b an allowance of 50.0 MB, shows both volumes at
+  60.0%, and exits with 0, though they're at 60% and 30%. Each later `apply` copies x again and does the same.
+- With p (50), and six runs (5) in place of q, each `apply` also moved one of those to the fuller volume and
+  back, and exited with 1.
+
+**9. `quiet_seconds` doesn't hold a run that's being delivered with its times kept.**
+- Input: a is retiring, and `quiet_seconds` is 600. A staged folder x and its file are an hour old. Copy it to
+  a with `cp -a`, link it, and run `apply` at once. Then deliver a second file in the same way.
+- Right: x stays. It was written to a moment ago, and README.md says that such a run isn't moved.
+- Seen: x moves to b, with exit code 0. The second delivery makes a new `a/x`, and its file never appears
+  under `links/x`.
+
+**10. Two small ones.**
+- README.md says that a copy keeps its times, but it loses the time of last access. A file and its folder,
+  modified in January 2026 and last read in June, both showed the time of the move. A purge that goes by
+  last access would take the run for one in use.
+- A SIGTERM during planning should end `apply` at once, as no move is in hand. On the slow site under "Gaps"
+  above, it went on for 31 s. Then it printed the plan and an error, "it was stopped", that named a volume.
+
+### Gaps for the owner to decide
+README.md or NOTES.md gives the rule behind the first four. I tried them all, and each could hurt.
+- **Any other "Not reached" line hides lacking room that's left for later.** Three runs (20) are on a, which
+  expects 70MB, b is empty, a pinned run is on a retiring c, and the limit is 25MB. `apply` ends with a 10 MB
+  short, but its only such line is about the pinned run. Partners that stay together are hidden in the same way.
+- **Files that runs share by hard links count once for each run, and a move unshares them.** Four runs that
+  shared one 40 MB file counted as 160 MB on a. Two were moved to b, which freed nothing, and took the site
+  from 40 MB to 120 MB. It showed both volumes at 80%, and exited with 0.
+- **Tidying up doesn't look at the copy that it keeps.** After a kill in the grace period, I replaced `b/x`
+  with an empty folder. The next `apply` removed the complete original, printed "Moved", and exited with 0.
+- **A partner that has no link yet isn't separated.** With x and an unlinked folder y on a, and b empty, it
+  notes that there's no such run as y, moves nothing, and exits with 0.
+- **A pin that's added during an `apply` is ignored.** y was pinned while x was being copied, and then moved.
+- **A run loses the protection of its volume's folder.** It moved from a folder of mode 700 to one of 755,
+  where its own modes let anyone read it, with no note.
+- **A volume that can't be written to stops all later work.** With modes binding the program, as in
+  test/real_disk.py, I gave a retiring volume mode 555. Its first run was copied, and that `apply` and the
+  next stopped with 3. A destination of that mode stopped both too, though another volume had room.
