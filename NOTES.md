@@ -23,6 +23,8 @@
 11. An expected run never moves, and no run that must stay apart from it is ever brought onto its volume.
 12. The exit code is only 0 if, at the end, every volume has all the room that it should keep.
 13. One `apply` never copies more than `copy_limit`.
+14. An original is only removed once the run's public link, followed from the path in the config, has just
+    been found to lead to the new copy.
 
 ## Other rules
 - A retiring volume is never a temporary stop, so a few tight layouts that could be emptied that way
@@ -92,6 +94,12 @@
   tolerance. A volume that's above its allowance is relieved whatever the tolerance.
 - A name in `pinned` or `apart` that isn't a run's, but leads from the links onto a volume, also stands
   for any run that it leads into. One that matches nothing is only a warning, since runs expire.
+- If a path in the config changes during an `apply`, a move that's on record is left for the next one, with
+  both its copies. A path that reaches the same folder in a new place has changed too.
+- A link that then leads nowhere is only switched back if the original's volume is still in place, and the
+  original has lost no file. After a crash, the original has to be unchanged.
+- The new copy is known by the inode of its top folder. If another folder has taken its place, even a copy
+  of it, or if it has been emptied, both are kept and `apply` stops with 3.
 - The volumes and the folder of links can't be inside one another.
 - A volume that's empty at the start, though a run's link leads to it, is taken to be unmounted, and
   stops the work. An empty one with an unfinished move stops `apply` too.

@@ -10,6 +10,7 @@ import ./moving { InUse, OutOfSpace }
 import ./pacing
 import ./planner
 import ./report
+import ./routes
 import ./site { Site, own_prefix }
 import ./survey { Stay, Survey }
 
@@ -59,7 +60,7 @@ pub fn apply(site: Site) -> Bool {
   if moving.has_unfinished_move(site) { print("Tidying up after an interrupted move.\n") }
   with_report(site, (edit finished) => moving.tidy(site, edit finished))
 
-  var lessons = Lessons {}, found = survey.take_survey(site)
+  var lessons = Lessons {}, found = look(site, lessons)
   var tried = List<Attempt>(), budget = Budget(site.config)
   var moves = pacing.plan(found.layout, site.config)
   var count = budget.moves_that_fit(found.layout, moves)
@@ -88,6 +89,7 @@ pub fn apply(site: Site) -> Bool {
     if count > 0 { print(report.plan(found.layout, moves, count)) }
   }
 
+  routes.check_paths(site)  // Planning may have taken a while.
   reasons = report.reasons(found, found.layout, moves, site.config.tolerance_percent)
   print(
     "\n"
@@ -159,7 +161,11 @@ fn placement(layout: Layout) -> Map<Text, VolumeId> {
   homes
 }
 
-fn look(site: Site, lessons: Lessons) -> Survey { lessons.applied_to(survey.take_survey(site)) }
+fn look(site: Site, lessons: Lessons) -> Survey {
+  found = survey.take_survey(site)
+  routes.check_paths(site)
+  lessons.applied_to(found)
+}
 
 spec fn was_kept_room_found() -> Bool {
   last survey.take_survey returned found and has_kept_room(found.layout)

@@ -275,7 +275,7 @@ test "the rules hold through faults, restarts and new output" (seed: Int) {
   for _ in 0..5 {
     retiring = rng.below(4)
     for id in 0..3 { made.config.volumes[id].retiring = id == retiring }
-    _ = apply_with_event(made, 1 + rng.below(900), draw_event(edit rng))
+    _ = apply_with_event(made, 1 + rng.below(1200), draw_event(edit rng))
   }
 
   check_apply(made)
@@ -295,7 +295,7 @@ test "kept room and expected runs are respected through faults and new output" (
   }
 
   for _ in 0..2 {
-    _ = apply_with_event(made, 1 + rng.below(900), draw_event(edit rng))
+    _ = apply_with_event(made, 1 + rng.below(1200), draw_event(edit rng))
   }
 
   check_apply(made)
@@ -312,9 +312,9 @@ test "the rules hold whenever new output arrives during a move" {
     made.config.volumes[1].capacity = Capacity { bytes: 20 * block }
   }
 
-  operation = each(1..=400)
+  operation = each(1..=600)
   was_reached = apply_with_event(made, operation, event)
-  if operation == 400 { expect not was_reached }  // So no moment was left out.
+  if operation == 600 { expect not was_reached }  // So no moment was left out.
 }
 
 // Run r3 has to leave a.
@@ -340,7 +340,7 @@ test "a move isn't tidied up while its old volume is unmounted" {
   var made = retirement()
   made.add_run("a", "r2", 2)
   made.config.pinned = ["r2"]
-  for operation in 1..400 {
+  for operation in 1..600 {
     _ = apply_with_event(made, operation, :kill)
     if io.real_path(at("links/r3")) == "/site/b/r3" { break }
   }
@@ -358,9 +358,9 @@ test "a volume that apply has emptied isn't taken to be unmounted" {
 // No other link leads to either volume, so there may be only the record to go by.
 test "wherever a move on record is cut off, nothing is done until both its volumes are back" {
   made = retirement()
-  operation = each(1..=400)
+  operation = each(1..=600)
   was_reached = apply_with_event(made, operation, :kill)
-  if operation == 400 { expect not was_reached }
+  if operation == 600 { expect not was_reached }
   if not moving.has_unfinished_move(site.open_to_read(made.config)) { return }
 
   before = fixtures.listing()

@@ -190,7 +190,7 @@ test "a copy that's given up counts, and one that was never begun doesn't" with 
     scenarios.write_file("/site/a/x/last", "the sixth block")
     limit = each(11, 12)
     configure([20, 20, 20], limit_of(limit) + `, "tolerance_percent": 100`, retiring: "a")
-    operation = each(1..=500)
+    operation = each(1..=650)
     (result, is_filled) = sim.pause_at_file_operation(
       operation,
       1m,
@@ -198,7 +198,7 @@ test "a copy that's given up counts, and one that was never begun doesn't" with 
       _ => on_disk(() => add_folder("b", "fresh", 16)),
     )
     if is_filled is none { return }
-    expect operation < 500  // So no moment was left out.
+    expect operation < 650  // So no moment was left out.
 
     copies = scenarios.count_writes_containing("the sixth block")
     expect copies * 6 <= limit

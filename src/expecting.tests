@@ -70,7 +70,7 @@ test "entries add up, and the runs that lack room are named" with scenarios {
 test "expected output at any moment of a move is no reason to give it up" with scenarios {
   with_runs([("a", "x", 4), ("b", "z", 6)], () => {
     configure_with(entry(), x_is_pinned, retiring: "b")
-    (folder, operation) = (each("n", "other"), each(1..=500))
+    (folder, operation) = (each("n", "other"), each(1..=650))
     (result, was_copying) = sim.pause_at_file_operation(
       operation,
       1m,
@@ -81,7 +81,7 @@ test "expected output at any moment of a move is no reason to give it up" with s
         io.stat(at("a/.rebalance-incoming/data"))?.size == 0
       }),
     )
-    if operation == 500 { expect was_copying is none }
+    if operation == 650 { expect was_copying is none }
 
     if folder == "n" {
       expect result.exit_code == 0 and not result.stdout.contains("Planning again")

@@ -13,6 +13,7 @@ import ./moving
 import ./pacing
 import ./planner
 import ./report
+import ./routes
 import ./site
 import ./survey
 
@@ -118,7 +119,13 @@ fn apply(take config: Config) -> Bool {
   (is_goal_met, received) = sockets.until_signal(
     [:int, :term, :hup],
     forever,
-    () => applying.apply(opened) catch applying.Stopped(_) { false },
+    () => applying.apply(opened) catch e {
+      if e is applying.Stopped(_) { return false }
+
+      // A path that has changed can show up as nearly any failure.
+      routes.check_paths(opened) catch io.Error(_) {}
+      fail e
+    },
   )
   if received is some(signal) { Signals.exit_with_signal(signal) }
   is_goal_met

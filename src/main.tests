@@ -193,7 +193,7 @@ test "whatever fails in one move, the link stays whole and one copy is left" wit
 }
 
 // An apply of that one move makes fewer file operations than this.
-const last_operation = 500
+const last_operation = 650
 
 // Runs apply, and makes `change` just before each of its file operations in turn. Returns its
 // result and the change's, or none if it had ended by then.
@@ -742,8 +742,10 @@ test "a link that leads nowhere is switched back without waiting for the grace p
     if signal == :kill { process = scenarios.start_command("apply site.json") }
     _ = tasks.sleep(5s)
 
+    if signal != :kill and each(false, true) { write_file("/site/a/x/late", "output") }
     on_disk(() => replace_folder("b", :nothing))
-    expect process.wait_for_exit(2s) == 3 and names_replaced_path(process.stderr(), "b")
+    expect process.wait_for_exit(2s) == if signal == :term { 143 } else { 3 }
+    expect names_replaced_path(process.stderr(), "b")
     expect on_disk(() => io.real_path(at("links/x")) == "/site/a/x" and is_whole("x", 4))
   })
 }

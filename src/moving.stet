@@ -7,16 +7,17 @@
 // 5. That copy is removed.
 //
 // After a failure or a crash, `tidy` does steps 4 and 5, which either finishes the move or undoes
-// it.
+// it. If a path in the config has changed, it leaves that to the next apply.
 import file_details
 import io
 import json { Json }
+import system
 import tasks
 import ./budget { Budget, is_remainder }
 import ./copying
 import ./intents { Intent }
 import ./layout { ByteCount, VolumeId }
-import ./routes { Spot }
+import ./routes { PathChanged, Spot }
 import ./site { Site, own_prefix }
 import ./trees { TooLarge, Tree }
 
@@ -28,7 +29,8 @@ pub const outgoing = own_prefix + "outgoing"
 const record_name = own_prefix + "move"
 pub const draft = own_prefix + "draft"  // the next record or link
 
-data Record { run: Text, original: Replica, duplicate: Replica }
+// `new_inode` is that of the duplicate's top folder. Records from earlier versions lack it.
+data Record { run: Text, original: Replica, duplicate: Replica, new_inode: Int? = none }
 
 // `volume` is a name, since the config may be reordered before the record is read.
 data Replica { volume: Text, fingerprint: Text }
@@ -70,8 +72,8 @@ pub fn move_run<E>(
   from: VolumeId,
   to: VolumeId,
   room: ByteCount,
-  pause: fn() fails E | io.Error | TooLarge,
-  confirm: fn() fails E | io.Error | TooLarge,
+  pause: fn() fails E | io.Error | TooLarge | PathChanged,
+  confirm: fn() fails E | io.Error | TooLarge | PathChanged,
   edit finished: Intent?,
   edit budget: Budget,
 ) {
@@ -88,6 +90,7 @@ pub fn move_run<E>(
     save_record,
     publish,
     switch_link,
+    switch_back,
     set_spare_aside,
     remove_record,
     discard,
@@ -124,15 +127,19 @@ pub fn move_run<E>(
   }
 
   // The link is only switched once both copies have been found unchanged and unlocked under the
-  // run's name, and only switched back to an original that has lost no file.
+  // run's name.
   claim before switch_link(_, name, _, target) {
-    name == run
+    (name, target) == (run, to)
       and find_use(_, to, run, _) returned none
-      and if target == to {
-        find_use(_, from, run, _) returned none
-      } else {
-        target == from and last has_lost_nothing returned true
-      }
+      and find_use(_, from, run, _) returned none
+  }
+
+  // It's only switched back to an original that has lost no file, and only if the new copy is
+  // still unchanged and unlocked, or the link leads nowhere.
+  claim before switch_back(_, name, target, _) {
+    (name, target) == (run, from)
+      and last has_lost_nothing returned true
+      and (last find_use(_, to, run, _) returned none or last is_link_broken returned true)
   }
 
   // The original isn't removed until the link has been switched, and it has passed its last check.
@@ -178,14 +185,21 @@ pub fn move_run<E>(
 
   confirm()
   duplicate = Replica { volume: site.config.volumes[to].name, fingerprint: copied.fingerprint() }
-  record = Record { run, original, duplicate }
+  record = Record { run, original, duplicate, new_inode: copied.top().inode }
   save_record(site.links.folder, record)
   publish(new_home, run)
   if find_use(site, to, run, duplicate) is some(in_use) { fail in_use }
   if find_use(site, from, run, original) is some(in_use) { fail in_use }
 
   switch_link(site, run, from, to)
-  fate = set_spare_aside(site, record)
+  fate = set_spare_aside(site, record) catch PathChanged(changed) {
+    if is_link_broken(site, run, to) and has_lost_nothing(old_home, run, tree) {
+      switch_back(site, run, from, to)
+    }
+
+    fail changed
+  }
+
   if fate == :set_aside(from) {
     finished = Intent { run, from, to }
     remove_record(site)
@@ -194,7 +208,7 @@ pub fn move_run<E>(
 
   // A writer or a job had already found the old copy, which makes that the one to keep.
   if has_lost_nothing(old_home, run, tree) and find_use(site, to, run, duplicate) is none {
-    switch_link(site, run, to, from)
+    switch_back(site, run, from, to)
   }
 
   fail if fate is :kept(in_use) { in_use } else { InUse.changed }
@@ -206,6 +220,10 @@ fn has_lost_nothing(volume: io.Folder, name: Str, earlier: Tree) -> Bool {
   now = trees.scan(volume, name) else return false
   paths = Set.of(now.entries.map(entry => copy entry.path))
   earlier.entries.all(entry => paths.has(entry.path))
+}
+
+fn is_unchanged(site: Site, volume: VolumeId, name: Str, expected: Replica) -> Bool {
+  trees.scan(site.volumes[volume].folder, name)?.fingerprint() == expected.fingerprint
 }
 
 fn has_writer(volume: io.Folder, name: Str, tree: Tree) -> Bool {
@@ -243,10 +261,44 @@ fn find_use(site: Site, volume: VolumeId, name: Str, expected: Replica) -> InUse
 }
 
 fn switch_link(site: Site, run: Str, from: VolumeId, to: VolumeId) {
-  links = site.links.folder
+  // The paths are checked after the last step that may be slow.
+  claim before io.Folder.rename(_, _, _, _) {
+    after draft_link returned _ { routes.check_paths returned _ }
+  }
 
-  // The config's spelling of the volume is the one that other machines are likely to share.
-  target = "{site.config.volumes[to].path.display().trim_suffix("/")}/{run}"
+  draft_link(site, run, to)
+  if routes.public_copy(site, run) != from { fail InUse.changed }
+  routes.check_paths(site)
+  site.links.folder.rename(draft, run)
+}
+
+// Undoes a `switch_link` that had the same arguments, even after a signal. Only the original's
+// volume has to be in place.
+fn switch_back(site: Site, run: Str, from: VolumeId, to: VolumeId) {
+  tasks.uncanceled(forever, () => {
+    draft_link(site, run, from)
+    if routes.public_copy(site, run) != to and not is_link_broken(site, run, to) {
+      fail InUse.changed
+    }
+
+    routes.check_path(site.volumes[from])
+    site.links.folder.rename(draft, run)
+  })
+}
+
+// Whether the link has been switched to that volume, and now leads nowhere.
+fn is_link_broken(site: Site, run: Str, volume: VolumeId) -> Bool {
+  routes.leads_nowhere(site, run, link_text(site, run, volume))
+}
+
+// The config's spelling of the volume is the one that other machines are likely to share.
+fn link_text(site: Site, run: Str, volume: VolumeId) -> Text {
+  "{site.config.volumes[volume].path.display().trim_suffix("/")}/{run}"
+}
+
+fn draft_link(site: Site, run: Str, to: VolumeId) {
+  links = site.links.folder
+  target = link_text(site, run, to)
   if routes.follow(site, site.links.real_path, target).end != (Spot { volume: to, name: run }) {
     fail io.error(site.config.volumes[to].path, :changed)
   }
@@ -263,8 +315,6 @@ fn switch_link(site: Site, run: Str, from: VolumeId, to: VolumeId) {
   }
 
   links.sync()
-  if routes.public_copy(site, run) != from { fail InUse.changed }
-  links.rename(draft, run)
 }
 
 pub fn has_unfinished_move(site: Site) -> Bool { site.links.folder.exists(record_name) }
@@ -288,8 +338,15 @@ pub fn tidy(site: Site, edit finished: Intent?) {
     io.Folder.sync,
     io.Folder.remove,
     set_spare_aside,
+    switch_back,
     discard,
   ]
+
+  // It only touches a link that leads nowhere, and only if the original is as it was.
+  claim before switch_back(_, run, from, _) {
+    last is_link_broken(_, run, _) returned true
+      and last is_unchanged(_, from, run, _) returned true
+  }
 
   // The record is all that protects a hidden copy, so it stays until that copy has been judged.
   claim before io.Folder.remove(_, name, _) {
@@ -307,10 +364,20 @@ pub fn tidy(site: Site, edit finished: Intent?) {
   site.links.folder.sync()
   for volume in site.volumes { volume.folder.sync() }
 
+  if site.links.folder.exists(draft) { site.links.folder.remove(draft) }
   var trouble: Trouble? = none
   if read_record(site) is some(record) {
     (from, to) = (volume_of(site, record.original), volume_of(site, record.duplicate))
-    match set_spare_aside(site, record) {
+    fate = set_spare_aside(site, record) catch PathChanged(changed) {
+      if is_link_broken(site, record.run, to)
+          and is_unchanged(site, from, record.run, record.original) {
+        switch_back(site, record.run, from, to)
+      }
+
+      fail changed
+    }
+
+    match fate {
       :set_aside(spare) => if spare == from { finished = Intent { run: record.run, from, to } }
       :kept(_) => trouble = :two_copies(record)
     }
@@ -318,7 +385,6 @@ pub fn tidy(site: Site, edit finished: Intent?) {
     remove_record(site)
   }
 
-  if site.links.folder.exists(draft) { site.links.folder.remove(draft) }
   for volume in site.volumes {
     discard(volume.folder, incoming)
     discard(volume.folder, outgoing)
@@ -386,6 +452,7 @@ fn set_spare_aside(site: Site, record: Record) -> Spare {
   unhide(site, to, run)
 
   linked = routes.public_copy(site, run)
+  routes.check_paths(site)
   (kept, spare, expected) = if linked == to {
     (to, from, record.original)
   } else {
@@ -396,16 +463,29 @@ fn set_spare_aside(site: Site, record: Record) -> Spare {
   if linked != kept { return :kept(:changed) }
 
   // The wait may be long, and someone may point the link back meanwhile.
-  _ = tasks.uncanceled(forever, () => tasks.sleep(Duration.from_seconds(site.config.grace_seconds)))
+  tasks.uncanceled(forever, () => wait_out_grace(site))
   if find_use(site, spare, run, expected) is some(in_use) { return :kept(in_use) }
-  if not is_published(site, kept, run) { return :kept(:changed) }
+  if not is_published(site, kept, record) { return :kept(:changed) }
 
   // Once it's renamed, nobody new can find it, so the check after that misses nothing.
   hide(site, spare, run)
   in_use = find_use(site, spare, outgoing, expected)
-  if in_use is none and is_published(site, kept, run) { return :set_aside(spare) }
+  may_go = (in_use is none and is_published(site, kept, record)) catch PathChanged(changed) {
+    unhide(site, spare, run)
+    fail changed
+  }
+
+  if may_go { return :set_aside(spare) }
   unhide(site, spare, run)
   :kept(in_use else :changed)
+}
+
+// It keeps checking the paths, so that a link doesn't lead nowhere for the rest of a long wait.
+fn wait_out_grace(site: Site) {
+  for _ in 0..site.config.grace_seconds {
+    _ = tasks.sleep(1s)
+    routes.check_paths(site)
+  }
 }
 
 // Whether the latest checks found `name` on that volume to be the copy that the record has there,
@@ -415,8 +495,8 @@ spec fn is_spare(site: Site, record: Record, volume: VolumeId, name: Str) -> Boo
     and (checked_volume, checked_name) == (volume, name)
     and (expected == record.original or expected == record.duplicate)
     and site.config.volumes.get(volume)?.name == expected.volume
-    and last is_published(_, kept, run) returned true
-    and run == record.run
+    and last is_published(_, kept, judged) returned true
+    and judged == record
     and kept != volume
 }
 
@@ -429,9 +509,32 @@ fn unhide(site: Site, volume: VolumeId, run: Str) {
   if folder.exists(outgoing) { folder.rename_new(outgoing, run) }
 }
 
-// Whether the run's link leads to a folder on that volume.
-fn is_published(site: Site, volume: VolumeId, run: Str) -> Bool {
-  site.volumes[volume].folder.stat(run)?.kind == :folder and routes.public_copy(site, run) == volume
+// Whether the run's link, followed from the path in the config, leads to its copy on that volume.
+fn is_published(site: Site, volume: VolumeId, record: Record) -> Bool {
+  claim if succeeds and result {
+    routes.check_paths returned _
+      and last find_copy(_, volume, record) returned some(top)
+      and last routes.is_linked(_, record.run, top) returned true
+  }
+
+  is_reached = find_copy(site, volume, record) is some(top)
+    and routes.public_copy(site, record.run) == volume
+    and routes.is_linked(site, record.run, top)
+  routes.check_paths(site)
+  is_reached
+}
+
+// The top of the run's copy on that volume, unless another folder has taken the new copy's place.
+fn find_copy(site: Site, volume: VolumeId, record: Record) -> system.Stat? {
+  folder = site.volumes[volume].folder
+  top = try folder.stat(record.run)
+  if top.kind is not :folder { return none }
+  if site.config.volumes[volume].name != record.duplicate.volume { return top }
+  if record.new_inode is some(inode) and inode != top.inode { return none }
+
+  // A folder that's made in place of a removed one often gets the same inode.
+  is_empty = tasks.uncanceled(forever, () => folder.list_names(record.run)).is_empty()
+  if is_empty and not is_unchanged(site, volume, record.run, record.duplicate) { none } else { top }
 }
 
 fn discard(volume: io.Folder, name: Str) {

@@ -3,7 +3,7 @@ import file_details
 import io
 import system
 import ./layout { VolumeId }
-import ./site { Site }
+import ./site { Root, Site }
 
 // Linux gives up after following this many.
 const max_links = 40
@@ -97,8 +97,10 @@ pub fn public_route(site: Site, run: Str) -> Route? {
 // The volume that the run's public link leads to.
 pub fn public_copy(site: Site, run: Str) -> VolumeId? { public_route(site, run)?.end?.volume }
 
-fn real_path(path: Str) -> Text? {
-  io.real_path(system.any_path(path)) catch e {
+fn real_path(path: Str) -> Text? { resolved(system.any_path(path)) }
+
+fn resolved(path: Path) -> Text? {
+  io.real_path(path) catch e {
     if e.reason is :missing | :not_folder | :denied | :invalid { return none }
     fail e
   }
@@ -121,4 +123,44 @@ pub fn place_of(site: Site, name: Str) -> Place? {
   }
 
   none
+}
+
+// Whether the run's link holds `target`, and leads to no folder.
+pub fn leads_nowhere(site: Site, run: Str, target: Str) -> Bool {
+  link_target("{site.links.real_path}/{run}") == target and linked_folder(site, run) is none
+}
+
+// Whether the run's link, followed now from the path in the config, leads to that folder.
+pub fn is_linked(site: Site, run: Str, folder: system.Stat) -> Bool {
+  resolved(site.config.links) is some(links) and leads_to(system.any_path("{links}/{run}"), folder)
+}
+
+// Whether the kernel itself, following `path` now, arrives at that very folder.
+fn leads_to(path: Path, folder: system.Stat) -> Bool {
+  claim if succeeds and result {
+    last io.stat returned some(found) and found.is_same_file(folder)
+  }
+
+  io.stat(path) is some(found) and found.is_same_file(folder)
+}
+
+// The site's folders are held open, so work on them would go on where no link leads any more.
+pub data PathChanged { path: Text }
+
+PathChanged is Shown {
+  fn text(self) -> LogLine {
+    "{@path} no longer leads to the folder that it led to at the start"
+  }
+}
+
+pub fn check_paths(site: Site) {
+  check_path(site.links)
+  for volume in site.volumes { check_path(volume) }
+}
+
+pub fn check_path(root: Root) {
+  is_in_place = resolved(root.path) == root.real_path
+    and root.folder.stat() is some(opened)
+    and leads_to(root.path, opened)
+  if not is_in_place { fail PathChanged { path: root.path.display() } }
 }

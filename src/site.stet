@@ -5,8 +5,8 @@ import ./config { Config, VolumeConfig }
 // Names that begin with this, in the folder of links or at the top of a volume, are the program's.
 pub const own_prefix = ".rebalance-"
 
-// A folder that the config names. `real_path` has no links in it.
-pub data Root { folder: io.Folder, real_path: Text }
+// The folder that a `path` in the config led to at the start. `real_path` has no links in it.
+pub data Root { path: Path, folder: io.Folder, real_path: Text }
 
 // `volumes` are in the config's order. `began` is when the command did.
 pub data Site { config: Config, links: Root, volumes: List<Root>, began: Moment }
@@ -41,7 +41,7 @@ fn open(take config: Config, open_folder: fn(Path) -> io.Folder fails io.Error) 
 
   var roots = List<Root>()
   for path in paths {
-    roots.push(Root { folder: open_folder(path), real_path: io.real_path(path) })
+    roots.push(Root { path, folder: open_folder(path), real_path: io.real_path(path) })
   }
 
   links = roots.remove(0)

@@ -32,6 +32,10 @@ def start():
                             stdout=subprocess.PIPE, stderr=subprocess.PIPE, text=True)
 
 
+def is_x_switched():
+    return os.readlink(TOP / "links/x") == str(TOP / "b/x")
+
+
 def expect_runs_on(volume):
     for run, size in SIZES.items():
         assert (TOP / "links" / run).resolve() == (TOP / volume / run).resolve()
@@ -71,8 +75,23 @@ def test_change_during_a_copy(changed, command):
 
 def test_rename_during_the_grace_period():
     set_up(grace_seconds=2)
-    check("b", "mv b b.old", lambda: os.readlink(TOP / "links/x") == str(TOP / "b/x"))
+    check("b", "mv b b.old", is_x_switched)
     expect_work_goes_on()
+
+
+def test_empty_folder_is_not_the_new_copy():
+    """A real disk may give it the inode of the copy that it replaces."""
+    set_up(grace_seconds=2)
+    process = start()
+    while process.poll() is None and not is_x_switched():
+        time.sleep(0.001)
+    process.kill()
+    process.communicate()
+    shutil.rmtree(TOP / "b/x")
+    (TOP / "b/x").mkdir()
+    process = start()
+    assert "both kept" in process.communicate()[1] and process.returncode == 3
+    assert (TOP / "a/x/data").stat().st_size == SIZES["x"]
 
 
 test_change_during_a_copy("b", "mv b b.old")
@@ -80,3 +99,4 @@ test_change_during_a_copy("b", "mv b b.old; mkdir b")
 test_change_during_a_copy("links", "cp -a v1 v2; ln -sfn v2 links")
 test_change_during_a_copy("a", "cp -a a a.new; mv a a.old; mv a.new a; echo output > links/y/late")
 test_rename_during_the_grace_period()
+test_empty_folder_is_not_the_new_copy()
