@@ -158,6 +158,16 @@ def test_open_file_holds_a_run():
     site.apply()
 
 
+def test_delivery_with_old_times_holds_a_run():
+    site = Site("delivery", {"a": MIB, "b": MIB}, retiring="a", quiet_seconds=600)
+    subprocess.run("mkdir x; echo 1 > x/wind; touch -d '1 hour ago' x/wind x; cp -a x a/; ln -s $PWD/a/x links/",
+                   shell=True, cwd=site.top, check=True)
+    plan = subprocess.run([PROGRAM, "plan", site.top / "site.json"], capture_output=True, text=True)
+    for output in [plan.stdout, site.apply(exit_code=1)]:
+        assert "Not reached: x stays on a, which is retiring: it was written to recently" in output
+    assert plan.returncode == 1 and os.listdir(site.top / "b") == []
+
+
 def start_job(folder, kind="-s"):
     """Starts a job as README.md shows. It has its lock on return, and reads `wind` once its input ends."""
     job = subprocess.Popen(["flock", kind, ".", "sh", "-c", "echo ready && cat && cat wind"], cwd=folder,
@@ -282,5 +292,6 @@ with ThreadPool(6) as pool:
     pool.map(test_move_is_reported_after_signal, [signal.SIGINT, signal.SIGTERM, signal.SIGHUP])
 test_signal_ends_an_apply_that_nobody_reads()
 test_open_file_holds_a_run()
+test_delivery_with_old_times_holds_a_run()
 test_reader_never_misses_despite_kills()
 test_many_runs()
