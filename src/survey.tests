@@ -2,6 +2,7 @@ import file_details
 import random
 import sim
 import system { FakeDisk, FileTime }
+import tasks
 import ./budget { Budget }
 import ./config { Capacity, Config, ExpectedRun }
 import ./fixtures { add_folder, add_run, at, block, config_with, link, make_site }
@@ -115,6 +116,53 @@ test "a run that was just written to stays, but not one that's dated far ahead" 
   file_details.set_times(at("a/x"), long_ago, long_ago)
   file_details.set_times(at("a/x/data"), FileTime.of(Clock.now() + offset), long_ago)
   expect surveyed(config).stays.has("x") == is_recent
+}
+
+// Ways to put something in a run, or to change it.
+type Delivery = new_file | overwrite | renamed_file | hard_link | symbolic_link | folder | whole_run
+
+fn Delivery.make(self, folder: Str) {
+  match self {
+    :new_file => io.save(at("{folder}/new"), "")
+    :overwrite => io.open_to_write(at("{folder}/data")).write_at(0, "?")
+    :renamed_file => io.rename(at("staged/x/data"), at("{folder}/new"))
+    :hard_link => file_details.make_hard_link(at("staged/x/data"), at("{folder}/new"))
+    :symbolic_link => link("data", "{folder}/new")
+    :folder => io.rename(at("staged/x"), at("{folder}/new"))
+    :whole_run => {
+      io.remove_tree(at("a/x"))
+      io.rename(at("staged/x"), at("a/x"))
+    }
+  }
+}
+
+// Gives that time to whatever in the folder x lacks it.
+fn date_x(parent: Str, time: FileTime) {
+  folder = io.Folder.open_to_edit(at(parent))
+  tree = trees.scan(folder, "x") else panic("it's there")
+  for entry in tree.entries {
+    if entry.details.modified == time { continue }
+    file_details.set_metadata(folder.subfolder("x"), entry.path, modified: time, accessed: time)
+  }
+}
+
+test "any delivery holds a run for quiet_seconds, whatever times it's given, and reading doesn't" {
+  config = Config { ..sample(), quiet_seconds: 600 }
+  add_folder("a/x", "out", 2)
+  add_folder("staged", "x", 2)
+  time = FileTime.of(Clock.now() + each(-24h, 24h))
+  for parent in ["a", "staged"] { date_x(parent, time) }
+  _ = tasks.sleep(1h)
+  expect surveyed(config).stays.is_empty()
+
+  each(Delivery.all).make(each("a/x", "a/x/out"))
+  date_x("a", time)
+  _ = tasks.sleep(599s)
+  expect surveyed(config).stays == Map.of_pairs([("x", Stay.recent)])
+
+  _ = tasks.sleep(2s)
+  _ = io.read(at("a/x/data"))
+  expect surveyed(config).stays.is_empty()
 }
 
 test "a link to nothing is reported, and stops everything if its volume looks unmounted" {
