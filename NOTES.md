@@ -25,6 +25,7 @@
 13. One `apply` never copies more than `copy_limit`.
 14. An original is only removed once the run's public link, followed from the path in the config, has just
     been found to lead to the new copy.
+15. A run that received a file within `quiet_seconds` doesn't move.
 
 ## Other rules
 - A retiring volume is never a temporary stop, so a few tight layouts that could be emptied that way
@@ -80,6 +81,8 @@
 - A run stays where it is if it holds a mount, a pipe, a socket, a device or a relative link that leads
   out of it. It also stays if a link on a volume or among the links leads into it without going
   through its public link, or climbs out of it by `..`. `latest -> gfs-06` is fine.
+- A change time in the future keeps a run from being quiet, unless `quiet_seconds` is 0. A modification time
+  that's more than `quiet_seconds` ahead doesn't.
 - A run that's open for writing, or that changes during its move, is left for the next `apply`.
 - If a write or a lock reaches only the old copy just after the switch, the link is switched back. If
   both copies are changed or locked, the old one has lost files, or this is found after a crash, both

@@ -23,15 +23,16 @@ AlreadyRunning is Shown {
 // A signal has ended the work, between two moves.
 pub data Stopped {}
 
-// What failed moves have shown that a survey doesn't. Without it, the next plan would repeat them.
+// What moves have shown that a survey doesn't. Without it, the next plan would repeat a failed one.
 data Lessons {
   in_use: Map<Text, Stay> = Map(),            // by the name of the run
   ceilings: Map<VolumeId, Int> = Map(),       // The disk refused more than this, as under a quota.
   barred: Map<Text, List<VolumeId>> = Map(),  // by the name of the run
+  own_copies: Set<Text> = Set(),              // their fingerprints, to tell them from deliveries
 }
 
 // A plan, and how things stood when it was made.
-data Attempt { homes: Map<Text, VolumeId>, lessons: Lessons, plan: List<Intent> }
+data Attempt { homes: Map<Text, VolumeId>, setbacks: Lessons, plan: List<Intent> }
 
 // How many moves of a plan were made. `later` are the rest, if only the copy limit held them back.
 data Progress { moves_made: Int, later: List<Intent> = [] }
@@ -71,7 +72,8 @@ pub fn apply(site: Site) -> Bool {
 
     // If a removed copy frees no space, as under a snapshot, each plan may undo the one before.
     plan = intents.named(found.layout, moves)
-    attempt = Attempt { homes: placement(found.layout), lessons, plan }
+    setbacks = Lessons { ..lessons, own_copies: Set() }
+    attempt = Attempt { homes: placement(found.layout), setbacks, plan }
     if tried.has(attempt) {
       print("Stopping, because the plans are going around in a circle.\n")
       moves.clear()
@@ -162,7 +164,7 @@ fn placement(layout: Layout) -> Map<Text, VolumeId> {
 }
 
 fn look(site: Site, lessons: Lessons) -> Survey {
-  found = survey.take_survey(site)
+  found = survey.take_survey(site, lessons.own_copies)
   routes.check_paths(site)
   lessons.applied_to(found)
 }
@@ -268,14 +270,18 @@ fn make_move(
   }
 
   var next_check = Clock.monotonic() + 1s
+  earlier = copy lessons
   moving.move_run(
     site,
     intent.run,
     intent.from,
     intent.to,
     size,
-    pause: () => keep_watch(site, lessons, intent, edit next_check),
-    confirm: () => { _ = recheck(site, lessons, [intent]) },
+    pause: () => keep_watch(site, earlier, intent, edit next_check),
+    confirm: fingerprint => {
+      lessons.own_copies.add(fingerprint)
+      _ = recheck(site, lessons, [intent])
+    },
     finished: edit finished,
     budget: edit budget,
   ) catch e {

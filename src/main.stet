@@ -88,7 +88,7 @@ fn load_config() -> Config {
 // Returns whether the plan would meet the goal.
 fn show_plan(take config: Config) -> Bool {
   claim never uses files except [files.read]
-  claim before survey.take_survey(_) { survey.check_mounted returned _ }
+  claim before survey.take_survey(_, _) { survey.check_mounted returned _ }
 
   tolerance = config.tolerance_percent
   opened = site.open_to_read(config)

@@ -1,5 +1,6 @@
 // These tests run the real main on a simulated machine.
 import sim
+import system
 import tasks
 import unix
 import server/scenarios { CommandResult, main_host, run_command, write_file }
@@ -80,6 +81,11 @@ test "plan says what keeps it from the goal" with scenarios {
   })
 }
 
+fn change_config(from: Str, to: Str) {
+  text = scenarios.read_file("site.json") else panic("it was written")
+  write_file("site.json", text.replace(from, to))
+}
+
 test "a mistake in the config is named" with scenarios {
   with_site(() => {
     (good, bad, message) = each(
@@ -93,10 +99,7 @@ test "a mistake in the config is named" with scenarios {
       ("/site/b", "/site/a/", "is the same folder as"),
     )
     configure([10, 20, 20])
-    write_file(
-      "site.json",
-      (scenarios.read_file("site.json") else panic("it was written")).replace(good, bad),
-    )
+    change_config(good, bad)
     result = run_command("plan site.json")
     expect result.exit_code == 2 and result.stderr.contains(message)
   })
@@ -132,6 +135,29 @@ test "apply makes the moves, and has nothing to do the next time" with scenarios
     expect on_disk(listing) == exchanged
     expect_every_run_whole()
     expect run_command("apply site.json").stdout.starts_with("No moves to make.")
+  })
+}
+
+test "the copy at a temporary stop isn't taken for a delivery, but one that it receives is"
+    with scenarios {
+  with_site(() => {
+    set_up_exchange()
+    change_config(`"quiet_seconds": 0`, `"quiet_seconds": 600, "grace_seconds": 10`)
+    _ = tasks.sleep(601s)
+    process = scenarios.start_command("apply site.json")
+    _ = tasks.sleep(15s)
+    if each(false, true) {
+      expect process.wait_for_exit(1m) == 0 and on_disk(listing) == exchanged
+      return
+    }
+
+    on_disk(() => {
+      io.save(at("links/y/late"), "")
+      long_ago = system.FileTime.from_seconds(0)
+      for path in ["c/y/late", "c/y"] { file_details.set_times(at(path), long_ago, long_ago) }
+    })
+
+    expect process.wait_for_exit(1m) == 1 and on_disk(listing).ends_with("c/y")
   })
 }
 

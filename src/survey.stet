@@ -71,15 +71,16 @@ data Findings {
   warnings: List<Text> = [],
 }
 
-pub fn take_survey(site: Site) -> Survey {
+// `own_copies` has the fingerprints of the copies that this apply has made.
+pub fn take_survey(site: Site, own_copies: Set<Text> = Set()) -> Survey {
   var findings = Findings { expected: expecting.find(site) }, volumes = List<Volume>()
-  for id in 0..site.volumes.size { volumes.push(findings.measure(site, id)) }
+  for id in 0..site.volumes.size { volumes.push(findings.measure(site, id, own_copies)) }
   findings.read_links(site)
   findings.into_survey(site, volumes)
 }
 
 // The result's `other_bytes` and kept room are still to be filled in.
-fn Findings.measure(edit self, site: Site, id: VolumeId) -> Volume {
+fn Findings.measure(edit self, site: Site, id: VolumeId, own_copies: Set<Text>) -> Volume {
   (root, configured) = (site.volumes[id], site.config.volumes[id])
   var held: ByteCount = 0
   for name in root.folder.list_names() {
@@ -97,7 +98,7 @@ fn Findings.measure(edit self, site: Site, id: VolumeId) -> Volume {
       spot,
       size: tree.size(),
       is_folder: tree.top().kind is :folder,
-      stay: obstacle(site, root, tree),
+      stay: obstacle(site, root, tree, own_copies),
     })
   }
 
@@ -144,7 +145,7 @@ fn free_space(root: Root) -> Int? {
   }
 }
 
-fn obstacle(site: Site, root: Root, tree: Tree) -> Stay? {
+fn obstacle(site: Site, root: Root, tree: Tree, own_copies: Set<Text>) -> Stay? {
   if root.folder.stat()?.device != tree.top().device { return :mount }
 
   now = Clock.now()
@@ -160,7 +161,9 @@ fn obstacle(site: Site, root: Root, tree: Tree) -> Stay? {
     if now - quiet < entry.details.modified.moment() < now + quiet { return :recent }
   }
 
-  none
+  // A delivery may keep old times, but only the disk's clock sets a change time.
+  is_fresh = quiet > 0s and tree.entries.any(entry => entry.details.changed.moment() > now - quiet)
+  if is_fresh and not own_copies.has(tree.fingerprint()) { :recent } else { none }
 }
 
 fn stays_inside(entry: Entry) -> Bool {

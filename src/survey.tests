@@ -114,7 +114,8 @@ test "a run that was just written to stays, but not one that's dated far ahead" 
   (offset, is_recent) = each((-601s, false), (-599s, true), (5s, true), (24h, false))
   long_ago = FileTime.from_seconds(0)
   file_details.set_times(at("a/x"), long_ago, long_ago)
-  file_details.set_times(at("a/x/data"), FileTime.of(Clock.now() + offset), long_ago)
+  file_details.set_times(at("a/x/data"), FileTime.of(Clock.now() + 1h + offset), long_ago)
+  _ = tasks.sleep(1h)  // Setting the times is itself a change.
   expect surveyed(config).stays.has("x") == is_recent
 }
 
@@ -242,7 +243,7 @@ test "once every run that may move has moved, each link leads where it did" {
       2,
       run.size,
       () => {},
-      () => {},
+      _ => {},
       edit finished,
       edit budget,
     )
