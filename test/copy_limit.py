@@ -1,5 +1,6 @@
 #!/usr/bin/env python3
 """Tries the built program, $PROGRAM, on sites with a copy limit. It runs in an empty folder."""
+import fcntl
 import json
 import os
 import shutil
@@ -30,10 +31,13 @@ def set_up(runs, limit, capacities={"a": "100MB", "b": "100MB"}, retiring=None, 
     Path("site.json").write_text(json.dumps(config | settings))
 
 
+def run(command):
+    return subprocess.run([os.environ["PROGRAM"], command, "site.json"], capture_output=True, text=True)
+
+
 def check(moves, later=None, not_reached=None, exit_code=0):
     """Runs plan and then apply, which have to agree. Returns the plan."""
-    plan, applied = (subprocess.run([os.environ["PROGRAM"], command, "site.json"], capture_output=True, text=True)
-                     for command in ["plan", "apply"])
+    plan, applied = run("plan"), run("apply")
     assert lines(applied.stdout, "Moved") == moves, applied
     for result in [plan, applied]:
         assert result.returncode == exit_code, result
@@ -103,8 +107,25 @@ def test_a_run_waits_at_its_stop():
     check(["gfs-18, c -> a"])
 
 
+def test_applies_end_while_a_run_is_held(is_locked):
+    set_up({"a/p": 15, "a/q": 20, "b/big": 45, "b/held": 10}, "50MB")
+    if is_locked:
+        job = os.open(TOP / "b/held", os.O_RDONLY)
+        fcntl.flock(job, fcntl.LOCK_SH)
+    else:
+        job = os.open(TOP / "b/held/data", os.O_WRONLY)
+    for _ in range(3):
+        assert run("apply").returncode == 0
+    last = run("apply")
+    assert last.returncode == 0 and "Moved" not in last.stdout and "Left for later" not in last.stdout, last
+    assert os.listdir(TOP / "a") == ["big"] and "can't move" not in run("plan").stdout
+    os.close(job)
+
+
 test_the_work_is_spread_over_two_applies()
 test_the_limit_is_exact()
 test_retiring()
 test_a_run_that_is_larger_than_the_limit()
 test_a_run_waits_at_its_stop()
+test_applies_end_while_a_run_is_held(is_locked=True)
+test_applies_end_while_a_run_is_held(is_locked=False)
