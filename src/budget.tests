@@ -1,5 +1,6 @@
 // The real main with a copy limit, on a simulated machine. Sizes are in blocks.
 import io
+import random
 import sim
 import tasks
 import server/scenarios { CommandResult, run_command }
@@ -232,5 +233,30 @@ test "a run counts at the size that it has when its turn comes" with scenarios {
     )
     expect result.stdout.starts_with("Plan: 2 moves") and on_disk(listing) == "a/x b/y"
     expect verdict(result) == ("1 move, 24.6 kB", "", 0)
+  })
+}
+
+test "while a job holds a run, applies do what they would if it were pinned, and come to an end"
+    with scenarios {
+  var rng = random.new(each(0..60))
+  runs =
+    ["held", "w", "x", "y", "z"].map(name => (["a", "b"][rng.below(2)], name, 2 + rng.below(9)))
+  settings = limit_of(10) + `, "tolerance_percent": 5`
+  with_runs(runs, () => {
+    is_lock = each(false, true)
+    _lock =
+      on_disk(() => io.Folder.open_to_edit(at(if is_lock { "links/held" } else { "c" })).lock())
+    _file = on_disk(() => io.open_to_write(at(if is_lock { "c/log" } else { "links/held/data" })))
+    for _ in 0..20 {
+      configure([30, 30], settings + `, "pinned": ["held"]`)
+      planned = run_command("plan site.json")
+      configure([30, 30], settings)
+      applied = run_command("apply site.json")
+      expect verdict(applied) == verdict(planned)
+      expect applied.stdout.count("Moved") == planned.stdout.count(" -> ")
+      if labeled(applied, "Moved") == "" { return }
+    }
+
+    panic("the work is never finished")
   })
 }
