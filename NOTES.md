@@ -45,6 +45,8 @@
   after the grace period, and when tidying. The reason that's printed has the word "locked".
 - `apply` never waits for a job's lock, and keeps a job waiting for only a moment. `plan` doesn't look
   for locks.
+- Under a copy limit, `apply` looks at every run that could move before each plan. One that's then locked or
+  open for writing is planned around and reported like a pinned one, even if its turn wouldn't have come.
 - The volumes may be network disks. Where the system can't tell whether a run is open for writing, or
   the disk has no locks, the run moves once it's quiet.
 - On a volume with no `flock`, an `apply` that has another folder of links isn't kept out. The folder of

@@ -61,7 +61,7 @@ pub fn apply(site: Site) -> Bool {
   if moving.has_unfinished_move(site) { print("Tidying up after an interrupted move.\n") }
   with_report(site, (edit finished) => moving.tidy(site, edit finished))
 
-  var lessons = Lessons {}, found = look(site, lessons)
+  var lessons = Lessons {}, found = look_to_plan(site, lessons)
   var tried = List<Attempt>(), budget = Budget(site.config)
   var moves = pacing.plan(found.layout, site.config)
   var count = budget.moves_that_fit(found.layout, moves)
@@ -83,7 +83,7 @@ pub fn apply(site: Site) -> Bool {
     progress = carry_out(site, plan, edit lessons, edit budget)
     if progress.moves_made > 0 { tried.push(attempt) }
     noted = Set.of(report.lasting_notes(found))
-    found = look(site, lessons)
+    found = look_to_plan(site, lessons)
     new_notes = report.lasting_notes(found).filter(note => not noted.has(note))
     if not new_notes.is_empty() { print(report.labeled("Note", new_notes)) }
     moves = plan_again(found.layout, progress.later, site.config)
@@ -167,6 +167,29 @@ fn look(site: Site, lessons: Lessons) -> Survey {
   found = survey.take_survey(site, lessons.own_copies)
   routes.check_paths(site)
   lessons.applied_to(found)
+}
+
+// A limited apply may stop before it comes to a run that a job holds, and so never learn that its
+// plan can't be finished. It therefore asks about every run, afresh for each plan.
+fn look_to_plan(site: Site, lessons: Lessons) -> Survey {
+  found = look(site, lessons)
+  if site.config.copy_limit is none { return found }
+  Lessons { in_use: held_runs(site, found.layout) }.applied_to(found)
+}
+
+fn held_runs(site: Site, layout: Layout) -> Map<Text, Stay> {
+  var held = Map<Text, Stay>()
+  for id, run in layout.runs {
+    if not run.is_pinned and moving.find_holder(site, layout.homes[id], run.name) is some(in_use) {
+      held[run.name] = stay_for(in_use)
+    }
+  }
+
+  held
+}
+
+fn stay_for(in_use: InUse) -> Stay {
+  if in_use is :locked { :locked } else { :in_use }
 }
 
 spec fn was_kept_room_found() -> Bool {
@@ -290,7 +313,7 @@ fn make_move(
     match e {
       InUse(in_use) => {
         if finished is not none { return }  // The old copy was let go while tidying waited.
-        stay: Stay = if in_use is :locked { :locked } else { :in_use }
+        stay = stay_for(in_use)
         lessons.in_use[intent.run] = stay
         fail Setback { intent, reason: stay.text }
       }

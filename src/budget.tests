@@ -260,3 +260,14 @@ test "while a job holds a run, applies do what they would if it were pinned, and
     panic("the work is never finished")
   })
 }
+
+test "a run that's let go during an apply still moves in it" with scenarios {
+  with_runs([("a", "x", 5), ("a", "y", 10)], () => {
+    configure([100, 100], limit_of(15) + `, "grace_seconds": 10`, retiring: "a")
+    job = on_disk(() => io.Folder.open_to_edit(at("a/x")).lock())
+    process = scenarios.start_command("apply site.json")
+    _ = tasks.sleep(5s)
+    _ = take job
+    expect process.wait_for_exit(1m) == 0 and on_disk(listing) == "b/x b/y"
+  })
+}

@@ -31,11 +31,12 @@ table Exit     | code: u8 {
   failed       | 3
 }
 
-// The claims on a move and on tidying cover all that changes the site, apart from its lock.
+// The claims on a move and on tidying cover all that changes the site, apart from its locks.
 claim never uses files except [
   files.read,
   site.open_to_edit,
   applying.lock,
+  moving.find_holder,
   moving.move_run,
   moving.tidy,
 ]

@@ -247,6 +247,20 @@ fn is_locked(site: Site, volume: VolumeId, name: Str) -> Bool {
   false
 }
 
+// Returns none unless a job has locked the run, or is writing to it.
+pub fn find_holder(site: Site, volume: VolumeId, run: Str) -> InUse? {
+  claim never uses files except [files.read, io.Folder.lock]
+
+  if is_locked(site, volume, run) { return InUse.locked }
+  folder = site.volumes[volume].folder
+  tree = try trees.scan(folder, run)
+  is_written = has_writer(folder, run, tree) catch io.Error { reason: :not_folder | :link, .. } {
+    true  // One of its folders has just been replaced.
+  }
+
+  if is_written { InUse.changed } else { none }
+}
+
 // Returns none if the copy is as expected, and nobody is writing to it or has locked it.
 fn find_use(site: Site, volume: VolumeId, name: Str, expected: Replica) -> InUse? {
   claim if succeeds and result is none { last is_locked(_, volume, name) returned false }
