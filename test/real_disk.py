@@ -10,6 +10,7 @@ import random
 import signal
 import struct
 import subprocess
+import tempfile
 import threading
 import time
 from multiprocessing.pool import ThreadPool
@@ -148,6 +149,31 @@ def test_late_attribute_is_kept(path, name):
     os.setxattr(run / path, name, b"late")
     process.communicate()
     assert process.returncode == 1 and os.getxattr(site.links / "x" / path, name) == b"late"
+
+
+def takes_large_attribute(path):
+    try:
+        os.setxattr(path, "user.history", bytes(8000))
+    except OSError:
+        return False
+    return True
+
+
+def test_refused_attribute_stops_the_work():
+    site = Site("refusal", dict.fromkeys("ab", 10 * MIB), pinned=["p", "q"])
+    with tempfile.TemporaryDirectory(dir="/dev/shm" if os.access("/dev/shm", os.W_OK) else None) as other_disk:
+        (site.top / "a").rmdir()
+        (site.top / "a").symlink_to(other_disk)
+        for volume, name, size in [("a", "x", 2), ("a", "p", 4), ("b", "q", 3)]:
+            site.add_run(volume, name, {"wind": bytes(size * MIB)})
+        if not takes_large_attribute(site.links / "x/wind") or takes_large_attribute(site.links / "q/wind"):
+            print("These disks take the same attributes, so a refusal wasn't tried.")
+            return
+
+        process = site.start(stderr=subprocess.PIPE)
+        output, error = process.communicate()
+        assert process.returncode == 3 and "a/x/wind" in error, (output, error)
+        assert (site.links / "x/wind").stat().st_size == 2 * MIB and os.listdir(site.top / "b") == ["q"]
 
 
 def test_open_file_holds_a_run():
@@ -291,6 +317,7 @@ with ThreadPool(6) as pool:
     pool.map(test_late_lock_keeps_its_copy, [False, True])
     pool.map(test_move_is_reported_after_signal, [signal.SIGINT, signal.SIGTERM, signal.SIGHUP])
 test_signal_ends_an_apply_that_nobody_reads()
+test_refused_attribute_stops_the_work()
 test_open_file_holds_a_run()
 test_delivery_with_old_times_holds_a_run()
 test_reader_never_misses_despite_kills()
