@@ -112,7 +112,8 @@
   kept stops the work with 3. Pin that run to go on without it. A folder that can't be read stops it
   even then, since the volume can't be measured.
 - A disk that fills up sooner than it said, as under a quota, gets no more than it took for the rest of
-  that `apply`.
+  that `apply`. A refused attribute only counts as that if, with the run's contents copied, the disk shows
+  no room for the attribute.
 - If a copy is given up, and what stopped it has gone once it's removed, that `apply` doesn't send that
   run to that volume again. The copy may itself have taken the room.
 - Volumes that share a disk each count its free space, so their plans may have to be made again.

@@ -2,6 +2,7 @@
 import file_details
 import io
 import system
+import ./trees { block_size }
 
 const acl_names: List<Text> = ["system.posix_acl_access", "system.posix_acl_default"]
 const empty_acl: [u8; 4] = [2, 0, 0, 0]  // Setting this removes an ACL.
@@ -15,15 +16,36 @@ pub fn remove_acls(top: io.Folder) {
   }
 }
 
-// Gives `path` below `top` the attributes that it has below `source`.
+// The new disk wouldn't take an attribute of the original at `path`.
+pub data Refused { path: Text, attribute: Text, reason: system.FsError }
+
+Refused is Shown {
+  fn text(self) -> LogLine {
+    "{@path}: the new disk refused its attribute {@attribute} ({@reason})"
+  }
+}
+
+// Gives `path` below `top` the attributes that it has below `source`. The run's contents have to be
+// there already, so that any free space is room to spare.
 pub fn copy_all(source: io.Folder, path: Str, top: io.Folder) {
   // An ACL may take away the owner's right to write, which setting a user's attribute needs.
   var kept = list(source, path)
   kept.sort_by(attribute => not attribute.name.starts_with("user."))
   for attribute in kept {
     value = attribute.value else fail source.error(path, :unsupported)
-    set(top, path, attribute.name, value)
+    set(top, path, attribute.name, value) catch e {
+      if e.reason is :full and not has_room(top, value.size) { fail e }
+
+      // ext4 also says that it's full if the attribute is larger than it can store.
+      reason: system.FsError = if e.reason is :full { :too_large } else { e.reason }
+      fail Refused { path: source.name_of(path), attribute: attribute.name, reason }
+    }
   }
+}
+
+// Beside its value, an attribute may take a block for its name.
+fn has_room(folder: io.Folder, bytes: Int) -> Bool {
+  Disk.free_space(folder.handle) is not :ok(free) or free >= bytes + block_size
 }
 
 // Calls `use` with the file or folder at `path`, opened.

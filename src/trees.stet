@@ -10,7 +10,7 @@ import ./attributes { Attribute }
 import ./layout { ByteCount }
 
 // Sizes are counted in whole blocks, since that's how disks give out space.
-const block_size = 4096
+pub const block_size = 4096
 
 pub data Entry {
   path: Text,  // relative to the top of the tree, whose own path is ""
