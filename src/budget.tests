@@ -123,6 +123,30 @@ test "kept room that's left lacking is no success" with scenarios {
   })
 }
 
+const p_stays = "p stays on c, which is retiring: it's pinned"
+
+test "lacking room is reported beside a run that can't leave a retiring volume" with scenarios {
+  with_runs([("a", "x", 20), ("a", "y", 20), ("a", "z", 20), ("c", "p", 5)], () => {
+    rules = `, "tolerance_percent": 100, "pinned": ["p"], "expected": [` + entry(bytes: 70 * block)
+    configure([100, 100, 100], limit_of(25) + rules + "]", retiring: "c")
+    lines = "{p_stays}; a lacks room for n: 41.0 kB more has to be freed"
+    expect verdict(run_command(each("plan site.json", "apply site.json")))
+      == ("1 move, 81.9 kB", lines, 1)
+  })
+}
+
+test "partners are reported beside a run that can't leave a retiring volume" with scenarios {
+  with_runs(four_on_a + [("c", "p", 5)], () => {
+    rules = `, "tolerance_percent": 100, "pinned": ["p"], "apart": [["w", "x"], ["y", "z"]]`
+    configure([100, 100, 100], limit_of(15) + rules, retiring: "c")
+    shares = "shares a with a run that it must stay apart from"
+    why = "the copy limit comes before they're separated"
+    lines = "y {shares}: {why}; z {shares}: {why}; {p_stays}"
+    expect verdict(run_command(each("plan site.json", "apply site.json")))
+      == ("1 move, 41.0 kB", lines, 1)
+  })
+}
+
 test "apply stops at the limit, and the next one goes on" with scenarios {
   with_runs(four_on_a, () => {
     configure([100, 100], limit_of(15))
