@@ -74,10 +74,13 @@ pub spec fn run_bytes(runs: [Run], homes: [VolumeId], volume: Int) -> Int {
 
 // Whether every volume has all the room that it should keep.
 pub spec fn has_kept_room(layout: Layout) -> Bool {
-  every id, volume in layout.volumes {
-    volume.kept
+  every id in 0..layout.volumes.size { has_kept_room_on(layout, id) }
+}
+
+pub spec fn has_kept_room_on(layout: Layout, id: Int) -> Bool {
+  layout.volumes.get(id) is some(volume)
+    and volume.kept
       <= max(volume.allowance - volume.other_bytes - run_bytes(layout.runs, layout.homes, id), 0)
-  }
 }
 
 // Whether `move` may be made while the runs are at `homes`.

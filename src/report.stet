@@ -2,7 +2,7 @@
 import printf
 import unicode
 import ./board { Board, Tolerance }
-import ./layout { Layout, Move, VolumeId, has_kept_room }
+import ./layout { Layout, Move, VolumeId, has_kept_room, has_kept_room_on }
 import ./planner
 import ./survey { Partner, Stay, Survey }
 
@@ -62,6 +62,9 @@ fn load(layout: Layout, volume: VolumeId) -> Text {
 // The "Not reached" lines for work that ends at `stop`, and leaves the moves `later` to other runs.
 pub fn reasons(found: Survey, stop: Layout, later: [Move], tolerance: Tolerance) -> List<Text> {
   claim if result.is_empty() { has_kept_room(stop) }
+  claim every id in 0..stop.volumes.size {
+    if lack_of_room(stop, id) is some(line) { result.has(line) }
+  }
 
   lines = shortfalls(found, planner.outcome(stop, later), tolerance)
   if lines.is_empty() { urgent_work(found, stop) } else { lines }
@@ -126,6 +129,8 @@ pub fn shortfalls(found: Survey, end: Layout, tolerance: Tolerance) -> List<Text
 }
 
 fn lack_of_room(end: Layout, id: VolumeId) -> Text? {
+  claim (result is none) == has_kept_room_on(end, id)
+
   volume = end.volumes[id]
   lacking = end.load(id) + volume.kept - volume.allowance
   if volume.kept == 0 or lacking <= 0 { return none }

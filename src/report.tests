@@ -159,6 +159,20 @@ fn Model.expect_verdict(self, outcome: CommandResult) {
   expect outcome.exit_code == if @reasons().is_empty() { 0 } else { 1 }
 }
 
+// These are due whatever is left for later. Why partners are still together depends on the plan.
+fn Model.expect_urgent_lines(self, outcome: CommandResult) {
+  printed = outcome.stdout.lines().filter_map(line => copy line.strip_prefix("Not reached: "))
+  for due in @reasons() {
+    if due.contains(" lacks ") { expect printed.has(due) }
+    if due.contains(" shares ") {
+      expect printed.any(line => line.cut(':').0 == due.cut(':').0)
+    }
+  }
+
+  subjects = printed.map(line => line.words().list()[..2].join(" "))
+  expect Set.of(subjects).size == printed.size
+}
+
 // Makes the moves that a printed plan lists. Returns how many blocks they copy.
 fn Model.follow(edit self, plan: Str) -> Int {
   var copied = 0
@@ -217,10 +231,9 @@ fn check_limited_verdicts(take model: Model, limit: Int) {
         return model.expect_verdict(applied)
       }
 
-      is_urgent = model.reasons().any(line => line.contains(" shares ") or line.contains(" lacks "))
       expect copied > 0 and applied.exit_code == planned.exit_code
       expect applied.exit_code == if scenes.not_reached(applied).is_empty() { 0 } else { 1 }
-      expect not is_urgent or applied.exit_code == 1
+      for outcome in [planned, applied] { model.expect_urgent_lines(outcome) }
     }
 
     panic("the work is never finished")
