@@ -1,10 +1,7 @@
 # Notes
 
 ## Open questions
-- The ticket on `copy_limit` says that work that's only left for later doesn't make the exit code 1. But
-  rules 8 and 12 forbid a 0 while partners share a volume or kept room is lacking, and it doesn't name
-  them. So they hold: if the limit leaves either undone, the exit code is 1, which raises the scheduler's
-  alarm. Should those two rules give way to the limit?
+None.
 
 ## Rules that must always hold
 1. No step takes a volume past its allowance, counting both copies of the run that is moving.
@@ -26,6 +23,8 @@
 14. An original is only removed once the run's public link, followed from the path in the config, has just
     been found to lead to the new copy.
 15. A run that received a file within `quiet_seconds` doesn't move.
+16. Partners that still share a volume, and kept room that's still lacking, are always reported when the
+    exit code is 1.
 
 ## Other rules
 - A retiring volume is never a temporary stop, so a few tight layouts that could be emptied that way
@@ -67,8 +66,9 @@
   Each copy that it begins counts at its run's full size, as last measured, even if it's given up. A run
   that's found locked or open for writing before its copy costs nothing, and nor does tidying up.
 - A run that's larger than `copy_limit` can't move. It gets a note, unless it's pinned or expected.
-- Work that's left for later only gets a "Not reached" line if it's separating partners or making kept
-  room, and the exit code would otherwise be 0.
+- Work that's left for later gets a "Not reached" line just if it's separating partners or making kept room,
+  whatever else isn't reached. No volume or run gets the same kind of line twice. Room that's lacking both
+  now and after the whole plan is given as it is now.
 - No plan is saved, so the next `apply` may choose other moves than those that were left for later. If
   the usual plans would undo each other for ever, both commands search for a plan with fewer moves. If
   that would too, they stop once the circle is reached, and report the goal as out of reach.

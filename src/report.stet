@@ -60,72 +60,60 @@ fn load(layout: Layout, volume: VolumeId) -> Text {
 }
 
 // The "Not reached" lines for work that ends at `stop`, and leaves the moves `later` to other runs.
+// It's never a success to leave partners together or kept room lacking, even until the next apply.
 pub fn reasons(found: Survey, stop: Layout, later: [Move], tolerance: Tolerance) -> List<Text> {
   claim if result.is_empty() { has_kept_room(stop) }
   claim every id in 0..stop.volumes.size {
     if lack_of_room(stop, id) is some(line) { result.has(line) }
   }
 
-  lines = shortfalls(found, planner.outcome(stop, later), tolerance)
-  if lines.is_empty() { urgent_work(found, stop) } else { lines }
-}
-
-// It's never a success to leave partners together or kept room lacking, even until the next apply.
-fn urgent_work(found: Survey, stop: Layout) -> List<Text> {
-  claim if result.is_empty() { has_kept_room(stop) }
-
-  board = Board(stop)
-  var lines = List<Text>()
-  for id, run in stop.runs {
-    if not board.has_partner(id, stop.homes[id]) { continue }
-    why = found.stays.get(run.name)?.text else "the copy limit comes before they're separated"
-    lines.push(clash(run.name, stop.volumes[stop.homes[id]].name, why))
-  }
-
-  lines.append(other_clashes(found, stop))
+  end = planner.outcome(stop, later)
+  var lines = misplaced_runs(found, stop, end) + other_clashes(found, stop)
   for id in 0..stop.volumes.size {
-    if lack_of_room(stop, id) is some(line) { lines.push(line) }
+    if excess(found, end, id) is some(line) { lines.push(line) }
+    if (lack_of_room(stop, id) else lack_of_room(end, id)) is some(line) { lines.push(line) }
   }
 
-  lines
-}
-
-// What keeps `end` from the goal. It's empty if nothing does.
-pub fn shortfalls(found: Survey, end: Layout, tolerance: Tolerance) -> List<Text> {
-  claim if result.is_empty() { has_kept_room(end) }
-
-  board = Board(end)
-  var lines = List<Text>()
-  for id, run in end.runs {
-    home = end.volumes[end.homes[id]]
-    why = found.stays.get(run.name)?.text else "no safe way to move it was found"
-    if board.has_partner(id, end.homes[id]) { lines.push(clash(run.name, home.name, why)) }
-
-    if home.is_retiring {
-      lines.push("{run.name} stays on {home.name}, which is retiring: {why}")
-    }
-  }
-
-  lines.append(other_clashes(found, end))
-  for id, volume in end.volumes {
-    if volume.is_retiring and found.unlinked.any(spot => spot.volume == id) {
-      lines.push(
-        "{volume.name} is retiring, and holds {size(volume.other_bytes)} that no run's link leads to"
-      )
-    } else if not volume.is_retiring and end.load(id) > volume.allowance {
-      lines.push("{volume.name} is {size(end.load(id) - volume.allowance)} above its allowance")
-    }
-
-    if lack_of_room(end, id) is some(line) { lines.push(line) }
-  }
-
-  spread = board.score().spread
+  spread = Board(end).score().spread
   if spread > tolerance {
     points = shown_above(spread, tolerance)
     lines.push("the volumes are {points} points apart, and the tolerance is {tolerance}")
   }
 
   lines
+}
+
+fn misplaced_runs(found: Survey, stop: Layout, end: Layout) -> List<Text> {
+  (at_stop, at_end) = (Board(stop), Board(end))
+  var lines = List<Text>()
+  for id, run in end.runs {
+    home = end.volumes[end.homes[id]]
+    stay = found.stays.get(run.name)?.text
+    why = stay else "no safe way to move it was found"
+    if at_end.has_partner(id, end.homes[id]) {
+      lines.push(clash(run.name, home.name, why))
+    } else if at_stop.has_partner(id, stop.homes[id]) {
+      for_now = stay else "the copy limit comes before they're separated"
+      lines.push(clash(run.name, stop.volumes[stop.homes[id]].name, for_now))
+    }
+
+    if home.is_retiring {
+      lines.push("{run.name} stays on {home.name}, which is retiring: {why}")
+    }
+  }
+
+  lines
+}
+
+fn excess(found: Survey, end: Layout, id: VolumeId) -> Text? {
+  volume = end.volumes[id]
+  if volume.is_retiring and found.unlinked.any(spot => spot.volume == id) {
+    "{volume.name} is retiring, and holds {size(volume.other_bytes)} that no run's link leads to"
+  } else if not volume.is_retiring and end.load(id) > volume.allowance {
+    "{volume.name} is {size(end.load(id) - volume.allowance)} above its allowance"
+  } else {
+    none
+  }
 }
 
 fn lack_of_room(end: Layout, id: VolumeId) -> Text? {
