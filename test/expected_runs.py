@@ -102,6 +102,11 @@ def test_room_comes_before_retiring():
     assert lines(plan, "Not reached") == ["z stays on c, which is retiring: no safe way to move it was found"]
 
 
+def test_a_stale_entry_is_not_brought_into_force_at_the_cost_of_the_goal():
+    check({"a/x": 50, "c/y": 60, "b/n": 10}, ["n, b -> c"], 0, [N | {"size": "70MB"}], "abc", retiring="b")
+    check({"b/r": 30, "b/s": 30}, ["s, b -> a"], 0, [N | {"run": "r", "size": "80MB"}], tolerance_percent=2)
+
+
 test_room_is_made_unless_the_entry_is_stale()
 test_room_that_cannot_be_made()
 test_not_a_byte_of_kept_room_is_taken()
@@ -109,3 +114,4 @@ test_a_stop_takes_no_kept_room()
 test_partners()
 test_leveling()
 test_room_comes_before_retiring()
+test_a_stale_entry_is_not_brought_into_force_at_the_cost_of_the_goal()
