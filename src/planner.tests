@@ -246,6 +246,18 @@ test "on a small layout, the plan reaches the goal if any order of moves does" (
   expect meets_goal(start.after(plan(start, 10.0)), 10) == is_possible
 }
 
+test "on a small layout, the plan reaches the goal if that can be done with no entry revived" {
+  start = samples.with_stale_entries(each(0..400), 3, 5)
+  var barred = copy start
+  for edit run in barred.runs {
+    if run.stale_entry is some(entry) { run.barred.push(entry.volume) }
+  }
+
+  end = outcome(start, plan(start, 20.0))
+  if reachable(barred).any(layout => meets_goal(layout, 20)) { expect meets_goal(end, 20) }
+  expect plan(end, 20.0).is_empty()
+}
+
 // What has to be freed in all, worked out without the board.
 fn room_lacking(layout: Layout) -> Int {
   var total = 0

@@ -1,6 +1,6 @@
 // Layouts for the planner's tests.
 import random
-import ./layout { Layout, Run, RunSize, Volume }
+import ./layout { Layout, Run, RunSize, StaleEntry, Volume }
 
 // Volumes with an allowance of 100 each, and the sizes of the runs on them.
 pub fn holding(volumes: [List<RunSize>]) -> Layout {
@@ -50,4 +50,15 @@ pub fn tight(seed: Int, volume_count: Size, run_count: Size) -> Layout {
   }
 
   Layout { volumes, runs, homes }
+}
+
+pub fn with_stale_entries(seed: Int, volume_count: Size, run_count: Size) -> Layout {
+  var layout = tight(seed, volume_count, run_count), rng = random.new(~seed)
+  for id in 0..run_count {
+    volume = rng.below(volume_count)
+    if volume == layout.homes[id] or layout.volumes[volume].is_retiring { continue }
+    layout.runs[id].stale_entry = StaleEntry { volume, size: 1 + rng.below(60) }
+  }
+
+  layout
 }
