@@ -59,6 +59,8 @@ None.
   `apply`. A link to a folder off the volumes makes it stale. One to a file or to nothing doesn't.
 - An entry is in force once its run is on its volume, whoever moved it there. So a plan that moves a
   stale entry's run there counts the entry from then on, and that volume is never its temporary stop.
+  If that plan misses the goal, one that brings no entry into force is used, if it does better and leaves no
+  more on retiring volumes.
 - In `apart`, another link's name only stands for an expected run once it leads to something.
 - In `expected`, a name of only white space or with a NUL is a mistake too. So are entries that add up to
   more than 1 EiB on a volume, which is the most that one can hold.

@@ -166,6 +166,10 @@ pub fn Layout.after(self, moves: [Move]) -> Layout {
   now
 }
 
+pub fn Layout.revives_entry(self, move: Move) -> Bool {
+  @runs[move.run].stale_entry?.volume == move.to
+}
+
 // A stale entry is in force again once its run is on its volume, as the next survey would find.
 pub fn Layout.with_entries_revived(take self) -> Layout {
   for id, home in @homes {

@@ -21,21 +21,57 @@ pub fn plan(
 ) -> List<Move> {
   claim is_safe_plan(start, result)
 
+  usual = plan_through_entries(start, tolerance, effort, approach)
+  if not usual.any(move => start.revives_entry(move)) { return usual }
+  usual_score = Board(outcome(start, usual)).score()
+  if usual_score.is_finished(tolerance) { return usual }
+
+  // The entries that it brings into force may be what keeps it from the goal. But a run that has
+  // nowhere else to go still leaves a retiring volume.
+  careful = plan_in_rounds(with_entries_barred(start), tolerance, effort, approach)
+  end = checked_end(start, careful)
+  score = Board(end).score()
+  if not score.beats(usual_score, tolerance) or score.stranded > usual_score.stranded {
+    return usual
+  }
+
+  if careful.is_empty() { return careful }
+
+  whole = careful + plan(end, tolerance, effort, approach)
+  _ = checked_end(start, whole)
+  whole
+}
+
+fn with_entries_barred(take layout: Layout) -> Layout {
+  for edit run in layout.runs {
+    if run.stale_entry is some(entry) { run.barred.push(entry.volume) }
+  }
+
+  layout
+}
+
+fn plan_through_entries(
+  start: Layout,
+  tolerance: Tolerance,
+  effort: Int,
+  approach: Approach,
+) -> List<Move> {
+  claim is_safe_plan(start, result)
+
   moves = plan_in_rounds(start, tolerance, effort, approach)
 
   // A move that brings a stale entry into force changes the goal, and pins its run. So the plan
   // starts afresh from there, and that move can't be a temporary stop.
-  at = moves.find_where(move => start.runs[move.run].stale_entry?.volume == move.to)
-    else return moves
+  at = moves.find_where(move => start.revives_entry(move)) else return moves
   var first = copy moves[..at + 1]
   if moves[at + 1..].any(later => later.run == moves[at].run) {
     var barred = copy start
     barred.runs[moves[at].run].barred.push(moves[at].to)
-    first = plan(barred, tolerance, effort, approach)
+    first = plan_through_entries(barred, tolerance, effort, approach)
     if first.is_empty() { return first }
   }
 
-  whole = first + plan(outcome(start, first), tolerance, effort, approach)
+  whole = first + plan_through_entries(outcome(start, first), tolerance, effort, approach)
   _ = checked_end(start, whole)
   whole
 }

@@ -173,6 +173,13 @@ test "a run doesn't stop where its stale entry would come into force, and pin it
     == [Move { run: 3, to: 3 }, Move { run: 1, to: 1 }, Move { run: 3, to: 0 }]
 }
 
+test "a run only leaves a retiring volume for its stale entry's if it has nowhere else to go" {
+  var start = retiring_first([[10, 5], [50], [each(60, 95)]])
+  start.runs[0].stale_entry = StaleEntry { volume: 1, size: 70 }
+  start.runs[1].is_pinned = true  // So the goal is out of reach either way.
+  expect plan(start, 100.0) == [Move { run: 0, to: if start.load(2) == 60 { 2 } else { 1 } }]
+}
+
 test "there may be no runs, no volumes or no allowance" {
   var start = holding([[], []])
   start.volumes[0].allowance = 0
