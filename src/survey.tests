@@ -66,6 +66,15 @@ test "pins and groups come from the config, and unknown names are reported" {
   expect found.warnings == ["the config names typo, but there's no such run"]
 }
 
+test "a note on another name gives the run that it stands for, or else its whole path" {
+  config = Config { ..sample(), apart: [["y", "other"]] }
+  (folder, meaning) = each(("2027/other", "2027/other"), ("other.v2", "other.v2"), ("x/out", "x"))
+  add_folder("a", folder, 1)
+  link("/site/a/{folder}", "links/other")
+  expect surveyed(config).warnings
+    == ["the config names other, which is taken to mean {meaning} on a"]
+}
+
 test "a folder with no link keeps out its namesake and that run's partners" {
   config = Config { ..sample(), apart: [["x", "y"]] }
   add_folder("c", "x", 2)
