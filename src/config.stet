@@ -71,7 +71,20 @@ pub Capacity is Shown, FromText {
   fn text(self) -> Text { "{@bytes}" }
 
   fn read(text: Str) -> Capacity? {
-    bytes = try settings.SizeBase.decimal.parse_size(text)
+    bytes = try (settings.SizeBase.decimal.parse_size(text) else parse_exabytes(text))
     if 1 <= bytes <= max_bytes { Capacity { bytes } } else { none }
   }
+}
+
+// The library's units end at petabytes, so this has it read the number as those.
+fn parse_exabytes(text: Str) -> Int? {
+  lower = text.lower_ascii()
+  (number, suffix) = lower.cut_last('e')
+  unit = match try suffix {
+    "b" => 1000.pow(6)
+    "i" | "ib" => 1024.pow(6)
+    else => return none
+  }
+
+  (try settings.SizeBase.decimal.parse_size("{number}PB")).mul_div(unit, 1000.pow(5), :down)
 }

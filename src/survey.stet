@@ -325,9 +325,9 @@ fn Findings.find_aliases(edit self, site: Site) -> Map<Text, Place> {
   for name in configured.difference(Set.of(@published.map(spot => copy spot.name))) {
     if routes.place_of(site, name) is some(place) {
       aliases[name] = place
-      spot = place.top()
-      volume = site.config.volumes[spot.volume].name
-      @warnings.push("the config names {name}, which is taken to mean {spot.name} on {volume}")
+      meaning = if @published.has(place.top()) { place.top().name } else { place.path }
+      volume = site.config.volumes[place.volume].name
+      @warnings.push("the config names {name}, which is taken to mean {meaning} on {volume}")
     } else if not expected.has(name) {
       // It may be a typing mistake, but runs also expire.
       @warnings.push("the config names {name}, but there's no such run")
