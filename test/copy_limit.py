@@ -10,6 +10,7 @@ from pathlib import Path
 TOP = Path("site").absolute()
 FOUR = {f"a/r{n}": 10 for n in range(4)}
 THREE = {f"a/r{n}": 10 for n in range(3)}
+THREE_VOLUMES = dict.fromkeys("abc", "100MB")
 
 
 def set_up(runs, limit, capacities={"a": "100MB", "b": "100MB"}, retiring=None, **settings):
@@ -122,6 +123,21 @@ def test_applies_end_while_a_run_is_held(is_locked):
     os.close(job)
 
 
+def test_room_is_made_before_a_volume_is_emptied():
+    set_up({"a/x": 34, "a/y": 19, "c/z": 44}, "50MB", THREE_VOLUMES, retiring="c",
+           expected=[{"run": "n", "volume": "a", "size": "60MB"}])
+    check(to_b("x"), "1 move, 44.0 MB")
+    check(["z, c -> b"])
+
+
+def test_partners_are_separated_before_leveling():
+    set_up({"a/p": 19, "b/q": 44, "b/r": 39, "c/x": 24, "c/y": 29}, "50MB", THREE_VOLUMES, retiring="c",
+           apart=[["x", "y"]], tolerance_percent=10)
+    applies = [run("apply") for _ in range(5)]
+    assert lines(applies[0].stdout, "Moved")[0] in ["x, c -> a", "y, c -> a"], applies[0]
+    assert all(result.returncode == 0 for result in applies) and "No moves" in applies[-1].stdout, applies
+
+
 test_the_work_is_spread_over_two_applies()
 test_the_limit_is_exact()
 test_retiring()
@@ -129,3 +145,5 @@ test_a_run_that_is_larger_than_the_limit()
 test_a_run_waits_at_its_stop()
 test_applies_end_while_a_run_is_held(is_locked=True)
 test_applies_end_while_a_run_is_held(is_locked=False)
+test_room_is_made_before_a_volume_is_emptied()
+test_partners_are_separated_before_leveling()
