@@ -1,6 +1,7 @@
 import ./board { Board }
 import ./config { Capacity }
 import ./fixtures
+import ./layout { Volume }
 import ./samples
 
 // No run of a sample is larger than this.
@@ -61,4 +62,71 @@ test "the usual plan is kept unless it leads to a circle" (seed: Int) {
   if settle(start, now => planner.plan(now, 5.0)) is not none {
     expect plan(start, limited()) == usual
   }
+}
+
+// The work that's urgent, in the words of NOTES.md: partners that are together, and lacking room.
+fn urgent_work(layout: Layout) -> [Int; 2] {
+  var pairs = 0, lacking = 0
+  for a, run in layout.runs {
+    home = layout.homes[a]
+    pairs += layout.volumes[home].fixed_groups.count(group => run.groups.has(group))
+    for b in 0..a {
+      if layout.homes[b] == home and run.shares_group(layout.runs[b]) { pairs += 1 }
+    }
+  }
+
+  for id, volume in layout.volumes {
+    if volume.kept > 0 {
+      lacking += max(layout.load(id) + volume.kept - volume.allowance, 0)
+    }
+  }
+
+  [pairs, lacking]
+}
+
+// How much of that kind of work the moves would leave. It's none unless they're safe.
+fn work_after(start: Layout, moves: [Move], kind: Int) -> Int? {
+  urgent_work(start.after(moves) catch _ { return none })[kind]
+}
+
+// The first of `moves` does none of that kind of work, and the last does some.
+fn expect_first_is_needed(now: Layout, moves: [Move], kind: Int) {
+  left = work_after(now, moves, kind)
+  expect work_after(now, moves[1..], kind) != left
+  for run in 0..now.runs.size {
+    for to in 0..now.volumes.size {
+      move = Move { run, to }
+      at_once = work_after(now, [move], kind) else continue
+      if at_once == urgent_work(now)[kind] { continue }
+      expect at_once != left
+      expect work_after(now, [move] + moves.filter(other => other.run != run), kind) != left
+    }
+  }
+}
+
+test "under a limit, a move only comes before more urgent work that can't do without it" {
+  var needed = 0
+  for seed in 0..1500 {
+    var now = samples.tight(seed, 3, 6)
+    if seed % 2 == 0 {
+      now.volumes[0] = Volume { ..now.volumes[0], kept: 40, is_retiring: false }
+    }
+
+    moves = plan(now, limited())
+    layouts = List.filled_by(moves.size + 1, count => planner.outcome(now, moves[..count]))
+    kinds = List.filled_by(moves.size, step => {
+      (before, after) = (urgent_work(layouts[step]), urgent_work(layouts[step + 1]))
+      [0, 1].find_where(kind => after[kind] < before[kind]) else 2
+    })
+
+    for step, own in kinds {
+      kind = kinds[step..].min() else panic("there's this one")
+      if kind == own { continue }
+      last = kinds.find_last_where(other => other == kind) else panic("it was just found")
+      expect_first_is_needed(layouts[step], moves[step..last + 1], kind)
+      needed += 1
+    }
+  }
+
+  expect needed > 0
 }
