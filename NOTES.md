@@ -1,7 +1,10 @@
 # Notes
 
 ## Open questions
-None.
+- Under a copy limit, an urgent move that can be made at once goes first, as the ticket says. But it may take
+  the last gap that other moves needed, and then a goal that an unlimited `apply` would reach is lost for good.
+  That's usually levelness, but it can be kept room or emptying a volume. It happened on 1 in 2,000 drawn
+  small sites, and 1 in 100 very tight ones. Should a less urgent move go first where that saves the goal?
 
 ## Rules that must always hold
 1. No step takes a volume past its allowance, counting both copies of the run that is moving.
@@ -67,6 +70,9 @@ None.
 - `apply` stops before the first move that would pass `copy_limit`, though a later one may be smaller.
   Each copy that it begins counts at its run's full size, as last measured, even if it's given up. A run
   that's found locked or open for writing before its copy costs nothing, and nor does tidying up.
+- Under a limit, even one that the whole plan fits, the moves that separate partners come first, then those
+  that make kept room, and then the rest. A move only goes earlier if more urgent ones need it. An urgent
+  move that would spoil others of its own kind isn't made just because it could be made at once.
 - A run that's larger than `copy_limit` can't move. It gets a note, unless it's pinned or expected.
 - Work that's left for later gets a "Not reached" line just if it's separating partners or making kept room,
   whatever else isn't reached. No volume or run gets the same kind of line twice. Room that's lacking both

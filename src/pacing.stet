@@ -5,6 +5,7 @@ import ./budget { Budget }
 import ./config { Config }
 import ./layout { Layout, Move, is_safe_plan }
 import ./planner { Approach, usual_effort }
+import ./urgency
 
 // It looks ahead until it has planned this many moves. Circles have only been seen in short plans.
 const moves_ahead = 200
@@ -12,11 +13,14 @@ const moves_ahead = 200
 // What becomes of a layout if each apply plans in the same way.
 type Course = goes_on | joins_a_circle | comes_back
 
-// This is the planner's usual plan, unless the copy limit would make that go around in a circle.
+// Under a limit, this is the usual plan with its urgent moves first, unless that would go around in
+// a circle.
 pub fn plan(start: Layout, config: Config, effort: Int = usual_effort) -> List<Move> {
   claim is_safe_plan(start, result)
 
-  usual = planner.plan(start, config.tolerance_percent, effort)
+  if config.copy_limit is none { return planner.plan(start, config.tolerance_percent, effort) }
+
+  usual = urgency.plan(start, config.tolerance_percent, effort)
   if Budget(config).moves_that_fit(start, usual) == usual.size { return usual }
 
   // A search for a goal that's out of reach takes seconds, so it isn't repeated for each apply.
@@ -25,7 +29,7 @@ pub fn plan(start: Layout, config: Config, effort: Int = usual_effort) -> List<M
   if usual_course is :goes_on { return usual }
 
   // The rest of a shortest plan is itself a shortest plan.
-  shortest = planner.plan(start, config.tolerance_percent, effort, :search_first)
+  shortest = urgency.plan(start, config.tolerance_percent, effort, :search_first)
   if look_ahead(start, shortest, config, effort, :search_first) is :goes_on { return shortest }
 
   // The moves that lead up to a circle may still do some good.
@@ -34,7 +38,7 @@ pub fn plan(start: Layout, config: Config, effort: Int = usual_effort) -> List<M
 
 fn is_search_futile(start: Layout, usual: [Move], config: Config) -> Bool {
   not Board(planner.outcome(start, usual)).score().is_finished(config.tolerance_percent)
-    and usual == planner.plan(start, config.tolerance_percent, effort: 0)
+    and usual == urgency.plan(start, config.tolerance_percent, effort: 0)
 }
 
 fn look_ahead(
@@ -55,7 +59,7 @@ fn look_ahead(
     }
 
     seen.push(now)
-    moves = planner.plan(now, config.tolerance_percent, effort, approach)
+    moves = urgency.plan(now, config.tolerance_percent, effort, approach)
     planned += moves.size
   }
 }

@@ -30,12 +30,15 @@ fn settle(start: Layout, next_plan: fn(Layout) -> List<Move>) -> Layout? {
 
 fn is_finished(layout: Layout) -> Bool { Board(layout).score().is_finished(5.0) }
 
-test "on a small layout, applies with a limit come to an end, and reach what one without would" {
+test "on a small layout, applies with a limit come to an end, and reach the goal if urgency allows" {
   var rescued = 0
   for seed in 0..500 {
     start = samples.tight(seed, 3, 7)
     end = settle(start, now => plan(now, limited())) else panic("seed {seed} never ends")
-    expect is_finished(end) == is_finished(start.after(planner.plan(start, 5.0)))
+    if is_finished(end) != is_finished(start.after(planner.plan(start, 5.0))) {
+      expect not is_finished(end) and not can_finish_in_order(start)
+    }
+
     if settle(start, now => planner.plan(now, 5.0)) is none { rescued += 1 }
   }
 
@@ -57,10 +60,9 @@ test "applies come to an end even if no search finds a way out of a circle" {
 
 test "the usual plan is kept unless it leads to a circle" (seed: Int) {
   start = as_surveyed(samples.tight(seed, 3, 7))
-  usual = planner.plan(start, 5.0)
-  expect plan(start, Config { ..limited(), copy_limit: none }) == usual
-  if settle(start, now => planner.plan(now, 5.0)) is not none {
-    expect plan(start, limited()) == usual
+  expect plan(start, Config { ..limited(), copy_limit: none }) == planner.plan(start, 5.0)
+  if settle(start, now => urgency.plan(now, 5.0)) is not none {
+    expect plan(start, limited()) == urgency.plan(start, 5.0)
   }
 }
 
@@ -82,6 +84,34 @@ fn urgent_work(layout: Layout) -> [Int; 2] {
   }
 
   [pairs, lacking]
+}
+
+// The most urgent kind of work that a move does. It's 2 if it does neither.
+fn kind_of_work(before: Layout, after: Layout) -> Int {
+  [0, 1].find_where(kind => urgent_work(after)[kind] < urgent_work(before)[kind]) else 2
+}
+
+// Whether the goal can be reached by always making one of the most urgent moves that are possible.
+fn can_finish_in_order(start: Layout) -> Bool {
+  var pending: List<Layout> = [start], seen = Set.of([copy start.homes])
+  while pending.pop() is some(now) {
+    if is_finished(now) { return true }
+    var choices = List<Layout>()
+    for run in 0..now.runs.size {
+      for to in 0..now.volumes.size {
+        choices.push(now.after([Move { run, to }]) catch _ { continue })
+      }
+    }
+
+    kind = choices.map(next => kind_of_work(now, next)).min()
+    for next in choices {
+      if kind_of_work(now, next) != kind or seen.has(next.homes) { continue }
+      seen.add(next.homes)
+      pending.push(next)
+    }
+  }
+
+  false
 }
 
 // How much of that kind of work the moves would leave. It's none unless they're safe.
@@ -114,11 +144,7 @@ test "under a limit, a move only comes before more urgent work that can't do wit
 
     moves = plan(now, limited())
     layouts = List.filled_by(moves.size + 1, count => planner.outcome(now, moves[..count]))
-    kinds = List.filled_by(moves.size, step => {
-      (before, after) = (urgent_work(layouts[step]), urgent_work(layouts[step + 1]))
-      [0, 1].find_where(kind => after[kind] < before[kind]) else 2
-    })
-
+    kinds = List.filled_by(moves.size, step => kind_of_work(layouts[step], layouts[step + 1]))
     for step, own in kinds {
       kind = kinds[step..].min() else panic("there's this one")
       if kind == own { continue }

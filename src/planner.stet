@@ -42,7 +42,8 @@ pub fn plan(
   whole
 }
 
-fn with_entries_barred(take layout: Layout) -> Layout {
+// No move in this layout can bring a stale entry into force.
+pub fn with_entries_barred(take layout: Layout) -> Layout {
   for edit run in layout.runs {
     if run.stale_entry is some(entry) { run.barred.push(entry.volume) }
   }

@@ -9,8 +9,13 @@ data Node { parent: Size?, move: Move }
 type Placement = List<(RunId, VolumeId)>
 
 // Makes the moves that lead to the best placement that it finds. It considers about `effort` moves,
-// which covers every placement of a small layout.
-pub fn search(edit board: Board, tolerance: Tolerance, effort: Int) {
+// which covers every placement of a small layout. `next_runs` says which runs may move next.
+pub fn search(
+  edit board: Board,
+  tolerance: Tolerance,
+  effort: Int,
+  next_runs: fn(Board) -> List<RunId> = all_runs,
+) {
   mark = board.steps.size
   origins = copy board.layout.homes
   var seen = Set<Placement>.of([[]]), nodes = List<Node>()
@@ -20,7 +25,8 @@ pub fn search(edit board: Board, tolerance: Tolerance, effort: Int) {
     go_to(edit board, mark, nodes, current)
     considered += origins.size * board.loads.size
     depth = board.steps.size
-    for run in 0..origins.size {
+    runs = next_runs(board)
+    for run in runs {
       for to in 0..board.loads.size {
         if not board.try_move(run, to) { continue }
 
@@ -42,6 +48,10 @@ pub fn search(edit board: Board, tolerance: Tolerance, effort: Int) {
   }
 
   go_to(edit board, mark, nodes, best)
+}
+
+pub fn all_runs(board: Board) -> List<RunId> {
+  List.filled_by(board.layout.runs.size, run => RunId(run))
 }
 
 // None stands for the placement that the search began with.

@@ -1,0 +1,218 @@
+// Puts a plan's most urgent moves first, since a copy limit may cut it short. The planner goes by
+// the same priorities, but only for where a plan ends.
+import ./board { Board, Score, Tolerance }
+import ./layout { Layout, Move, RunId, VolumeId, is_safe_plan }
+import ./planner { Approach, usual_effort }
+import ./search
+
+// What a move does, most urgent first.
+type Purpose = separating | making_room | other
+
+data Step { move: Move, purpose: Purpose }
+
+// This is the planner's own plan, if that's in order already.
+pub fn plan(
+  start: Layout,
+  tolerance: Tolerance,
+  effort: Int = usual_effort,
+  approach: Approach = :quick_methods_first,
+) -> List<Move> {
+  claim is_safe_plan(start, result)
+
+  usual = planner.plan(start, tolerance, effort, approach)
+  ordered = in_order(start, usual, tolerance, effort, approach)
+  score = score_after(start, ordered)
+  if not score_after(start, usual).beats(score, tolerance) { return ordered }
+
+  // An urgent move has taken room that the others needed, so look for one that doesn't.
+  var board = Board(planner.with_entries_barred(start))
+  search.search(edit board, tolerance, effort, most_urgent_runs)
+  if not board.score().beats(score, tolerance) { return ordered }
+  found =
+    board.moves() + planner.plan(planner.outcome(start, board.moves()), tolerance, effort, approach)
+  other = in_order(start, found, tolerance, effort, approach)
+  if score_after(start, other).beats(score, tolerance) { other } else { ordered }
+}
+
+fn score_after(start: Layout, moves: [Move]) -> Score {
+  Board(planner.outcome(start, moves)).score()
+}
+
+// Of the runs that can move now, those whose moves are the most urgent.
+fn most_urgent_runs(board: Board) -> List<RunId> {
+  free = search.all_runs(board).filter(run => not board.destinations(run).is_empty())
+  partners = free.filter(run => board.has_partner(run, board.home_of(run)))
+  if not partners.is_empty() { return partners }
+  in_kept_room = free.filter(run => board.lacking(board.home_of(run)) > 0)
+  if in_kept_room.is_empty() { free } else { in_kept_room }
+}
+
+// If the rest of the plan can't follow its urgent moves, that's planned again.
+fn in_order(
+  start: Layout,
+  planned: [Move],
+  tolerance: Tolerance,
+  effort: Int,
+  approach: Approach,
+) -> List<Move> {
+  claim is_safe_plan(start, result)
+
+  var ordered = List<Move>(), rest = copy planned
+  for purpose in [Purpose.separating, :making_room] {
+    now = planner.outcome(start, ordered)
+    var trial = Trial(now)
+    steps = trial.rehearse(rest)
+    count = steps.count(step => step.purpose == purpose)
+    if steps[..count].all(step => step.purpose == purpose) {
+      ordered.extend(rest[..count])
+      rest.remove_range(0, count)
+      continue
+    }
+
+    first = trial.moves_for(purpose, rest)
+    rest = trial.remainder(rest, first)
+      else planner.plan(planner.outcome(now, first), tolerance, effort, approach)
+    ordered.append(first)
+  }
+
+  ordered.append(rest)
+  _ = planner.outcome(start, ordered)  // This checks the plan.
+  ordered
+}
+
+// A board that also knows what moves do to stale entries. `stale` are the runs that have one.
+type Trial { board: Board, stale: List<RunId> }
+
+fn Trial.new(layout: Layout) -> Trial {
+  board = Board(layout)
+  stale = search.all_runs(board).filter(run => layout.runs[run].stale_entry is not none)
+  Trial { board, stale }
+}
+
+// Returns moves that do as much for that purpose as the plan does. Any other move among them is
+// there to make way.
+fn Trial.moves_for(edit self, purpose: Purpose, planned: [Move]) -> List<Move> {
+  var pending = @needed_steps(purpose, planned)
+  while not pending.is_empty() {
+    if pending[0].purpose != purpose
+        and @direct_move(purpose, moves_of(pending), planned) is some(move) {
+      pending = @needed_steps(purpose, [move] + moves_of(pending))
+    }
+
+    _ = @try_move(pending.remove(0).move)
+  }
+
+  moves = @board.moves()
+  @board.undo_to(0)
+  moves
+}
+
+// Leaves out each move that has another purpose, unless a later one depends on it.
+fn Trial.needed_steps(edit self, purpose: Purpose, moves: [Move]) -> List<Step> {
+  mark = @board.steps.size
+  var steps = @rehearse(moves)
+  loop {
+    size_before = steps.size
+    _ = @play(moves_of(steps))
+    for at in reverse 0..size_before {
+      @board.undo_to(mark + at)
+      if steps[at].purpose != purpose and @allows(moves_of(steps[at + 1..])) {
+        _ = steps.remove(at)
+      }
+    }
+
+    if steps.size == size_before { return steps }
+  }
+}
+
+// A move that serves the purpose at once, and does no harm to the `pending` work. One that takes
+// its run to where the plan would is the least likely to upset the rest.
+fn Trial.direct_move(edit self, purpose: Purpose, pending: [Move], planned: [Move]) -> Move? {
+  var choices = List<Move>()
+  for run in 0..@board.layout.runs.size {
+    if @purpose_of(run) != purpose { continue }
+    for to in @board.destinations(run) { choices.push(Move { run, to }) }
+  }
+
+  own = Set.of(planned)
+  choices.retain(move => own.has(move) or not @board.layout.revives_entry(move))
+  choices.sort_by(move => (not own.has(move), @board.size_of(move.run), -@board.room(move.to)))
+  left = @work_after(purpose, pending)
+  for move in choices {
+    if @allows([move]) and @work_after(purpose, [move] + pending) <= left { return move }
+  }
+
+  none
+}
+
+// What's left of the plan once `first` have been made, if it can still be finished from there.
+fn Trial.remainder(edit self, planned: [Move], first: [Move]) -> List<Move>? {
+  var rest = copy planned
+  for move in first {
+    at = try rest.find(move)
+    rest = rest[..at].filter(earlier => earlier.run != move.run) + rest[at + 1..]
+  }
+
+  if @allows(first + rest) { rest } else { none }
+}
+
+fn moves_of(steps: [Step]) -> List<Move> { steps.map(step => step.move) }
+
+// How much of that work the moves would leave.
+fn Trial.work_after(edit self, purpose: Purpose, moves: [Move]) -> i128 {
+  mark = @board.steps.size
+  _ = @play(moves)
+  var lacking: i128 = 0
+  for volume in 0..@board.loads.size { lacking += @lacking(volume) }
+  left = if purpose is :separating { i128(@board.score().clashes) } else { lacking }
+  @board.undo_to(mark)
+  left
+}
+
+fn Trial.allows(edit self, moves: [Move]) -> Bool { @rehearse(moves).size == moves.size }
+
+// Like `play`, but it leaves the board as it was.
+fn Trial.rehearse(edit self, moves: [Move]) -> List<Step> {
+  mark = @board.steps.size
+  steps = @play(moves)
+  @board.undo_to(mark)
+  steps
+}
+
+// Makes those of the moves that are allowed, and returns them.
+fn Trial.play(edit self, moves: [Move]) -> List<Step> {
+  var steps = List<Step>()
+  for move in moves {
+    purpose = @purpose_of(move.run)
+    if @try_move(move) { steps.push(Step { move, purpose }) }
+  }
+
+  steps
+}
+
+fn Trial.try_move(edit self, move: Move) -> Bool {
+  @board.layout.runs[move.run].stale_entry?.volume != @board.home_of(move.run)
+    and @board.size_of(move.run) <= @board.room(move.to) - @revived_room(move.to)
+    and @board.try_move(move.run, move.to)
+}
+
+// What any move of that run would do now.
+fn Trial.purpose_of(self, run: RunId) -> Purpose {
+  home = @board.home_of(run)
+  if @board.has_partner(run, home) { return :separating }
+  if @lacking(home) > 0 { :making_room } else { :other }
+}
+
+fn Trial.lacking(self, volume: VolumeId) -> Int {
+  revived = @revived_room(volume)
+  if revived > 0 { max(revived - @board.room(volume), 0) } else { @board.lacking(volume) }
+}
+
+// The room that the volume keeps for the entries that the moves so far have brought into force.
+fn Trial.revived_room(self, volume: VolumeId) -> Int {
+  @stale.sum(run => {
+    entry = @board.layout.runs[run].stale_entry else panic("these runs have one")
+    is_revived = entry.volume == volume and @board.home_of(run) == volume
+    if is_revived { max(entry.size - @board.size_of(run), 0) } else { 0 }
+  })
+}

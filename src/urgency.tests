@@ -1,0 +1,29 @@
+import ./layout { StaleEntry }
+import ./samples { holding }
+
+test "with nothing urgent to do, the plan is the planner's own" (seed: Int) {
+  var start = samples.tight(seed, 3, 7)
+  for edit run in start.runs { run.groups.clear() }
+  for edit volume in start.volumes { volume.kept = 0 }
+  expect plan(start, 5.0) == planner.plan(start, 5.0)
+}
+
+test "room is made before the move that brings its entry into force" {
+  var start = holding([[50, 30], [10], [10]])
+  start.volumes[2].is_retiring = true
+  for run in [0, 2] { start.runs[run].is_pinned = true }
+  start.runs[3].barred = [1]
+  start.runs[3].stale_entry = StaleEntry { volume: 0, size: 40 }
+  expect plan(start, 100.0) == [Move { run: 1, to: 1 }, Move { run: 3, to: 0 }]
+}
+
+test "each move is safe with the entries that are then in force, and nothing is left over" {
+  start = samples.with_stale_entries(each(0..500), 3, 6)
+  var now = copy start
+  for move in plan(start, 10.0) {
+    expect now.refusal(move) is none
+    now = planner.outcome(now, [move])
+  }
+
+  expect plan(now, 10.0).is_empty()
+}
