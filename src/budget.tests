@@ -210,6 +210,23 @@ test "one apply doesn't undo what the last one did, over and over" with scenario
   })
 }
 
+test "applies come to an end though the goal is out of reach, with a run locked or pinned"
+    with scenarios {
+  with_runs([("a", "p", 23), ("a", "r1", 38), ("b", "r0", 34), ("b", "r5", 31)], () => {
+    on_disk(() => {
+      for (name, blocks) in [("r2", 9), ("r3", 28), ("r4", 16), ("r6", 44)] {
+        add_run("c", name, blocks)
+      }
+    })
+
+    _job = on_disk(() => io.Folder.open_to_edit(at("a/p")).lock())
+    rules = `, "tolerance_percent": 10` + each("", `, "pinned": ["p"]`)
+    configure([100, 100, 100], limit_of(60) + rules, retiring: "c")
+    for _ in 0..10 { _ = run_command("apply site.json") }
+    expect labeled(run_command("apply site.json"), "Moved") == ""
+  })
+}
+
 test "a copy that's given up counts, and one that was never begun doesn't" with scenarios {
   with_runs([("a", "x", 5)], () => {
     scenarios.write_file("/site/a/x/last", "the sixth block")
