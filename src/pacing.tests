@@ -1,7 +1,8 @@
+import random
 import ./board { Board }
 import ./config { Capacity }
 import ./fixtures
-import ./layout { Volume }
+import ./layout { RunSize, Volume }
 import ./samples
 
 // No run of a sample is larger than this.
@@ -43,6 +44,17 @@ test "on a small layout, applies with a limit come to an end, and reach the goal
   }
 
   expect rescued > 0
+}
+
+test "applies come to an end where a retiring volume holds more than the others can take" {
+  var rng = random.new(each(0..20))
+  for _ in 0..100 {
+    var start = samples.holding(
+      [2, 2, 4].map(count => List.filled_by(count, _ => RunSize(15 + rng.below(26))))
+    )
+    start.volumes[2].is_retiring = true
+    expect settle(start, now => plan(now, limited())) is not none
+  }
 }
 
 // With seed 1830, a plan that fits is part of the circle, since a survey puts its runs in a new
