@@ -4,7 +4,7 @@ import ./board { Board }
 import ./budget { Budget }
 import ./config { Config }
 import ./layout { Layout, Move, is_safe_plan }
-import ./planner { Approach, usual_effort }
+import ./planner { Approach, small_effort, usual_effort }
 import ./urgency
 
 // It looks ahead until it has planned this many moves. Circles have only been seen in short plans.
@@ -23,8 +23,14 @@ pub fn plan(start: Layout, config: Config, effort: Int = usual_effort) -> List<M
   usual = urgency.plan(start, config.tolerance_percent, effort)
   if Budget(config).moves_that_fit(start, usual) == usual.size { return usual }
 
-  // A search for a goal that's out of reach takes seconds, so it isn't repeated for each apply.
-  effort_ahead = if is_search_futile(start, usual, config) { 0 } else { effort }
+  // A search for a goal that's out of reach takes seconds, so the applies ahead only get enough of
+  // one to cover a small layout.
+  effort_ahead = if is_search_futile(start, usual, config) {
+    min(effort, small_effort)
+  } else {
+    effort
+  }
+
   usual_course = look_ahead(start, usual, config, effort_ahead, :quick_methods_first)
   if usual_course is :goes_on { return usual }
 

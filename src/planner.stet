@@ -8,6 +8,7 @@ import ./shortcuts
 
 // How many moves a search may consider. This takes about a second.
 pub const usual_effort = 2_000_000
+pub const small_effort = 50_000  // This covers every placement of seven runs on three volumes.
 
 // A search finds the fewest moves, if it finds any. The quick methods try to copy few bytes.
 pub type Approach = quick_methods_first | search_first
