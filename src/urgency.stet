@@ -2,7 +2,7 @@
 // the same priorities, but only for where a plan ends.
 import ./board { Board, Score, Tolerance }
 import ./layout { Layout, Move, RunId, VolumeId, is_safe_plan }
-import ./planner { Approach, usual_effort }
+import ./planner { Approach, small_effort, usual_effort }
 import ./search
 
 // What a move does, most urgent first.
@@ -21,17 +21,24 @@ pub fn plan(
 
   usual = planner.plan(start, tolerance, effort, approach)
   ordered = in_order(start, usual, tolerance, effort, approach)
-  score = score_after(start, ordered)
-  if not score_after(start, usual).beats(score, tolerance) { return ordered }
+  (score, ranks) = (score_after(start, ordered), ranks_of(start, ordered))
+  if ranks.is_sorted() and not score_after(start, usual).beats(score, tolerance) { return ordered }
 
-  // An urgent move has taken room that the others needed, so look for one that doesn't.
+  // An urgent move has to wait, or has taken room that the others needed. Another may do neither.
   var board = Board(planner.with_entries_barred(start))
-  search.search(edit board, tolerance, effort, most_urgent_runs)
-  if not board.score().beats(score, tolerance) { return ordered }
-  found =
-    board.moves() + planner.plan(planner.outcome(start, board.moves()), tolerance, effort, approach)
-  other = in_order(start, found, tolerance, effort, approach)
-  if score_after(start, other).beats(score, tolerance) { other } else { ordered }
+  search.search(edit board, tolerance, min(effort, small_effort), most_urgent_runs)
+  if score.beats(board.score(), tolerance) { return ordered }
+  more = planner.plan(planner.outcome(start, board.moves()), tolerance, effort, approach)
+  other = in_order(start, board.moves() + more, tolerance, effort, approach)
+  other_score = score_after(start, other)
+  is_sooner = ranks_of(start, other) < ranks and not score.beats(other_score, tolerance)
+  if is_sooner or other_score.beats(score, tolerance) { other } else { ordered }
+}
+
+// The lower a move's rank, the more urgent it is.
+fn ranks_of(start: Layout, moves: [Move]) -> List<Int> {
+  var trial = Trial(start)
+  trial.play(moves).map(step => Int(step.purpose))
 }
 
 fn score_after(start: Layout, moves: [Move]) -> Score {

@@ -27,3 +27,11 @@ test "each move is safe with the entries that are then in force, and nothing is 
 
   expect plan(now, 10.0).is_empty()
 }
+
+test "a partner that can leave at once does, though the other then needs another way" {
+  var start = holding([[42, 8, 39], [19, 14, 10, 24]])
+  start.runs[3].groups = [0]
+  start.runs[5].groups = [1]
+  start.runs[6].groups = [0, 1]
+  expect ranks_of(start, plan(start, 100.0)) == [0, 2, 0]
+}
