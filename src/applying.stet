@@ -4,6 +4,7 @@ import tasks
 import ./budget { Budget, is_remainder }
 import ./config { Config }
 import ./copying
+import ./footprint { FileId, Footprint }
 import ./intents { Intent, Setback, is_permitted }
 import ./layout { ByteCount, Layout, Move, RunSize, VolumeId, has_kept_room }
 import ./moving { InUse, OutOfSpace }
@@ -28,7 +29,7 @@ data Lessons {
   in_use: Map<Text, Stay> = Map(),            // by the name of the run
   ceilings: Map<VolumeId, Int> = Map(),       // The disk refused more than this, as under a quota.
   barred: Map<Text, List<VolumeId>> = Map(),  // by the name of the run
-  own_copies: Set<Text> = Set(),              // their fingerprints, to tell them from deliveries
+  footprint: Footprint = Footprint {},
 }
 
 // A plan, and how things stood when it was made.
@@ -72,7 +73,7 @@ pub fn apply(site: Site) -> Bool {
 
     // If a removed copy frees no space, as under a snapshot, each plan may undo the one before.
     plan = intents.named(found.layout, moves)
-    setbacks = Lessons { ..lessons, own_copies: Set() }
+    setbacks = Lessons { ..lessons, footprint: Footprint {} }
     attempt = Attempt { homes: placement(found.layout), setbacks, plan }
     if tried.has(attempt) {
       print("Stopping, because the plans are going around in a circle.\n")
@@ -164,7 +165,7 @@ fn placement(layout: Layout) -> Map<Text, VolumeId> {
 }
 
 fn look(site: Site, lessons: Lessons) -> Survey {
-  found = survey.take_survey(site, lessons.own_copies)
+  found = survey.take_survey(site, lessons.footprint)
   routes.check_paths(site)
   lessons.applied_to(found)
 }
@@ -292,7 +293,7 @@ fn make_move(
       and any size_now: Int { is_permitted(found.layout, intent, size_now) }
   }
 
-  var next_check = Clock.monotonic() + 1s
+  var next_check = Clock.monotonic() + 1s, shared = List<FileId>()
   earlier = copy lessons
   moving.move_run(
     site,
@@ -301,8 +302,9 @@ fn make_move(
     intent.to,
     size,
     pause: () => keep_watch(site, earlier, intent, edit next_check),
-    confirm: fingerprint => {
-      lessons.own_copies.add(fingerprint)
+    confirm: (original, fingerprint) => {
+      shared = footprint.shared_files(original)
+      lessons.footprint.copies.add(fingerprint)
       _ = recheck(site, lessons, [intent])
     },
     finished: edit finished,
@@ -331,6 +333,8 @@ fn make_move(
       else => fail e
     }
   }
+
+  for file in shared { lessons.footprint.unshared[file] = Clock.now() }
 }
 
 // A copy can take hours, and new output mustn't have to compete with it for the last of the room.

@@ -161,6 +161,34 @@ test "the copy at a temporary stop isn't taken for a delivery, but one that it r
   })
 }
 
+test "removing an original doesn't hold back a run that shared a file with it, but a write does"
+    with scenarios {
+  with_site(() => {
+    set_up_retirement()
+    on_disk(() => {
+      add_run("a", "y", 4)
+      add_run("a", "z", 1)
+      file_details.make_hard_link(at("a/x/data"), at("a/z/shared"))
+    })
+
+    change_config(`"quiet_seconds": 0`, `"quiet_seconds": 600, "grace_seconds": 10`)
+    _ = tasks.sleep(601s)
+    process = scenarios.start_command("apply site.json")
+    _ = tasks.sleep(15s)
+    is_written = each(false, true)
+    on_disk(() => {
+      expect not has("a/x")
+      if not is_written { return }
+      io.open_to_write(at("a/z/shared")).write_at(0, "?")
+      long_ago = system.FileTime.from_seconds(0)
+      file_details.set_times(at("a/z/shared"), long_ago, long_ago)
+    })
+
+    expect process.wait_for_exit(1m) == if is_written { 1 } else { 0 }
+    expect on_disk(() => has("a/z")) == is_written
+  })
+}
+
 test "whatever fails, the links stay whole, and a second apply finishes the job" with scenarios {
   set_time_limit(300s)
   with_site(() => {

@@ -63,9 +63,9 @@ Trouble is Shown {
 }
 
 // If this fails, call `tidy`. `room` is how many bytes are known to fit on the new volume. It calls
-// `pause` often while it copies, and `confirm` with the fingerprint of the verified copy. Either
-// may fail, to call the move off. It sets `finished` once the move is sure to stand, though it may
-// fail later. If it begins a copy, it spends `room` of the budget.
+// `pause` often while it copies, and `confirm` with the original's listing and the verified copy's
+// fingerprint. Either may fail, to call the move off. It sets `finished` once the move is sure to
+// stand, though it may fail later. If it begins a copy, it spends `room` of the budget.
 pub fn move_run<E>(
   site: Site,
   run: Str,
@@ -73,7 +73,7 @@ pub fn move_run<E>(
   to: VolumeId,
   room: ByteCount,
   pause: fn() fails E | io.Error | TooLarge | PathChanged,
-  confirm: fn(Str) fails E | io.Error | TooLarge | PathChanged,
+  confirm: fn(Tree, Str) fails E | io.Error | TooLarge | PathChanged,
   edit finished: Intent?,
   edit budget: Budget,
 ) {
@@ -184,7 +184,7 @@ pub fn move_run<E>(
   }
 
   duplicate = Replica { volume: site.config.volumes[to].name, fingerprint: copied.fingerprint() }
-  confirm(duplicate.fingerprint)
+  confirm(tree, duplicate.fingerprint)
   record = Record { run, original, duplicate, new_inode: copied.top().inode }
   save_record(site.links.folder, record)
   publish(new_home, run)

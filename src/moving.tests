@@ -21,7 +21,17 @@ fn move_x(opened: Site) {
 
 fn move_x_with(opened: Site, pause: fn() fails io.Error, confirm: fn() fails io.Error) {
   var finished: Intent? = none, budget = Budget(opened.config)
-  move_run(opened, "x", 0, 1, 3 * block, () => pause(), _ => confirm(), edit finished, edit budget)
+  move_run(
+    opened,
+    "x",
+    0,
+    1,
+    3 * block,
+    () => pause(),
+    (_, _) => confirm(),
+    edit finished,
+    edit budget,
+  )
   expect finished == a_to_b
 }
 
@@ -78,7 +88,7 @@ test "a lock below the top folder means nothing" {
   io.make_folders(at("a/x/out"))
   _lock = io.Folder.open_to_edit(at("a/x/out")).lock()
   var finished: Intent? = none, budget = Budget(opened.config)
-  move_run(opened, "x", 0, 1, 4 * block, () => {}, _ => {}, edit finished, edit budget)
+  move_run(opened, "x", 0, 1, 4 * block, () => {}, (_, _) => {}, edit finished, edit budget)
   expect listing() == "b/x"
 }
 

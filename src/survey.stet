@@ -2,6 +2,7 @@
 import io
 import system
 import ./expecting { Expectations }
+import ./footprint { Footprint }
 import ./layout { ByteCount, Layout, Run, RunId, RunSize, Volume, VolumeId }
 import ./moving
 import ./routes { Place, Spot }
@@ -71,16 +72,15 @@ data Findings {
   warnings: List<Text> = [],
 }
 
-// `own_copies` has the fingerprints of the copies that this apply has made.
-pub fn take_survey(site: Site, own_copies: Set<Text> = Set()) -> Survey {
+pub fn take_survey(site: Site, footprint: Footprint = Footprint {}) -> Survey {
   var findings = Findings { expected: expecting.find(site) }, volumes = List<Volume>()
-  for id in 0..site.volumes.size { volumes.push(findings.measure(site, id, own_copies)) }
+  for id in 0..site.volumes.size { volumes.push(findings.measure(site, id, footprint)) }
   findings.read_links(site)
   findings.into_survey(site, volumes)
 }
 
 // The result's `other_bytes` and kept room are still to be filled in.
-fn Findings.measure(edit self, site: Site, id: VolumeId, own_copies: Set<Text>) -> Volume {
+fn Findings.measure(edit self, site: Site, id: VolumeId, footprint: Footprint) -> Volume {
   (root, configured) = (site.volumes[id], site.config.volumes[id])
   var held: ByteCount = 0
   for name in root.folder.list_names() {
@@ -98,7 +98,7 @@ fn Findings.measure(edit self, site: Site, id: VolumeId, own_copies: Set<Text>) 
       spot,
       size: tree.size(),
       is_folder: tree.top().kind is :folder,
-      stay: obstacle(site, root, tree, own_copies),
+      stay: obstacle(site, root, tree, footprint),
     })
   }
 
@@ -145,7 +145,7 @@ fn free_space(root: Root) -> Int? {
   }
 }
 
-fn obstacle(site: Site, root: Root, tree: Tree, own_copies: Set<Text>) -> Stay? {
+fn obstacle(site: Site, root: Root, tree: Tree, footprint: Footprint) -> Stay? {
   if root.folder.stat()?.device != tree.top().device { return :mount }
 
   now = Clock.now()
@@ -162,8 +162,11 @@ fn obstacle(site: Site, root: Root, tree: Tree, own_copies: Set<Text>) -> Stay? 
   }
 
   // A delivery may keep old times, but only the disk's clock sets a change time.
-  is_fresh = quiet > 0s and tree.entries.any(entry => entry.details.changed.moment() > now - quiet)
-  if is_fresh and not own_copies.has(tree.fingerprint()) { :recent } else { none }
+  if quiet > 0s and footprint.is_changed_by_others(tree, since: now - quiet) {
+    :recent
+  } else {
+    none
+  }
 }
 
 fn stays_inside(entry: Entry) -> Bool {

@@ -252,7 +252,7 @@ test "once every run that may move has moved, each link leads where it did" {
       2,
       run.size,
       () => {},
-      _ => {},
+      (_, _) => {},
       edit finished,
       edit budget,
     )

@@ -194,6 +194,16 @@ def test_delivery_with_old_times_holds_a_run():
     assert plan.returncode == 1 and os.listdir(site.top / "b") == []
 
 
+def test_own_changes_hold_no_run():
+    """The site is README.md's, in which z moves twice. Here x shares a file with it."""
+    site = Site("own", {"a": 10 * MIB, "b": 10 * MIB, "c": 24 * MIB}, pinned=["p"], quiet_seconds=3)
+    for volume, name, tenths in [("a", "w", 50), ("a", "x", 45), ("b", "y", 40), ("b", "z", 35), ("c", "p", 204)]:
+        site.add_run(volume, name, {"wind": bytes(tenths * MIB // 10), "grid": b""})
+    os.link(site.links / "z/grid", site.links / "x/shared")
+    time.sleep(4)
+    assert "Moved: z, b -> c\nMoved: x, a -> b\nMoved: z, c -> a\n" in site.apply()
+
+
 def start_job(folder, kind="-s"):
     """Starts a job as README.md shows. It has its lock on return, and reads `wind` once its input ends."""
     job = subprocess.Popen(["flock", kind, ".", "sh", "-c", "echo ready && cat && cat wind"], cwd=folder,
@@ -320,5 +330,6 @@ test_signal_ends_an_apply_that_nobody_reads()
 test_refused_attribute_stops_the_work()
 test_open_file_holds_a_run()
 test_delivery_with_old_times_holds_a_run()
+test_own_changes_hold_no_run()
 test_reader_never_misses_despite_kills()
 test_many_runs()
