@@ -110,7 +110,8 @@
 - If a path in the config changes during an `apply`, a move that's on record is left for the next one, with
   both its copies. A path that reaches the same folder in a new place has changed too.
 - A link that then leads nowhere is only switched back if the original's volume is still in place, and the
-  original has lost no file. After a crash, the original has to be unchanged.
+  original has lost no file. After a crash, the original has to be unchanged. A new folder of links is never
+  written to.
 - The new copy is known by the inode of its top folder. If another folder has taken its place, even a copy
   of it, or if it has been emptied, both are kept and `apply` stops with 3.
 - The volumes and the folder of links can't be inside one another.
