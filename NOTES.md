@@ -3,7 +3,7 @@
 ## Open questions
 - Under a copy limit, an urgent move that can be made at once goes first, as the ticket says. But it may take
   the last gap that other moves needed, and then a goal that an unlimited `apply` would reach is lost for good.
-  That's usually levelness, but it can be kept room or emptying a volume. It happened on 1 in 2,000 drawn
+  That's usually levelness, but it can be kept room or emptying a volume. It happened on 1 in 2,500 drawn
   small sites, and 1 in 100 very tight ones. Should a less urgent move go first where that saves the goal?
 
 ## Rules that must always hold
