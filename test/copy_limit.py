@@ -1,61 +1,29 @@
 #!/usr/bin/env python3
 """Tries the built program, $PROGRAM, on sites with a copy limit. It runs in an empty folder."""
 import fcntl
-import json
 import os
-import shutil
-import subprocess
-from pathlib import Path
 
-TOP = Path("site").absolute()
+from sites import EXCHANGE, Site, lines, row
+
 FOUR = {f"a/r{n}": 10 for n in range(4)}
 THREE = {f"a/r{n}": 10 for n in range(3)}
-THREE_VOLUMES = dict.fromkeys("abc", "100MB")
 
 
-def set_up(runs, limit, capacities={"a": "100MB", "b": "100MB"}, retiring=None, **settings):
-    """`runs` has each run's size in MB."""
-    shutil.rmtree(TOP, ignore_errors=True)
-    for folder in ["links", *capacities]:
-        (TOP / folder).mkdir(parents=True)
-    for path, size in runs.items():
-        (TOP / path).mkdir()
-        with open(TOP / path / "data", "wb") as file:
-            file.truncate(size * 10**6)
-        (TOP / "links" / Path(path).name).symlink_to(TOP / path)
-
-    config = {
-        "links": str(TOP / "links"), "copy_limit": limit, "quiet_seconds": 0, "grace_seconds": 0,
-        "volumes": [{"name": name, "path": str(TOP / name), "capacity": capacity, "retiring": name == retiring}
-                    for name, capacity in capacities.items()],
-    }
-    Path("site.json").write_text(json.dumps(config | settings))
-
-
-def run(command):
-    return subprocess.run([os.environ["PROGRAM"], command, "site.json"], capture_output=True, text=True)
-
-
-def check(moves, later=None, not_reached=None, exit_code=0):
+def check(site, moves, later=None, not_reached=None, exit_code=0):
     """Runs plan and then apply, which have to agree. Returns the plan."""
-    plan, applied = run("plan"), run("apply")
-    assert lines(applied.stdout, "Moved") == moves, applied
-    for result in [plan, applied]:
-        assert result.returncode == exit_code, result
-        assert sum(line[:1].isdigit() for line in result.stdout.splitlines()) == len(moves), result
-        assert lines(result.stdout, "Left for later") == ([later] if later else []), result
-        assert lines(result.stdout, "Not reached") == ([not_reached] if not_reached else []), result
-    assert plan.stdout.count("temporary stop") == applied.stdout.count("temporary stop")
-    assert lines(plan.stdout, "Note") == lines(applied.stdout, "Note")
-    return plan.stdout
-
-
-def lines(output, label):
-    return [line.removeprefix(f"{label}: ") for line in output.splitlines() if line.startswith(f"{label}: ")]
+    plan, applied = site.run("plan", exit_code), site.run("apply", exit_code)
+    assert lines(applied, "Moved") == moves, applied
+    for output in [plan, applied]:
+        assert sum(line[:1].isdigit() for line in output.splitlines()) == len(moves), output
+        assert lines(output, "Left for later") == ([later] if later else []), output
+        assert lines(output, "Not reached") == ([not_reached] if not_reached else []), output
+    assert plan.count("temporary stop") == applied.count("temporary stop")
+    assert lines(plan, "Note") == lines(applied, "Note")
+    return plan
 
 
 def after(output, volume):
-    return next(" ".join(line.split()[-3:-1]) for line in output.splitlines() if line.startswith(f"{volume} "))
+    return " ".join(row(output, volume).split()[-3:-1])
 
 
 def to_b(*runs):
@@ -63,79 +31,77 @@ def to_b(*runs):
 
 
 def test_the_work_is_spread_over_two_applies():
-    set_up(FOUR, "15MB")
-    plan = check(to_b("r0"), "1 move, 10.0 MB")
+    site = Site(FOUR, copy_limit="15MB")
+    plan = check(site, to_b("r0"), "1 move, 10.0 MB")
     assert (after(plan, "a"), after(plan, "b")) == ("30.0 MB", "10.0 MB")
-    check(to_b("r1"))
+    check(site, to_b("r1"))
 
 
 def test_the_limit_is_exact():
-    set_up(FOUR, "20013056")
-    check(to_b("r0", "r1"))
-    set_up(FOUR, "20013055")
-    check(to_b("r0"), "1 move, 10.0 MB")
+    site = Site(FOUR, copy_limit="20013056")
+    check(site, to_b("r0", "r1"))
+    site = Site(FOUR, copy_limit="20013055")
+    check(site, to_b("r0"), "1 move, 10.0 MB")
     for limit in ["0", "soon"]:
-        set_up(FOUR, limit)
-        check([], exit_code=2)
-        assert os.listdir(TOP / "b") == []
+        site = Site(FOUR, copy_limit=limit)
+        check(site, [], exit_code=2)
+        assert site.names_on("b") == []
 
 
 def test_retiring():
-    set_up(THREE, "25MB", retiring="a")
-    check(to_b("r0", "r1"), "1 move, 10.0 MB")
-    set_up(THREE | {"a/p": 10}, "25MB", retiring="a", pinned=["p"])
-    check(to_b("r0", "r1"), "1 move, 10.0 MB", "p stays on a, which is retiring: it's pinned", 1)
+    site = Site(THREE, copy_limit="25MB", retiring="a")
+    check(site, to_b("r0", "r1"), "1 move, 10.0 MB")
+    site = Site(THREE | {"a/p": 10}, copy_limit="25MB", retiring="a", pinned=["p"])
+    check(site, to_b("r0", "r1"), "1 move, 10.0 MB", "p stays on a, which is retiring: it's pinned", 1)
 
 
 def test_a_run_that_is_larger_than_the_limit():
     why = "it's larger than the copy limit"
-    set_up({"a/x": 30, "a/y": 10}, "20MB", retiring="a")
-    plan = check(to_b("y"), None, f"x stays on a, which is retiring: {why}", 1)
+    site = Site({"a/x": 30, "a/y": 10}, copy_limit="20MB", retiring="a")
+    plan = check(site, to_b("y"), None, f"x stays on a, which is retiring: {why}", 1)
     assert lines(plan, "Note") == [f"x can't move: {why}"]
 
-    set_up(THREE | {"a/x": 30}, "25MB")
-    check(to_b("r0", "r1"), "1 move, 10.0 MB")
-    check(to_b("r2"))
-    assert os.listdir(TOP / "a") == ["x"]
+    site = Site(THREE | {"a/x": 30}, copy_limit="25MB")
+    check(site, to_b("r0", "r1"), "1 move, 10.0 MB")
+    check(site, to_b("r2"))
+    assert site.names_on("a") == ["x"]
 
 
 def test_a_run_waits_at_its_stop():
-    runs = {"a/gfs-00": 50, "a/gfs-06": 45, "b/gfs-12": 40, "b/gfs-18": 35, "c/reanalysis": 204}
-    set_up(runs, "60MB", {"a": "100MB", "b": "100MB", "c": "240MB"},
-           pinned=["reanalysis"], apart=[["gfs-00", "gfs-12"]])
-    assert "b -> c  temporary stop" in check(["gfs-18, b -> c"], "2 moves, 80.0 MB")
-    check(["gfs-06, a -> b"], "1 move, 35.0 MB")
-    check(["gfs-18, c -> a"])
+    site = Site(**EXCHANGE, copy_limit="60MB")
+    assert "b -> c  temporary stop" in check(site, ["gfs-18, b -> c"], "2 moves, 80.0 MB")
+    check(site, ["gfs-06, a -> b"], "1 move, 35.0 MB")
+    check(site, ["gfs-18, c -> a"])
 
 
 def test_applies_end_while_a_run_is_held(is_locked):
-    set_up({"a/p": 15, "a/q": 20, "b/big": 45, "b/held": 10}, "50MB")
+    site = Site({"a/p": 15, "a/q": 20, "b/big": 45, "b/held": 10}, copy_limit="50MB")
     if is_locked:
-        job = os.open(TOP / "b/held", os.O_RDONLY)
+        job = os.open(site.top / "b/held", os.O_RDONLY)
         fcntl.flock(job, fcntl.LOCK_SH)
     else:
-        job = os.open(TOP / "b/held/data", os.O_WRONLY)
+        job = os.open(site.top / "b/held/data", os.O_WRONLY)
     for _ in range(3):
-        assert run("apply").returncode == 0
-    last = run("apply")
-    assert last.returncode == 0 and "Moved" not in last.stdout and "Left for later" not in last.stdout, last
-    assert os.listdir(TOP / "a") == ["big"] and "can't move" not in run("plan").stdout
+        site.run("apply")
+    last = site.run("apply")
+    assert "Moved" not in last and "Left for later" not in last, last
+    assert site.names_on("a") == ["big"] and "can't move" not in site.run("plan")
     os.close(job)
 
 
 def test_room_is_made_before_a_volume_is_emptied():
-    set_up({"a/x": 34, "a/y": 19, "c/z": 44}, "50MB", THREE_VOLUMES, retiring="c",
-           expected=[{"run": "n", "volume": "a", "size": "60MB"}])
-    check(to_b("x"), "1 move, 44.0 MB")
-    check(["z, c -> b"])
+    site = Site({"a/x": 34, "a/y": 19, "c/z": 44}, copy_limit="50MB", volumes="abc", retiring="c",
+                expected=[{"run": "n", "volume": "a", "size": "60MB"}])
+    check(site, to_b("x"), "1 move, 44.0 MB")
+    check(site, ["z, c -> b"])
 
 
 def test_partners_are_separated_before_leveling():
-    set_up({"a/p": 19, "b/q": 44, "b/r": 39, "c/x": 24, "c/y": 29}, "50MB", THREE_VOLUMES, retiring="c",
-           apart=[["x", "y"]], tolerance_percent=10)
-    applies = [run("apply") for _ in range(5)]
-    assert lines(applies[0].stdout, "Moved")[0] in ["x, c -> a", "y, c -> a"], applies[0]
-    assert all(result.returncode == 0 for result in applies) and "No moves" in applies[-1].stdout, applies
+    site = Site({"a/p": 19, "b/q": 44, "b/r": 39, "c/x": 24, "c/y": 29}, copy_limit="50MB", volumes="abc",
+                retiring="c", apart=[["x", "y"]], tolerance_percent=10)
+    applies = [site.run("apply") for _ in range(5)]
+    assert lines(applies[0], "Moved")[0] in ["x, c -> a", "y, c -> a"], applies[0]
+    assert "No moves" in applies[-1], applies
 
 
 test_the_work_is_spread_over_two_applies()

@@ -1,54 +1,26 @@
 #!/usr/bin/env python3
 """Tries the built program, $PROGRAM, on sites with expected runs. It runs in an empty folder."""
 import itertools
-import json
-import os
-import shutil
-import subprocess
 from pathlib import Path
 
-TOP = Path("site").absolute()
+from sites import EXCHANGE, Site, lines, row
+
 N = {"run": "n", "volume": "a", "size": "40MB"}
 
 
-def check(runs, moves, exit_code, expected=(N,), volumes="ab", retiring=None, unlinked=(), **settings):
-    """`runs` has each folder's size in MB. Plan and apply have to agree, and this returns the plan."""
-    for folder in ["links", *volumes]:
-        (TOP / folder).mkdir(parents=True)
-    for path, size in runs.items():
-        (TOP / path).mkdir()
-        with open(TOP / path / "data", "wb") as file:
-            file.truncate(size * 10**6)
-        if path not in unlinked:
-            (TOP / "links" / Path(path).name).symlink_to(TOP / path)
+def check(runs, moves, exit_code, expected=(N,), unlinked=(), tolerance_percent=100, **settings):
+    """Runs plan and then apply on a new site. They have to agree, and this returns the plan."""
+    site = Site(runs, expected=expected, tolerance_percent=tolerance_percent, **settings)
+    for path in runs.keys() & unlinked:
+        (site.links / Path(path).name).unlink()
 
-    capacities = volumes if isinstance(volumes, dict) else dict.fromkeys(volumes, "100MB")
-    config = {
-        "links": str(TOP / "links"), "expected": expected,
-        "tolerance_percent": 100, "quiet_seconds": 0, "grace_seconds": 0,
-        "volumes": [{"name": name, "path": str(TOP / name), "capacity": capacity, "retiring": name == retiring}
-                    for name, capacity in capacities.items()],
-    }
-    Path("site.json").write_text(json.dumps(config | settings))
-    plan, applied = (subprocess.run([os.environ["PROGRAM"], command, "site.json"], capture_output=True, text=True)
-                     for command in ["plan", "apply"])
-    assert plan.returncode == applied.returncode == exit_code, (plan, applied)
-    made = lines(applied.stdout, "Moved")
+    plan, applied = site.run("plan", exit_code), site.run("apply", exit_code)
+    made = lines(applied, "Moved")
     assert (len(made) if isinstance(moves, int) else made) == moves, applied
-    assert plan.stdout.count(" -> ") == len(made), plan
-    assert lines(plan.stdout, "Not reached") == lines(applied.stdout, "Not reached"), (plan, applied)
-    names = [name for volume in volumes for name in os.listdir(TOP / volume)]
-    assert sorted(names) == sorted(Path(path).name for path in runs)
-    shutil.rmtree(TOP)
-    return plan.stdout
-
-
-def lines(output, label):
-    return [line.removeprefix(f"{label}: ") for line in output.splitlines() if line.startswith(f"{label}: ")]
-
-
-def row(output, volume):
-    return next(" ".join(line.split()) for line in output.splitlines() if line.startswith(f"{volume} "))
+    assert plan.count(" -> ") == len(made), plan
+    assert lines(plan, "Not reached") == lines(applied, "Not reached"), (plan, applied)
+    assert site.names() == sorted(Path(path).name for path in runs)
+    return plan
 
 
 def test_room_is_made_unless_the_entry_is_stale():
@@ -76,10 +48,9 @@ def test_not_a_byte_of_kept_room_is_taken():
 
 
 def test_a_stop_takes_no_kept_room():
-    runs = {"a/gfs-00": 50, "a/gfs-06": 45, "b/gfs-12": 40, "b/gfs-18": 35, "c/reanalysis": 204}
     for size, moves, exit_code in [("5MB", 0, 1), ("500kB", 3, 0)]:
-        check(runs, moves, exit_code, [N | {"volume": "c", "size": size}], {"a": "100MB", "b": "100MB", "c": "240MB"},
-              pinned=["reanalysis"], apart=[["gfs-00", "gfs-12"]], tolerance_percent=2)
+        entry = N | {"volume": "c", "size": size}
+        check(**EXCHANGE, moves=moves, exit_code=exit_code, expected=[entry], tolerance_percent=2)
 
 
 def test_partners():
@@ -103,7 +74,7 @@ def test_room_comes_before_retiring():
 
 
 def test_a_stale_entry_is_not_brought_into_force_at_the_cost_of_the_goal():
-    check({"a/x": 50, "c/y": 60, "b/n": 10}, ["n, b -> c"], 0, [N | {"size": "70MB"}], "abc", retiring="b")
+    check({"a/x": 50, "c/y": 60, "b/n": 10}, ["n, b -> c"], 0, [N | {"size": "70MB"}], volumes="abc", retiring="b")
     check({"b/r": 30, "b/s": 30}, ["s, b -> a"], 0, [N | {"run": "r", "size": "80MB"}], tolerance_percent=2)
 
 

@@ -1,10 +1,8 @@
 #!/usr/bin/env python3
 """Tries the built program, $PROGRAM, on what a fake disk can't show. It runs in an empty folder."""
-import ctypes
 import errno
 import fcntl
 import itertools
-import json
 import os
 import random
 import signal
@@ -14,59 +12,8 @@ import tempfile
 import threading
 import time
 from multiprocessing.pool import ThreadPool
-from pathlib import Path
 
-PROGRAM = os.environ["PROGRAM"]
-MIB = 1 << 20
-
-
-def obey_modes():
-    """Gives up root's right to ignore modes, so that they bind the program as they do a run's owner."""
-    drop_from_bounding_set, dac_override, dac_read_search = 24, 1, 2
-    for capability in [dac_override, dac_read_search]:
-        ctypes.CDLL(None).prctl(drop_from_bounding_set, capability, 0, 0, 0)
-
-
-class Site:
-    def __init__(self, name, capacities, retiring=None, **settings):
-        self.top = Path(name).absolute()
-        self.links = self.top / "links"
-        self.links.mkdir(parents=True)
-        self.volumes = [self.top / volume for volume in capacities]
-        for volume in self.volumes:
-            volume.mkdir()
-        volumes = [
-            {"name": volume, "path": str(self.top / volume), "capacity": str(capacity),
-             "retiring": volume == retiring}
-            for volume, capacity in capacities.items()
-        ]
-        config = {"links": str(self.links), "volumes": volumes, "quiet_seconds": 0, "grace_seconds": 0}
-        (self.top / "site.json").write_text(json.dumps(config | settings))
-
-    def add_run(self, volume, name, files):
-        run = self.top / volume / name
-        run.mkdir()
-        for file, contents in files.items():
-            (run / file).write_bytes(contents)
-        (self.links / name).symlink_to(run)
-        return run
-
-    def start(self, as_owner=False, stdout=subprocess.PIPE, stderr=None):
-        return subprocess.Popen([PROGRAM, "apply", self.top / "site.json"], stdout=stdout, stderr=stderr,
-                                text=True, preexec_fn=obey_modes if as_owner else None)
-
-    def wait_for_switch(self, process, run):
-        while process.poll() is None and os.readlink(self.links / run.name) == str(run):
-            time.sleep(0.02)
-
-    def apply(self, exit_code=0, as_owner=False):
-        process = self.start(as_owner)
-        output = process.communicate()[0]
-        assert process.returncode == exit_code, (process.returncode, output)
-        return output
-
-    def names(self):
-        return sorted(name for volume in self.volumes for name in os.listdir(volume))
+from sites import MIB, Site, start_job
 
 
 def describe(top):
@@ -89,9 +36,9 @@ def acl_for(user):
 
 
 def test_details_are_kept():
-    site = Site("details", {"a": 9 * MIB, "b": 9 * MIB}, retiring="a")
+    site = Site(capacity=9 * MIB, retiring="a")
     name = os.fsdecode(b"odd \xff\nname")
-    run = site.add_run("a", name, {"wind": os.urandom(MIB + 1), name: b""})
+    run = site.add_run(f"a/{name}", {"wind": os.urandom(MIB + 1), name: b""})
     (run / "out").mkdir()
     os.link(run / "wind", run / "out/same")
     (run / "out/up").symlink_to("../wind")
@@ -107,7 +54,7 @@ def test_details_are_kept():
         path.chmod(mode)
 
     before = describe(run)
-    site.apply(as_owner=True)
+    site.run("apply", as_owner=True)
     moved = site.top / "b" / name
     assert (site.links / name).resolve() == moved.resolve() and not run.exists()
     assert describe(moved) == before
@@ -116,8 +63,8 @@ def test_details_are_kept():
 
 
 def test_every_mix_of_mode_and_attributes(as_owner):
-    site = Site(f"mixes-{as_owner}", {"a": MIB, "b": MIB}, retiring="a")
-    run = site.add_run("a", "x", {})
+    site = Site(capacity=MIB, retiring="a")
+    run = site.add_run("a/x", {})
     values = {"user.model": b"gfs", "system.posix_acl_access": acl_for(12), "system.posix_acl_default": acl_for(34)}
     subsets = [names for count in range(4) for names in itertools.combinations(values, count)]
     for n, (is_folder, mode, names) in enumerate(itertools.product([False, True], [0o500, 0o750, 0o6555], subsets)):
@@ -131,13 +78,13 @@ def test_every_mix_of_mode_and_attributes(as_owner):
         path.chmod(mode)
 
     before = describe(run)
-    site.apply(as_owner=as_owner)
+    site.run("apply", as_owner=as_owner)
     assert describe(site.top / "b/x") == before
 
 
 def test_late_attribute_is_kept(path, name):
-    site = Site(f"late-{path}-{name}", {"a": MIB, "b": MIB}, retiring="a", grace_seconds=3)
-    run = site.add_run("a", "x", {"wind": b"1"})
+    site = Site(capacity=MIB, retiring="a", grace_seconds=3)
+    run = site.add_run("a/x", {"wind": b"1"})
     (run / "out").mkdir()
     try:
         os.setxattr(run / path, "user.model", b"gfs")
@@ -160,12 +107,12 @@ def takes_large_attribute(path):
 
 
 def test_refused_attribute_stops_the_work():
-    site = Site("refusal", dict.fromkeys("ab", 10 * MIB), pinned=["p", "q"])
+    site = Site(capacity=10 * MIB, pinned=["p", "q"])
     with tempfile.TemporaryDirectory(dir="/dev/shm" if os.access("/dev/shm", os.W_OK) else None) as other_disk:
         (site.top / "a").rmdir()
         (site.top / "a").symlink_to(other_disk)
-        for volume, name, size in [("a", "x", 2), ("a", "p", 4), ("b", "q", 3)]:
-            site.add_run(volume, name, {"wind": bytes(size * MIB)})
+        for path, size in [("a/x", 2), ("a/p", 4), ("b/q", 3)]:
+            site.add_run(path, {"wind": bytes(size * MIB)})
         if not takes_large_attribute(site.links / "x/wind") or takes_large_attribute(site.links / "q/wind"):
             print("These disks take the same attributes, so a refusal wasn't tried.")
             return
@@ -173,62 +120,54 @@ def test_refused_attribute_stops_the_work():
         process = site.start(stderr=subprocess.PIPE)
         output, error = process.communicate()
         assert process.returncode == 3 and "a/x/wind" in error, (output, error)
-        assert (site.links / "x/wind").stat().st_size == 2 * MIB and os.listdir(site.top / "b") == ["q"]
+        assert (site.links / "x/wind").stat().st_size == 2 * MIB and site.names_on("b") == ["q"]
 
 
 def test_open_file_holds_a_run():
-    site = Site("writer", {"a": MIB, "b": MIB}, retiring="a")
-    run = site.add_run("a", "x", {"log": b"step 1"})
+    site = Site(capacity=MIB, retiring="a")
+    run = site.add_run("a/x", {"log": b"step 1"})
     with open(run / "log", "a"):
-        assert "it's being written to" in site.apply(exit_code=1)
-    site.apply()
+        assert "it's being written to" in site.run("apply", exit_code=1)
+    site.run("apply")
 
 
 def test_delivery_with_old_times_holds_a_run():
-    site = Site("delivery", {"a": MIB, "b": MIB}, retiring="a", quiet_seconds=600)
-    subprocess.run("mkdir x; echo 1 > x/wind; touch -d '1 hour ago' x/wind x; cp -a x a/; ln -s $PWD/a/x links/",
-                   shell=True, cwd=site.top, check=True)
-    plan = subprocess.run([PROGRAM, "plan", site.top / "site.json"], capture_output=True, text=True)
-    for output in [plan.stdout, site.apply(exit_code=1)]:
+    site = Site(capacity=MIB, retiring="a", quiet_seconds=600)
+    site.shell("mkdir x; echo 1 > x/wind; touch -d '1 hour ago' x/wind x; cp -a x a/; ln -s $PWD/a/x links/")
+    for command in ["plan", "apply"]:
+        output = site.run(command, exit_code=1)
         assert "Not reached: x stays on a, which is retiring: it was written to recently" in output
-    assert plan.returncode == 1 and os.listdir(site.top / "b") == []
+    assert site.names_on("b") == []
 
 
 def test_own_changes_hold_no_run():
     """The site is README.md's, in which z moves twice. Here x shares a file with it."""
-    site = Site("own", {"a": 10 * MIB, "b": 10 * MIB, "c": 24 * MIB}, pinned=["p"], quiet_seconds=3)
-    for volume, name, tenths in [("a", "w", 50), ("a", "x", 45), ("b", "y", 40), ("b", "z", 35), ("c", "p", 204)]:
-        site.add_run(volume, name, {"wind": bytes(tenths * MIB // 10), "grid": b""})
+    site = Site(volumes={"a": 10 * MIB, "b": 10 * MIB, "c": 24 * MIB}, pinned=["p"], quiet_seconds=3)
+    for path, tenths in [("a/w", 50), ("a/x", 45), ("b/y", 40), ("b/z", 35), ("c/p", 204)]:
+        site.add_run(path, {"wind": bytes(tenths * MIB // 10), "grid": b""})
     os.link(site.links / "z/grid", site.links / "x/shared")
     time.sleep(4)
-    assert "Moved: z, b -> c\nMoved: x, a -> b\nMoved: z, c -> a\n" in site.apply()
-
-
-def start_job(folder, kind="-s"):
-    """Starts a job as README.md shows. It has its lock on return, and reads `wind` once its input ends."""
-    job = subprocess.Popen(["flock", kind, ".", "sh", "-c", "echo ready && cat && cat wind"], cwd=folder,
-                           stdin=subprocess.PIPE, stdout=subprocess.PIPE, text=True)
-    assert job.stdout.readline() == "ready\n"
-    return job
+    assert "Moved: z, b -> c\nMoved: x, a -> b\nMoved: z, c -> a\n" in site.run("apply")
 
 
 def test_lock_holds_a_run(kind):
-    site = Site(f"lock{kind}", {"a": MIB, "b": MIB}, retiring="a")
-    site.add_run("a", "x", {"wind": b"1"})
-    site.add_run("a", "y", {"wind": b"2"})
-    job = start_job(site.links / "x", kind)
-    assert "Not reached: x stays on a, which is retiring: a job has locked it" in site.apply(exit_code=1)
-    assert [os.listdir(volume) for volume in site.volumes] == [["x"], ["y"]]
+    site = Site(capacity=MIB, retiring="a")
+    site.add_run("a/x", {"wind": b"1"})
+    site.add_run("a/y", {"wind": b"2"})
+    job = start_job(site.links / "x", kind, then="cat wind")
+    assert "Not reached: x stays on a, which is retiring: a job has locked it" in site.run("apply", exit_code=1)
+    assert [site.names_on(volume) for volume in "ab"] == [["x"], ["y"]]
     assert job.communicate()[0] == "1"
-    site.apply()
+    site.run("apply")
 
 
 def test_late_lock_keeps_its_copy(is_new_copy_locked):
-    site = Site(f"late-lock-{is_new_copy_locked}", {"a": MIB, "b": MIB}, retiring="a", grace_seconds=3)
-    run = site.add_run("a", "x", {"wind": b"1"})
+    site = Site(capacity=MIB, retiring="a", grace_seconds=3)
+    run = site.add_run("a/x", {"wind": b"1"})
     process = site.start(stderr=subprocess.STDOUT)
     site.wait_for_switch(process, run)
-    jobs = [start_job(run)] + ([start_job(site.links / "x")] if is_new_copy_locked else [])
+    folders = [run, site.links / "x"] if is_new_copy_locked else [run]
+    jobs = [start_job(folder, then="cat wind") for folder in folders]
     assert "locked" in process.communicate()[0]
     assert all(job.communicate()[0] == "1" for job in jobs)
     if is_new_copy_locked:
@@ -238,20 +177,20 @@ def test_late_lock_keeps_its_copy(is_new_copy_locked):
 
 
 def test_move_is_reported_after_signal(number):
-    site = Site(f"signal-{number}", {"a": MIB, "b": MIB}, retiring="a", grace_seconds=3)
-    run = site.add_run("a", "x", {"wind": b"1", "rain": b"2"})
-    site.add_run("a", "y", {"wind": b"1"})
+    site = Site(capacity=MIB, retiring="a", grace_seconds=3)
+    run = site.add_run("a/x", {"wind": b"1", "rain": b"2"})
+    site.add_run("a/y", {"wind": b"1"})
     process = site.start(stderr=subprocess.STDOUT)
     site.wait_for_switch(process, run)
     process.send_signal(number)
     output = process.communicate()[0]
     assert process.returncode == -number and output.endswith("a -> b\nMoved: x, a -> b\n"), output
-    assert [os.listdir(volume) for volume in site.volumes] == [["y"], ["x"]]
+    assert [site.names_on(volume) for volume in "ab"] == [["y"], ["x"]]
 
 
 def test_signal_ends_an_apply_that_nobody_reads():
-    site = Site("unread", {"a": MIB, "b": MIB}, retiring="a", grace_seconds=3)
-    run = site.add_run("a", "x", {"wind": b"1"})
+    site = Site(capacity=MIB, retiring="a", grace_seconds=3)
+    run = site.add_run("a/x", {"wind": b"1"})
     reader, writer = os.pipe()
     size = fcntl.fcntl(writer, fcntl.F_SETPIPE_SZ, 4096)
     process = site.start(stdout=writer, stderr=subprocess.DEVNULL)
@@ -263,10 +202,10 @@ def test_signal_ends_an_apply_that_nobody_reads():
 
 
 def test_reader_never_misses_despite_kills():
-    site = Site("kills", {"a": 99 * MIB, "b": 99 * MIB, "c": 99 * MIB}, retiring="a", grace_seconds=1)
+    site = Site(volumes="abc", capacity=99 * MIB, retiring="a", grace_seconds=1)
     contents = {f"r{n}": os.urandom(16 * MIB) for n in range(4)}
     for name, data in contents.items():
-        site.add_run("a", name, {"data": data})
+        site.add_run(f"a/{name}", {"data": data})
 
     is_done, problems = threading.Event(), []
 
@@ -287,13 +226,13 @@ def test_reader_never_misses_despite_kills():
             time.sleep(delay)
             process.send_signal(signal.SIGKILL)
             process.communicate()
-        site.apply()
+        site.run("apply")
     finally:
         is_done.set()
         reader.join()
 
     assert not problems, problems
-    assert site.names() == sorted(contents) and not os.listdir(site.top / "a")
+    assert site.names() == sorted(contents) and not site.names_on("a")
 
 
 def test_many_runs():
@@ -301,13 +240,13 @@ def test_many_runs():
     rng = random.Random(1)
     files = {f"r{n}": {f"f{i}": b"x" for i in range(rng.randint(3, 13))} for n in range(400)}
     capacity = sum(len(run) + 1 for run in files.values()) * 4096 * 100 // (7 * 99)
-    site = Site("many", {f"v{n}": capacity for n in range(8)}, retiring="v0",
+    site = Site(volumes={f"v{n}": capacity for n in range(8)}, retiring="v0",
                 apart=[[f"r{n}", f"r{n + 1}"] for n in range(0, 200, 2)])
     for n, (name, run) in enumerate(files.items()):
-        site.add_run(f"v{n % 8}", name, run)
+        site.add_run(f"v{n % 8}/{name}", run)
 
-    site.apply()
-    assert site.names() == sorted(files) and not os.listdir(site.top / "v0")
+    site.run("apply")
+    assert site.names() == sorted(files) and not site.names_on("v0")
     for name, run in files.items():
         assert sorted(os.listdir(site.links / name)) == sorted(run)
     for n in range(0, 200, 2):

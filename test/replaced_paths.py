@@ -1,97 +1,75 @@
 #!/usr/bin/env python3
 """Changes where the config's paths lead while $PROGRAM is at work. It runs in an empty folder."""
-import json
-import os
 import shutil
 import signal
-import subprocess
-import time
-from pathlib import Path
 
-TOP = Path("site").absolute()
-SIZES = {"x": 300 * 10**6, "y": 30 * 10**6}
+from sites import MB, Site, wait_until
+
+SIZES = {"x": 300, "y": 30}
 
 
-def set_up(grace_seconds=0):
-    shutil.rmtree(TOP, ignore_errors=True)
-    for folder in ["v1", "a/x", "a/y", "b"]:
-        (TOP / folder).mkdir(parents=True)
-    (TOP / "links").symlink_to("v1")
+def set_up(**settings):
+    site = Site({f"a/{run}": size for run, size in SIZES.items()}, capacity="1000MB", retiring="a", **settings)
+    site.shell("mv links v1; ln -s v1 links")
+    return site
+
+
+def expect_runs_on(site, volume):
     for run, size in SIZES.items():
-        with open(TOP / "a" / run / "data", "wb") as file:
-            file.truncate(size)
-        (TOP / "links" / run).symlink_to(TOP / "a" / run)
-
-    volumes = [{"name": name, "path": str(TOP / name), "capacity": "1000MB", "retiring": name == "a"} for name in "ab"]
-    Path("site.json").write_text(json.dumps(
-        {"links": str(TOP / "links"), "volumes": volumes, "quiet_seconds": 0, "grace_seconds": grace_seconds}))
+        assert (site.links / run).resolve() == (site.top / volume / run).resolve()
+        assert (site.links / run / "data").stat().st_size == size * MB
 
 
-def start():
-    return subprocess.Popen([os.environ["PROGRAM"], "apply", "site.json"],
-                            stdout=subprocess.PIPE, stderr=subprocess.PIPE, text=True)
-
-
-def is_x_switched():
-    return os.readlink(TOP / "links/x") == str(TOP / "b/x")
-
-
-def expect_runs_on(volume):
-    for run, size in SIZES.items():
-        assert (TOP / "links" / run).resolve() == (TOP / volume / run).resolve()
-        assert (TOP / "links" / run / "data").stat().st_size == size
-
-
-def check(changed, command, is_time):
-    process = start()
-    while process.poll() is None and not is_time():
-        time.sleep(0.001)
+def expect_change_stops(site, process, changed, command):
+    """The shell `command` changes where the path `changed` leads."""
     process.send_signal(signal.SIGSTOP)  # The command may take longer than the move.
     try:
-        subprocess.run(command, shell=True, cwd=TOP, check=True)
+        site.shell(command)
     finally:
         process.send_signal(signal.SIGCONT)
     output, error = process.communicate()
     assert process.returncode == 3 and "Moved" not in output, (process.returncode, output, error)
-    assert str(TOP / changed) in error and "no longer leads" in error, error
-    expect_runs_on("a")
+    assert str(site.top / changed) in error and "no longer leads" in error, error
 
 
-def expect_work_goes_on():
-    if (TOP / "b.old").exists():
-        (TOP / "b.old").rename(TOP / "b")
-    process = start()
-    output, error = process.communicate()
-    assert process.returncode == 0 and output.count("Moved") == 2, (output, error)
-    expect_runs_on("b")
+def expect_next_apply_moves_both(site):
+    expect_runs_on(site, "a")
+    if (site.top / "b.old").exists():
+        (site.top / "b.old").rename(site.top / "b")
+    output = site.run("apply")
+    assert output.count("Moved") == 2, output
+    expect_runs_on(site, "b")
 
 
 def test_change_during_a_copy(changed, command):
-    set_up()
-    check(changed, command, (TOP / "b/.rebalance-incoming").exists)
-    expect_work_goes_on()
-    assert (TOP / "links/y/late").exists() == ("late" in command)
+    site = set_up()
+    process = site.start()
+    wait_until(process, (site.top / "b/.rebalance-incoming").exists)
+    expect_change_stops(site, process, changed, command)
+    expect_next_apply_moves_both(site)
+    assert (site.links / "y/late").exists() == ("late" in command)
 
 
 def test_rename_during_the_grace_period():
-    set_up(grace_seconds=2)
-    check("b", "mv b b.old", is_x_switched)
-    expect_work_goes_on()
+    site = set_up(grace_seconds=2)
+    process = site.start()
+    site.wait_for_switch(process, "a/x")
+    expect_change_stops(site, process, "b", "mv b b.old")
+    expect_next_apply_moves_both(site)
 
 
 def test_empty_folder_is_not_the_new_copy():
     """A real disk may give it the inode of the copy that it replaces."""
-    set_up(grace_seconds=2)
-    process = start()
-    while process.poll() is None and not is_x_switched():
-        time.sleep(0.001)
+    site = set_up(grace_seconds=2)
+    process = site.start()
+    site.wait_for_switch(process, "a/x")
     process.kill()
     process.communicate()
-    shutil.rmtree(TOP / "b/x")
-    (TOP / "b/x").mkdir()
-    process = start()
+    shutil.rmtree(site.top / "b/x")
+    (site.top / "b/x").mkdir()
+    process = site.start()
     assert "both kept" in process.communicate()[1] and process.returncode == 3
-    assert (TOP / "a/x/data").stat().st_size == SIZES["x"]
+    assert (site.top / "a/x/data").stat().st_size == SIZES["x"] * MB
 
 
 test_change_during_a_copy("b", "mv b b.old")
