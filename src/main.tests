@@ -138,6 +138,30 @@ test "apply makes the moves, and has nothing to do the next time" with scenarios
   })
 }
 
+test "a change of mode holds a run until it's quiet, and reading doesn't" with scenarios {
+  with_site(() => {
+    on_disk(() => {
+      add_run("a", "x", 30)
+      add_run("a", "y", 20)
+    })
+
+    configure([100, 100], `, "grace_seconds": 0`, retiring: "a")
+    change_config(`"quiet_seconds": 0`, `"quiet_seconds": 3`)
+    _ = tasks.sleep(4s)
+    on_disk(() => {
+      file_details.chmod(at("a/x/data"), 0o600)
+      _ = io.read(at("a/y/data"))
+    })
+
+    result = run_command("apply site.json")
+    expect result.exit_code == 1 and on_disk(listing) == "a/x b/y"
+    expect result.stdout.contains("x stays on a, which is retiring: it was written to recently")
+
+    _ = tasks.sleep(4s)
+    expect run_command("apply site.json").exit_code == 0 and on_disk(listing) == "b/x b/y"
+  })
+}
+
 test "the copy at a temporary stop isn't taken for a delivery, but one that it receives is"
     with scenarios {
   with_site(() => {

@@ -3,7 +3,7 @@
 import fcntl
 import os
 
-from sites import EXCHANGE, Site, lines, row
+from sites import EXCHANGE, Site, lines, row, start_job
 
 FOUR = {f"a/r{n}": 10 for n in range(4)}
 THREE = {f"a/r{n}": 10 for n in range(3)}
@@ -104,6 +104,31 @@ def test_partners_are_separated_before_leveling():
     assert "No moves" in applies[-1], applies
 
 
+def test_a_limit_makes_room_before_a_stale_entry_comes_into_force():
+    def set_up(**settings):
+        return Site({"a/x": 50, "a/y": 30, "b/w": 10, "c/n": 10}, volumes="abc", retiring="c", pinned=["x", "w"],
+                    apart=[["n", "w"]], expected=[{"run": "n", "volume": "a", "size": "40MB"}],
+                    tolerance_percent=100, **settings)
+
+    check(set_up(), ["n, c -> a", "y, a -> b"])
+    check(set_up(copy_limit="100MB"), ["y, a -> b", "n, c -> a"])
+    site = set_up(copy_limit="35MB")
+    check(site, to_b("y"), "1 move, 10.0 MB")
+    check(site, ["n, c -> a"])
+
+
+def test_only_apply_plans_around_a_lock():
+    site = Site({"a/x": 30, "a/y": 20, "a/z": 5}, copy_limit="35MB", retiring="a")
+    job = start_job(site.links / "z")
+    plan, applied = site.run("plan"), site.run("apply", exit_code=1)
+    job.communicate()
+    assert plan.startswith("Plan: 1 move\n1.  x ") and lines(plan, "Left for later") == ["2 moves, 25.0 MB"], plan
+    assert lines(applied, "Note") == ["z can't move: a job has locked it"], applied
+    assert lines(applied, "Moved") == to_b("x") and site.names_on("b") == ["x"], applied
+    assert applied.endswith("Left for later: 1 move, 20.0 MB\n"
+                            "Not reached: z stays on a, which is retiring: a job has locked it\n"), applied
+
+
 test_the_work_is_spread_over_two_applies()
 test_the_limit_is_exact()
 test_retiring()
@@ -113,3 +138,5 @@ test_applies_end_while_a_run_is_held(is_locked=True)
 test_applies_end_while_a_run_is_held(is_locked=False)
 test_room_is_made_before_a_volume_is_emptied()
 test_partners_are_separated_before_leveling()
+test_a_limit_makes_room_before_a_stale_entry_comes_into_force()
+test_only_apply_plans_around_a_lock()

@@ -13,7 +13,7 @@ import threading
 import time
 from multiprocessing.pool import ThreadPool
 
-from sites import MIB, Site, start_job
+from sites import MIB, Site, lines, start_job
 
 
 def describe(top):
@@ -201,6 +201,21 @@ def test_signal_ends_an_apply_that_nobody_reads():
     assert process.wait(timeout=60) == -signal.SIGTERM and site.names() == ["x"]
 
 
+def test_killed_move_is_finished_with_the_volumes_in_another_order():
+    site = Site({"a/x": 30}, retiring="a", grace_seconds=2)
+    process = site.start()
+    site.wait_for_switch(process, "a/x")
+    process.kill()
+    process.communicate()
+    notes = lines(site.run("plan", exit_code=1), "Note")
+    assert "a move is under way or was interrupted, so this plan may be out of date" in notes, notes
+    assert site.names() == ["x", "x"]
+
+    site.config["volumes"].reverse()
+    assert site.run("apply").startswith("Tidying up after an interrupted move.\nMoved: x, a -> b\n")
+    assert site.names_on("a") == []
+
+
 def test_reader_never_misses_despite_kills():
     site = Site(volumes="abc", capacity=99 * MIB, retiring="a", grace_seconds=1)
     contents = {f"r{n}": os.urandom(16 * MIB) for n in range(4)}
@@ -270,5 +285,6 @@ test_refused_attribute_stops_the_work()
 test_open_file_holds_a_run()
 test_delivery_with_old_times_holds_a_run()
 test_own_changes_hold_no_run()
+test_killed_move_is_finished_with_the_volumes_in_another_order()
 test_reader_never_misses_despite_kills()
 test_many_runs()

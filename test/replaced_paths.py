@@ -1,9 +1,10 @@
 #!/usr/bin/env python3
 """Changes where the config's paths lead while $PROGRAM is at work. It runs in an empty folder."""
+import os
 import shutil
 import signal
 
-from sites import MB, Site, wait_until
+from sites import MB, Site, lines, row, wait_until
 
 SIZES = {"x": 300, "y": 30}
 
@@ -58,6 +59,32 @@ def test_rename_during_the_grace_period():
     expect_next_apply_moves_both(site)
 
 
+def with_b_behind_a_link(**settings):
+    site = Site({"a/x": 30}, retiring="a", **settings)
+    site.shell("ln -s b current")
+    site.config["volumes"][1]["path"] = f"{site.top}/current/"
+    return site
+
+
+def test_new_link_keeps_the_spelling_and_lost_and_found_is_ignored():
+    site = with_b_behind_a_link()
+    site.shell("mkdir a/lost+found; echo 1 > a/lost+found/file")
+    output = site.run("apply")
+    assert lines(output, "Moved") == ["x, a -> b"] and row(output, "a").endswith("MB 0 B 0.0%"), output
+    assert os.readlink(site.links / "x") == f"{site.top}/current/x"
+    assert site.names_on("a/lost+found") == ["file"]
+
+
+def test_same_folder_in_a_new_place_is_a_change():
+    site = with_b_behind_a_link(grace_seconds=2)
+    process = site.start()
+    site.wait_for_switch(process, "a/x")
+    expect_change_stops(site, process, "current", "mv b b2; ln -sfn b2 current")
+    assert site.names_on("a") == site.names_on("b2") == ["x"]
+    assert (site.links / "x").resolve() == (site.top / "b2/x").resolve()
+    assert site.run("apply").startswith("Tidying up after an interrupted move.\nMoved: x, a -> b\n")
+
+
 def test_empty_folder_is_not_the_new_copy():
     """A real disk may give it the inode of the copy that it replaces."""
     site = set_up(grace_seconds=2)
@@ -77,4 +104,6 @@ test_change_during_a_copy("b", "mv b b.old; mkdir b")
 test_change_during_a_copy("links", "cp -a v1 v2; ln -sfn v2 links")
 test_change_during_a_copy("a", "cp -a a a.new; mv a a.old; mv a.new a; echo output > links/y/late")
 test_rename_during_the_grace_period()
+test_new_link_keeps_the_spelling_and_lost_and_found_is_ignored()
+test_same_folder_in_a_new_place_is_a_change()
 test_empty_folder_is_not_the_new_copy()
