@@ -47,7 +47,7 @@ pub fn apply(site: Site) -> Bool {
 
   // It never ends on measurements that it hasn't planned for.
   claim if succeeds {
-    after survey.take_survey returned _ { planner.plan returned _ }
+    after survey.take_survey returned _ { planner.Planner.plan returned _ }
   }
 
   // The goal is only met if the last measurements show all the room that should be kept.
@@ -64,7 +64,7 @@ pub fn apply(site: Site) -> Bool {
 
   var lessons = Lessons {}, found = look_to_plan(site, lessons)
   var tried = List<Attempt>(), budget = Budget(site.config)
-  var moves = pacing.plan(found.layout, site.config)
+  var moves = pacing.choose_moves(found.layout, site.config)
   var count = budget.moves_that_fit(found.layout, moves)
   print(report.notes(found) + report.plan(found.layout, moves, count))
   while count > 0 {
@@ -107,7 +107,7 @@ pub fn apply(site: Site) -> Bool {
 // smaller one, and apply would then go on past the place where its plan said that it would stop.
 fn plan_again(now: Layout, later: [Intent], config: Config) -> List<Move> {
   first = intents.check(now, later) catch Setback(_) { List<Move>() }
-  first + pacing.plan(planner.outcome(now, first), config)
+  first + pacing.choose_moves(planner.outcome(now, first), config)
 }
 
 fn print(text: Str) {

@@ -135,6 +135,18 @@ pub fn Board.try_move(edit self, run: RunId, to: VolumeId) -> Bool {
   true
 }
 
+// Whether all the moves can be made, in that order. This leaves the board as it was.
+pub fn Board.allows(edit self, moves: [Move]) -> Bool {
+  mark = @steps.size
+  for move in moves {
+    if not @try_move(move.run, move.to) { break }
+  }
+
+  is_allowed = @steps.size == mark + moves.size
+  @undo_to(mark)
+  is_allowed
+}
+
 // Undoes all but the first `count` steps.
 pub fn Board.undo_to(edit self, count: Int) {
   while @steps.size > count and @steps.pop() is some(step) {

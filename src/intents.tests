@@ -1,9 +1,9 @@
-import ./planner
+import ./planner { Planner }
 import ./samples { holding }
 
 test "a safe plan passes, though the runs have been numbered again" (seed: Int) {
   start = samples.tight(seed, 4, 9)
-  moves = planner.plan(start, 2.0, effort: 500)
+  moves = Planner(2.0, effort: 500).plan(start)
   renumbered = Layout { ..start, runs: start.runs.reversed(), homes: start.homes.reversed() }
   expect check(renumbered, named(start, moves))
     == moves.map(move => Move { ..move, run: 8 - move.run })

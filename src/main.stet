@@ -99,7 +99,7 @@ fn show_plan(take config: Config) -> Bool {
     found.warnings.push("a move is under way or was interrupted, so this plan may be out of date")
   }
 
-  moves = pacing.plan(found.layout, opened.config)
+  moves = pacing.choose_moves(found.layout, opened.config)
   count = Budget(opened.config).moves_that_fit(found.layout, moves)
   stop = planner.outcome(found.layout, moves[..count])
   reasons = report.reasons(found, stop, moves[count..], tolerance)

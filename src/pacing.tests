@@ -35,12 +35,12 @@ test "on a small layout, applies with a limit come to an end, and reach the goal
   var rescued = 0
   for seed in 0..500 {
     start = samples.tight(seed, 3, 7)
-    end = settle(start, now => plan(now, limited())) else panic("seed {seed} never ends")
-    if is_finished(end) != is_finished(start.after(planner.plan(start, 5.0))) {
+    end = settle(start, now => choose_moves(now, limited())) else panic("seed {seed} never ends")
+    if is_finished(end) != is_finished(start.after(Planner(5.0).plan(start))) {
       expect not is_finished(end) and not can_finish_in_order(start)
     }
 
-    if settle(start, now => planner.plan(now, 5.0)) is none { rescued += 1 }
+    if settle(start, now => Planner(5.0).plan(now)) is none { rescued += 1 }
   }
 
   expect rescued > 0
@@ -53,7 +53,7 @@ test "applies come to an end where a retiring volume holds more than the others 
       [2, 2, 4].map(count => List.filled_by(count, _ => RunSize(15 + rng.below(26))))
     )
     start.volumes[2].is_retiring = true
-    expect settle(start, now => plan(now, limited())) is not none
+    expect settle(start, now => choose_moves(now, limited())) is not none
   }
 }
 
@@ -63,8 +63,9 @@ test "applies come to an end even if no search finds a way out of a circle" {
   var given_up = 0
   for seed in 1500..1850 {
     start = samples.tight(seed, 4, 14)
-    end = settle(start, now => plan(now, limited(), effort: 0)) else panic("seed {seed} never ends")
-    if not planner.plan(end, 5.0, effort: 0).is_empty() { given_up += 1 }
+    end = settle(start, now => choose_moves(now, limited(), effort: 0))
+      else panic("seed {seed} never ends")
+    if not Planner(5.0, effort: 0).plan(end).is_empty() { given_up += 1 }
   }
 
   expect given_up > 0
@@ -72,9 +73,9 @@ test "applies come to an end even if no search finds a way out of a circle" {
 
 test "the usual plan is kept unless it leads to a circle" (seed: Int) {
   start = as_surveyed(samples.tight(seed, 3, 7))
-  expect plan(start, Config { ..limited(), copy_limit: none }) == planner.plan(start, 5.0)
-  if settle(start, now => urgency.plan(now, 5.0)) is not none {
-    expect plan(start, limited()) == urgency.plan(start, 5.0)
+  expect choose_moves(start, Config { ..limited(), copy_limit: none }) == Planner(5.0).plan(start)
+  if settle(start, now => urgency.urgent_first(Planner(5.0), now)) is not none {
+    expect choose_moves(start, limited()) == urgency.urgent_first(Planner(5.0), start)
   }
 }
 
@@ -154,8 +155,8 @@ test "under a limit, a move only comes before more urgent work that can't do wit
       now.volumes[0] = Volume { ..now.volumes[0], kept: 40, is_retiring: false }
     }
 
-    moves = plan(now, limited())
-    layouts = List.filled_by(moves.size + 1, count => planner.outcome(now, moves[..count]))
+    moves = choose_moves(now, limited())
+    layouts = List.filled_by(moves.size + 1, count => outcome(now, moves[..count]))
     kinds = List.filled_by(moves.size, step => kind_of_work(layouts[step], layouts[step + 1]))
     for step, own in kinds {
       kind = kinds[step..].min() else panic("there's this one")

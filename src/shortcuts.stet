@@ -36,20 +36,8 @@ fn without_stop(edit board: Board, moves: [Move]) -> List<Move>? {
   }
 
   for choice in choices {
-    if allows(edit board, choice) { return choice + moves[again + 1..] }
+    if board.allows(choice) { return choice + moves[again + 1..] }
   }
 
   none
-}
-
-// This leaves the board as it was.
-fn allows(edit board: Board, moves: [Move]) -> Bool {
-  mark = board.steps.size
-  for move in moves {
-    if not board.try_move(move.run, move.to) { break }
-  }
-
-  is_allowed = board.steps.size == mark + moves.size
-  board.undo_to(mark)
-  is_allowed
 }

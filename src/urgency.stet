@@ -1,35 +1,31 @@
 // Puts a plan's most urgent moves first, since a copy limit may cut it short. The planner goes by
 // the same priorities, but only for where a plan ends.
-import ./board { Board, Score, Tolerance }
+import ./board { Board, Score }
 import ./layout { Layout, Move, RunId, VolumeId, is_safe_plan }
-import ./planner { Approach, small_effort, usual_effort }
+import ./planner { Planner, outcome, small_effort, with_entries_barred }
 import ./search
 
 // What a move does, most urgent first.
 type Purpose = separating | making_room | other
 
-data Step { move: Move, purpose: Purpose }
+data RankedMove { move: Move, purpose: Purpose }
 
 // This is the planner's own plan, if that's in order already.
-pub fn plan(
-  start: Layout,
-  tolerance: Tolerance,
-  effort: Int = usual_effort,
-  approach: Approach = :quick_methods_first,
-) -> List<Move> {
+pub fn urgent_first(planner: Planner, start: Layout) -> List<Move> {
   claim is_safe_plan(start, result)
 
-  usual = planner.plan(start, tolerance, effort, approach)
-  ordered = in_order(start, usual, tolerance, effort, approach)
+  tolerance = planner.tolerance
+  usual = planner.plan(start)
+  ordered = in_order(planner, start, usual)
   (score, ranks) = (score_after(start, ordered), ranks_of(start, ordered))
   if ranks.is_sorted() and not score_after(start, usual).beats(score, tolerance) { return ordered }
 
   // An urgent move has to wait, or has taken room that the others needed. Another may do neither.
-  var board = Board(planner.with_entries_barred(start))
-  search.search(edit board, tolerance, min(effort, small_effort), most_urgent_runs)
+  var board = Board(with_entries_barred(start))
+  search.search(edit board, tolerance, min(planner.effort, small_effort), most_urgent_runs)
   if score.beats(board.score(), tolerance) { return ordered }
-  more = planner.plan(planner.outcome(start, board.moves()), tolerance, effort, approach)
-  other = in_order(start, board.moves() + more, tolerance, effort, approach)
+  more = planner.plan(outcome(start, board.moves()))
+  other = in_order(planner, start, board.moves() + more)
   other_score = score_after(start, other)
   is_sooner = ranks_of(start, other) < ranks and not score.beats(other_score, tolerance)
   if is_sooner or other_score.beats(score, tolerance) { other } else { ordered }
@@ -41,9 +37,7 @@ fn ranks_of(start: Layout, moves: [Move]) -> List<Int> {
   trial.play(moves).map(step => Int(step.purpose))
 }
 
-fn score_after(start: Layout, moves: [Move]) -> Score {
-  Board(planner.outcome(start, moves)).score()
-}
+fn score_after(start: Layout, moves: [Move]) -> Score { Board(outcome(start, moves)).score() }
 
 // Of the runs that can move now, those whose moves are the most urgent.
 fn most_urgent_runs(board: Board) -> List<RunId> {
@@ -55,18 +49,12 @@ fn most_urgent_runs(board: Board) -> List<RunId> {
 }
 
 // If the rest of the plan can't follow its urgent moves, that's planned again.
-fn in_order(
-  start: Layout,
-  planned: [Move],
-  tolerance: Tolerance,
-  effort: Int,
-  approach: Approach,
-) -> List<Move> {
+fn in_order(planner: Planner, start: Layout, planned: [Move]) -> List<Move> {
   claim is_safe_plan(start, result)
 
   var ordered = List<Move>(), rest = copy planned
   for purpose in [Purpose.separating, :making_room] {
-    now = planner.outcome(start, ordered)
+    now = outcome(start, ordered)
     var trial = Trial(now)
     steps = trial.rehearse(rest)
     count = steps.count(step => step.purpose == purpose)
@@ -77,13 +65,12 @@ fn in_order(
     }
 
     first = trial.moves_for(purpose, rest)
-    rest = trial.remainder(rest, first)
-      else planner.plan(planner.outcome(now, first), tolerance, effort, approach)
+    rest = trial.remainder(rest, first) else planner.plan(outcome(now, first))
     ordered.append(first)
   }
 
   ordered.append(rest)
-  _ = planner.outcome(start, ordered)  // This checks the plan.
+  _ = outcome(start, ordered)  // This checks the plan.
   ordered
 }
 
@@ -115,7 +102,7 @@ fn Trial.moves_for(edit self, purpose: Purpose, planned: [Move]) -> List<Move> {
 }
 
 // Leaves out each move that has another purpose, unless a later one depends on it.
-fn Trial.needed_steps(edit self, purpose: Purpose, moves: [Move]) -> List<Step> {
+fn Trial.needed_steps(edit self, purpose: Purpose, moves: [Move]) -> List<RankedMove> {
   mark = @board.steps.size
   var steps = @rehearse(moves)
   loop {
@@ -163,7 +150,7 @@ fn Trial.remainder(edit self, planned: [Move], first: [Move]) -> List<Move>? {
   if @allows(first + rest) { rest } else { none }
 }
 
-fn moves_of(steps: [Step]) -> List<Move> { steps.map(step => step.move) }
+fn moves_of(steps: [RankedMove]) -> List<Move> { steps.map(step => step.move) }
 
 // How much of that work the moves would leave.
 fn Trial.work_after(edit self, purpose: Purpose, moves: [Move]) -> i128 {
@@ -179,7 +166,7 @@ fn Trial.work_after(edit self, purpose: Purpose, moves: [Move]) -> i128 {
 fn Trial.allows(edit self, moves: [Move]) -> Bool { @rehearse(moves).size == moves.size }
 
 // Like `play`, but it leaves the board as it was.
-fn Trial.rehearse(edit self, moves: [Move]) -> List<Step> {
+fn Trial.rehearse(edit self, moves: [Move]) -> List<RankedMove> {
   mark = @board.steps.size
   steps = @play(moves)
   @board.undo_to(mark)
@@ -187,11 +174,11 @@ fn Trial.rehearse(edit self, moves: [Move]) -> List<Step> {
 }
 
 // Makes those of the moves that are allowed, and returns them.
-fn Trial.play(edit self, moves: [Move]) -> List<Step> {
-  var steps = List<Step>()
+fn Trial.play(edit self, moves: [Move]) -> List<RankedMove> {
+  var steps = List<RankedMove>()
   for move in moves {
     purpose = @purpose_of(move.run)
-    if @try_move(move) { steps.push(Step { move, purpose }) }
+    if @try_move(move) { steps.push(RankedMove { move, purpose }) }
   }
 
   steps
