@@ -34,9 +34,10 @@ pub fn Score.beats(self, other: Score, tolerance: Tolerance) -> Bool {
 }
 
 pub type Board {
-  pub readonly layout: Layout,
+  pub readonly layout: Layout,              // Moves only change its homes.
   pub readonly loads: List<Int>,            // Kept room counts as load.
-  pub readonly movable: List<List<RunId>>,  // each volume's unpinned runs, smallest first
+  pub readonly revived: List<Int>,          // how much of each load is kept for revived entries
+  pub readonly movable: List<List<RunId>>,  // each volume's runs that can move, smallest first
   pub readonly steps: List<Step> = [],
   members: Map<(Size, VolumeId), Int> = Map(),  // how many runs of a group are on a volume
   clashes: Int = 0,
@@ -46,6 +47,7 @@ pub fn Board.new(layout: Layout) -> Board {
   var board = Board {
     layout,
     loads: layout.volumes.map(volume => volume.other_bytes + volume.kept),
+    revived: List.filled(layout.volumes.size, 0),
     movable: List.filled(layout.volumes.size, List<RunId>()),
   }
 
@@ -67,9 +69,11 @@ pub fn Board.room(self, volume: VolumeId) -> Int {
   @layout.volumes[volume].allowance - @loads[volume]
 }
 
+fn Board.kept(self, volume: VolumeId) -> Int { @layout.volumes[volume].kept + @revived[volume] }
+
 // How much has to be freed before the volume has all the room that it should keep.
 pub fn Board.lacking(self, volume: VolumeId) -> Int {
-  if @layout.volumes[volume].kept > 0 { max(-@room(volume), 0) } else { 0 }
+  if @kept(volume) > 0 { max(-@room(volume), 0) } else { 0 }
 }
 
 // The volumes that can be given runs.
@@ -105,9 +109,19 @@ pub fn Board.movable_partners(self, run: RunId, volume: VolumeId) -> List<RunId>
   )
 }
 
+fn Board.is_movable(self, run: RunId) -> Bool {
+  not @layout.runs[run].is_pinned and @revived_room(run) is none
+}
+
+// The room that's kept for the run's stale entry. It's none unless the run has revived one.
+fn Board.revived_room(self, run: RunId) -> Int? {
+  entry = try @layout.runs[run].stale_entry
+  if entry.volume == @home_of(run) { max(entry.size - @size_of(run), 0) } else { none }
+}
+
 // Whether the run could go there, if other runs made way.
 pub fn Board.admits(self, run: RunId, to: VolumeId) -> Bool {
-  not @layout.runs[run].is_pinned
+  @is_movable(run)
     and @home_of(run) != to
     and not @layout.volumes[to].is_retiring
     and not @layout.runs[run].barred.has(to)
@@ -164,9 +178,9 @@ pub fn Board.score(self) -> Score {
   for id, volume in @layout.volumes {
     score.lacking += @lacking(id)
     if volume.is_retiring {
-      score.stranded += @loads[id] - volume.other_bytes - volume.kept
+      score.stranded += @loads[id] - volume.other_bytes - @kept(id)
     } else if volume.allowance > 0 {
-      if volume.kept == 0 { score.overflow += max(-@room(id), 0) }
+      if @kept(id) == 0 { score.overflow += max(-@room(id), 0) }
       share = @share(id)
       if share.exceeds(fullest) { fullest = share }
       if emptiest.exceeds(share) { emptiest = share }
@@ -185,7 +199,12 @@ fn Board.slot(self, run: RunId, volume: VolumeId) -> Int {
 fn Board.put_down(edit self, run: RunId, volume: VolumeId) {
   @layout.homes[run] = volume
   @loads[volume] += @size_of(run)
-  if not @layout.runs[run].is_pinned { @movable[volume].insert(@slot(run, volume), run) }
+  if @revived_room(run) is some(room) {
+    @loads[volume] += room
+    @revived[volume] += room
+  }
+
+  if @is_movable(run) { @movable[volume].insert(@slot(run, volume), run) }
   for group in @layout.runs[run].groups {
     edit count = @members.get_or_insert((group, volume), 0)
     if count > 0 { @clashes += 1 }
@@ -196,7 +215,12 @@ fn Board.put_down(edit self, run: RunId, volume: VolumeId) {
 fn Board.pick_up(edit self, run: RunId) {
   volume = @home_of(run)
   @loads[volume] -= @size_of(run)
-  _ = @movable[volume].remove(@slot(run, volume))
+  if @revived_room(run) is some(room) {
+    @loads[volume] -= room
+    @revived[volume] -= room
+  }
+
+  if @is_movable(run) { _ = @movable[volume].remove(@slot(run, volume)) }
   for group in @layout.runs[run].groups {
     edit count = @members.get_or_insert((group, volume), 0)
     count -= 1

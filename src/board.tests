@@ -1,3 +1,4 @@
+import ./planner
 import ./samples
 
 test "the board allows just what the rules do, and undoes it" (seed: Int, tries: List<(u8, u8)>) {
@@ -13,6 +14,26 @@ test "the board allows just what the rules do, and undoes it" (seed: Int, tries:
   expect start.after(board.moves()) == board.layout
   board.undo_to(0)
   expect board.layout == start and board.movable == Board(start).movable
+}
+
+test "the board revives entries just as the rule does, and undoes that" (
+  seed: Int,
+  tries: List<(u8, u8)>,
+) {
+  start = samples.with_stale_entries(seed, 4, 9)
+  var board = Board(start), now = copy start
+  for (run, to) in tries {
+    move = Move { run: run % 9, to: to % 4 }
+    is_allowed = now.refusal(move) is none
+    expect board.try_move(move.run, move.to) == is_allowed
+    if is_allowed { now = planner.outcome(now, [move]) }
+    fresh = Board(now)
+    expect board.loads == fresh.loads and board.movable == fresh.movable
+    expect board.score() == fresh.score()
+  }
+
+  board.undo_to(0)
+  expect board.score() == Board(start).score() and board.movable == Board(start).movable
 }
 
 test "the score counts clashes, stranded bytes, overflow and spread" {

@@ -165,21 +165,3 @@ pub fn Layout.after(self, moves: [Move]) -> Layout {
 
   now
 }
-
-pub fn Layout.revives_entry(self, move: Move) -> Bool {
-  @runs[move.run].stale_entry?.volume == move.to
-}
-
-// A stale entry is in force again once its run is on its volume, as the next survey would find.
-pub fn Layout.with_entries_revived(take self) -> Layout {
-  for id, home in @homes {
-    edit run = @runs[id]
-    if run.stale_entry is some(entry) and entry.volume == home {
-      @volumes[home].keep_room_for(run.name, entry.size, held: run.size)
-      run.is_pinned = true
-      run.stale_entry = none
-    }
-  }
-
-  self
-}

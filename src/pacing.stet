@@ -1,10 +1,9 @@
 // Chooses a plan that can be spread over several applies. Each apply plans afresh, so one that
 // begins halfway through an exchange might undo it, and the next begin it again, for ever.
-import ./board { Board }
 import ./budget { Budget }
 import ./config { Config }
 import ./layout { Layout, Move, is_safe_plan }
-import ./planner { Planner, outcome, small_effort, usual_effort }
+import ./planner { Planner, outcome, score_after, small_effort, usual_effort }
 import ./urgency
 
 // It looks ahead until it has planned this many moves. Circles have only been seen in short plans.
@@ -46,7 +45,7 @@ pub fn choose_moves(start: Layout, config: Config, effort: Int = usual_effort) -
 }
 
 fn is_search_futile(planner: Planner, start: Layout, usual: [Move]) -> Bool {
-  not Board(outcome(start, usual)).score().is_finished(planner.tolerance)
+  not score_after(start, usual).is_finished(planner.tolerance)
     and usual == urgency.urgent_first(Planner { ..planner, effort: 0 }, start)
 }
 

@@ -1,8 +1,9 @@
 // Puts a plan's most urgent moves first, since a copy limit may cut it short. The planner goes by
 // the same priorities, but only for where a plan ends.
-import ./board { Board, Score }
-import ./layout { Layout, Move, RunId, VolumeId, is_safe_plan }
-import ./planner { Planner, outcome, small_effort, with_entries_barred }
+import ./board { Board }
+import ./layout { Layout, Move, RunId, is_safe_plan }
+import ./planner { Planner, outcome, score_after, small_effort }
+import ./reviving { revives_entry, with_entries_barred }
 import ./search
 
 // What a move does, most urgent first.
@@ -33,11 +34,9 @@ pub fn urgent_first(planner: Planner, start: Layout) -> List<Move> {
 
 // The lower a move's rank, the more urgent it is.
 fn ranks_of(start: Layout, moves: [Move]) -> List<Int> {
-  var trial = Trial(start)
-  trial.play(moves).map(step => Int(step.purpose))
+  var board = Board(start)
+  play(edit board, moves).map(step => Int(step.purpose))
 }
-
-fn score_after(start: Layout, moves: [Move]) -> Score { Board(outcome(start, moves)).score() }
 
 // Of the runs that can move now, those whose moves are the most urgent.
 fn most_urgent_runs(board: Board) -> List<RunId> {
@@ -55,8 +54,8 @@ fn in_order(planner: Planner, start: Layout, planned: [Move]) -> List<Move> {
   var ordered = List<Move>(), rest = copy planned
   for purpose in [Purpose.separating, :making_room] {
     now = outcome(start, ordered)
-    var trial = Trial(now)
-    steps = trial.rehearse(rest)
+    var board = Board(now)
+    steps = rehearse(edit board, rest)
     count = steps.count(step => step.purpose == purpose)
     if steps[..count].all(step => step.purpose == purpose) {
       ordered.extend(rest[..count])
@@ -64,8 +63,8 @@ fn in_order(planner: Planner, start: Layout, planned: [Move]) -> List<Move> {
       continue
     }
 
-    first = trial.moves_for(purpose, rest)
-    rest = trial.remainder(rest, first) else planner.plan(outcome(now, first))
+    first = moves_for(edit board, purpose, rest)
+    rest = remainder(edit board, rest, first) else planner.plan(outcome(now, first))
     ordered.append(first)
   }
 
@@ -74,43 +73,35 @@ fn in_order(planner: Planner, start: Layout, planned: [Move]) -> List<Move> {
   ordered
 }
 
-// A board that also knows what moves do to stale entries. `stale` are the runs that have one.
-type Trial { board: Board, stale: List<RunId> }
-
-fn Trial.new(layout: Layout) -> Trial {
-  board = Board(layout)
-  stale = search.all_runs(board).filter(run => layout.runs[run].stale_entry is not none)
-  Trial { board, stale }
-}
-
 // Returns moves that do as much for that purpose as the plan does. Any other move among them is
 // there to make way.
-fn Trial.moves_for(edit self, purpose: Purpose, planned: [Move]) -> List<Move> {
-  var pending = @needed_steps(purpose, planned)
+fn moves_for(edit board: Board, purpose: Purpose, planned: [Move]) -> List<Move> {
+  var pending = needed_steps(edit board, purpose, planned)
   while not pending.is_empty() {
     if pending[0].purpose != purpose
-        and @direct_move(purpose, moves_of(pending), planned) is some(move) {
-      pending = @needed_steps(purpose, [move] + moves_of(pending))
+        and direct_move(edit board, purpose, moves_of(pending), planned) is some(move) {
+      pending = needed_steps(edit board, purpose, [move] + moves_of(pending))
     }
 
-    _ = @try_move(pending.remove(0).move)
+    next = pending.remove(0).move
+    _ = board.try_move(next.run, next.to)
   }
 
-  moves = @board.moves()
-  @board.undo_to(0)
+  moves = board.moves()
+  board.undo_to(0)
   moves
 }
 
 // Leaves out each move that has another purpose, unless a later one depends on it.
-fn Trial.needed_steps(edit self, purpose: Purpose, moves: [Move]) -> List<RankedMove> {
-  mark = @board.steps.size
-  var steps = @rehearse(moves)
+fn needed_steps(edit board: Board, purpose: Purpose, moves: [Move]) -> List<RankedMove> {
+  mark = board.steps.size
+  var steps = rehearse(edit board, moves)
   loop {
     size_before = steps.size
-    _ = @play(moves_of(steps))
+    _ = play(edit board, moves_of(steps))
     for at in reverse 0..size_before {
-      @board.undo_to(mark + at)
-      if steps[at].purpose != purpose and @allows(moves_of(steps[at + 1..])) {
+      board.undo_to(mark + at)
+      if steps[at].purpose != purpose and board.allows(moves_of(steps[at + 1..])) {
         _ = steps.remove(at)
       }
     }
@@ -121,92 +112,76 @@ fn Trial.needed_steps(edit self, purpose: Purpose, moves: [Move]) -> List<Ranked
 
 // A move that serves the purpose at once, and does no harm to the `pending` work. One that takes
 // its run to where the plan would is the least likely to upset the rest.
-fn Trial.direct_move(edit self, purpose: Purpose, pending: [Move], planned: [Move]) -> Move? {
+fn direct_move(edit board: Board, purpose: Purpose, pending: [Move], planned: [Move]) -> Move? {
   var choices = List<Move>()
-  for run in 0..@board.layout.runs.size {
-    if @purpose_of(run) != purpose { continue }
-    for to in @board.destinations(run) { choices.push(Move { run, to }) }
+  for run in 0..board.layout.runs.size {
+    if purpose_of(board, run) != purpose { continue }
+    for to in board.destinations(run) { choices.push(Move { run, to }) }
   }
 
   own = Set.of(planned)
-  choices.retain(move => own.has(move) or not @board.layout.revives_entry(move))
-  choices.sort_by(move => (not own.has(move), @board.size_of(move.run), -@board.room(move.to)))
-  left = @work_after(purpose, pending)
+  choices.retain(move => own.has(move) or not revives_entry(board.layout, move))
+  choices.sort_by(move => {
+    gap = board.room(move.to) + board.revived[move.to]  // as if no entry had been revived
+    (not own.has(move), board.size_of(move.run), -gap)
+  })
+
+  left = work_after(edit board, purpose, pending)
   for move in choices {
-    if @allows([move]) and @work_after(purpose, [move] + pending) <= left { return move }
+    if board.allows([move]) and work_after(edit board, purpose, [move] + pending) <= left {
+      return move
+    }
   }
 
   none
 }
 
 // What's left of the plan once `first` have been made, if it can still be finished from there.
-fn Trial.remainder(edit self, planned: [Move], first: [Move]) -> List<Move>? {
+fn remainder(edit board: Board, planned: [Move], first: [Move]) -> List<Move>? {
   var rest = copy planned
   for move in first {
     at = try rest.find(move)
     rest = rest[..at].filter(earlier => earlier.run != move.run) + rest[at + 1..]
   }
 
-  if @allows(first + rest) { rest } else { none }
+  if board.allows(first + rest) { rest } else { none }
 }
 
 fn moves_of(steps: [RankedMove]) -> List<Move> { steps.map(step => step.move) }
 
 // How much of that work the moves would leave.
-fn Trial.work_after(edit self, purpose: Purpose, moves: [Move]) -> i128 {
-  mark = @board.steps.size
-  _ = @play(moves)
+fn work_after(edit board: Board, purpose: Purpose, moves: [Move]) -> i128 {
+  mark = board.steps.size
+  _ = play(edit board, moves)
   var lacking: i128 = 0
-  for volume in 0..@board.loads.size { lacking += @lacking(volume) }
-  left = if purpose is :separating { i128(@board.score().clashes) } else { lacking }
-  @board.undo_to(mark)
+  for volume in 0..board.loads.size { lacking += board.lacking(volume) }
+  left = if purpose is :separating { i128(board.score().clashes) } else { lacking }
+  board.undo_to(mark)
   left
 }
 
-fn Trial.allows(edit self, moves: [Move]) -> Bool { @rehearse(moves).size == moves.size }
-
 // Like `play`, but it leaves the board as it was.
-fn Trial.rehearse(edit self, moves: [Move]) -> List<RankedMove> {
-  mark = @board.steps.size
-  steps = @play(moves)
-  @board.undo_to(mark)
+fn rehearse(edit board: Board, moves: [Move]) -> List<RankedMove> {
+  mark = board.steps.size
+  steps = play(edit board, moves)
+  board.undo_to(mark)
   steps
 }
 
 // Makes those of the moves that are allowed, and returns them.
-fn Trial.play(edit self, moves: [Move]) -> List<RankedMove> {
+fn play(edit board: Board, moves: [Move]) -> List<RankedMove> {
   var steps = List<RankedMove>()
   for move in moves {
-    purpose = @purpose_of(move.run)
-    if @try_move(move) { steps.push(RankedMove { move, purpose }) }
+    purpose = purpose_of(board, move.run)
+    if board.try_move(move.run, move.to) { steps.push(RankedMove { move, purpose }) }
   }
 
   steps
 }
 
-fn Trial.try_move(edit self, move: Move) -> Bool {
-  @board.layout.runs[move.run].stale_entry?.volume != @board.home_of(move.run)
-    and @board.size_of(move.run) <= @board.room(move.to) - @revived_room(move.to)
-    and @board.try_move(move.run, move.to)
-}
-
 // What any move of that run would do now.
-fn Trial.purpose_of(self, run: RunId) -> Purpose {
-  home = @board.home_of(run)
-  if @board.has_partner(run, home) { return :separating }
-  if @lacking(home) > 0 { :making_room } else { :other }
-}
-
-fn Trial.lacking(self, volume: VolumeId) -> Int {
-  revived = @revived_room(volume)
-  if revived > 0 { max(revived - @board.room(volume), 0) } else { @board.lacking(volume) }
-}
-
-// The room that the volume keeps for the entries that the moves so far have brought into force.
-fn Trial.revived_room(self, volume: VolumeId) -> Int {
-  @stale.sum(run => {
-    entry = @board.layout.runs[run].stale_entry else panic("these runs have one")
-    is_revived = entry.volume == volume and @board.home_of(run) == volume
-    if is_revived { max(entry.size - @board.size_of(run), 0) } else { 0 }
-  })
+fn purpose_of(board: Board, run: RunId) -> Purpose {
+  home = board.home_of(run)
+  if board.has_partner(run, home) { return :separating }
+  if board.lacking(home) > 0 { :making_room } else { :other }
 }
