@@ -7,13 +7,16 @@ import ./copying
 import ./footprint { FileId, Footprint }
 import ./intents { Intent, Setback, is_permitted }
 import ./layout { ByteCount, Layout, Move, RunSize, VolumeId, has_kept_room }
-import ./moving { InUse, OutOfSpace }
+import ./moving { OutOfSpace }
 import ./pacing
 import ./planner
+import ./records
 import ./report
 import ./routes
-import ./site { Site, own_prefix }
+import ./site { Site, incoming, own_prefix }
 import ./survey { Stay, Survey }
+import ./tidying
+import ./usage { InUse }
 
 pub data AlreadyRunning {}
 
@@ -41,8 +44,8 @@ data Progress { moves_made: Int, later: List<Intent> = [] }
 // Returns whether the goal is met at the end, apart from work that can be left for later.
 pub fn apply(site: Site) -> Bool {
   // Tidying would take a copy that's out of sight for one that's gone.
-  claim before moving.tidy(_, _) {
-    lock returned _ and survey.check_mounted returned _ and moving.check_record returned _
+  claim before tidying.tidy(_, _) {
+    lock returned _ and survey.check_mounted returned _ and records.check_record returned _
   }
 
   // It never ends on measurements that it hasn't planned for.
@@ -58,9 +61,9 @@ pub fn apply(site: Site) -> Bool {
 
   _locks = lock(site) catch io.Error { reason: :busy, .. } { fail AlreadyRunning {} }
   survey.check_mounted(site)
-  moving.check_record(site)
-  if moving.has_unfinished_move(site) { print("Tidying up after an interrupted move.\n") }
-  with_report(site, (edit finished) => moving.tidy(site, edit finished))
+  records.check_record(site)
+  if records.has_unfinished_move(site) { print("Tidying up after an interrupted move.\n") }
+  with_report(site, (edit finished) => tidying.tidy(site, edit finished))
 
   var lessons = Lessons {}, found = look_to_plan(site, lessons)
   var tried = List<Attempt>(), budget = Budget(site.config)
@@ -181,7 +184,7 @@ fn look_to_plan(site: Site, lessons: Lessons) -> Survey {
 fn held_runs(site: Site, layout: Layout) -> Map<Text, Stay> {
   var held = Map<Text, Stay>()
   for id, run in layout.runs {
-    if not run.is_pinned and moving.find_holder(site, layout.homes[id], run.name) is some(in_use) {
+    if not run.is_pinned and usage.find_holder(site, layout.homes[id], run.name) is some(in_use) {
       held[run.name] = stay_for(in_use)
     }
   }
@@ -287,7 +290,7 @@ fn make_move(
 
   // A copy is only put on record, and so published, if the move is still safe on a survey that was
   // taken after the copy had been verified.
-  claim before moving.save_record(_, _) {
+  claim before records.save_record(_, _) {
     (after copying.verify returned _ { survey.take_survey returned _ })
       and last survey.take_survey returned found
       and any size_now: Int { is_permitted(found.layout, intent, size_now) }
@@ -311,7 +314,7 @@ fn make_move(
     budget: edit budget,
   ) catch e {
     // Even after a signal, half a copy shouldn't be left on a volume that's nearly full.
-    tasks.uncanceled(forever, () => moving.tidy(site, edit finished))
+    tasks.uncanceled(forever, () => tidying.tidy(site, edit finished))
     match e {
       InUse(in_use) => {
         if finished is not none { return }  // The old copy was let go while tidying waited.
@@ -341,7 +344,7 @@ fn make_move(
 fn keep_watch(site: Site, lessons: Lessons, intent: Intent, edit next_check: MonotonicTime) {
   _ = tasks.yield_now()
   if tasks.is_canceled() {
-    fail site.volumes[intent.to].folder.error(moving.incoming, :canceled)
+    fail site.volumes[intent.to].folder.error(incoming, :canceled)
   }
 
   began = Clock.monotonic()

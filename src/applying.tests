@@ -2,7 +2,7 @@
 import random
 import sim
 import system { FakeDisk, FakeStdout }
-import ./config { Capacity, Config, ExpectedRun, VolumeConfig }
+import ./config { Capacity, ExpectedRun, VolumeConfig }
 import ./fixtures { at, block, config_with, contents_of, link, make_site, volume_names }
 
 // A file that a model has written. It can be read at `path`, it took `bytes` of the volume, and the
@@ -95,15 +95,15 @@ data Start { held: List<Set<Text>>, printed: Int }
 // Output may itself overfill a volume or join a partner, even under a copy that has begun. But the
 // program has to measure again between printing a line and beginning a copy.
 fn Sample.is_copy_allowed(self, volume: VolumeConfig, start: Start) -> Bool {
-  incoming = "{volume.name}/{moving.incoming}"
+  new_copy = "{volume.name}/{incoming}"
 
   // Until there's a plan, any copy is one that an earlier apply left.
-  if not Fs.is_folder("/site/{incoming}") or not Stdout.out[start.printed..].contains("Plan:") {
+  if not Fs.is_folder("/site/{new_copy}") or not Stdout.out[start.printed..].contains("Plan:") {
     return true
   }
 
   unseen = arrivals_on(volume.name).filter(arrival => arrival.printed == Stdout.out.size)
-  (copied, held) = (runs_in(incoming), runs_in(volume.name))
+  (copied, held) = (runs_in(new_copy), runs_in(volume.name))
   joins_partner = (copied.has("r3") and held.has("late")) or (copied.has("late") and held.has("r3"))
   if joins_partner and not unseen.any(arrival => arrival.is_late_run()) { return false }
   var needed = load_of(volume.name) - unseen.sum(arrival => arrival.bytes)
@@ -361,7 +361,7 @@ test "wherever a move on record is cut off, nothing is done until both its volum
   operation = each(1..=600)
   was_reached = apply_with_event(made, operation, :kill)
   if operation == 600 { expect not was_reached }
-  if not moving.has_unfinished_move(site.open_to_read(made.config)) { return }
+  if not records.has_unfinished_move(site.open_to_read(made.config)) { return }
 
   before = fixtures.listing()
   for volume in ["a", "b"] {
@@ -380,7 +380,7 @@ Wasteful is Disk {
     @questions += 1
     if @questions > 1000 { panic("the apply goes on for ever") }
     if FileInfo.real_path_of(f) != :ok("/site/b") { return Disk.free_space(f) }
-    is_copying = Fs.is_folder("/site/b/{moving.incoming}")
+    is_copying = Fs.is_folder("/site/b/{incoming}")
     :ok(max(@free - load_of("b") - if is_copying { @overhead } else { 0 }, 0))
   }
 

@@ -12,10 +12,13 @@ import ./copying
 import ./moving
 import ./pacing
 import ./planner
+import ./records
 import ./report
 import ./routes
 import ./site
 import ./survey
+import ./tidying
+import ./usage
 
 // Evens out storage volumes, or empties a retiring one, by moving whole forecast runs.
 type Command =
@@ -36,9 +39,9 @@ claim never uses files except [
   files.read,
   site.open_to_edit,
   applying.lock,
-  moving.find_holder,
+  usage.find_holder,
   moving.move_run,
-  moving.tidy,
+  tidying.tidy,
 ]
 
 claim never uses copying.copy_tree except [moving.move_run]
@@ -50,7 +53,7 @@ claim before io.Folder.remove(_, path, _) { path.starts_with(site.own_prefix) }
 claim before io.Folder.remove_tree(_, path, _) { path.starts_with(site.own_prefix) }
 
 // A rename may remove what it replaces, so only a new link or record is renamed in that way.
-claim before io.Folder.rename(_, from, _, _) { from == moving.draft }
+claim before io.Folder.rename(_, from, _, _) { from == site.draft }
 
 // No other call can remove anything.
 claim never uses files except [
@@ -95,7 +98,7 @@ fn show_plan(take config: Config) -> Bool {
   opened = site.open_to_read(config)
   survey.check_mounted(opened)
   var found = survey.take_survey(opened)
-  if moving.has_unfinished_move(opened) {
+  if records.has_unfinished_move(opened) {
     found.warnings.push("a move is under way or was interrupted, so this plan may be out of date")
   }
 

@@ -293,8 +293,8 @@ test "new output or a partner that arrives before the copy sends the run elsewhe
     set_up_retirement(if is_partner { `, "apart": [["x", "fresh"]]` } else { "" })
     (result, (has_begun, has_copied)) = apply_with_change(() => {
       add_folder("b", "fresh", if is_partner { 2 } else { 7 })
-      has_data = io.exists(at("b/{moving.incoming}/data")) or io.exists(at("b/x"))
-      (io.exists(at("b/{moving.incoming}")), has_data)
+      has_data = io.exists(at("b/{site.incoming}/data")) or io.exists(at("b/x"))
+      (io.exists(at("b/{site.incoming}")), has_data)
     }) else return
 
     expect on_disk(() => is_whole("x", 4))
@@ -313,7 +313,7 @@ test "a long copy is given up as soon as its room is gone" with scenarios {
     (_, is_halfway) = apply_with_change(() => {
       add_folder("b", "fresh", 7)
       _ = tasks.sleep(1m - 1s)
-      io.stat(at("b/{moving.incoming}/data"))?.size == 0
+      io.stat(at("b/{site.incoming}/data"))?.size == 0
     }) else return
 
     if is_halfway {
@@ -641,7 +641,7 @@ test "whenever a signal arrives, the moves that were made are reported, and no o
     held = at_signal else return
     expect exit_code == 143 and not process.stderr().contains("standard output")
     expect moved_lines(process.stdout()) == lines_due(["x", "y"])
-    has_y_begun = held.contains("c/{moving.incoming}") or held.contains("c/y")
+    has_y_begun = held.contains("c/{site.incoming}") or held.contains("c/y")
     expect has_y_begun or not on_disk(listing).contains("c/y")
   })
 }

@@ -1,5 +1,9 @@
+import file_details
 import system { FakeDisk }
 import ./fixtures { add_run, at, block, config_with, is_whole, link, listing, make_site }
+import ./records { Trouble }
+import ./site { record_name }
+import ./tidying
 
 with Fs, Disk, FileInfo, FileControl = FakeDisk.new()
 
@@ -38,7 +42,7 @@ fn move_x_with(opened: Site, pause: fn() fails io.Error, confirm: fn() fails io.
 // Returns the move that tidying finished.
 fn tidy_up(opened: Site) -> Intent? {
   var finished: Intent? = none
-  tidy(opened, edit finished)
+  tidying.tidy(opened, edit finished)
   finished
 }
 
@@ -156,6 +160,8 @@ fn switched() -> Site {
   opened
 }
 
+fn hide_original() { io.rename_new(at("a/x"), at("a/{outgoing}")) }
+
 test "after a crash, an old copy that has new output is kept" {
   opened = switched()
   io.save(at("a/x/late"), "output")
@@ -166,7 +172,7 @@ test "after a crash, an old copy that has new output is kept" {
 test "after a crash, an old copy that's locked is kept, even if it had been hidden" {
   opened = switched()
   _lock = io.Folder.open_to_edit(at("a/x")).lock(shared: each(false, true))
-  if each(false, true) { hide(opened, 0, "x") }
+  if each(false, true) { hide_original() }
   expect tidy_up(opened) fails Trouble.two_copies(_)
   expect listing() == "a/x b/x"
 }
@@ -199,7 +205,7 @@ test "a record that names one volume twice doesn't make the only copy a spare" {
 
 test "after a crash, a hidden copy is judged again before it's removed" {
   opened = switched()
-  hide(opened, 0, "x")
+  hide_original()
   if each(false, true) {
     io.save(at("a/{outgoing}/late"), "output")
     expect tidy_up(opened) fails Trouble.two_copies(_)

@@ -1,9 +1,17 @@
 // The folder of links and the volumes, opened.
 import io
-import ./config { Config, VolumeConfig }
+import ./config { Config }
 
 // Names that begin with this, in the folder of links or at the top of a volume, are the program's.
 pub const own_prefix = ".rebalance-"
+
+// At the top of a volume.
+pub const incoming = own_prefix + "incoming"
+pub const outgoing = own_prefix + "outgoing"
+
+// In the folder of links.
+pub const record_name = own_prefix + "move"
+pub const draft = own_prefix + "draft"  // the next record or link
 
 // The folder that a `path` in the config led to at the start. `real_path` has no links in it.
 pub data Root { path: Path, folder: io.Folder, real_path: Text }

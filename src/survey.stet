@@ -4,9 +4,8 @@ import system
 import ./expecting { Expectations }
 import ./footprint { Footprint }
 import ./layout { ByteCount, Layout, Run, RunId, RunSize, Volume, VolumeId }
-import ./moving
 import ./routes { Place, Spot }
-import ./site { Root, Site, own_prefix }
+import ./site { Root, Site, incoming, outgoing, own_prefix }
 import ./trees { Entry, Tree }
 
 // Why a run can't move.
@@ -90,7 +89,7 @@ fn Findings.measure(edit self, site: Site, id: VolumeId, footprint: Footprint) -
 
     // These are the copy that's being made, or are about to be removed. So their space counts as
     // available.
-    if name == moving.incoming or name == moving.outgoing { continue }
+    if name == incoming or name == outgoing { continue }
     @note_links(site, "{root.real_path}/{name}", tree)
     spot = Spot { volume: id, name }
     if @expected.in_force.has(spot) { @written[spot] = tree.size() }

@@ -186,9 +186,9 @@ test "a link to nothing is reported, and stops everything if its volume looks un
 
 test "only what tidying removes counts as available" {
   config = sample()
-  add_folder("c", moving.incoming, 2)
-  add_folder("c", moving.outgoing, 3)
-  add_folder("c", "{moving.incoming}.saved", 4)
+  add_folder("c", incoming, 2)
+  add_folder("c", outgoing, 3)
+  add_folder("c", "{incoming}.saved", 4)
   expect surveyed(config).layout.volumes[2].other_bytes == 4 * block
 }
 
