@@ -232,10 +232,10 @@ fn carry_out(site: Site, plan: [Intent], edit lessons: Lessons, edit budget: Bud
   }
 
   // Each move is safe on the latest survey, and that was taken after the move before it.
-  claim before moving.move_run(_, run, from, to, room, _, _, _, _) {
+  claim before moving.move_run(_, intent, room, _, _, _, _) {
     (after moving.move_run returned _ { survey.take_survey returned _ })
       and last survey.take_survey returned found
-      and is_permitted(found.layout, Intent { run, from, to }, room)
+      and is_permitted(found.layout, intent, room)
   }
 
   claim before Budget.spend(now, _) { is_remainder(old budget, now) }
@@ -300,9 +300,7 @@ fn make_move(
   earlier = copy lessons
   moving.move_run(
     site,
-    intent.run,
-    intent.from,
-    intent.to,
+    intent,
     size,
     pause: () => keep_watch(site, earlier, intent, edit next_check),
     confirm: (original, fingerprint) => {

@@ -12,14 +12,14 @@ import io
 import ./budget { Budget, is_remainder }
 import ./copying
 import ./intents { Intent }
-import ./layout { ByteCount, VolumeId }
+import ./layout { ByteCount }
 import ./records { Record, Replica, remove_record, save_record }
 import ./routes { PathChanged }
 import ./site { Site, incoming, outgoing }
 import ./spares { discard, set_spare_aside }
 import ./switching { is_link_broken, switch_back, switch_link }
 import ./trees { TooLarge, Tree }
-import ./usage { InUse, find_use, has_lost_nothing, has_writer, is_locked }
+import ./usage { InUse, find_use, has_lost_nothing, has_writer, lock_or_change }
 
 // The disk was full once it had taken this many bytes, which is less than the run.
 pub data OutOfSpace { fitted: Int }
@@ -30,9 +30,7 @@ pub data OutOfSpace { fitted: Int }
 // stand, though it may fail later. If it begins a copy, it spends `room` of the budget.
 pub fn move_run<E>(
   site: Site,
-  run: Str,
-  from: VolumeId,
-  to: VolumeId,
+  intent: Intent,
   room: ByteCount,
   pause: fn() fails E | io.Error | TooLarge | PathChanged,
   confirm: fn(Tree, Str) fails E | io.Error | TooLarge | PathChanged,
@@ -60,7 +58,7 @@ pub fn move_run<E>(
 
   // No more is copied than there's room for, and nothing that was found locked.
   claim before copying.copy_tree(_, listed, _, _, _) {
-    listed.fits_in(room) and last is_locked(_, from, run) returned false
+    listed.fits_in(room) and last usage.is_locked(_, intent.from, intent.run) returned false
   }
 
   // There's one copy at most, and it's paid for in full before it begins.
@@ -77,7 +75,7 @@ pub fn move_run<E>(
   claim before remove_record(_) { last set_spare_aside returned :set_aside(_) }
 
   // The link isn't touched until a copy has been made durable and verified, and is on record.
-  claim before switch_link(_, _, _, _) {
+  claim before switch_link(_, _) {
     copying.copy_tree returned _ and copying.verify returned _ and save_record returned _
   }
 
@@ -90,42 +88,45 @@ pub fn move_run<E>(
 
   // The link is only switched once both copies have been found unchanged and unlocked under the
   // run's name.
-  claim before switch_link(_, name, _, target) {
-    (name, target) == (run, to)
-      and find_use(_, to, run, _) returned none
-      and find_use(_, from, run, _) returned none
+  claim before switch_link(_, switched) {
+    switched == intent
+      and find_use(_, intent.to, intent.run, _) returned none
+      and find_use(_, intent.from, intent.run, _) returned none
   }
 
   // It's only switched back to an original that has lost no file, and only if the new copy is
   // still unchanged and unlocked, or the link leads nowhere.
-  claim before switch_back(_, name, target, _) {
-    (name, target) == (run, from)
+  claim before switch_back(_, undone) {
+    undone == intent
       and last has_lost_nothing returned true
-      and (last find_use(_, to, run, _) returned none or last is_link_broken returned true)
+      and (last find_use(_, intent.to, intent.run, _) returned none
+        or last is_link_broken returned true)
   }
 
   // The original isn't removed until the link has been switched, and it has passed its last check.
   claim before discard(_, _) {
-    last switch_link(_, _, _, target) returned _
-      and target == to
+    last switch_link(_, switched) returned _
+      and switched == intent
       and last set_spare_aside returned :set_aside(spare)
-      and spare == from
+      and spare == intent.from
       and remove_record returned _
   }
 
   // The caller learns of the move just if the original was set aside, whatever fails afterward.
   claim finished
-    == if last set_spare_aside returned :set_aside(spare) and spare == from {
-      Intent { run, from, to }
+    == if last set_spare_aside returned :set_aside(spare) and spare == intent.from {
+      intent
     } else {
       old finished
     }
 
+  Intent { run, from, to } = intent
   (old_home, new_home) = (site.volumes[from].folder, site.volumes[to].folder)
   tree = trees.scan(old_home, run) else fail InUse.changed
   original = Replica { volume: site.config.volumes[from].name, fingerprint: tree.fingerprint() }
-  if is_locked(site, from, run) { fail InUse.locked }
-  if not tree.fits_in(room) or has_writer(old_home, run, tree) { fail InUse.changed }
+  holder =
+    lock_or_change(site, from, run, () => not tree.fits_in(room) or has_writer(old_home, run, tree))
+  if holder is some(in_use) { fail in_use }
 
   copied = {
     source = old_home.subfolder(run)
@@ -153,27 +154,27 @@ pub fn move_run<E>(
   if find_use(site, to, run, duplicate) is some(in_use) { fail in_use }
   if find_use(site, from, run, original) is some(in_use) { fail in_use }
 
-  switch_link(site, run, from, to)
-  fate = set_spare_aside(site, record) catch PathChanged(changed) {
-    if is_link_broken(site, run, to) and has_lost_nothing(old_home, run, tree) {
-      switch_back(site, run, from, to)
-    }
+  switch_link(site, intent)
 
-    fail changed
-  }
-
+  // With the original's listing in hand, one that has only gained output is known to be whole.
+  fate = set_spare_aside(
+    site,
+    record,
+    intent,
+    is_original_whole: () => has_lost_nothing(old_home, run, tree),
+  )
   if fate == :set_aside(from) {
-    finished = Intent { run, from, to }
+    finished = intent
     remove_record(site)
     return discard(old_home, outgoing)
   }
 
   // A writer or a job had already found the old copy, which makes that the one to keep.
   if has_lost_nothing(old_home, run, tree) and find_use(site, to, run, duplicate) is none {
-    switch_back(site, run, from, to)
+    switch_back(site, intent)
   }
 
-  fail if fate is :kept(in_use) { in_use } else { InUse.changed }
+  fail if fate is :still_needed(in_use) { in_use } else { InUse.changed }
 }
 
 fn publish(volume: io.Folder, run: Str) { volume.rename_new(incoming, run) }

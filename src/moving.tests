@@ -27,9 +27,7 @@ fn move_x_with(opened: Site, pause: fn() fails io.Error, confirm: fn() fails io.
   var finished: Intent? = none, budget = Budget(opened.config)
   move_run(
     opened,
-    "x",
-    0,
-    1,
+    a_to_b,
     3 * block,
     () => pause(),
     (_, _) => confirm(),
@@ -92,7 +90,7 @@ test "a lock below the top folder means nothing" {
   io.make_folders(at("a/x/out"))
   _lock = io.Folder.open_to_edit(at("a/x/out")).lock()
   var finished: Intent? = none, budget = Budget(opened.config)
-  move_run(opened, "x", 0, 1, 4 * block, () => {}, (_, _) => {}, edit finished, edit budget)
+  move_run(opened, a_to_b, 4 * block, () => {}, (_, _) => {}, edit finished, edit budget)
   expect listing() == "b/x"
 }
 
@@ -156,7 +154,7 @@ fn switched() -> Site {
 
   record = Record { run: "x", original: replicas[0], duplicate: replicas[1] }
   save_record(opened.links.folder, record)
-  switch_link(opened, "x", 0, 1)
+  switch_link(opened, a_to_b)
   opened
 }
 

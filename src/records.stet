@@ -2,6 +2,7 @@
 // may be needed.
 import io
 import json { Json }
+import ./intents { Intent }
 import ./layout { VolumeId }
 import ./site { Site, draft, record_name }
 
@@ -61,7 +62,27 @@ pub fn read_record(site: Site) -> Record? {
   }
 }
 
-pub fn volume_of(site: Site, copied: Replica) -> VolumeId {
+pub spec fn is_record_of(site: Site, record: Record, intent: Intent) -> Bool {
+  record.run == intent.run
+    and site.config.volumes.get(intent.from)?.name == record.original.volume
+    and site.config.volumes.get(intent.to)?.name == record.duplicate.volume
+}
+
+// The move that a saved record is about, going by today's config.
+pub fn intent_of(site: Site, record: Record) -> Intent {
+  claim if succeeds {
+    is_record_of(site, record, result) and result.from != result.to
+  }
+
+  (from, to) = (volume_of(site, record.original), volume_of(site, record.duplicate))
+  if from == to {
+    fail Trouble.bad_record(site.links.folder.name_of(record_name))
+  }
+
+  Intent { run: record.run, from, to }
+}
+
+fn volume_of(site: Site, copied: Replica) -> VolumeId {
   site.config.volumes.find_where(volume => volume.name == copied.volume)
     else fail Trouble.unknown_volume(copied.volume)
 }

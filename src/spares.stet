@@ -4,19 +4,39 @@ import file_details
 import io
 import system
 import tasks
+import ./intents { Intent }
 import ./layout { VolumeId }
-import ./records { Record, Trouble, volume_of }
+import ./records { Record, is_record_of }
 import ./routes { PathChanged }
-import ./site { Site, outgoing, record_name }
+import ./site { Site, outgoing }
+import ./switching { is_link_broken, switch_back }
 import ./trees
 import ./usage { InUse, find_use, is_unchanged }
 
-// What became of the copy that the link doesn't lead to.
-pub type Spare = set_aside(VolumeId) | kept(InUse)
+// What became of the spare. If it's still needed, the run has both its copies.
+pub type Fate = set_aside(VolumeId) | still_needed(InUse)
 
-// Hides the copy that the link doesn't lead to, if it's there and needn't be kept.
-pub fn set_spare_aside(site: Site, record: Record) -> Spare {
-  claim never uses files except [files.read, io.Folder.lock, hide, unhide]
+// Hides the spare, if it's there and isn't needed.
+//
+// If a path in the config has changed, this fails, and both copies keep the run's name. A link that
+// then leads nowhere is switched back, if `is_original_whole`.
+pub fn set_spare_aside(
+  site: Site,
+  record: Record,
+  intent: Intent,
+  is_original_whole: fn() -> Bool fails io.Error,
+) -> Fate {
+  require intent.from != intent.to
+  proved require is_record_of(site, record, intent)
+  claim never uses files except [
+    files.read,
+    is_original_whole,
+    io.Folder.lock,
+    hide,
+    unhide,
+    switch_back,
+  ]
+  claim if succeeds { switch_back never called }
 
   // A copy is only hidden if it's as the record describes it, and the link leads to another.
   claim before hide(_, volume, run) { run == record.run and is_spare(site, record, volume, run) }
@@ -24,7 +44,7 @@ pub fn set_spare_aside(site: Site, record: Record) -> Spare {
   // It's only left hidden if that was still so afterward.
   claim if succeeds {
     after hide(_, volume, _) returned _ {
-      if result is :kept(_) {
+      if result is :still_needed(_) {
         unhide(_, volume, record.run) returned _
       } else {
         result == :set_aside(volume) and is_spare(site, record, volume, outgoing)
@@ -34,46 +54,44 @@ pub fn set_spare_aside(site: Site, record: Record) -> Spare {
 
   // A copy that was hidden before a crash gets its name back, and is judged again.
   claim if succeeds {
-    after volume_of returned volume { unhide(_, volume, record.run) returned _ }
-  }
-
-  run = record.run
-  (from, to) = (volume_of(site, record.original), volume_of(site, record.duplicate))
-  if from == to {
-    fail Trouble.bad_record(site.links.folder.name_of(record_name))
+    unhide(_, intent.from, record.run) returned _ and unhide(_, intent.to, record.run) returned _
   }
 
   // While there's a record, a hidden copy hasn't passed its last check.
-  unhide(site, from, run)
-  unhide(site, to, run)
+  run = record.run
+  unhide(site, intent.from, run)
+  unhide(site, intent.to, run)
 
   linked = routes.public_copy(site, run)
-  routes.check_paths(site)
-  (kept, spare, expected) = if linked == to {
-    (to, from, record.original)
+  (public, spare, expected) = if linked == intent.to {
+    (intent.to, intent.from, record.original)
   } else {
-    (from, to, record.duplicate)
+    (intent.from, intent.to, record.duplicate)
   }
 
-  if not site.volumes[spare].folder.exists(run) { return :set_aside(spare) }
-  if linked != kept { return :kept(:changed) }
+  in_use = {
+    routes.check_paths(site)
+    if not site.volumes[spare].folder.exists(run) { return :set_aside(spare) }
+    if linked != public { return :still_needed(:changed) }
 
-  // The wait may be long, and someone may point the link back meanwhile.
-  tasks.uncanceled(forever, () => wait_out_grace(site))
-  if find_use(site, spare, run, expected) is some(in_use) { return :kept(in_use) }
-  if not is_published(site, kept, record) { return :kept(:changed) }
+    // The wait may be long, and someone may point the link back meanwhile.
+    tasks.uncanceled(forever, () => wait_out_grace(site))
+    if find_use(site, spare, run, expected) is some(found) { return :still_needed(found) }
+    if not is_published(site, public, record) { return :still_needed(:changed) }
 
-  // Once it's renamed, nobody new can find it, so the check after that misses nothing.
-  hide(site, spare, run)
-  in_use = find_use(site, spare, outgoing, expected)
-  may_go = (in_use is none and is_published(site, kept, record)) catch PathChanged(changed) {
+    // Once it's renamed, nobody new can find it, so the check after that misses nothing.
+    hide(site, spare, run)
+    late_use = find_use(site, spare, outgoing, expected)
+    if late_use is none and is_published(site, public, record) { return :set_aside(spare) }
+    late_use else InUse.changed
+  } catch PathChanged(changed) {
     unhide(site, spare, run)
+    if is_link_broken(site, intent) and is_original_whole() { switch_back(site, intent) }
     fail changed
   }
 
-  if may_go { return :set_aside(spare) }
   unhide(site, spare, run)
-  :kept(in_use else :changed)
+  :still_needed(in_use)
 }
 
 // It keeps checking the paths, so that a link doesn't lead nowhere for the rest of a long wait.
@@ -91,9 +109,9 @@ spec fn is_spare(site: Site, record: Record, volume: VolumeId, name: Str) -> Boo
     and (checked_volume, checked_name) == (volume, name)
     and (expected == record.original or expected == record.duplicate)
     and site.config.volumes.get(volume)?.name == expected.volume
-    and last is_published(_, kept, judged) returned true
+    and last is_published(_, public, judged) returned true
     and judged == record
-    and kept != volume
+    and public != volume
 }
 
 fn hide(site: Site, volume: VolumeId, run: Str) {

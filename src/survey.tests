@@ -247,9 +247,7 @@ test "once every run that may move has moved, each link leads where it did" {
     var finished: Intent? = none, budget = Budget(opened.config)
     moving.move_run(
       opened,
-      run.name,
-      layout.homes[id],
-      2,
+      Intent { run: run.name, from: layout.homes[id], to: 2 },
       run.size,
       () => {},
       (_, _) => {},

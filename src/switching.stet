@@ -3,40 +3,40 @@ import file_details
 import io
 import tasks
 import ./copying
+import ./intents { Intent }
 import ./layout { VolumeId }
 import ./routes { Spot }
 import ./site { Site, draft }
 import ./usage { InUse }
 
-pub fn switch_link(site: Site, run: Str, from: VolumeId, to: VolumeId) {
+pub fn switch_link(site: Site, intent: Intent) {
   // The paths are checked after the last step that may be slow.
   claim before io.Folder.rename(_, _, _, _) {
     after draft_link returned _ { routes.check_paths returned _ }
   }
 
-  draft_link(site, run, to)
-  if routes.public_copy(site, run) != from { fail InUse.changed }
+  draft_link(site, intent.run, intent.to)
+  if routes.public_copy(site, intent.run) != intent.from { fail InUse.changed }
   routes.check_paths(site)
-  site.links.folder.rename(draft, run)
+  site.links.folder.rename(draft, intent.run)
 }
 
-// Undoes a `switch_link` that had the same arguments, even after a signal. Only the original's
-// volume has to be in place.
-pub fn switch_back(site: Site, run: Str, from: VolumeId, to: VolumeId) {
+// Undoes `switch_link`, even after a signal. Only the original's volume has to be in place.
+pub fn switch_back(site: Site, intent: Intent) {
   tasks.uncanceled(forever, () => {
-    draft_link(site, run, from)
-    if routes.public_copy(site, run) != to and not is_link_broken(site, run, to) {
+    draft_link(site, intent.run, intent.from)
+    if routes.public_copy(site, intent.run) != intent.to and not is_link_broken(site, intent) {
       fail InUse.changed
     }
 
-    routes.check_path(site.volumes[from])
-    site.links.folder.rename(draft, run)
+    routes.check_path(site.volumes[intent.from])
+    site.links.folder.rename(draft, intent.run)
   })
 }
 
-// Whether the link has been switched to that volume, and now leads nowhere.
-pub fn is_link_broken(site: Site, run: Str, volume: VolumeId) -> Bool {
-  routes.leads_nowhere(site, run, link_text(site, run, volume))
+// Whether the link has been switched, and now leads nowhere.
+pub fn is_link_broken(site: Site, intent: Intent) -> Bool {
+  routes.leads_nowhere(site, intent.run, link_text(site, intent.run, intent.to))
 }
 
 // The config's spelling of the volume is the one that other machines are likely to share.

@@ -1,11 +1,10 @@
 // Clears up after a move that failed or was cut off.
 import io
 import ./intents { Intent }
-import ./records { Trouble, read_record, remove_record, volume_of }
-import ./routes { PathChanged }
+import ./records { Trouble, intent_of, read_record, remove_record }
 import ./site { Site, draft, incoming, outgoing }
 import ./spares { discard, set_spare_aside }
-import ./switching { is_link_broken, switch_back }
+import ./switching
 import ./usage { is_unchanged }
 
 // Finishes a move whose link was switched, undoes any other, and removes the program's leftovers.
@@ -16,21 +15,20 @@ pub fn tidy(site: Site, edit finished: Intent?) {
     io.Folder.sync,
     io.Folder.remove,
     set_spare_aside,
-    switch_back,
     discard,
   ]
 
   // It only touches a link that leads nowhere, and only if the original is as it was.
-  claim before switch_back(_, run, from, _) {
-    last is_link_broken(_, run, _) returned true
-      and last is_unchanged(_, from, run, _) returned true
+  claim before switching.switch_back(_, undone) {
+    last switching.is_link_broken(_, undone) returned true
+      and last is_unchanged(_, undone.from, undone.run, _) returned true
   }
 
   // The record is all that protects a hidden copy, so it stays until that copy has been judged.
   claim before io.Folder.remove(_, name, _) {
     if name != draft {
       last read_record returned some(saved)
-        and last set_spare_aside(_, judged) returned _
+        and last set_spare_aside(_, judged, _, _) returned _
         and judged == saved
     }
   }
@@ -45,19 +43,18 @@ pub fn tidy(site: Site, edit finished: Intent?) {
   if site.links.folder.exists(draft) { site.links.folder.remove(draft) }
   var trouble: Trouble? = none
   if read_record(site) is some(record) {
-    (from, to) = (volume_of(site, record.original), volume_of(site, record.duplicate))
-    fate = set_spare_aside(site, record) catch PathChanged(changed) {
-      if is_link_broken(site, record.run, to)
-          and is_unchanged(site, from, record.run, record.original) {
-        switch_back(site, record.run, from, to)
-      }
-
-      fail changed
-    }
-
+    // The record only has the original's fingerprint, which can't tell a new file from a lost one.
+    // So here it's only known to be whole if it hasn't changed at all.
+    intent = intent_of(site, record)
+    fate = set_spare_aside(
+      site,
+      record,
+      intent,
+      is_original_whole: () => is_unchanged(site, intent.from, intent.run, record.original),
+    )
     match fate {
-      :set_aside(spare) => if spare == from { finished = Intent { run: record.run, from, to } }
-      :kept(_) => trouble = :two_copies(record)
+      :set_aside(spare) => if spare == intent.from { finished = intent }
+      :still_needed(_) => trouble = :two_copies(record)
     }
 
     remove_record(site)
