@@ -4,17 +4,19 @@ import tasks
 import ./budget { Budget, is_remainder }
 import ./config { Config }
 import ./copying
-import ./footprint { FileId, Footprint }
 import ./intents { Intent, Setback, is_permitted }
-import ./layout { ByteCount, Layout, Move, RunSize, VolumeId, has_kept_room }
+import ./layout { Layout, Move, RunSize, VolumeId, has_kept_room }
+import ./lessons { Lessons }
+import ./lookout { Lookout }
 import ./moving { OutOfSpace }
 import ./pacing
 import ./planner
 import ./records
 import ./report
 import ./routes
-import ./site { Site, incoming, own_prefix }
-import ./survey { Stay, Survey }
+import ./site { Site, own_prefix }
+import ./survey
+import ./switching
 import ./tidying
 import ./usage { InUse }
 
@@ -27,16 +29,8 @@ AlreadyRunning is Shown {
 // A signal has ended the work, between two moves.
 pub data Stopped {}
 
-// What moves have shown that a survey doesn't. Without it, the next plan would repeat a failed one.
-data Lessons {
-  in_use: Map<Text, Stay> = Map(),            // by the name of the run
-  ceilings: Map<VolumeId, Int> = Map(),       // The disk refused more than this, as under a quota.
-  barred: Map<Text, List<VolumeId>> = Map(),  // by the name of the run
-  footprint: Footprint = Footprint {},
-}
-
 // A plan, and how things stood when it was made.
-data Attempt { homes: Map<Text, VolumeId>, setbacks: Lessons, plan: List<Intent> }
+data Attempt { homes: Map<Text, VolumeId>, lessons: Lessons, plan: List<Intent> }
 
 // How many moves of a plan were made. `later` are the rest, if only the copy limit held them back.
 data Progress { moves_made: Int, later: List<Intent> = [] }
@@ -65,7 +59,7 @@ pub fn apply(site: Site) -> Bool {
   if records.has_unfinished_move(site) { print("Tidying up after an interrupted move.\n") }
   with_report(site, (edit finished) => tidying.tidy(site, edit finished))
 
-  var lessons = Lessons {}, found = look_to_plan(site, lessons)
+  var lookout = Lookout {}, found = lookout.look_to_plan(site)
   var tried = List<Attempt>(), budget = Budget(site.config)
   var moves = pacing.choose_moves(found.layout, site.config)
   var count = budget.moves_that_fit(found.layout, moves)
@@ -76,18 +70,17 @@ pub fn apply(site: Site) -> Bool {
 
     // If a removed copy frees no space, as under a snapshot, each plan may undo the one before.
     plan = intents.named(found.layout, moves)
-    setbacks = Lessons { ..lessons, footprint: Footprint {} }
-    attempt = Attempt { homes: placement(found.layout), setbacks, plan }
+    attempt = Attempt { homes: placement(found.layout), lessons: lookout.lessons, plan }
     if tried.has(attempt) {
       print("Stopping, because the plans are going around in a circle.\n")
       moves.clear()
       break
     }
 
-    progress = carry_out(site, plan, edit lessons, edit budget)
+    progress = carry_out(site, plan, edit lookout, edit budget)
     if progress.moves_made > 0 { tried.push(attempt) }
     noted = Set.of(report.lasting_notes(found))
-    found = look_to_plan(site, lessons)
+    found = lookout.look_to_plan(site)
     new_notes = report.lasting_notes(found).filter(note => not noted.has(note))
     if not new_notes.is_empty() { print(report.labeled("Note", new_notes)) }
     moves = plan_again(found.layout, progress.later, site.config)
@@ -167,73 +160,20 @@ fn placement(layout: Layout) -> Map<Text, VolumeId> {
   homes
 }
 
-fn look(site: Site, lessons: Lessons) -> Survey {
-  found = survey.take_survey(site, lessons.footprint)
-  routes.check_paths(site)
-  lessons.applied_to(found)
-}
-
-// A limited apply may stop before it comes to a run that a job holds, and so never learn that its
-// plan can't be finished. It therefore asks about every run, afresh for each plan.
-fn look_to_plan(site: Site, lessons: Lessons) -> Survey {
-  found = look(site, lessons)
-  if site.config.copy_limit is none { return found }
-  Lessons { in_use: held_runs(site, found.layout) }.applied_to(found)
-}
-
-fn held_runs(site: Site, layout: Layout) -> Map<Text, Stay> {
-  var held = Map<Text, Stay>()
-  for id, run in layout.runs {
-    if not run.is_pinned and usage.find_holder(site, layout.homes[id], run.name) is some(in_use) {
-      held[run.name] = stay_for(in_use)
-    }
-  }
-
-  held
-}
-
-fn stay_for(in_use: InUse) -> Stay {
-  if in_use is :locked { :locked } else { :in_use }
-}
-
 spec fn was_kept_room_found() -> Bool {
   last survey.take_survey returned found and has_kept_room(found.layout)
 }
 
-fn Lessons.applied_to(self, take found: Survey) -> Survey {
-  // Lessons only forbid. They never permit a move that the measurements don't.
-  claim every intent: Intent, size: Int {
-    if is_permitted(result.layout, intent, size) { is_permitted(old found.layout, intent, size) }
-  }
-
-  claim if has_kept_room(result.layout) { has_kept_room(old found.layout) }
-
-  for edit run in found.layout.runs {
-    if @in_use.get(run.name) is some(stay) {
-      run.is_pinned = true
-      found.stays[run.name] = stay
-    }
-
-    if @barred.get(run.name) is some(volumes) { run.barred.extend(volumes) }
-  }
-
-  for id, ceiling in @ceilings {
-    edit volume = found.layout.volumes[id]
-    if ceiling < volume.allowance { volume.allowance = ByteCount(ceiling) }
-  }
-
-  found
-}
-
 // Makes moves until one is no longer possible, or would go past the copy limit.
-fn carry_out(site: Site, plan: [Intent], edit lessons: Lessons, edit budget: Budget) -> Progress {
+fn carry_out(site: Site, plan: [Intent], edit lookout: Lookout, edit budget: Budget) -> Progress {
   claim before make_move(_, intent, _, _, _, _) {
-    last recheck(_, _, checked) returned _ and checked.first() == intent
+    last Lookout.recheck(_, _, checked) returned _ and checked.first() == intent
   }
 
   // Each move is safe on the latest survey, and that was taken after the move before it.
-  claim before moving.move_run(_, intent, room, _, _, _, _) {
-    (after moving.move_run returned _ { survey.take_survey returned _ })
+  claim before moving.copy_run(_, intent, room, _, _) {
+    (after moving.copy_run returned _ { survey.take_survey returned _ })
+      and (after moving.switch_over returned _ { survey.take_survey returned _ })
       and last survey.take_survey returned found
       and is_permitted(found.layout, intent, room)
   }
@@ -246,12 +186,12 @@ fn carry_out(site: Site, plan: [Intent], edit lessons: Lessons, edit budget: Bud
 
     {
       // A run isn't sent to a temporary stop for the sake of a move that can no longer follow.
-      size = recheck(site, lessons, plan[step..])
+      size = lookout.recheck(site, plan[step..])
       stop_if_signaled()
       if not budget.allows(size) { return Progress { moves_made: step, later: plan[step..] } }
       with_report(
         site,
-        (edit finished) => make_move(site, intent, size, edit lessons, edit finished, edit budget),
+        (edit finished) => try_move(site, intent, size, edit lookout, edit finished, edit budget),
       )
     } catch Setback(setback) {
       blocked = "{setback.intent.run} can't go to {site.config.volumes[setback.intent.to].name}"
@@ -263,24 +203,40 @@ fn carry_out(site: Site, plan: [Intent], edit lessons: Lessons, edit budget: Bud
   Progress { moves_made: plan.size }
 }
 
-// Measures the volumes again, and fails unless these moves are still safe. Returns the size that
-// the first one's run was found to have.
-fn recheck(site: Site, lessons: Lessons, plan: [Intent]) -> RunSize {
-  require not plan.is_empty()
-  claim if succeeds {
-    last survey.take_survey returned found and is_permitted(found.layout, plan[0], result)
-  }
+// If the move fails, this tidies up. It then fails with a Setback, if another plan may do better.
+fn try_move(
+  site: Site,
+  intent: Intent,
+  size: RunSize,
+  edit lookout: Lookout,
+  edit finished: Intent?,
+  edit budget: Budget,
+) {
+  proved require budget.allows(size)
+  claim before Budget.spend(now, _) { is_remainder(old budget, now) }
+  claim is_remainder(old budget, budget)
 
-  now = look(site, lessons).layout
-  moves = intents.check(now, plan)
-  now.runs[moves[0].run].size
+  make_move(site, intent, size, edit lookout, edit finished, edit budget) catch e {
+    // Even after a signal, half a copy shouldn't be left on a volume that's nearly full.
+    tasks.uncanceled(forever, () => tidying.tidy(site, edit finished))
+    match e {
+      // Tidying finishes the move if the old copy was let go while it waited.
+      InUse(in_use) => if finished is none { fail lookout.learn_of_use(intent, in_use) }
+      OutOfSpace(full) => fail lookout.learn_of_full_disk(site, intent, full.fitted)
+      Setback(setback) => {
+        lookout.learn_of_obstacle(site, intent)
+        fail setback
+      }
+      else => fail e
+    }
+  }
 }
 
 fn make_move(
   site: Site,
   intent: Intent,
   size: RunSize,
-  edit lessons: Lessons,
+  edit lookout: Lookout,
   edit finished: Intent?,
   edit budget: Budget,
 ) {
@@ -296,59 +252,24 @@ fn make_move(
       and any size_now: Int { is_permitted(found.layout, intent, size_now) }
   }
 
-  var next_check = Clock.monotonic() + 1s, shared = List<FileId>()
-  earlier = copy lessons
-  moving.move_run(
+  // The link isn't touched until a copy has been made durable and verified, and is on record.
+  claim before switching.switch_link(_, switched) {
+    switched == intent
+      and copying.copy_tree returned _
+      and copying.verify returned _
+      and records.save_record returned _
+  }
+
+  var next_check = Clock.monotonic() + 1s
+  verified = moving.copy_run(
     site,
     intent,
     size,
-    pause: () => keep_watch(site, earlier, intent, edit next_check),
-    confirm: (original, fingerprint) => {
-      shared = footprint.shared_files(original)
-      lessons.footprint.copies.add(fingerprint)
-      _ = recheck(site, lessons, [intent])
-    },
-    finished: edit finished,
-    budget: edit budget,
-  ) catch e {
-    // Even after a signal, half a copy shouldn't be left on a volume that's nearly full.
-    tasks.uncanceled(forever, () => tidying.tidy(site, edit finished))
-    match e {
-      InUse(in_use) => {
-        if finished is not none { return }  // The old copy was let go while tidying waited.
-        stay = stay_for(in_use)
-        lessons.in_use[intent.run] = stay
-        fail Setback { intent, reason: stay.text }
-      }
-      OutOfSpace(full) => {
-        lessons.ceilings[intent.to] = look(site, lessons).layout.load(intent.to) + full.fitted
-        fail Setback { intent, reason: "its disk filled up" }
-      }
-      Setback(setback) => {
-        // If the obstacle has gone with the copy, it may have been the copy, as when a disk gives
-        // files more space than their lengths. Then another try would end in the same way.
-        _ = recheck(site, lessons, [intent]) catch Setback(_) { fail setback }
-        lessons.barred.get_or_insert(intent.run, []).push(intent.to)
-        fail setback
-      }
-      else => fail e
-    }
-  }
-
-  for file in shared { lessons.footprint.unshared[file] = Clock.now() }
-}
-
-// A copy can take hours, and new output mustn't have to compete with it for the last of the room.
-fn keep_watch(site: Site, lessons: Lessons, intent: Intent, edit next_check: MonotonicTime) {
-  _ = tasks.yield_now()
-  if tasks.is_canceled() {
-    fail site.volumes[intent.to].folder.error(incoming, :canceled)
-  }
-
-  began = Clock.monotonic()
-  if began < next_check { return }
-  _ = recheck(site, lessons, [intent])
-
-  // This keeps surveys to about a tenth of the time.
-  next_check = Clock.monotonic() + max((Clock.monotonic() - began) * 10, 1s)
+    () => lookout.keep_watch(site, intent, edit next_check),
+    edit budget,
+  )
+  lookout.footprint.note_copy(verified.record.duplicate.fingerprint)
+  _ = lookout.recheck(site, [intent])
+  moving.switch_over(site, verified, edit finished)
+  lookout.footprint.note_removal(verified.listing, Clock.now())
 }

@@ -4,6 +4,7 @@ import sim
 import system { FakeDisk, FakeStdout }
 import ./config { Capacity, ExpectedRun, VolumeConfig }
 import ./fixtures { at, block, config_with, contents_of, link, make_site, volume_names }
+import ./site { incoming }
 
 // A file that a model has written. It can be read at `path`, it took `bytes` of the volume, and the
 // program had `printed` that much by then.

@@ -11,11 +11,15 @@ pub data Footprint {
 
 fn id_of(entry: Entry) -> FileId { (entry.details.device, entry.details.inode) }
 
-// The files that other runs may have hard links to. Removing the tree sets their change times.
-pub fn shared_files(tree: Tree) -> List<FileId> {
-  tree.entries.filter_map(entry => {
-    if entry.details.kind is not :folder and entry.details.links > 1 { id_of(entry) } else { none }
-  })
+pub fn Footprint.note_copy(edit self, fingerprint: Str) { @copies.add(fingerprint) }
+
+// Removing an original sets the change time of each file that another run has a hard link to.
+pub fn Footprint.note_removal(edit self, original: Tree, now: Moment) {
+  for entry in original.entries {
+    if entry.details.kind is not :folder and entry.details.links > 1 {
+      @unshared[id_of(entry)] = now
+    }
+  }
 }
 
 // Whether anyone else has changed the tree since that time.

@@ -40,12 +40,14 @@ claim never uses files except [
   site.open_to_edit,
   applying.lock,
   usage.find_holder,
-  moving.move_run,
+  moving.copy_run,
+  moving.switch_over,
   tidying.tidy,
 ]
 
-claim never uses copying.copy_tree except [moving.move_run]
-claim never uses moving.move_run except [applying.make_move]
+claim never uses copying.copy_tree except [moving.copy_run]
+claim never uses moving.copy_run except [applying.make_move]
+claim never uses moving.switch_over except [applying.make_move]
 claim never uses applying.make_move except [applying.carry_out]
 
 // Nothing is ever removed unless it has one of the program's own hidden names.

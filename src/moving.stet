@@ -6,14 +6,15 @@
 // 4. The copy that the link doesn't lead to gets a hidden name, and the record is removed.
 // 5. That copy is removed.
 //
-// After a failure or a crash, tidying.stet does steps 4 and 5, which either finishes the move or
-// undoes it. If a path in the config has changed, it leaves that to the next apply.
+// `copy_run` does step 1, and `switch_over` the rest. After a failure of either, or a crash,
+// `tidying.tidy` does steps 4 and 5, which finishes the move or undoes it. If a path in the config
+// has changed, it leaves that to the next apply.
 import io
 import ./budget { Budget, is_remainder }
 import ./copying
 import ./intents { Intent }
 import ./layout { ByteCount }
-import ./records { Record, Replica, remove_record, save_record }
+import ./records { Record, Replica, is_record_of, remove_record, save_record }
 import ./routes { PathChanged }
 import ./site { Site, incoming, outgoing }
 import ./spares { discard, set_spare_aside }
@@ -24,36 +25,34 @@ import ./usage { InUse, find_use, has_lost_nothing, has_writer, lock_or_change }
 // The disk was full once it had taken this many bytes, which is less than the run.
 pub data OutOfSpace { fitted: Int }
 
-// If this fails, call `tidy`. `room` is how many bytes are known to fit on the new volume. It calls
-// `pause` often while it copies, and `confirm` with the original's listing and the verified copy's
-// fingerprint. Either may fail, to call the move off. It sets `finished` once the move is sure to
-// stand, though it may fail later. If it begins a copy, it spends `room` of the budget.
-pub fn move_run<E>(
+// A copy that's been verified, and still has its hidden name. `listing` is the original's.
+pub type VerifiedCopy {
+  pub readonly intent: Intent,
+  pub readonly listing: Tree,
+  pub readonly record: Record,
+}
+
+// `room` is how many bytes are known to fit on the new volume, and a copy that begins spends that
+// much of the budget. It calls `pause` often, which may fail to call the move off.
+pub fn copy_run<E>(
   site: Site,
   intent: Intent,
   room: ByteCount,
   pause: fn() fails E | io.Error | TooLarge | PathChanged,
-  confirm: fn(Tree, Str) fails E | io.Error | TooLarge | PathChanged,
-  edit finished: Intent?,
   edit budget: Budget,
-) {
+) -> VerifiedCopy {
   proved require budget.allows(room)
+  claim if succeeds {
+    result.intent == intent and is_record_of(site, result.record, intent)
+  }
 
   // It changes files only by these steps.
   claim never uses files except [
     files.read,
     pause,
-    confirm,
     io.Folder.lock,
     io.Folder.sync_tree,
     copying.copy_tree,
-    save_record,
-    publish,
-    switch_link,
-    switch_back,
-    set_spare_aside,
-    remove_record,
-    discard,
   ]
 
   // No more is copied than there's room for, and nothing that was found locked.
@@ -70,55 +69,12 @@ pub fn move_run<E>(
   claim before Budget.spend(now, _) { is_remainder(old budget, now) }
   claim is_remainder(old budget, budget)
 
-  // The record lasts for as long as the run has two copies that may be needed.
-  claim before publish(_, _) { save_record returned _ }
-  claim before remove_record(_) { last set_spare_aside returned :set_aside(_) }
-
-  // The link isn't touched until a copy has been made durable and verified, and is on record.
-  claim before switch_link(_, _) {
-    copying.copy_tree returned _ and copying.verify returned _ and save_record returned _
-  }
-
   // What's verified is the finished copy, against the listing that it was made from.
   claim before copying.verify(_, expected, _, name, _) {
     name == incoming
       and last copying.copy_tree(_, listed, _, incoming, _) returned _
       and listed == expected
   }
-
-  // The link is only switched once both copies have been found unchanged and unlocked under the
-  // run's name.
-  claim before switch_link(_, switched) {
-    switched == intent
-      and find_use(_, intent.to, intent.run, _) returned none
-      and find_use(_, intent.from, intent.run, _) returned none
-  }
-
-  // It's only switched back to an original that has lost no file, and only if the new copy is
-  // still unchanged and unlocked, or the link leads nowhere.
-  claim before switch_back(_, undone) {
-    undone == intent
-      and last has_lost_nothing returned true
-      and (last find_use(_, intent.to, intent.run, _) returned none
-        or last is_link_broken returned true)
-  }
-
-  // The original isn't removed until the link has been switched, and it has passed its last check.
-  claim before discard(_, _) {
-    last switch_link(_, switched) returned _
-      and switched == intent
-      and last set_spare_aside returned :set_aside(spare)
-      and spare == intent.from
-      and remove_record returned _
-  }
-
-  // The caller learns of the move just if the original was set aside, whatever fails afterward.
-  claim finished
-    == if last set_spare_aside returned :set_aside(spare) and spare == intent.from {
-      intent
-    } else {
-      old finished
-    }
 
   Intent { run, from, to } = intent
   (old_home, new_home) = (site.volumes[from].folder, site.volumes[to].folder)
@@ -147,12 +103,73 @@ pub fn move_run<E>(
   }
 
   duplicate = Replica { volume: site.config.volumes[to].name, fingerprint: copied.fingerprint() }
-  confirm(tree, duplicate.fingerprint)
   record = Record { run, original, duplicate, new_inode: copied.top().inode }
+  VerifiedCopy { intent, listing: tree, record }
+}
+
+// Makes the new copy the run's only one. It sets `finished` once the move is sure to stand, though
+// it may fail later.
+pub fn switch_over(site: Site, verified: VerifiedCopy, edit finished: Intent?) {
+  proved require is_record_of(site, verified.record, verified.intent)
+
+  // It changes files only by these steps.
+  claim never uses files except [
+    files.read,
+    io.Folder.lock,
+    save_record,
+    publish,
+    switch_link,
+    switch_back,
+    set_spare_aside,
+    remove_record,
+    discard,
+  ]
+
+  // The record lasts for as long as the run has two copies that may be needed.
+  claim before publish(_, _) { save_record returned _ }
+  claim before remove_record(_) { last set_spare_aside returned :set_aside(_) }
+
+  // The link is only switched once both copies have been found unchanged and unlocked under the
+  // run's name.
+  claim before switch_link(_, switched) {
+    switched == verified.intent
+      and find_use(_, verified.intent.to, verified.intent.run, _) returned none
+      and find_use(_, verified.intent.from, verified.intent.run, _) returned none
+  }
+
+  // It's only switched back to an original that has lost no file, and only if the new copy is
+  // still unchanged and unlocked, or the link leads nowhere.
+  claim before switch_back(_, undone) {
+    undone == verified.intent
+      and last has_lost_nothing returned true
+      and (last find_use(_, verified.intent.to, verified.intent.run, _) returned none
+        or last is_link_broken returned true)
+  }
+
+  // The original isn't removed until the link has been switched, and it has passed its last check.
+  claim before discard(_, _) {
+    last switch_link(_, switched) returned _
+      and switched == verified.intent
+      and last set_spare_aside returned :set_aside(spare)
+      and spare == verified.intent.from
+      and remove_record returned _
+  }
+
+  // The caller learns of the move just if the original was set aside, whatever fails afterward.
+  claim finished
+    == if last set_spare_aside returned :set_aside(spare) and spare == verified.intent.from {
+      verified.intent
+    } else {
+      old finished
+    }
+
+  VerifiedCopy { intent, listing, record } = verified
+  Intent { run, from, to } = intent
+  old_home = site.volumes[from].folder
   save_record(site.links.folder, record)
-  publish(new_home, run)
-  if find_use(site, to, run, duplicate) is some(in_use) { fail in_use }
-  if find_use(site, from, run, original) is some(in_use) { fail in_use }
+  publish(site.volumes[to].folder, run)
+  if find_use(site, to, run, record.duplicate) is some(in_use) { fail in_use }
+  if find_use(site, from, run, record.original) is some(in_use) { fail in_use }
 
   switch_link(site, intent)
 
@@ -161,7 +178,7 @@ pub fn move_run<E>(
     site,
     record,
     intent,
-    is_original_whole: () => has_lost_nothing(old_home, run, tree),
+    is_original_whole: () => has_lost_nothing(old_home, run, listing),
   )
   if fate == :set_aside(from) {
     finished = intent
@@ -170,7 +187,8 @@ pub fn move_run<E>(
   }
 
   // A writer or a job had already found the old copy, which makes that the one to keep.
-  if has_lost_nothing(old_home, run, tree) and find_use(site, to, run, duplicate) is none {
+  if has_lost_nothing(old_home, run, listing)
+      and find_use(site, to, run, record.duplicate) is none {
     switch_back(site, intent)
   }
 

@@ -19,21 +19,20 @@ fn sample() -> Site {
 
 const a_to_b = Intent { run: "x", from: 0, to: 1 }
 
-fn move_x(opened: Site) {
-  move_x_with(opened, () => {}, () => {})
+fn move_x(opened: Site, blocks: Int = 3) {
+  switch_x(opened, copy_x(opened, () => {}, blocks))
 }
 
-fn move_x_with(opened: Site, pause: fn() fails io.Error, confirm: fn() fails io.Error) {
-  var finished: Intent? = none, budget = Budget(opened.config)
-  move_run(
-    opened,
-    a_to_b,
-    3 * block,
-    () => pause(),
-    (_, _) => confirm(),
-    edit finished,
-    edit budget,
-  )
+fn move_x_with(opened: Site, pause: fn() fails io.Error) { switch_x(opened, copy_x(opened, pause)) }
+
+fn copy_x(opened: Site, pause: fn() fails io.Error, blocks: Int = 3) -> VerifiedCopy {
+  var budget = Budget(opened.config)
+  copy_run(opened, a_to_b, ByteCount(blocks * block), () => pause(), edit budget)
+}
+
+fn switch_x(opened: Site, verified: VerifiedCopy) {
+  var finished: Intent? = none
+  switch_over(opened, verified, edit finished)
   expect finished == a_to_b
 }
 
@@ -89,8 +88,7 @@ test "a lock below the top folder means nothing" {
   opened = sample()
   io.make_folders(at("a/x/out"))
   _lock = io.Folder.open_to_edit(at("a/x/out")).lock()
-  var finished: Intent? = none, budget = Budget(opened.config)
-  move_run(opened, a_to_b, 4 * block, () => {}, (_, _) => {}, edit finished, edit budget)
+  move_x(opened, blocks: 4)
   expect listing() == "b/x"
 }
 
@@ -113,31 +111,24 @@ test "a run that changes while it's copied isn't moved" {
   is_removal = each(false, true)
   change = each(0..2)
   var pauses = 0
-  expect move_x_with(
-    opened,
-    () => {
-      if pauses == change {
-        if is_removal { io.remove(at("a/x/data")) } else { io.save(at("a/x/new"), "") }
-      }
+  expect move_x_with(opened, () => {
+    if pauses == change {
+      if is_removal { io.remove(at("a/x/data")) } else { io.save(at("a/x/new"), "") }
+    }
 
-      pauses += 1
-    },
-    () => {},
-  ) fails InUse.changed
+    pauses += 1
+  }) fails InUse.changed
+
   expect tidy_up(opened) is none
   expect listing() == "a/x"
 }
 
 test "a link that someone has repointed is left alone, and so are both copies" {
   opened = sample()
-  expect move_x_with(
-    opened,
-    () => {},
-    () => {
-      io.remove(at("links/x"))
-      link("/archive/x", "links/x")
-    },
-  ) fails InUse.changed
+  verified = copy_x(opened, () => {})
+  io.remove(at("links/x"))
+  link("/archive/x", "links/x")
+  expect switch_x(opened, verified) fails InUse.changed
   expect tidy_up(opened) fails Trouble.two_copies(_)
   expect listing() == "a/x b/x" and file_details.link_target(at("links/x")) == "/archive/x".bytes
 }
@@ -219,14 +210,11 @@ test "a copy that the disk has damaged isn't published" {
 
   // This comes before the copy is given its times, so only its bytes show the damage.
   var pauses = 0
-  expect move_x_with(
-    opened,
-    () => {
-      if pauses == 2 { io.open_to_write(at("b/{incoming}/data")).write_at(9, "?") }
-      pauses += 1
-    },
-    () => {},
-  ) fails copying.Mismatch { .. }
+  expect move_x_with(opened, () => {
+    if pauses == 2 { io.open_to_write(at("b/{incoming}/data")).write_at(9, "?") }
+    pauses += 1
+  }) fails copying.Mismatch { .. }
+
   expect tidy_up(opened) is none
   expect listing() == "a/x" and is_whole("x", 3)
 }

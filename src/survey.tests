@@ -245,15 +245,9 @@ test "once every run that may move has moved, each link leads where it did" {
   for id, run in layout.runs {
     if run.is_pinned { continue }
     var finished: Intent? = none, budget = Budget(opened.config)
-    moving.move_run(
-      opened,
-      Intent { run: run.name, from: layout.homes[id], to: 2 },
-      run.size,
-      () => {},
-      (_, _) => {},
-      edit finished,
-      edit budget,
-    )
+    intent = Intent { run: run.name, from: layout.homes[id], to: 2 }
+    verified = moving.copy_run(opened, intent, run.size, () => {}, edit budget)
+    moving.switch_over(opened, verified, edit finished)
   }
 
   for path, end in ends { expect io.read(at("{path}/data")) == end }

@@ -8,7 +8,7 @@ import ./switching
 import ./usage { is_unchanged }
 
 // Finishes a move whose link was switched, undoes any other, and removes the program's leftovers.
-// It sets `finished` as `move_run` does.
+// It sets `finished` as `moving.switch_over` does.
 pub fn tidy(site: Site, edit finished: Intent?) {
   claim never uses files except [
     files.read,
