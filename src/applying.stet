@@ -10,10 +10,10 @@ import ./lessons { Lessons }
 import ./lookout { Lookout }
 import ./moving { OutOfSpace }
 import ./pacing
+import ./path_checks
 import ./planner
 import ./records
 import ./report
-import ./routes
 import ./site { Site, own_prefix }
 import ./survey
 import ./switching
@@ -88,7 +88,7 @@ pub fn apply(site: Site) -> Bool {
     if count > 0 { print(report.plan(found.layout, moves, count)) }
   }
 
-  routes.check_paths(site)  // Planning may have taken a while.
+  path_checks.check_paths(site)  // Planning may have taken a while.
   reasons = report.reasons(found, found.layout, moves, site.config.tolerance_percent)
   print(
     "\n"

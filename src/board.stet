@@ -110,7 +110,7 @@ pub fn Board.movable_partners(self, run: RunId, volume: VolumeId) -> List<RunId>
 }
 
 fn Board.is_movable(self, run: RunId) -> Bool {
-  not @layout.runs[run].is_pinned and @revived_room(run) is none
+  not @layout.runs[run].is_immovable and @revived_room(run) is none
 }
 
 // The room that's kept for the run's stale entry. It's none unless the run has revived one.

@@ -15,7 +15,7 @@ fn configure_with(entries: Str, more: Str = "", retiring: Str = "") {
   )
 }
 
-const x_is_pinned = `, "pinned": ["x"]`
+const x_is_immovable = `, "pinned": ["x"]`
 
 test "a mistake in an entry is named" with scenarios {
   with_runs([], () => {
@@ -37,7 +37,7 @@ test "a mistake in an entry is named" with scenarios {
 
 test "room is made for an expected run, and nothing is created for it" with scenarios {
   with_runs([("a", "x", 10), ("a", "y", 6)], () => {
-    configure_with(entry(), x_is_pinned)
+    configure_with(entry(), x_is_immovable)
     stdout = """
       Plan: 1 move
       1.  y  24.6 kB  a -> b
@@ -69,7 +69,7 @@ test "entries add up, and the runs that lack room are named" with scenarios {
 
 test "expected output at any moment of a move is no reason to give it up" with scenarios {
   with_runs([("a", "x", 4), ("b", "z", 6)], () => {
-    configure_with(entry(), x_is_pinned, retiring: "b")
+    configure_with(entry(), x_is_immovable, retiring: "b")
     (folder, operation) = (each("n", "other"), each(1..=650))
     (result, was_copying) = sim.pause_at_file_operation(
       operation,
@@ -108,7 +108,7 @@ test "what a run holds already isn't kept again, and it stays once it has reache
       add_folder("c", "scratch", 1)
     })
 
-    configure_with(entry(), x_is_pinned)
+    configure_with(entry(), x_is_immovable)
     result = run_command(each("plan site.json", "apply site.json"))
     expect result.exit_code == 1 and result.stdout.starts_with("No moves to make.")
     expect result.stdout.contains("\na         81.9 kB  " + kept) and not_reached(result) == verdict
@@ -151,7 +151,7 @@ test "partners that stay together are reported, even if both are only expected" 
     why = each("it's pinned", "it's expected there")
     if why == "it's pinned" {
       on_disk(() => add_run("a", "x", 2))
-      configure_with(entry(), x_and_n_are_apart + x_is_pinned)
+      configure_with(entry(), x_and_n_are_apart + x_is_immovable)
     } else {
       configure_with(entry() + ", " + entry("x"), x_and_n_are_apart)
     }
@@ -188,7 +188,7 @@ test "an entry is ignored once its time has passed" with scenarios {
       ("{soon}-01:00", none),
       ("{soon}+01:00", "its until, {Clock.now() - 30m}, has passed"),
     )
-    configure_with(entry_until(time), x_is_pinned)
+    configure_with(entry_until(time), x_is_immovable)
     expect_note(note)
   })
 }
@@ -207,7 +207,7 @@ test "an entry is ignored just if its link leads to another folder" with scenari
       )
     })
 
-    configure_with(entry(), x_is_pinned)
+    configure_with(entry(), x_is_immovable)
     expect_note(
       if kind == "folder" { "its link leads to /site/{target}, and not to /site/a/n" } else { none }
     )

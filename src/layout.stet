@@ -36,7 +36,7 @@ pub fn Volume.keep_room_for(edit self, run: Str, size: ByteCount, held: ByteCoun
 pub data Run {
   name: Text,
   size: RunSize,
-  is_pinned: Bool = false,
+  is_immovable: Bool = false,   // It's pinned, or has any other reason to stay.
   groups: List<Size> = [],      // Two runs that are in the same group must stay apart.
   barred: List<VolumeId> = [],  // volumes that it can't be moved to
   stale_entry: StaleEntry? = none,
@@ -53,7 +53,7 @@ pub data Move { run: RunId, to: VolumeId }
 
 pub table Refusal | text: Str {
   unknown         | "the run or the volume is gone"
-  pinned          | "the run has to stay where it is"
+  immovable       | "the run has to stay where it is"
   already_there   | "the run is already there"
   closed          | "the volume can't take the run"
   partner_there   | "the volume has a run that it must stay apart from"
@@ -88,7 +88,7 @@ pub spec fn is_safe(layout: Layout, homes: [VolumeId], move: Move) -> Bool {
   if move.run >= layout.runs.size or move.to >= layout.volumes.size { return false }
   run = layout.runs[move.run]
   volume = layout.volumes[move.to]
-  not run.is_pinned
+  not run.is_immovable
     and homes.get(move.run) != move.to
     and not volume.is_retiring
     and not run.barred.has(move.to)
@@ -122,7 +122,7 @@ pub fn Layout.refusal(self, move: Move) -> Refusal? {
   if move.run >= @runs.size or move.to >= @volumes.size { return :unknown }
   run = @runs[move.run]
   volume = @volumes[move.to]
-  if run.is_pinned { return :pinned }
+  if run.is_immovable { return :immovable }
   if @homes[move.run] == move.to { return :already_there }
   if volume.is_retiring or run.barred.has(move.to) { return :closed }
   if run.groups.any(group => volume.fixed_groups.has(group)) { return :partner_there }

@@ -35,10 +35,10 @@ test "runs of one group are kept apart, whichever of them moves" {
 
 test "pins, bars and retiring volumes refuse a move" {
   var layout = sample()
-  layout.runs[0].is_pinned = true
+  layout.runs[0].is_immovable = true
   layout.runs[2].barred = [2]
   layout.volumes[1].is_retiring = true
-  expect layout.refusal(Move { run: 0, to: 2 }) == :pinned
+  expect layout.refusal(Move { run: 0, to: 2 }) == :immovable
   expect layout.refusal(Move { run: 2, to: 2 }) == :closed
   expect layout.refusal(Move { run: 1, to: 1 }) == :closed
   expect layout.refusal(Move { run: 1, to: 0 }) == :already_there

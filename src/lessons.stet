@@ -1,7 +1,8 @@
 // What moves have shown that a survey doesn't. Without it, the next plan would repeat a failed one.
 import ./intents { Intent, is_permitted }
 import ./layout { ByteCount, VolumeId, has_kept_room }
-import ./survey { Stay, Survey }
+import ./stays { Stay }
+import ./survey { Survey }
 
 pub data Lessons {
   in_use: Map<Text, Stay> = Map(),            // by the name of the run
@@ -19,7 +20,7 @@ pub fn Lessons.applied_to(self, take found: Survey) -> Survey {
 
   for edit run in found.layout.runs {
     if @in_use.get(run.name) is some(stay) {
-      run.is_pinned = true
+      run.is_immovable = true
       found.stays[run.name] = stay
     }
 

@@ -4,16 +4,17 @@ import ./footprint { Footprint }
 import ./intents { Intent, Setback, is_permitted }
 import ./layout { RunSize, has_kept_room }
 import ./lessons { Lessons }
-import ./routes
+import ./path_checks
 import ./site { Site, incoming }
-import ./survey { Stay, Survey }
+import ./stays { Stay }
+import ./survey { Survey }
 import ./usage { InUse }
 
 pub data Lookout { lessons: Lessons = Lessons {}, footprint: Footprint = Footprint {} }
 
 fn Lookout.look(self, site: Site) -> Survey {
   found = survey.take_survey(site, @footprint)
-  routes.check_paths(site)
+  path_checks.check_paths(site)
   @lessons.applied_to(found)
 }
 
@@ -29,9 +30,9 @@ fn hold_runs_in_use(site: Site, edit found: Survey) {
   claim if has_kept_room(found.layout) { has_kept_room(old found.layout) }
 
   for id, edit run in found.layout.runs {
-    if run.is_pinned { continue }
+    if run.is_immovable { continue }
     in_use = usage.find_holder(site, found.layout.homes[id], run.name) else continue
-    run.is_pinned = true
+    run.is_immovable = true
     found.stays[run.name] = stay_for(in_use)
   }
 }
@@ -72,7 +73,7 @@ pub fn Lookout.keep_watch(self, site: Site, intent: Intent, edit next_check: Mon
 pub fn Lookout.learn_of_use(edit self, intent: Intent, in_use: InUse) -> Setback {
   stay = stay_for(in_use)
   @lessons.in_use[intent.run] = stay
-  Setback { intent, reason: stay.text }
+  Setback { intent, reason: stay.text() }
 }
 
 // The volume gets no more than it has now, and the bytes of the copy that `fitted`.

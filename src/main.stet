@@ -11,10 +11,10 @@ import ./config { Config }
 import ./copying
 import ./moving
 import ./pacing
+import ./path_checks
 import ./planner
 import ./records
 import ./report
-import ./routes
 import ./site
 import ./survey
 import ./tidying
@@ -129,7 +129,7 @@ fn apply(take config: Config) -> Bool {
       if e is applying.Stopped(_) { return false }
 
       // A path that has changed can show up as nearly any failure.
-      routes.check_paths(opened) catch io.Error(_) {}
+      path_checks.check_paths(opened) catch io.Error(_) {}
       fail e
     },
   )

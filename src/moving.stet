@@ -14,8 +14,8 @@ import ./budget { Budget, is_remainder }
 import ./copying
 import ./intents { Intent }
 import ./layout { ByteCount }
+import ./path_checks { PathChanged }
 import ./records { Record, Replica, is_record_of, remove_record, save_record }
-import ./routes { PathChanged }
 import ./site { Site, incoming, outgoing }
 import ./spares { discard, set_spare_aside }
 import ./switching { is_link_broken, switch_back, switch_link }

@@ -30,7 +30,7 @@ test "a gap of exactly the tolerance is left, though a move could narrow it" {
 
 test "pinned runs stay, and partners stay apart" {
   var start = holding([[20, 20, 19], [20]])
-  start.runs[0].is_pinned = true
+  start.runs[0].is_immovable = true
   start.runs[1].groups = [0]
   start.runs[3].groups = [0]
   expect Planner(2.0).plan(start) == [Move { run: 2, to: 1 }]
@@ -52,7 +52,7 @@ test "a run waits on a third volume when neither direct move fits" {
 test "partners change places by way of a stop, though there's room" {
   var start = holding([[30, 20], [10], []])
   start.volumes[2].other_bytes = 30
-  start.runs[1].is_pinned = true
+  start.runs[1].is_immovable = true
   start.runs[0].groups = [0]
   start.runs[2].groups = [0]
   expect Planner(2.0).plan(start)
@@ -154,7 +154,7 @@ test "free space is gathered to make room, before a retiring volume can have it"
 test "the last gap goes to a partner, then to making room, and then to a retiring volume" {
   var start = keeping_room([[60, 30], [60], [35], [25, 75]])
   start.volumes[2].is_retiring = true
-  for run in [0, 2, 5] { start.runs[run].is_pinned = true }
+  for run in [0, 2, 5] { start.runs[run].is_immovable = true }
   effort = each(0, usual_effort)
   expect Planner(100.0, effort).plan(start) == [Move { run: 1, to: 1 }]
 
@@ -176,7 +176,7 @@ test "a run doesn't stop where its stale entry would come into force, and pin it
 test "a run only leaves a retiring volume for its stale entry's if it has nowhere else to go" {
   var start = retiring_first([[10, 5], [50], [each(60, 95)]])
   start.runs[0].stale_entry = StaleEntry { volume: 1, size: 70 }
-  start.runs[1].is_pinned = true  // So the goal is out of reach either way.
+  start.runs[1].is_immovable = true  // So the goal is out of reach either way.
   expect Planner(100.0).plan(start)
     == [Move { run: 0, to: if start.load(2) == 60 { 2 } else { 1 } }]
 }
@@ -194,7 +194,7 @@ test "no step overfills a volume or brings partners together" (seed: Int, count:
   for move in Planner(2.0, effort: 2_000).plan(start) {
     moving = start.runs[move.run]
     volume = start.volumes[move.to]
-    expect not moving.is_pinned and not volume.is_retiring and homes[move.run] != move.to
+    expect not moving.is_immovable and not volume.is_retiring and homes[move.run] != move.to
     expect not volume.fixed_groups.any(group => moving.groups.has(group))
 
     var held = volume.other_bytes + moving.size

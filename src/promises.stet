@@ -127,8 +127,8 @@ pub proof fn fixed_partners_are_never_joined(
   }
 }
 
-// A pinned run is never anywhere new, and a retiring volume never has a run that it didn't start
-// with.
+// An immovable run, such as a pinned one, is never anywhere new, and a retiring volume never has a
+// run that it didn't start with.
 pub proof fn pins_and_retirements_hold(
   start: Layout,
   moves: [Move],
@@ -138,7 +138,7 @@ pub proof fn pins_and_retirements_hold(
 ) {
   require is_safe_plan(start, moves), step <= moves.size
   require run < start.runs.size, volume < start.volumes.size
-  require start.runs[run].is_pinned or start.volumes[volume].is_retiring
+  require start.runs[run].is_immovable or start.volumes[volume].is_retiring
   claim if has_copy(start, moves, step, run, volume) { start.homes[run] == volume }
 
   if step > 0 {

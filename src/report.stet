@@ -4,7 +4,8 @@ import unicode
 import ./board { Board, Tolerance }
 import ./layout { Layout, Move, VolumeId, has_kept_room, has_kept_room_on }
 import ./planner
-import ./survey { Partner, Stay, Survey }
+import ./stays { Stay }
+import ./survey { Partner, Survey }
 
 pub fn size(bytes: Int) -> Text { printf.format_size(bytes, :decimal) }
 
@@ -88,65 +89,65 @@ fn misplaced_runs(found: Survey, stop: Layout, end: Layout) -> List<Text> {
   var lines = List<Text>()
   for id, run in end.runs {
     home = end.volumes[end.homes[id]]
-    stay = found.stays.get(run.name)?.text
-    why = stay else "no safe way to move it was found"
+    stay = found.stays.get(run.name)
+    why = stay else Stay.no_way_found
     if at_end.has_partner(id, end.homes[id]) {
       lines.push(clash(run.name, home.name, why))
     } else if at_stop.has_partner(id, stop.homes[id]) {
-      for_now = stay else "the copy limit comes before they're separated"
+      for_now = stay else Stay.separated_later
       lines.push(clash(run.name, stop.volumes[stop.homes[id]].name, for_now))
     }
 
     if home.is_retiring {
-      lines.push("{run.name} stays on {home.name}, which is retiring: {why}")
+      lines.push("{run.name} stays on {home.name}, which is retiring: {why.text()}")
     }
   }
 
   lines
 }
 
-fn excess(found: Survey, end: Layout, id: VolumeId) -> Text? {
-  volume = end.volumes[id]
+fn excess(found: Survey, layout: Layout, id: VolumeId) -> Text? {
+  volume = layout.volumes[id]
   if volume.is_retiring and found.unlinked.any(spot => spot.volume == id) {
     "{volume.name} is retiring, and holds {size(volume.other_bytes)} that no run's link leads to"
-  } else if not volume.is_retiring and end.load(id) > volume.allowance {
-    "{volume.name} is {size(end.load(id) - volume.allowance)} above its allowance"
+  } else if not volume.is_retiring and layout.load(id) > volume.allowance {
+    "{volume.name} is {size(layout.load(id) - volume.allowance)} above its allowance"
   } else {
     none
   }
 }
 
-fn lack_of_room(end: Layout, id: VolumeId) -> Text? {
-  claim (result is none) == has_kept_room_on(end, id)
+fn lack_of_room(layout: Layout, id: VolumeId) -> Text? {
+  claim (result is none) == has_kept_room_on(layout, id)
 
-  volume = end.volumes[id]
-  lacking = end.load(id) + volume.kept - volume.allowance
+  volume = layout.volumes[id]
+  lacking = layout.load(id) + volume.kept - volume.allowance
   if volume.kept == 0 or lacking <= 0 { return none }
   runs = volume.expected.filter(entry => entry.kept > 0).map(entry => copy entry.run)
   "{volume.name} lacks room for {runs.sorted().join(", ")}: {size(lacking)} more has to be freed"
 }
 
-fn clash(name: Str, volume: Str, why: Str) -> Text {
-  "{name} shares {volume} with a run that it must stay apart from: {why}"
+fn clash(name: Str, volume: Str, why: Stay) -> Text {
+  "{name} shares {volume} with a run that it must stay apart from: {why.text()}"
 }
 
-// A line for each name in `apart` that isn't a run's, and ends up beside a partner.
-fn other_clashes(found: Survey, end: Layout) -> List<Text> {
+// A line for each name in `apart` that isn't a run's, and is beside a partner.
+fn other_clashes(found: Survey, layout: Layout) -> List<Text> {
   var lines = Set<Text>()
   for group in found.partners {
     for partner in group {
-      holder = partner.run.map(run => copy end.runs[run].name)
-      if holder == partner.name or not group.any(other => are_together(partner, other, end)) {
+      holder = partner.run.map(run => copy layout.runs[run].name)
+      if holder == partner.name or not group.any(other => are_together(partner, other, layout)) {
         continue
       }
 
-      home = end.volumes[home_of(partner, end)]
+      home = layout.volumes[home_of(partner, layout)]
       why = if holder is some(run) {
-        "it leads into {run}"
+        Stay.inside_run(run)
       } else if home.expected.any(entry => entry.run == partner.name) {
-        Stay.expected.text
+        Stay.expected
       } else {
-        "its folder is renamed or nested"
+        Stay.not_a_run
       }
 
       lines.add(clash(partner.name, home.name, why))
@@ -157,12 +158,14 @@ fn other_clashes(found: Survey, end: Layout) -> List<Text> {
 }
 
 // Two names that lead to the same folder, or one into the other, are no conflict.
-fn are_together(a: Partner, b: Partner, end: Layout) -> Bool {
-  home_of(a, end) == home_of(b, end) and not a.place.holds(b.place) and not b.place.holds(a.place)
+fn are_together(a: Partner, b: Partner, layout: Layout) -> Bool {
+  home_of(a, layout) == home_of(b, layout)
+    and not a.place.holds(b.place)
+    and not b.place.holds(a.place)
 }
 
-fn home_of(partner: Partner, end: Layout) -> VolumeId {
-  if partner.run is some(run) { end.homes[run] } else { partner.place.volume }
+fn home_of(partner: Partner, layout: Layout) -> VolumeId {
+  if partner.run is some(run) { layout.homes[run] } else { partner.place.volume }
 }
 
 // It has one decimal place, or as many as it takes to show that `points` is above the tolerance.
@@ -190,7 +193,7 @@ pub fn lasting_notes(found: Survey) -> List<Text> {
 
 fn held(found: Survey, is_noted: fn(Stay) -> Bool) -> List<Text> {
   found.stays.filter_map((name, stay) => {
-    if is_noted(stay) { "{name} can't move: {stay.text}" } else { none }
+    if is_noted(stay) { "{name} can't move: {stay.text()}" } else { none }
   })
 }
 

@@ -14,7 +14,7 @@ pub fn with_entries_revived(take layout: Layout) -> Layout {
     edit run = layout.runs[id]
     if run.stale_entry is some(entry) and entry.volume == home {
       layout.volumes[home].keep_room_for(run.name, entry.size, held: run.size)
-      run.is_pinned = true
+      run.is_immovable = true
       run.stale_entry = none
     }
   }

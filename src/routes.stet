@@ -1,9 +1,9 @@
-// Follows a symbolic link one name at a time, as the kernel does, to see what it depends on.
+// Follows symbolic links, to see where they lead and what they depend on.
 import file_details
 import io
 import system
 import ./layout { VolumeId }
-import ./site { Root, Site }
+import ./site { Site }
 
 // Linux gives up after following this many.
 const max_links = 40
@@ -28,7 +28,8 @@ pub data Route {
   end: Spot? = none,        // It's none unless the link leads to just such a name.
 }
 
-// `folder` is the real path of the folder that has the link.
+// Follows a link one name at a time, as the kernel does. `folder` is the real path of the folder
+// that has the link.
 pub fn follow(site: Site, folder: Str, target: Str) -> Route {
   var route = Route {}, links_followed = 0
   var public_names = Set<Text>(), reached_publicly = Map<Text, Spot>()
@@ -99,7 +100,8 @@ pub fn public_copy(site: Site, run: Str) -> VolumeId? { public_route(site, run)?
 
 fn real_path(path: Str) -> Text? { resolved(system.any_path(path)) }
 
-fn resolved(path: Path) -> Text? {
+// The path with no links in it. It's none if the path leads to nothing that this user can see.
+pub fn resolved(path: Path) -> Text? {
   io.real_path(path) catch e {
     if e.reason is :missing | :not_folder | :denied | :invalid { return none }
     fail e
@@ -136,31 +138,10 @@ pub fn is_linked(site: Site, run: Str, folder: system.Stat) -> Bool {
 }
 
 // Whether the kernel itself, following `path` now, arrives at that very folder.
-fn leads_to(path: Path, folder: system.Stat) -> Bool {
+pub fn leads_to(path: Path, folder: system.Stat) -> Bool {
   claim if succeeds and result {
     last io.stat returned some(found) and found.is_same_file(folder)
   }
 
   io.stat(path) is some(found) and found.is_same_file(folder)
-}
-
-// The site's folders are held open, so work on them would go on where no link leads any more.
-pub data PathChanged { path: Text }
-
-PathChanged is Shown {
-  fn text(self) -> LogLine {
-    "{@path} no longer leads to the folder that it led to at the start"
-  }
-}
-
-pub fn check_paths(site: Site) {
-  check_path(site.links)
-  for volume in site.volumes { check_path(volume) }
-}
-
-pub fn check_path(root: Root) {
-  is_in_place = resolved(root.path) == root.real_path
-    and root.folder.stat() is some(opened)
-    and leads_to(root.path, opened)
-  if not is_in_place { fail PathChanged { path: root.path.display() } }
 }

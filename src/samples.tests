@@ -25,7 +25,7 @@ pub fn tight(seed: Int, volume_count: Size, run_count: Size) -> Layout {
   var rng = random.new(seed), runs = List<Run>(), homes = List<Size>()
   var loads = List.filled(volume_count, 0), volumes = List<Volume>()
   for id in 0..run_count {
-    var run = Run { name: "r{id}", size: 1 + rng.below(40), is_pinned: rng.below(10) == 0 }
+    var run = Run { name: "r{id}", size: 1 + rng.below(40), is_immovable: rng.below(10) == 0 }
     if rng.below(3) == 0 { run.groups.push(rng.below(1 + run_count / 5)) }
     if rng.below(10) == 0 { run.barred.push(rng.below(volume_count)) }
     home = rng.below(volume_count)

@@ -6,8 +6,9 @@ import system
 import tasks
 import ./intents { Intent }
 import ./layout { VolumeId }
+import ./path_checks { PathChanged }
 import ./records { Record, is_record_of }
-import ./routes { PathChanged }
+import ./routes
 import ./site { Site, outgoing }
 import ./switching { is_link_broken, switch_back }
 import ./trees
@@ -70,7 +71,7 @@ pub fn set_spare_aside(
   }
 
   in_use = {
-    routes.check_paths(site)
+    path_checks.check_paths(site)
     if not site.volumes[spare].folder.exists(run) { return :set_aside(spare) }
     if linked != public { return :still_needed(:changed) }
 
@@ -98,7 +99,7 @@ pub fn set_spare_aside(
 fn wait_out_grace(site: Site) {
   for _ in 0..site.config.grace_seconds {
     _ = tasks.sleep(1s)
-    routes.check_paths(site)
+    path_checks.check_paths(site)
   }
 }
 
@@ -126,7 +127,7 @@ fn unhide(site: Site, volume: VolumeId, run: Str) {
 // Whether the run's link, followed from the path in the config, leads to its copy on that volume.
 fn is_published(site: Site, volume: VolumeId, record: Record) -> Bool {
   claim if succeeds and result {
-    routes.check_paths returned _
+    path_checks.check_paths returned _
       and last find_copy(_, volume, record) returned some(top)
       and last routes.is_linked(_, record.run, top) returned true
   }
@@ -134,7 +135,7 @@ fn is_published(site: Site, volume: VolumeId, record: Record) -> Bool {
   is_reached = find_copy(site, volume, record) is some(top)
     and routes.public_copy(site, record.run) == volume
     and routes.is_linked(site, record.run, top)
-  routes.check_paths(site)
+  path_checks.check_paths(site)
   is_reached
 }
 

@@ -6,21 +6,8 @@ import ./footprint { Footprint }
 import ./layout { ByteCount, Layout, Run, RunId, RunSize, Volume, VolumeId }
 import ./routes { Place, Spot }
 import ./site { Root, Site, incoming, outgoing, own_prefix }
+import ./stays { Stay }
 import ./trees { Entry, Tree }
-
-// Why a run can't move.
-pub table Stay    | text: Str {
-  pinned          | "it's pinned"
-  expected        | "it's expected there"
-  recent          | "it was written to recently"
-  in_use          | "it's being written to, or has been changed"
-  locked          | "a job has locked it"
-  special_file    | "it holds a pipe, a socket or a device"
-  mount           | "a disk is mounted in it"
-  link_out        | "it holds a relative link that leads out of it"
-  linked_directly | "a link leads into it without using its public link"
-  too_large       | "it's larger than the copy limit"
-}
 
 // What a name in `apart` leads to. `run` is the run that holds it. Without one, it never moves.
 pub data Partner { name: Text, place: Place, run: RunId? }
@@ -233,7 +220,7 @@ fn Findings.into_survey(take self, site: Site, take volumes: List<Volume>) -> Su
     runs.push(Run {
       name,
       size: RunSize(item.size),  // A folder takes at least a block.
-      is_pinned: stays.has(name),
+      is_immovable: stays.has(name),
       stale_entry: @expected.linked_elsewhere.get(name),
     })
   }

@@ -61,7 +61,7 @@ test "expected output counts once on a nearly full disk, whenever in a survey it
 
 test "pins and groups come from the config, and unknown names are reported" {
   found = surveyed(Config { ..sample(), pinned: ["y", "typo"], apart: [["x", "y", "x"]] })
-  expect found.layout.runs.map(run => (run.is_pinned, copy run.groups))
+  expect found.layout.runs.map(run => (run.is_immovable, copy run.groups))
     == [(false, [0]), (true, [0])]
   expect found.warnings == ["the config names typo, but there's no such run"]
 }
@@ -243,7 +243,7 @@ test "once every run that may move has moved, each link leads where it did" {
 
   layout = take_survey(opened).layout
   for id, run in layout.runs {
-    if run.is_pinned { continue }
+    if run.is_immovable { continue }
     var finished: Intent? = none, budget = Budget(opened.config)
     intent = Intent { run: run.name, from: layout.homes[id], to: 2 }
     verified = moving.copy_run(opened, intent, run.size, () => {}, edit budget)
@@ -260,7 +260,7 @@ test "whatever name among the links is pinned, what it leads to can't move" {
   config = sample()
   link(each(ways_to_x), "links/first")
   layout = surveyed(Config { ..config, pinned: [each("first", "x", "x/")] }).layout
-  expect layout.refusal(Move { run: 0, to: 2 }) == :pinned
+  expect layout.refusal(Move { run: 0, to: 2 }) == :immovable
   expect layout.refusal(Move { run: 1, to: 2 }) is none
 }
 

@@ -5,6 +5,7 @@ import tasks
 import ./copying
 import ./intents { Intent }
 import ./layout { VolumeId }
+import ./path_checks
 import ./routes { Spot }
 import ./site { Site, draft }
 import ./usage { InUse }
@@ -12,12 +13,12 @@ import ./usage { InUse }
 pub fn switch_link(site: Site, intent: Intent) {
   // The paths are checked after the last step that may be slow.
   claim before io.Folder.rename(_, _, _, _) {
-    after draft_link returned _ { routes.check_paths returned _ }
+    after draft_link returned _ { path_checks.check_paths returned _ }
   }
 
   draft_link(site, intent.run, intent.to)
   if routes.public_copy(site, intent.run) != intent.from { fail InUse.changed }
-  routes.check_paths(site)
+  path_checks.check_paths(site)
   site.links.folder.rename(draft, intent.run)
 }
 
@@ -29,7 +30,7 @@ pub fn switch_back(site: Site, intent: Intent) {
       fail InUse.changed
     }
 
-    routes.check_path(site.volumes[intent.from])
+    path_checks.check_path(site.volumes[intent.from])
     site.links.folder.rename(draft, intent.run)
   })
 }

@@ -11,7 +11,7 @@ test "with nothing urgent to do, the plan is the planner's own" (seed: Int) {
 test "room is made before the move that brings its entry into force" {
   var start = holding([[50, 30], [10], [10]])
   start.volumes[2].is_retiring = true
-  for run in [0, 2] { start.runs[run].is_pinned = true }
+  for run in [0, 2] { start.runs[run].is_immovable = true }
   start.runs[3].barred = [1]
   start.runs[3].stale_entry = StaleEntry { volume: 0, size: 40 }
   expect urgent_first(Planner(100.0), start) == [Move { run: 1, to: 1 }, Move { run: 3, to: 0 }]
