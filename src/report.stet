@@ -5,7 +5,7 @@ import ./board { Board, Tolerance }
 import ./layout { Layout, Move, VolumeId, has_kept_room, has_kept_room_on }
 import ./planner
 import ./stays { Stay }
-import ./survey { Partner, Survey }
+import ./survey { Survey }
 
 pub fn size(bytes: Int) -> Text { printf.format_size(bytes, :decimal) }
 
@@ -137,11 +137,11 @@ fn other_clashes(found: Survey, layout: Layout) -> List<Text> {
   for group in found.partners {
     for partner in group {
       holder = partner.run.map(run => copy layout.runs[run].name)
-      if holder == partner.name or not group.any(other => are_together(partner, other, layout)) {
+      if holder == partner.name or not group.any(other => partner.is_beside(other, layout)) {
         continue
       }
 
-      home = layout.volumes[home_of(partner, layout)]
+      home = layout.volumes[partner.home(layout)]
       why = if holder is some(run) {
         Stay.inside_run(run)
       } else if home.expected.any(entry => entry.run == partner.name) {
@@ -155,17 +155,6 @@ fn other_clashes(found: Survey, layout: Layout) -> List<Text> {
   }
 
   lines.keys()
-}
-
-// Two names that lead to the same folder, or one into the other, are no conflict.
-fn are_together(a: Partner, b: Partner, layout: Layout) -> Bool {
-  home_of(a, layout) == home_of(b, layout)
-    and not a.place.holds(b.place)
-    and not b.place.holds(a.place)
-}
-
-fn home_of(partner: Partner, layout: Layout) -> VolumeId {
-  if partner.run is some(run) { layout.homes[run] } else { partner.place.volume }
 }
 
 // It has one decimal place, or as many as it takes to show that `points` is above the tolerance.

@@ -1,4 +1,5 @@
 import file_details
+import io
 import random
 import sim
 import system { FakeDisk, FileTime }
@@ -9,6 +10,8 @@ import ./fixtures { add_folder, add_run, at, block, config_with, link, make_site
 import ./intents { Intent }
 import ./layout { Move }
 import ./moving
+import ./site { incoming, outgoing, own_prefix }
+import ./trees
 
 with Fs, Disk, FileInfo, FileControl = FakeDisk.new()
 
