@@ -4,6 +4,7 @@ import sim
 import system { FakeDisk, FakeStdout }
 import ./config { Capacity, ExpectedRun, VolumeConfig }
 import ./fixtures { at, block, config_with, contents_of, link, make_site, volume_names }
+import ./pausing { Pause, each_pause, operations_per_move }
 import ./site { incoming }
 
 // A file that a model has written. It can be read at `path`, it took `bytes` of the volume, and the
@@ -201,6 +202,10 @@ type Event =
   | late_run(volume: Text)  // It must stay apart from r3.
   | growth(run: Text)
 
+fn draw_pause(edit rng: random.Rng) -> Pause {
+  Pause { operation: 1 + rng.below(2 * operations_per_move) }
+}
+
 fn draw_event(edit rng: random.Rng) -> Event {
   volume = volume_names[rng.below(3)]
   match rng.below(10) {
@@ -246,13 +251,11 @@ fn write_output(volume: Str, folder: Str, file: Str, path: Str) {
   io.save(at("{volume}/{folder}/{file}"), new_output)
 }
 
-// Runs an apply, with `event` just before that file operation. Returns whether it got so far.
-fn apply_with_event(made: Sample, operation: Int, event: Event) -> Bool {
+// Runs an apply, with `event` in that pause.
+fn apply_with_event(made: Sample, pause: Pause, event: Event) {
   free_bytes = Fs.free_bytes
-  (exit_code, paused) = made.watch(() => {
-    sim.pause_at_file_operation(
-      operation,
-      1m,
+  (exit_code, _) = made.watch(() => {
+    pause.interrupt(
       () => sim.process(() => if try_apply(made.config) { 0 } else { 3 }),
       process => {
         made.expect_links_whole()
@@ -266,7 +269,6 @@ fn apply_with_event(made: Sample, operation: Int, event: Event) -> Bool {
   Fs.failing_calls = []
   Fs.free_bytes = free_bytes
   made.expect_links_whole()
-  paused is not none
 }
 
 // Each apply is told to empty a volume, or none, so that it has work beside the last one's remains.
@@ -276,7 +278,7 @@ test "the rules hold through faults, restarts and new output" (seed: Int) {
   for _ in 0..5 {
     retiring = rng.below(4)
     for id in 0..3 { made.config.volumes[id].retiring = id == retiring }
-    _ = apply_with_event(made, 1 + rng.below(1200), draw_event(edit rng))
+    apply_with_event(made, draw_pause(edit rng), draw_event(edit rng))
   }
 
   check_apply(made)
@@ -296,7 +298,7 @@ test "kept room and expected runs are respected through faults and new output" (
   }
 
   for _ in 0..2 {
-    _ = apply_with_event(made, 1 + rng.below(1200), draw_event(edit rng))
+    apply_with_event(made, draw_pause(edit rng), draw_event(edit rng))
   }
 
   check_apply(made)
@@ -313,9 +315,7 @@ test "the rules hold whenever new output arrives during a move" {
     made.config.volumes[1].capacity = Capacity { bytes: 20 * block }
   }
 
-  operation = each(1..=600)
-  was_reached = apply_with_event(made, operation, event)
-  if operation == 600 { expect not was_reached }  // So no moment was left out.
+  apply_with_event(made, each_pause(), event)
 }
 
 // Run r3 has to leave a.
@@ -341,8 +341,8 @@ test "a move isn't tidied up while its old volume is unmounted" {
   var made = retirement()
   made.add_run("a", "r2", 2)
   made.config.pinned = ["r2"]
-  for operation in 1..600 {
-    _ = apply_with_event(made, operation, :kill)
+  for operation in 1..operations_per_move {
+    apply_with_event(made, Pause { operation }, :kill)
     if io.real_path(at("links/r3")) == "/site/b/r3" { break }
   }
 
@@ -359,9 +359,7 @@ test "a volume that apply has emptied isn't taken to be unmounted" {
 // No other link leads to either volume, so there may be only the record to go by.
 test "wherever a move on record is cut off, nothing is done until both its volumes are back" {
   made = retirement()
-  operation = each(1..=600)
-  was_reached = apply_with_event(made, operation, :kill)
-  if operation == 600 { expect not was_reached }
+  apply_with_event(made, each_pause(), :kill)
   if not records.has_unfinished_move(site.open_to_read(made.config)) { return }
 
   before = fixtures.listing()

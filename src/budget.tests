@@ -1,11 +1,10 @@
 // The real main with a copy limit, on a simulated machine. Sizes are in blocks.
 import io
 import random
-import sim
 import tasks
 import server/scenarios { CommandResult, run_command }
 import ./fixtures { add_folder, add_run, at, block, configure, entry, listing, on_disk }
-import ./scenes { labeled, not_reached, with_runs }
+import ./scenes { apply_with_change, labeled, not_reached, with_runs }
 
 fn limit_of(blocks: Int) -> Text { `, "copy_limit": "` + "{blocks * block}\"" }
 
@@ -232,15 +231,7 @@ test "a copy that's given up counts, and one that was never begun doesn't" with 
     scenarios.write_file("/site/a/x/last", "the sixth block")
     limit = each(11, 12)
     configure([20, 20, 20], limit_of(limit) + `, "tolerance_percent": 100`, retiring: "a")
-    operation = each(1..=650)
-    (result, is_filled) = sim.pause_at_file_operation(
-      operation,
-      1m,
-      () => run_command("apply site.json"),
-      _ => on_disk(() => add_folder("b", "fresh", 16)),
-    )
-    if is_filled is none { return }
-    expect operation < 650  // So no moment was left out.
+    (result, some(_)) = apply_with_change(() => add_folder("b", "fresh", 16)) else return
 
     copies = scenarios.count_writes_containing("the sixth block")
     expect copies * 6 <= limit

@@ -1,10 +1,9 @@
 // The real main with expected runs, on a simulated machine. Sizes are in blocks.
 import io
-import sim
 import tasks
 import server/scenarios { CommandResult, run_command }
 import ./fixtures { add_folder, add_run, at, block, configure, entry, listing, on_disk }
-import ./scenes { not_reached, with_runs }
+import ./scenes { apply_with_change, not_reached, with_runs }
 
 // The volumes a and b hold 20 blocks each, and c is too small for any run.
 fn configure_with(entries: Str, more: Str = "", retiring: Str = "") {
@@ -70,18 +69,12 @@ test "entries add up, and the runs that lack room are named" with scenarios {
 test "expected output at any moment of a move is no reason to give it up" with scenarios {
   with_runs([("a", "x", 4), ("b", "z", 6)], () => {
     configure_with(entry(), x_is_immovable, retiring: "b")
-    (folder, operation) = (each("n", "other"), each(1..=650))
-    (result, was_copying) = sim.pause_at_file_operation(
-      operation,
-      1m,
-      () => run_command("apply site.json"),
-      _ => on_disk(() => {
-        add_folder("a", folder, 7)
-        _ = tasks.sleep(2s)
-        io.stat(at("a/.rebalance-incoming/data"))?.size == 0
-      }),
-    )
-    if operation == 650 { expect was_copying is none }
+    folder = each("n", "other")
+    (result, was_copying) = apply_with_change(() => {
+      add_folder("a", folder, 7)
+      _ = tasks.sleep(2s)
+      io.stat(at("a/.rebalance-incoming/data"))?.size == 0
+    })
 
     if folder == "n" {
       expect result.exit_code == 0 and not result.stdout.contains("Planning again")

@@ -1,18 +1,12 @@
 // These tests run the real main on a simulated machine.
-import sim
 import system
 import tasks
 import unix
 import server/scenarios { CommandResult, main_host, run_command, write_file }
 import ./attributes
-import ./fixtures { add_folder, add_run, at, configure, is_whole, listing, make_site, on_disk }
-
-fn with_site(scene: fn()) {
-  scenarios.run(main, autostart: false, () => {
-    on_disk(make_site)
-    scene()
-  })
-}
+import ./fixtures { add_folder, add_run, at, configure, is_whole, listing, on_disk }
+import ./pausing { each_pause, operations_per_move }
+import ./scenes { apply_with_change, with_runs }
 
 // Neither half of the exchange that levels a and b fits, so a run has to wait on c.
 fn set_up_exchange() {
@@ -28,7 +22,7 @@ fn set_up_exchange() {
 }
 
 test "plan prints the moves and the loads, and changes nothing" with scenarios {
-  with_site(() => {
+  with_runs([], () => {
     set_up_exchange()
     changes = main_host().edit_disk(disk => disk.changes_tried)
     stdout = """
@@ -49,7 +43,7 @@ test "plan prints the moves and the loads, and changes nothing" with scenarios {
 }
 
 test "plan says what keeps it from the goal" with scenarios {
-  with_site(() => {
+  with_runs([], () => {
     on_disk(() => {
       add_run("a", "x", 2)
       add_run("a", "y", 2)
@@ -87,7 +81,7 @@ fn change_config(from: Str, to: Str) {
 }
 
 test "a mistake in the config is named" with scenarios {
-  with_site(() => {
+  with_runs([], () => {
     (good, bad, message) = each(
       (`"quiet_seconds"`, `"pined": [], "quiet_seconds"`, "pined"),
       (`"quiet_seconds": 0`, `"quiet_seconds": -1`, "quiet_seconds"),
@@ -114,7 +108,7 @@ fn expect_every_run_whole() {
 const exchanged = "a/w a/y b/x b/z c/scratch"
 
 test "apply makes the moves, and has nothing to do the next time" with scenarios {
-  with_site(() => {
+  with_runs([], () => {
     set_up_exchange()
     stdout = """
       Plan: 3 moves
@@ -139,7 +133,7 @@ test "apply makes the moves, and has nothing to do the next time" with scenarios
 }
 
 test "a change of mode holds a run until it's quiet, and reading doesn't" with scenarios {
-  with_site(() => {
+  with_runs([], () => {
     on_disk(() => {
       add_run("a", "x", 30)
       add_run("a", "y", 20)
@@ -164,7 +158,7 @@ test "a change of mode holds a run until it's quiet, and reading doesn't" with s
 
 test "the copy at a temporary stop isn't taken for a delivery, but one that it receives is"
     with scenarios {
-  with_site(() => {
+  with_runs([], () => {
     set_up_exchange()
     change_config(`"quiet_seconds": 0`, `"quiet_seconds": 600, "grace_seconds": 10`)
     _ = tasks.sleep(601s)
@@ -187,7 +181,7 @@ test "the copy at a temporary stop isn't taken for a delivery, but one that it r
 
 test "removing an original doesn't hold back a run that shared a file with it, but a write does"
     with scenarios {
-  with_site(() => {
+  with_runs([], () => {
     set_up_retirement()
     on_disk(() => {
       add_run("a", "y", 4)
@@ -215,7 +209,7 @@ test "removing an original doesn't hold back a run that shared a file with it, b
 
 test "whatever fails, the links stay whole, and a second apply finishes the job" with scenarios {
   set_time_limit(300s)
-  with_site(() => {
+  with_runs([], () => {
     set_up_exchange()
     _ = simulate(() => run_command("apply site.json"))
     expect_every_run_whole()
@@ -228,7 +222,7 @@ test "whatever fails, the links stay whole, and a second apply finishes the job"
 }
 
 test "of two applies at once, one steps back" with scenarios {
-  with_site(() => {
+  with_runs([], () => {
     set_up_exchange()
     has_flock = each(true, false)
     main_host().edit_disk(disk => disk.has_flock = has_flock)
@@ -256,7 +250,7 @@ fn set_up_retirement(more: Str = "") {
 
 // The story of three moves has more faults than a test run tries. This one is short enough.
 test "whatever fails in one move, the link stays whole and one copy is left" with scenarios {
-  with_site(() => {
+  with_runs([], () => {
     set_up_retirement()
     first = simulate(() => run_command("apply site.json"))
     expect on_disk(() => is_whole("x", 4))
@@ -270,28 +264,11 @@ test "whatever fails in one move, the link stays whole and one copy is left" wit
   })
 }
 
-// An apply of that one move makes fewer file operations than this.
-const last_operation = 650
-
-// Runs apply, and makes `change` just before each of its file operations in turn. Returns its
-// result and the change's, or none if it had ended by then.
-fn apply_with_change<R: Owned>(change: concurrent fn() -> R fails io.Error) -> (CommandResult, R)? {
-  operation = each(1..=last_operation)
-  (result, changed) = sim.pause_at_file_operation(
-    operation,
-    1m,
-    () => run_command("apply site.json"),
-    _ => on_disk(change),
-  )
-  if operation == last_operation { expect changed is none }
-  (result, try changed)
-}
-
 test "new output or a partner that arrives before the copy sends the run elsewhere" with scenarios {
-  with_site(() => {
+  with_runs([], () => {
     is_partner = each(false, true)
     set_up_retirement(if is_partner { `, "apart": [["x", "fresh"]]` } else { "" })
-    (result, (has_begun, has_copied)) = apply_with_change(() => {
+    (result, some((has_begun, has_copied))) = apply_with_change(() => {
       add_folder("b", "fresh", if is_partner { 2 } else { 7 })
       has_data = io.exists(at("b/{site.incoming}/data")) or io.exists(at("b/x"))
       (io.exists(at("b/{site.incoming}")), has_data)
@@ -307,10 +284,10 @@ test "new output or a partner that arrives before the copy sends the run elsewhe
 }
 
 test "a long copy is given up as soon as its room is gone" with scenarios {
-  with_site(() => {
+  with_runs([], () => {
     set_up_retirement()
     write_file("/site/a/x/last", "the last file")
-    (_, is_halfway) = apply_with_change(() => {
+    (_, some(is_halfway)) = apply_with_change(() => {
       add_folder("b", "fresh", 7)
       _ = tasks.sleep(1m - 1s)
       io.stat(at("b/{site.incoming}/data"))?.size == 0
@@ -324,12 +301,12 @@ test "a long copy is given up as soon as its room is gone" with scenarios {
 }
 
 test "the link is whole at every moment, and output written at any moment is kept" with scenarios {
-  with_site(() => {
+  with_runs([], () => {
     set_up_retirement()
 
     // The second is a model that resolved the link when it began.
     folder = each("links/x", "a/x")
-    (result, is_written) = apply_with_change(() => {
+    (result, some(is_written)) = apply_with_change(() => {
       expect is_whole("x", 4)
       if not io.exists(at(folder)) { return false }
       io.save(at("{folder}/late"), "output")
@@ -342,7 +319,7 @@ test "the link is whole at every moment, and output written at any moment is kep
 }
 
 test "the link never goes back to an old copy that someone is removing" with scenarios {
-  with_site(() => {
+  with_runs([], () => {
     set_up_retirement()
     _ = apply_with_change(() => {
       is_switched = io.real_path(at("links/x")) == "/site/b/x"
@@ -354,9 +331,9 @@ test "the link never goes back to an old copy that someone is removing" with sce
 }
 
 test "an operator who points the link back at the old copy loses neither" with scenarios {
-  with_site(() => {
+  with_runs([], () => {
     set_up_retirement()
-    (result, is_repointed) = apply_with_change(() => {
+    (result, some(is_repointed)) = apply_with_change(() => {
       if io.real_path(at("links/x")) != "/site/b/x" or not io.exists(at("a/x")) { return false }
       io.remove(at("links/x"))
       fixtures.link("/site/a/x", "links/x")
@@ -370,15 +347,11 @@ test "an operator who points the link back at the old copy loses neither" with s
 }
 
 test "a signal at any moment leaves one copy, and nothing to tidy" with scenarios {
-  with_site(() => {
+  with_runs([], () => {
     set_up_retirement()
     process = scenarios.start_command("apply site.json")
-    (exit_code, _) = sim.pause_at_file_operation(
-      each(1..=last_operation),
-      1m,
-      () => process.wait_for_exit(1m),
-      _ => process.signal(:term),
-    )
+    (exit_code, _) =
+      each_pause().interrupt(() => process.wait_for_exit(1m), _ => process.signal(:term))
     expect exit_code is some(0 | 143)
     expect on_disk(listing) is "a/x c/scratch" | "b/x c/scratch"
     expect on_disk(() => is_whole("x", 4))
@@ -386,7 +359,7 @@ test "a signal at any moment leaves one copy, and nothing to tidy" with scenario
 }
 
 test "a disk that fills up sooner than it said isn't tried again" with scenarios {
-  with_site(() => {
+  with_runs([], () => {
     set_up_retirement()
     Disk.write_at.answer_next(:failed(:full))
     result = run_command("apply site.json")
@@ -397,7 +370,7 @@ test "a disk that fills up sooner than it said isn't tried again" with scenarios
 
 test "an attribute that's refused for any reason stops the work, if the disk shows room"
     with scenarios {
-  with_site(() => {
+  with_runs([], () => {
     set_up_retirement()
     path = each("x", "x/data", "x/out")
     on_disk(() => {
@@ -413,7 +386,7 @@ test "an attribute that's refused for any reason stops the work, if the disk sho
 }
 
 test "an attribute that finds the disk really full sends the run elsewhere" with scenarios {
-  with_site(() => {
+  with_runs([], () => {
     set_up_retirement()
     on_disk(() => attributes.set(io.Folder.open_to_edit(at("a")), "x", "user.history", "long"))
     main_host().edit_disk(disk => disk.free_bytes = 4 * fixtures.block)
@@ -424,7 +397,7 @@ test "an attribute that finds the disk really full sends the run elsewhere" with
 }
 
 test "a run that's open for writing is left, and the others are moved" with scenarios {
-  with_site(() => {
+  with_runs([], () => {
     set_up_retirement()
     on_disk(() => add_run("a", "y", 2))
     _writer = on_disk(() => io.open_to_write(at("a/x/data")))
@@ -436,7 +409,7 @@ test "a run that's open for writing is left, and the others are moved" with scen
 }
 
 test "a run isn't moved to a partner whose folder has another name than its link" with scenarios {
-  with_site(() => {
+  with_runs([], () => {
     set_up_retirement(`, "apart": [["x", "y"]]`)
     on_disk(() => {
       add_folder("b", "y.v2", 1)
@@ -461,7 +434,7 @@ fn set_up_partners(x: Str, y: Str, more: Str = "") {
 }
 
 test "a run is moved away from a partner whose folder is renamed or nested" with scenarios {
-  with_site(() => {
+  with_runs([], () => {
     (top, folder) = each(("a/y.v2", "a/y.v2"), ("a/2027", "a/2027/y"))
     set_up_partners("a/x", folder)
     for command in ["plan", "apply"] {
@@ -476,7 +449,7 @@ test "a run is moved away from a partner whose folder is renamed or nested" with
 }
 
 test "a pinned run beside a renamed partner is reported" with scenarios {
-  with_site(() => {
+  with_runs([], () => {
     set_up_partners("a/x", "a/y.v2", `, "pinned": ["x"]`)
     result = run_command(each("plan site.json", "apply site.json"))
     expect result.exit_code == 1 and on_disk(listing) == "a/x a/y.v2"
@@ -487,7 +460,7 @@ test "a pinned run beside a renamed partner is reported" with scenarios {
 }
 
 test "two nested partners are reported if they share a volume" with scenarios {
-  with_site(() => {
+  with_runs([], () => {
     (y, exit_code) = each(("a/2027/y", 1), ("b/2027/y", 0))
     set_up_partners("a/2027/x", y)
     result = run_command(each("plan site.json", "apply site.json"))
@@ -497,7 +470,7 @@ test "two nested partners are reported if they share a volume" with scenarios {
 }
 
 test "two names for one run aren't in conflict" with scenarios {
-  with_site(() => {
+  with_runs([], () => {
     on_disk(() => {
       add_run("a", "x", 2)
       fixtures.link("x", "links/latest")
@@ -509,7 +482,7 @@ test "two names for one run aren't in conflict" with scenarios {
 }
 
 test "a run that's pinned by a second link's name stays" with scenarios {
-  with_site(() => {
+  with_runs([], () => {
     set_up_retirement(`, "pinned": ["latest"]`)
     on_disk(() => fixtures.link("x", "links/latest"))
     expect run_command("apply site.json").exit_code == 1
@@ -518,9 +491,9 @@ test "a run that's pinned by a second link's name stays" with scenarios {
 }
 
 test "an attribute that's set on the run's top folder at any moment is kept" with scenarios {
-  with_site(() => {
+  with_runs([], () => {
     set_up_retirement()
-    _ = apply_with_change(() => {
+    (_, some(_)) = apply_with_change(() => {
       attributes.set(io.Folder.open_to_edit(at("links/x")), "", "user.keep", "forever")
     }) else return
 
@@ -555,19 +528,19 @@ fn apply_chased_by_output() -> CommandResult {
 }
 
 test "new output is planned for, though the runs are back where they began" with scenarios {
-  with_site(() => {
+  with_runs([], () => {
     result = apply_chased_by_output()
     expect moved_lines(result.stdout) == "Moved: x, a -> b; Moved: x, b -> a; Moved: x, a -> c"
   })
 }
 
 test "a name that a model replaces at any moment doesn't stop the work" with scenarios {
-  with_site(() => {
+  with_runs([], () => {
     set_up_retirement()
     name = each("c/work", "c/scratch/work")
     is_link = each(false, true)
     on_disk(() => if is_link { fixtures.link("/usr", name) } else { io.make_folders(at(name)) })
-    (result, _) = apply_with_change(() => {
+    (result, some(_)) = apply_with_change(() => {
       io.remove(at(name))
       io.save(at(name), "")
     }) else return
@@ -577,7 +550,7 @@ test "a name that a model replaces at any moment doesn't stop the work" with sce
 }
 
 test "the old copy stays for the grace period after the switch, and then goes" with scenarios {
-  with_site(() => {
+  with_runs([], () => {
     set_up_retirement(`, "grace_seconds": 60`)
     process = scenarios.start_command("apply site.json")
     _ = tasks.sleep(59s)
@@ -592,7 +565,7 @@ fn moved_lines(stdout: Str) -> Text {
 }
 
 test "a move that's finished after a signal is reported, and no other begins" with scenarios {
-  with_site(() => {
+  with_runs([], () => {
     (signal, exit_code) = each((unix.SignalKind.int, 130), (:term, 143), (:hup, 129))
     set_up_retirement(each(`, "grace_seconds": 3`, `, "grace_seconds": 60`))
     on_disk(() => add_run("a", "y", 2))
@@ -622,21 +595,17 @@ fn lines_due(runs: [Text]) -> Text {
 
 test "whenever a signal arrives, the moves that were made are reported, and no other"
     with scenarios {
-  with_site(() => {
+  with_runs([], () => {
     set_up_retirement()
     on_disk(() => add_run("a", "y", 2))
     process = scenarios.start_command("apply site.json")
-    operation = each(1..=2 * last_operation)
-    (exit_code, at_signal) = sim.pause_at_file_operation(
-      operation,
-      1m,
+    (exit_code, at_signal) = each_pause(2 * operations_per_move).interrupt(
       () => process.wait_for_exit(1m),
       _ => {
         process.signal(:term)
         on_disk(listing)
       },
     )
-    if operation == 2 * last_operation { expect at_signal is none }
 
     held = at_signal else return
     expect exit_code == 143 and not process.stderr().contains("standard output")
@@ -647,7 +616,7 @@ test "whenever a signal arrives, the moves that were made are reported, and no o
 }
 
 test "a line that can't be written is mentioned, though the work failed first" with scenarios {
-  with_site(() => {
+  with_runs([], () => {
     set_up_retirement(`, "grace_seconds": 3`)
     process = scenarios.start_command("apply site.json")
     _ = tasks.sleep(1s)
@@ -660,7 +629,7 @@ test "a line that can't be written is mentioned, though the work failed first" w
 
 test "whatever fails, a move is reported by the apply that finishes it, if that can print"
     with scenarios {
-  with_site(() => {
+  with_runs([], () => {
     set_up_retirement()
     first = simulate(() => run_command("apply site.json"))
     is_finished = not lines_due(["x"]).is_empty() and not on_disk(listing).contains("links/")
@@ -687,7 +656,7 @@ fn hold(folder: Str, time: Duration, is_lock: Bool) {
 }
 
 test "however long each copy is held, a move is reported just if it's finished" with scenarios {
-  with_site(() => {
+  with_runs([], () => {
     set_up_retirement(`, "grace_seconds": 10`)
     (old_time, new_time) = (each(5s, 15s, 25s), each(5s, 15s, 25s))
     is_lock = each(false, true)
@@ -705,7 +674,7 @@ test "however long each copy is held, a move is reported just if it's finished" 
 const x_is_locked = "Not reached: x stays on a, which is retiring: a job has locked it"
 
 test "a locked run is left for the next apply, and the others are moved" with scenarios {
-  with_site(() => {
+  with_runs([], () => {
     set_up_retirement()
     on_disk(() => add_run("a", "y", 2))
     is_shared = each(false, true)
@@ -724,7 +693,7 @@ test "a locked run is left for the next apply, and the others are moved" with sc
 
 test "a lock on the old copy in the grace period undoes the move, unless both are locked"
     with scenarios {
-  with_site(() => {
+  with_runs([], () => {
     set_up_retirement(`, "grace_seconds": 3`)
     process = scenarios.start_command("apply site.json")
     _ = tasks.sleep(1s)
@@ -746,10 +715,10 @@ test "a lock on the old copy in the grace period undoes the move, unless both ar
 }
 
 test "a copy that's locked at any moment while it has the run's name is kept" with scenarios {
-  with_site(() => {
+  with_runs([], () => {
     set_up_retirement()
     folder = each("a/x", "b/x")
-    (result, job) = apply_with_change(() => {
+    (result, some(job)) = apply_with_change(() => {
       if not io.exists(at(folder)) { return none }
 
       // Apply is paused, and may be in the moment when it has the lock itself.
@@ -794,7 +763,7 @@ fn names_replaced_path(stderr: Str, name: Str) -> Bool {
 
 test "whenever a path comes to lead elsewhere, apply stops, and the link stays whole"
     with scenarios {
-  with_site(() => {
+  with_runs([], () => {
     set_up_retirement(`, "grace_seconds": 0`)
     (name, successor) = each(
       ("b", Successor.nothing),
@@ -803,7 +772,7 @@ test "whenever a path comes to lead elsewhere, apply stops, and the link stays w
       ("links", :a_copy),
       ("c", :nothing),
     )
-    (result, (had_begun, had_record, had_original)) = apply_with_change(() => {
+    (result, some((had_begun, had_record, had_original))) = apply_with_change(() => {
       stage = (has("links/.rebalance-lock"), has("links/.rebalance-move"), has("a/x"))
       replace_folder(name, successor)
       stage
@@ -836,7 +805,7 @@ test "whenever a path comes to lead elsewhere, apply stops, and the link stays w
 
 test "a link that leads nowhere is switched back without waiting for the grace period to end"
     with scenarios {
-  with_site(() => {
+  with_runs([], () => {
     set_up_retirement(`, "grace_seconds": 600`)
     var process = scenarios.start_command("apply site.json")
     _ = tasks.sleep(5s)
@@ -858,7 +827,7 @@ test "a link that leads nowhere is switched back without waiting for the grace p
 
 test "a link that leads nowhere isn't switched back to an original that has lost a file"
     with scenarios {
-  with_site(() => {
+  with_runs([], () => {
     set_up_retirement(`, "grace_seconds": 10`)
     process = scenarios.start_command("apply site.json")
     _ = tasks.sleep(5s)
@@ -874,7 +843,7 @@ test "a link that leads nowhere isn't switched back to an original that has lost
 }
 
 test "an original is kept if another folder has taken the new copy's place" with scenarios {
-  with_site(() => {
+  with_runs([], () => {
     set_up_retirement(`, "grace_seconds": 10`)
     var process = scenarios.start_command("apply site.json")
     _ = tasks.sleep(5s)

@@ -5,8 +5,7 @@ import json
 import random
 import server/scenarios { CommandResult, main_host, run_command }
 import ./fixtures { add_folder, add_run, at, block, configure, on_disk, volume_names }
-import ./main as program
-import ./scenes
+import ./scenes { with_runs }
 
 data Folder { name: Text, volume: Text, blocks: Int }
 
@@ -58,7 +57,6 @@ fn draw(seed: Int) -> Model {
 
 fn Model.set_up(self) {
   on_disk(() => {
-    fixtures.make_site()
     for run in @runs { add_run(run.volume, run.name, run.blocks) }
     for folder in @unlinked { add_folder(folder.volume, folder.name, folder.blocks) }
   })
@@ -194,7 +192,7 @@ fn Model.expect_on_disk(self) {
 }
 
 fn check_verdicts(take model: Model) {
-  scenarios.run(program.main, autostart: false, () => {
+  with_runs([], () => {
     model.set_up()
     changes = main_host().edit_disk(disk => disk.changes_tried)
     planned = run_command("plan site.json")
@@ -217,7 +215,7 @@ test "plan and apply give each reason that the goal isn't met, and no other" (se
 // Runs plan and apply until nothing is left for later.
 fn check_limited_verdicts(take model: Model, limit: Int) {
   model.copy_limit = limit
-  scenarios.run(program.main, autostart: false, () => {
+  with_runs([], () => {
     model.set_up()
     for _ in 0..30 {
       planned = run_command("plan site.json")
@@ -255,13 +253,7 @@ test "volumes that are exactly the tolerance apart are level" with scenarios {
     (571, 0, ""),
     (161, 1, "Not reached: the volumes are 2.1 points apart, and the tolerance is 2"),
   )
-  scenarios.run(program.main, autostart: false, () => {
-    on_disk(() => {
-      fixtures.make_site()
-      add_run("a", "x", fuller + extra)
-      add_run("b", "y", fuller - 20)
-    })
-
+  with_runs([("a", "x", fuller + extra), ("b", "y", fuller - 20)], () => {
     configure([1000, 1000, 1], retiring: "c")
     outcome = run_command("plan site.json")
     expect outcome.stdout.lines().filter(line => line.starts_with("Not")).join("") == verdict
@@ -276,8 +268,7 @@ test shown_above {
 }
 
 test "a retiring volume that holds only an empty file isn't empty" with scenarios {
-  scenarios.run(program.main, autostart: false, () => {
-    on_disk(fixtures.make_site)
+  with_runs([], () => {
     scenarios.write_file("/site/a/marker", "")
     configure([10, 10, 10], retiring: "a")
     outcome = run_command(each("plan site.json", "apply site.json"))
@@ -288,7 +279,6 @@ test "a retiring volume that holds only an empty file isn't empty" with scenario
 
 // Two runs, and three more links that lead into a run or to some other folder. Returns the links.
 fn draw_links(edit rng: random.Rng) -> List<Text> {
-  fixtures.make_site()
   for run in ["x", "y"] { add_run(volume_names[rng.below(2)], run, 2) }
   folders: List<Text> = ["old", "x.v2", "2027", "2027/one", "2027/one/out", "2027/one.v2"]
   for name in ["p", "q", "r"] {
@@ -349,7 +339,7 @@ fn could_get_away(run: Str, apart: [List<Text>]) -> Bool {
 }
 
 test "wherever their links lead, partners are separated or reported" (seed: Int) with scenarios {
-  scenarios.run(program.main, autostart: false, () => {
+  with_runs([], () => {
     var rng = random.new(seed)
     links = on_disk(() => draw_links(edit rng))
     apart = List.filled_by(2, _ => links.filter(_ => rng.below(2) == 0))

@@ -1,7 +1,6 @@
 import file_details
 import io
 import random
-import sim
 import system { FakeDisk, FileTime }
 import tasks
 import ./budget { Budget }
@@ -10,6 +9,7 @@ import ./fixtures { add_folder, add_run, at, block, config_with, link, make_site
 import ./intents { Intent }
 import ./layout { Move }
 import ./moving
+import ./pausing { each_pause }
 import ./site { incoming, outgoing, own_prefix }
 import ./trees
 
@@ -49,14 +49,8 @@ test "expected output counts once on a nearly full disk, whenever in a survey it
   config = Config { ..sample(), expected: [entry] }
   Fs.free_bytes = 5 * block
   io.make_folders(at("a/n"))
-  operation = each(1..=200)
-  (found, written) = sim.pause_at_file_operation(
-    operation,
-    1m,
-    () => surveyed(config),
-    _ => io.save(at("a/n/data"), fixtures.contents_of("n", 4)),
-  )
-  if operation == 200 { expect written is none }
+  (found, written) = each_pause(limit: 200)
+    .interrupt(() => surveyed(config), _ => io.save(at("a/n/data"), fixtures.contents_of("n", 4)))
 
   a = found.layout.volumes[0]
   expect a.allowance - found.layout.load(0) - a.kept == block

@@ -1,7 +1,7 @@
 import sim
 import system { FakeDisk }
-import ./attributes
 import ./fixtures { at, block, link }
+import ./pausing { each_pause }
 
 with Fs, Disk, FileInfo, FileControl = FakeDisk.new()
 
@@ -97,10 +97,7 @@ test "whatever a name turns into, at whatever moment, a scan goes on and lists t
   path = each("work", "run/middle")
   (was, becomes) = (each(Kind.all), each(Kind.all))
   was.make(path)
-  operation = each(1..=50)
-  (exit_code, changed) = sim.pause_at_file_operation(
-    operation,
-    1m,
+  (exit_code, changed) = each_pause(limit: 50).interrupt(
     () => sim.process(
       () => {
         site = io.Folder.open_to_read(at(""))
@@ -115,7 +112,6 @@ test "whatever a name turns into, at whatever moment, a scan goes on and lists t
     _ => becomes.make(path) catch e { panic("the test couldn't use the disk: {e}") },
   )
   expect exit_code == 0
-  if operation == 50 { expect changed is none }  // So no moment was left out.
 }
 
 test "a folder that can't be read stops a scan, and is named in full" {
