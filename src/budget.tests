@@ -3,14 +3,14 @@ import io
 import random
 import tasks
 import server/scenarios { CommandResult, run_command }
-import ./fixtures { add_folder, add_run, at, block, configure, entry, listing, on_disk }
+import ./configuring { Rules, configure, entry, spoil_config }
+import ./fixtures { add_folder, add_run, at, block, listing, on_disk }
 import ./scenes { apply_with_change, labeled, not_reached, with_runs }
-
-fn limit_of(blocks: Int) -> Text { `, "copy_limit": "` + "{blocks * block}\"" }
 
 test "a bad limit is a mistake, and nothing moves" with scenarios {
   with_runs([("a", "x", 10), ("a", "y", 10)], () => {
-    configure([100, 100], `, "copy_limit": ` + each(`"0"`, `"soon"`, `""`, `"-1MB"`, "5", "true"))
+    configure([100, 100], Rules { copy_limit: 1 })
+    spoil_config(`"4096"`, each(`"0"`, `"soon"`, `""`, `"-1MB"`, "5", "true"))
     result = run_command(each("plan site.json", "apply site.json"))
     expect result.exit_code == 2 and result.stderr.contains("copy_limit")
     expect on_disk(listing) == "a/x a/y"
@@ -21,7 +21,7 @@ const x_is_too_large = "x can't move: it's larger than the copy limit"
 
 test "a run that's larger than the limit stays, and the others move" with scenarios {
   with_runs([("a", "x", 30), ("a", "y", 10)], () => {
-    configure([100, 100], limit_of(each(10, 20, 29)), retiring: "a")
+    configure([100, 100], Rules { copy_limit: each(10, 20, 29) }, retiring: "a")
     for command in ["plan", "apply"] {
       result = run_command("{command} site.json")
       expect result.exit_code == 1 and labeled(result, "Note") == x_is_too_large
@@ -36,7 +36,7 @@ test "a run that's larger than the limit stays, and the others move" with scenar
 
 test "a run that outgrows the limit during an apply gets its note" with scenarios {
   with_runs([("a", "x", 5), ("a", "y", 10)], () => {
-    configure([100, 100], limit_of(15) + `, "grace_seconds": 10`, retiring: "a")
+    configure([100, 100], Rules { copy_limit: 15, grace_seconds: 10 }, retiring: "a")
     (result, _) = tasks.all(
       () => run_command("apply site.json"),
       () => {
@@ -63,7 +63,7 @@ fn verdict(result: CommandResult) -> (Text, Text, Int) {
 
 test "plan lists the moves that fit, shows where they lead, and counts the rest" with scenarios {
   with_runs(four_on_a, () => {
-    configure([100, 100], limit_of(15))
+    configure([100, 100], Rules { copy_limit: 15 })
     stdout = """
       Plan: 1 move
       1.  w  41.0 kB  a -> b
@@ -81,7 +81,7 @@ test "plan lists the moves that fit, shows where they lead, and counts the rest"
 test "only what the whole plan wouldn't reach is reported" with scenarios {
   with_runs(four_on_a[each(0..2)..], () => {
     has_w = on_disk(listing).contains("a/w")
-    configure([100, 100], limit_of(25) + `, "pinned": ["w"]`, retiring: "a")
+    configure([100, 100], Rules { copy_limit: 25, pinned: ["w"] }, retiring: "a")
     result = run_command(each("plan site.json", "apply site.json"))
     expect result.stdout.contains("Plan: 2 moves\n")
     expect verdict(result)
@@ -95,8 +95,8 @@ test "only what the whole plan wouldn't reach is reported" with scenarios {
 
 test "partners that are left together are no success" with scenarios {
   with_runs(four_on_a, () => {
-    rules = `, "tolerance_percent": 100, "pinned": ["z"], "apart": [["w", "x"], ["y", "z"]]`
-    configure([100, 100], limit_of(15) + rules)
+    rules = Rules { copy_limit: 15, tolerance: 100, pinned: ["z"], apart: [["w", "x"], ["y", "z"]] }
+    configure([100, 100], rules)
     lines = [
       "y shares a with a run that it must stay apart from: the copy limit comes before they're separated",
       "z shares a with a run that it must stay apart from: it's pinned",
@@ -111,8 +111,8 @@ test "partners that are left together are no success" with scenarios {
 
 test "kept room that's left lacking is no success" with scenarios {
   with_runs(four_on_a, () => {
-    expected = `, "tolerance_percent": 100, "expected": [` + entry(bytes: 75 * block) + "]"
-    configure([100, 100], limit_of(15) + expected)
+    rules = Rules { copy_limit: 15, tolerance: 100, expected: [entry(bytes: 75 * block)] }
+    configure([100, 100], rules)
     for command in ["plan", "apply"] {
       expect verdict(run_command("{command} site.json"))
         == ("1 move, 41.0 kB", "a lacks room for n: 20.5 kB more has to be freed", 1)
@@ -126,8 +126,14 @@ const p_stays = "p stays on c, which is retiring: it's pinned"
 
 test "lacking room is reported beside a run that can't leave a retiring volume" with scenarios {
   with_runs([("a", "x", 20), ("a", "y", 20), ("a", "z", 20), ("c", "p", 5)], () => {
-    rules = `, "tolerance_percent": 100, "pinned": ["p"], "expected": [` + entry(bytes: 70 * block)
-    configure([100, 100, 100], limit_of(25) + rules + "]", retiring: "c")
+    rules = Rules {
+      copy_limit: 25,
+      tolerance: 100,
+      pinned: ["p"],
+      expected: [entry(bytes: 70 * block)],
+    }
+
+    configure([100, 100, 100], rules, retiring: "c")
     lines = "{p_stays}; a lacks room for n: 41.0 kB more has to be freed"
     expect verdict(run_command(each("plan site.json", "apply site.json")))
       == ("1 move, 81.9 kB", lines, 1)
@@ -136,8 +142,8 @@ test "lacking room is reported beside a run that can't leave a retiring volume" 
 
 test "partners are reported beside a run that can't leave a retiring volume" with scenarios {
   with_runs(four_on_a + [("c", "p", 5)], () => {
-    rules = `, "tolerance_percent": 100, "pinned": ["p"], "apart": [["w", "x"], ["y", "z"]]`
-    configure([100, 100, 100], limit_of(15) + rules, retiring: "c")
+    rules = Rules { copy_limit: 15, tolerance: 100, pinned: ["p"], apart: [["w", "x"], ["y", "z"]] }
+    configure([100, 100, 100], rules, retiring: "c")
     shares = "shares a with a run that it must stay apart from"
     why = "the copy limit comes before they're separated"
     lines = "y {shares}: {why}; z {shares}: {why}; {p_stays}"
@@ -148,7 +154,7 @@ test "partners are reported beside a run that can't leave a retiring volume" wit
 
 test "apply stops at the limit, and the next one goes on" with scenarios {
   with_runs(four_on_a, () => {
-    configure([100, 100], limit_of(15))
+    configure([100, 100], Rules { copy_limit: 15 })
     stdout = """
       Plan: 1 move
       1.  w  41.0 kB  a -> b
@@ -168,7 +174,7 @@ test "apply stops at the limit, and the next one goes on" with scenarios {
 
 test "a smaller move doesn't go ahead of one that doesn't fit" with scenarios {
   with_runs([("a", "x", 20), ("a", "y", 15), ("a", "z", 2)], () => {
-    configure([100, 100], limit_of(25), retiring: "a")
+    configure([100, 100], Rules { copy_limit: 25 }, retiring: "a")
     expect verdict(run_command("apply site.json")) == ("2 moves, 69.6 kB", "", 0)
     expect on_disk(listing) == "a/y a/z b/x"
   })
@@ -187,7 +193,7 @@ test "apply stops where its plan said, though a fresh plan would begin with a mo
     [("a", "x", 21), ("a", "z", 16), ("b", "v", 11), ("b", "w", 31), ("b", "y", 11)],
     () => {
       add_scratch(5, 8)
-      configure([70, 85], limit_of(50))
+      configure([70, 85], Rules { copy_limit: 50 })
       planned = run_command("plan site.json")
       applied = run_command("apply site.json")
       expect labeled(applied, "Moved") == "x, a -> b; v, b -> a"
@@ -201,7 +207,7 @@ test "apply stops where its plan said, though a fresh plan would begin with a mo
 test "one apply doesn't undo what the last one did, over and over" with scenarios {
   with_runs([("a", "w", 23), ("a", "x", 24), ("a", "y", 26), ("a", "z", 4), ("b", "v", 36)], () => {
     add_scratch(8, 3)
-    configure([125, 81], limit_of(40) + `, "tolerance_percent": 5`)
+    configure([125, 81], Rules { copy_limit: 40, tolerance: 5 })
     for move in ["w, a -> b", "v, b -> a", "x, a -> b", ""] {
       result = run_command("apply site.json")
       expect labeled(result, "Moved") == move and result.exit_code == 0
@@ -219,8 +225,9 @@ test "applies come to an end though the goal is out of reach, with a run locked 
     })
 
     _job = on_disk(() => io.Folder.open_to_edit(at("a/p")).lock())
-    rules = `, "tolerance_percent": 10` + each("", `, "pinned": ["p"]`)
-    configure([100, 100, 100], limit_of(60) + rules, retiring: "c")
+    var rules = Rules { copy_limit: 60, tolerance: 10 }
+    if each(false, true) { rules.pinned = ["p"] }
+    configure([100, 100, 100], rules, retiring: "c")
     for _ in 0..10 { _ = run_command("apply site.json") }
     expect labeled(run_command("apply site.json"), "Moved") == ""
   })
@@ -230,7 +237,7 @@ test "a copy that's given up counts, and one that was never begun doesn't" with 
   with_runs([("a", "x", 5)], () => {
     scenarios.write_file("/site/a/x/last", "the sixth block")
     limit = each(11, 12)
-    configure([20, 20, 20], limit_of(limit) + `, "tolerance_percent": 100`, retiring: "a")
+    configure([20, 20, 20], Rules { copy_limit: limit, tolerance: 100 }, retiring: "a")
     (result, some(_)) = apply_with_change(() => add_folder("b", "fresh", 16)) else return
 
     copies = scenarios.count_writes_containing("the sixth block")
@@ -245,7 +252,7 @@ test "a copy that's given up counts, and one that was never begun doesn't" with 
 
 test "a run that's found locked or open for writing costs nothing" with scenarios {
   with_runs([("a", "x", 10), ("a", "y", 9), ("a", "z", 8)], () => {
-    configure([100, 100], limit_of(10), retiring: "a")
+    configure([100, 100], Rules { copy_limit: 10 }, retiring: "a")
     _job = on_disk(() => io.Folder.open_to_edit(at("a/x")).lock(wait: 1s))
     _writer = on_disk(() => io.open_to_write(at("a/y/data")))
     result = run_command("apply site.json")
@@ -255,7 +262,7 @@ test "a run that's found locked or open for writing costs nothing" with scenario
 
 test "a run counts at the size that it has when its turn comes" with scenarios {
   with_runs([("a", "x", 5), ("a", "y", 10)], () => {
-    configure([100, 100], limit_of(15) + `, "grace_seconds": 10`, retiring: "a")
+    configure([100, 100], Rules { copy_limit: 15, grace_seconds: 10 }, retiring: "a")
     (result, _) = tasks.all(
       () => run_command("apply site.json"),
       () => {
@@ -273,16 +280,16 @@ test "while a job holds a run, applies do what they would if it were pinned, and
   var rng = random.new(each(0..60))
   runs =
     ["held", "w", "x", "y", "z"].map(name => (["a", "b"][rng.below(2)], name, 2 + rng.below(9)))
-  settings = limit_of(10) + `, "tolerance_percent": 5`
+  rules = Rules { copy_limit: 10, tolerance: 5 }
   with_runs(runs, () => {
     is_lock = each(false, true)
     _lock =
       on_disk(() => io.Folder.open_to_edit(at(if is_lock { "links/held" } else { "c" })).lock())
     _file = on_disk(() => io.open_to_write(at(if is_lock { "c/log" } else { "links/held/data" })))
     for _ in 0..20 {
-      configure([30, 30], settings + `, "pinned": ["held"]`)
+      configure([30, 30], Rules { ..rules, pinned: ["held"] })
       planned = run_command("plan site.json")
-      configure([30, 30], settings)
+      configure([30, 30], rules)
       applied = run_command("apply site.json")
       expect verdict(applied) == verdict(planned)
       expect applied.stdout.count("Moved") == planned.stdout.count(" -> ")
@@ -295,7 +302,7 @@ test "while a job holds a run, applies do what they would if it were pinned, and
 
 test "a run that's let go during an apply still moves in it" with scenarios {
   with_runs([("a", "x", 5), ("a", "y", 10)], () => {
-    configure([100, 100], limit_of(15) + `, "grace_seconds": 10`, retiring: "a")
+    configure([100, 100], Rules { copy_limit: 15, grace_seconds: 10 }, retiring: "a")
     job = on_disk(() => io.Folder.open_to_edit(at("a/x")).lock())
     process = scenarios.start_command("apply site.json")
     _ = tasks.sleep(5s)

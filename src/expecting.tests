@@ -2,31 +2,28 @@
 import io
 import tasks
 import server/scenarios { CommandResult, run_command }
-import ./fixtures { add_folder, add_run, at, block, configure, entry, listing, on_disk }
+import ./configuring { EntryJson, Rules, configure, entry }
+import ./fixtures { add_folder, add_run, at, block, listing, on_disk }
 import ./scenes { apply_with_change, not_reached, with_runs }
 
 // The volumes a and b hold 20 blocks each, and c is too small for any run.
-fn configure_with(entries: Str, more: Str = "", retiring: Str = "") {
-  configure(
-    [20, 20, 1],
-    `, "tolerance_percent": 100, "expected": [` + entries + "]" + more,
-    retiring,
-  )
+fn configure_with(expected: [EntryJson], rules: Rules = Rules {}, retiring: Str = "") {
+  configure([20, 20, 1], Rules { ..rules, tolerance: 100, expected }, retiring)
 }
 
-const x_is_immovable = `, "pinned": ["x"]`
+const x_is_pinned = Rules { pinned: ["x"] }
 
 test "a mistake in an entry is named" with scenarios {
   with_runs([], () => {
-    (entries, message) = each(
-      (entry(bytes: 0), "must be a size"),
-      (entry_until("2099-01-01T00:00:00"), "until"),
-      (entry_until("2099-02-30T00:00:00Z"), "until"),
-      (entry(volume: "d"), "unknown volume"),
-      (entry(volume: "c"), "retiring volume"),
-      (entry() + ", " + entry(volume: "b"), "expected twice"),
-      (entry() + ", " + entry("m", bytes: 1 << 60), "more than 1 EiB"),
-      (entry(each("", " ", ".", "..", "n/", "a/n", "n\0", ".rebalance-n")), "isn't a name"),
+    (entries, message) = each<(List<EntryJson>, Text)>(
+      ([entry(bytes: 0)], "must be a size"),
+      ([entry(until: "2099-01-01T00:00:00")], "until"),
+      ([entry(until: "2099-02-30T00:00:00Z")], "until"),
+      ([entry(volume: "d")], "unknown volume"),
+      ([entry(volume: "c")], "retiring volume"),
+      ([entry(), entry(volume: "b")], "expected twice"),
+      ([entry(), entry("m", bytes: 1 << 60)], "more than 1 EiB"),
+      ([entry(each("", " ", ".", "..", "n/", "a/n", "n\0", ".rebalance-n"))], "isn't a name"),
     )
     configure_with(entries, retiring: "c")
     result = run_command(each("plan site.json", "apply site.json"))
@@ -36,7 +33,7 @@ test "a mistake in an entry is named" with scenarios {
 
 test "room is made for an expected run, and nothing is created for it" with scenarios {
   with_runs([("a", "x", 10), ("a", "y", 6)], () => {
-    configure_with(entry(), x_is_immovable)
+    configure_with([entry()], x_is_pinned)
     stdout = """
       Plan: 1 move
       1.  y  24.6 kB  a -> b
@@ -57,7 +54,7 @@ test "room is made for an expected run, and nothing is created for it" with scen
 test "entries add up, and the runs that lack room are named" with scenarios {
   with_runs([("a", "x", 10), ("a", "done", 3), ("a", "y", 2), ("b", "w", 8)], () => {
     entries = [entry(), entry("done", bytes: block), entry("m", bytes: 4 * block), entry("k", "b")]
-    configure_with(entries.join(", "), `, "pinned": ["x", "done"]`)
+    configure_with(entries, Rules { pinned: ["x", "done"] })
     result = run_command(each("plan site.json", "apply site.json"))
     expect result.exit_code == 1 and result.stdout.contains("1.  y  8.2 kB  a -> b")
     expect not_reached(result)
@@ -68,7 +65,7 @@ test "entries add up, and the runs that lack room are named" with scenarios {
 
 test "expected output at any moment of a move is no reason to give it up" with scenarios {
   with_runs([("a", "x", 4), ("b", "z", 6)], () => {
-    configure_with(entry(), x_is_immovable, retiring: "b")
+    configure_with([entry()], x_is_pinned, retiring: "b")
     folder = each("n", "other")
     (result, was_copying) = apply_with_change(() => {
       add_folder("a", folder, 7)
@@ -101,14 +98,14 @@ test "what a run holds already isn't kept again, and it stays once it has reache
       add_folder("c", "scratch", 1)
     })
 
-    configure_with(entry(), x_is_immovable)
+    configure_with([entry()], x_is_pinned)
     result = run_command(each("plan site.json", "apply site.json"))
     expect result.exit_code == 1 and result.stdout.starts_with("No moves to make.")
     expect result.stdout.contains("\na         81.9 kB  " + kept) and not_reached(result) == verdict
   })
 }
 
-const x_and_n_are_apart = `, "apart": [["x", "n"]]`
+const x_and_n_are_apart = Rules { apart: [["x", "n"]] }
 
 // The run n may have nothing yet, a folder, or its link too.
 fn begin_n() {
@@ -122,7 +119,7 @@ fn begin_n() {
 test "a partner is moved away from an expected run, with no note" with scenarios {
   with_runs([("a", "x", 2)], () => {
     begin_n()
-    configure_with(entry(), x_and_n_are_apart + each("", `, "pinned": ["n"]`))
+    configure_with([entry()], each(x_and_n_are_apart, Rules { ..x_and_n_are_apart, pinned: ["n"] }))
     result = run_command(each("plan site.json", "apply site.json"))
     expect result.exit_code == 0
       and result.stdout.starts_with("Plan: 1 move\n1.  x  8.2 kB  a -> b")
@@ -132,7 +129,7 @@ test "a partner is moved away from an expected run, with no note" with scenarios
 test "a partner isn't sent to an expected run" with scenarios {
   with_runs([("b", "x", 2)], () => {
     begin_n()
-    configure_with(entry(), x_and_n_are_apart, retiring: "b")
+    configure_with([entry()], x_and_n_are_apart, retiring: "b")
     result = run_command(each("plan site.json", "apply site.json"))
     expect result.exit_code == 1 and result.stdout.starts_with("No moves to make.")
   })
@@ -144,9 +141,9 @@ test "partners that stay together are reported, even if both are only expected" 
     why = each("it's pinned", "it's expected there")
     if why == "it's pinned" {
       on_disk(() => add_run("a", "x", 2))
-      configure_with(entry(), x_and_n_are_apart + x_is_immovable)
+      configure_with([entry()], Rules { ..x_and_n_are_apart, pinned: ["x"] })
     } else {
-      configure_with(entry() + ", " + entry("x"), x_and_n_are_apart)
+      configure_with([entry(), entry("x")], x_and_n_are_apart)
     }
 
     result = run_command(each("plan site.json", "apply site.json"))
@@ -157,8 +154,6 @@ test "partners that stay together are reported, even if both are only expected" 
     ]
   })
 }
-
-fn entry_until(time: Str) -> Text { entry(more: `, "until": "` + time + `"`) }
 
 // The run y only has to leave a if n's entry is in force.
 fn expect_note(note: Str?) {
@@ -181,7 +176,7 @@ test "an entry is ignored once its time has passed" with scenarios {
       ("{soon}-01:00", none),
       ("{soon}+01:00", "its until, {Clock.now() - 30m}, has passed"),
     )
-    configure_with(entry_until(time), x_is_immovable)
+    configure_with([entry(until: time)], x_is_pinned)
     expect_note(note)
   })
 }
@@ -200,7 +195,7 @@ test "an entry is ignored just if its link leads to another folder" with scenari
       )
     })
 
-    configure_with(entry(), x_is_immovable)
+    configure_with([entry()], x_is_pinned)
     expect_note(
       if kind == "folder" { "its link leads to /site/{target}, and not to /site/a/n" } else { none }
     )
@@ -209,7 +204,11 @@ test "an entry is ignored just if its link leads to another folder" with scenari
 
 test "during an apply, a link can make an entry stale, but the time can't" with scenarios {
   with_runs([("a", "x", 13), ("a", "y", 6), ("c", "w", 1)], () => {
-    configure_with(entry_until("{Clock.now() + 5s}"), `, "pinned": ["x", "w"], "grace_seconds": 10`)
+    configure_with([entry(until: "{Clock.now() + 5s}")], Rules {
+      pinned: ["x", "w"],
+      grace_seconds: 10,
+    })
+
     is_elsewhere = each(false, true)
     (result, _) = tasks.all(
       () => run_command("apply site.json"),
@@ -225,7 +224,7 @@ test "during an apply, a link can make an entry stale, but the time can't" with 
 
 test "the plan foresees that a move brings a stale entry into force" with scenarios {
   with_runs([("a", "x", 10), ("a", "y", 6), ("b", "w", 2), ("c", "n", 2)], () => {
-    configure_with(entry(), `, "pinned": ["x", "w"], "apart": [["n", "w"]]`, retiring: "c")
+    configure_with([entry()], Rules { pinned: ["x", "w"], apart: [["n", "w"]] }, retiring: "c")
     result = run_command(each("plan site.json", "apply site.json"))
     expect result.stdout.contains("Plan: 2 moves\n1.  n   8.2 kB  c -> a\n2.  y  24.6 kB  a -> b\n")
     expect result.exit_code == 0 and result.stdout.count("Plan") == 1

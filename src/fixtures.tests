@@ -1,9 +1,8 @@
 // A small site for tests: the links are in /site/links, and the volumes are /site/a, b and c.
 import file_details
 import io
-import json
 import system
-import server/scenarios { main_host, write_file }
+import server/scenarios { main_host }
 import ./config { Capacity, Config, VolumeConfig }
 
 pub const block = 4096
@@ -69,32 +68,4 @@ pub fn listing() -> Text {
 // Does the work on a scenario's machine.
 pub fn on_disk<R>(work: fn() -> R fails io.Error) -> R {
   main_host().run_function(() => work() catch e { panic("the test couldn't use the disk: {e}") })
-}
-
-// Writes a scenario's site.json. The volumes hold that many blocks each, and `more` has any other
-// fields.
-pub fn configure(blocks: [Int], more: Str = "", retiring: Str = "") {
-  var volumes = List<Text>()
-  for id, name in volume_names[..blocks.size] {
-    volumes.push(
-      `{"name": "`
-        + name
-        + `", "path": "/site/`
-        + name
-        + `", "capacity": "`
-        + "{blocks[id] * block}"
-        + `", "retiring": `
-        + "{name == retiring}\}"
-    )
-  }
-
-  write_file(
-    "site.json",
-    `{"links": "/site/links", "quiet_seconds": 0, "volumes": [` + volumes.join(", ") + "]{more}\}",
-  )
-}
-
-// An entry of the config's `expected`, as JSON.
-pub fn entry(run: Str = "n", volume: Str = "a", bytes: Int = 8 * block, more: Str = "") -> Text {
-  `{"run": ` + json.quote(run) + `, "volume": "` + volume + `", "size": "` + "{bytes}\"{more}\}"
 }

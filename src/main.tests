@@ -4,12 +4,13 @@ import tasks
 import unix
 import server/scenarios { CommandResult, main_host, run_command, write_file }
 import ./attributes
-import ./fixtures { add_folder, add_run, at, configure, is_whole, listing, on_disk }
+import ./configuring { Rules, configure, spoil_config }
+import ./fixtures { add_folder, add_run, at, is_whole, listing, on_disk }
 import ./pausing { each_pause, operations_per_move }
 import ./scenes { apply_with_change, with_runs }
 
 // Neither half of the exchange that levels a and b fits, so a run has to wait on c.
-fn set_up_exchange() {
+fn set_up_exchange(rules: Rules = Rules {}) {
   on_disk(() => {
     add_run("a", "w", 5)
     add_run("a", "x", 4)
@@ -18,7 +19,7 @@ fn set_up_exchange() {
     add_folder("c", "scratch", 16)
   })
 
-  configure([10, 10, 20])
+  configure([10, 10, 20], rules)
 }
 
 test "plan prints the moves and the loads, and changes nothing" with scenarios {
@@ -52,7 +53,7 @@ test "plan says what keeps it from the goal" with scenarios {
       add_folder("b", "scratch", 11)
     })
 
-    configure([20, 10, 10], `, "pinned": ["x", "y", "old"], "apart": [["x", "y"]]`, retiring: "a")
+    configure([20, 10, 10], Rules { pinned: ["x", "y", "old"], apart: [["x", "y"]] }, retiring: "a")
     stdout = """
       Note: the config names old, but there's no such run
       No moves to make.
@@ -75,25 +76,20 @@ test "plan says what keeps it from the goal" with scenarios {
   })
 }
 
-fn change_config(from: Str, to: Str) {
-  text = scenarios.read_file("site.json") else panic("it was written")
-  write_file("site.json", text.replace(from, to))
-}
-
 test "a mistake in the config is named" with scenarios {
   with_runs([], () => {
     (good, bad, message) = each(
       (`"quiet_seconds"`, `"pined": [], "quiet_seconds"`, "pined"),
-      (`"quiet_seconds": 0`, `"quiet_seconds": -1`, "quiet_seconds"),
+      (`"quiet_seconds":0`, `"quiet_seconds":-1`, "quiet_seconds"),
       (`"quiet_seconds"`, `"tolerance_percent": 0, "quiet_seconds"`, "tolerance_percent"),
       (`"40960"`, `"lots"`, "must be a size"),
       (`"40960"`, `"0"`, "must be a size"),
-      (`"name": "b"`, `"name": "a"`, "two volumes with one name"),
+      (`"name":"b"`, `"name":"a"`, "two volumes with one name"),
       ("/site/b", "b", "needs an absolute path"),
       ("/site/b", "/site/a/", "is the same folder as"),
     )
     configure([10, 20, 20])
-    change_config(good, bad)
+    spoil_config(good, bad)
     result = run_command("plan site.json")
     expect result.exit_code == 2 and result.stderr.contains(message)
   })
@@ -139,8 +135,7 @@ test "a change of mode holds a run until it's quiet, and reading doesn't" with s
       add_run("a", "y", 20)
     })
 
-    configure([100, 100], `, "grace_seconds": 0`, retiring: "a")
-    change_config(`"quiet_seconds": 0`, `"quiet_seconds": 3`)
+    configure([100, 100], Rules { quiet_seconds: 3, grace_seconds: 0 }, retiring: "a")
     _ = tasks.sleep(4s)
     on_disk(() => {
       file_details.chmod(at("a/x/data"), 0o600)
@@ -159,8 +154,7 @@ test "a change of mode holds a run until it's quiet, and reading doesn't" with s
 test "the copy at a temporary stop isn't taken for a delivery, but one that it receives is"
     with scenarios {
   with_runs([], () => {
-    set_up_exchange()
-    change_config(`"quiet_seconds": 0`, `"quiet_seconds": 600, "grace_seconds": 10`)
+    set_up_exchange(Rules { quiet_seconds: 600, grace_seconds: 10 })
     _ = tasks.sleep(601s)
     process = scenarios.start_command("apply site.json")
     _ = tasks.sleep(15s)
@@ -182,14 +176,13 @@ test "the copy at a temporary stop isn't taken for a delivery, but one that it r
 test "removing an original doesn't hold back a run that shared a file with it, but a write does"
     with scenarios {
   with_runs([], () => {
-    set_up_retirement()
+    set_up_retirement(Rules { quiet_seconds: 600, grace_seconds: 10 })
     on_disk(() => {
       add_run("a", "y", 4)
       add_run("a", "z", 1)
       file_details.make_hard_link(at("a/x/data"), at("a/z/shared"))
     })
 
-    change_config(`"quiet_seconds": 0`, `"quiet_seconds": 600, "grace_seconds": 10`)
     _ = tasks.sleep(601s)
     process = scenarios.start_command("apply site.json")
     _ = tasks.sleep(15s)
@@ -239,13 +232,13 @@ test "of two applies at once, one steps back" with scenarios {
 }
 
 // Run x has to leave a. It would go to b, and c has room too.
-fn set_up_retirement(more: Str = "") {
+fn set_up_retirement(rules: Rules = Rules {}) {
   on_disk(() => {
     add_run("a", "x", 4)
     add_folder("c", "scratch", 2)
   })
 
-  configure([10, 10, 10], `, "tolerance_percent": 100` + more, retiring: "a")
+  configure([10, 10, 10], Rules { ..rules, tolerance: 100 }, retiring: "a")
 }
 
 // The story of three moves has more faults than a test run tries. This one is short enough.
@@ -267,7 +260,7 @@ test "whatever fails in one move, the link stays whole and one copy is left" wit
 test "new output or a partner that arrives before the copy sends the run elsewhere" with scenarios {
   with_runs([], () => {
     is_partner = each(false, true)
-    set_up_retirement(if is_partner { `, "apart": [["x", "fresh"]]` } else { "" })
+    set_up_retirement(if is_partner { Rules { apart: [["x", "fresh"]] } } else { Rules {} })
     (result, some((has_begun, has_copied))) = apply_with_change(() => {
       add_folder("b", "fresh", if is_partner { 2 } else { 7 })
       has_data = io.exists(at("b/{site.incoming}/data")) or io.exists(at("b/x"))
@@ -410,7 +403,7 @@ test "a run that's open for writing is left, and the others are moved" with scen
 
 test "a run isn't moved to a partner whose folder has another name than its link" with scenarios {
   with_runs([], () => {
-    set_up_retirement(`, "apart": [["x", "y"]]`)
+    set_up_retirement(Rules { apart: [["x", "y"]] })
     on_disk(() => {
       add_folder("b", "y.v2", 1)
       fixtures.link("/site/b/y.v2", "links/y")
@@ -422,7 +415,7 @@ test "a run isn't moved to a partner whose folder has another name than its link
 }
 
 // The links x and y must stay apart, and lead to these folders.
-fn set_up_partners(x: Str, y: Str, more: Str = "") {
+fn set_up_partners(x: Str, y: Str, rules: Rules = Rules {}) {
   on_disk(() => {
     for (name, folder) in [("x", x), ("y", y)] {
       io.make_folders(at(folder))
@@ -430,7 +423,7 @@ fn set_up_partners(x: Str, y: Str, more: Str = "") {
     }
   })
 
-  configure([10, 10, 10], `, "tolerance_percent": 100, "apart": [["x", "y"]]` + more)
+  configure([10, 10, 10], Rules { ..rules, tolerance: 100, apart: [["x", "y"]] })
 }
 
 test "a run is moved away from a partner whose folder is renamed or nested" with scenarios {
@@ -450,7 +443,7 @@ test "a run is moved away from a partner whose folder is renamed or nested" with
 
 test "a pinned run beside a renamed partner is reported" with scenarios {
   with_runs([], () => {
-    set_up_partners("a/x", "a/y.v2", `, "pinned": ["x"]`)
+    set_up_partners("a/x", "a/y.v2", Rules { pinned: ["x"] })
     result = run_command(each("plan site.json", "apply site.json"))
     expect result.exit_code == 1 and on_disk(listing) == "a/x a/y.v2"
     expect result.stdout.contains(
@@ -476,14 +469,14 @@ test "two names for one run aren't in conflict" with scenarios {
       fixtures.link("x", "links/latest")
     })
 
-    configure([10, 10, 10], `, "tolerance_percent": 100, "apart": [["x", "latest"]]`)
+    configure([10, 10, 10], Rules { tolerance: 100, apart: [["x", "latest"]] })
     expect run_command("apply site.json").exit_code == 0 and on_disk(listing) == "a/x"
   })
 }
 
 test "a run that's pinned by a second link's name stays" with scenarios {
   with_runs([], () => {
-    set_up_retirement(`, "pinned": ["latest"]`)
+    set_up_retirement(Rules { pinned: ["latest"] })
     on_disk(() => fixtures.link("x", "links/latest"))
     expect run_command("apply site.json").exit_code == 1
     expect on_disk(listing) == "a/x c/scratch"
@@ -511,7 +504,7 @@ fn apply_chased_by_output() -> CommandResult {
     add_folder("c", "tables", 2)
   })
 
-  configure([10, 10, 10], `, "tolerance_percent": 100, "grace_seconds": 10`)
+  configure([10, 10, 10], Rules { tolerance: 100, grace_seconds: 10 })
   (result, _) = tasks.all(
     () => run_command("apply site.json"),
     () => {
@@ -551,7 +544,7 @@ test "a name that a model replaces at any moment doesn't stop the work" with sce
 
 test "the old copy stays for the grace period after the switch, and then goes" with scenarios {
   with_runs([], () => {
-    set_up_retirement(`, "grace_seconds": 60`)
+    set_up_retirement(Rules { grace_seconds: 60 })
     process = scenarios.start_command("apply site.json")
     _ = tasks.sleep(59s)
     expect on_disk(() => io.real_path(at("links/x"))) == "/site/b/x"
@@ -567,7 +560,7 @@ fn moved_lines(stdout: Str) -> Text {
 test "a move that's finished after a signal is reported, and no other begins" with scenarios {
   with_runs([], () => {
     (signal, exit_code) = each((unix.SignalKind.int, 130), (:term, 143), (:hup, 129))
-    set_up_retirement(each(`, "grace_seconds": 3`, `, "grace_seconds": 60`))
+    set_up_retirement(Rules { grace_seconds: each(3, 60) })
     on_disk(() => add_run("a", "y", 2))
     process = scenarios.start_command("apply site.json")
     _ = tasks.sleep(1s)
@@ -617,7 +610,7 @@ test "whenever a signal arrives, the moves that were made are reported, and no o
 
 test "a line that can't be written is mentioned, though the work failed first" with scenarios {
   with_runs([], () => {
-    set_up_retirement(`, "grace_seconds": 3`)
+    set_up_retirement(Rules { grace_seconds: 3 })
     process = scenarios.start_command("apply site.json")
     _ = tasks.sleep(1s)
     process.close_output()
@@ -657,7 +650,7 @@ fn hold(folder: Str, time: Duration, is_lock: Bool) {
 
 test "however long each copy is held, a move is reported just if it's finished" with scenarios {
   with_runs([], () => {
-    set_up_retirement(`, "grace_seconds": 10`)
+    set_up_retirement(Rules { grace_seconds: 10 })
     (old_time, new_time) = (each(5s, 15s, 25s), each(5s, 15s, 25s))
     is_lock = each(false, true)
     (result, _, _) = tasks.all(
@@ -694,7 +687,7 @@ test "a locked run is left for the next apply, and the others are moved" with sc
 test "a lock on the old copy in the grace period undoes the move, unless both are locked"
     with scenarios {
   with_runs([], () => {
-    set_up_retirement(`, "grace_seconds": 3`)
+    set_up_retirement(Rules { grace_seconds: 3 })
     process = scenarios.start_command("apply site.json")
     _ = tasks.sleep(1s)
     expect on_disk(() => io.real_path(at("links/x"))) == "/site/b/x"
@@ -764,7 +757,7 @@ fn names_replaced_path(stderr: Str, name: Str) -> Bool {
 test "whenever a path comes to lead elsewhere, apply stops, and the link stays whole"
     with scenarios {
   with_runs([], () => {
-    set_up_retirement(`, "grace_seconds": 0`)
+    set_up_retirement(Rules { grace_seconds: 0 })
     (name, successor) = each(
       ("b", Successor.nothing),
       ("b", :empty_folder),
@@ -806,7 +799,7 @@ test "whenever a path comes to lead elsewhere, apply stops, and the link stays w
 test "a link that leads nowhere is switched back without waiting for the grace period to end"
     with scenarios {
   with_runs([], () => {
-    set_up_retirement(`, "grace_seconds": 600`)
+    set_up_retirement(Rules { grace_seconds: 600 })
     var process = scenarios.start_command("apply site.json")
     _ = tasks.sleep(5s)
 
@@ -828,7 +821,7 @@ test "a link that leads nowhere is switched back without waiting for the grace p
 test "a link that leads nowhere isn't switched back to an original that has lost a file"
     with scenarios {
   with_runs([], () => {
-    set_up_retirement(`, "grace_seconds": 10`)
+    set_up_retirement(Rules { grace_seconds: 10 })
     process = scenarios.start_command("apply site.json")
     _ = tasks.sleep(5s)
     on_disk(() => {
@@ -844,7 +837,7 @@ test "a link that leads nowhere isn't switched back to an original that has lost
 
 test "an original is kept if another folder has taken the new copy's place" with scenarios {
   with_runs([], () => {
-    set_up_retirement(`, "grace_seconds": 10`)
+    set_up_retirement(Rules { grace_seconds: 10 })
     var process = scenarios.start_command("apply site.json")
     _ = tasks.sleep(5s)
     (is_killed, blocks) = (each(false, true), each(1, 4))

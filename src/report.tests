@@ -1,10 +1,10 @@
 // The verdict of the real main on drawn sites, against the goal as NOTES.md words it. The model
 // counts in whole blocks, and uses none of the program's own measurements or arithmetic.
 import io
-import json
 import random
 import server/scenarios { CommandResult, main_host, run_command }
-import ./fixtures { add_folder, add_run, at, block, configure, on_disk, volume_names }
+import ./configuring { Rules, configure }
+import ./fixtures { add_folder, add_run, at, block, on_disk, volume_names }
 import ./scenes { with_runs }
 
 data Folder { name: Text, volume: Text, blocks: Int }
@@ -61,15 +61,17 @@ fn Model.set_up(self) {
     for folder in @unlinked { add_folder(folder.volume, folder.name, folder.blocks) }
   })
 
-  rules = `, "pinned": ` + json.encode(@pinned) + `, "apart": ` + json.encode(@apart)
-  entries = @expected.map(entry => fixtures.entry(entry.name, entry.volume, entry.blocks * block))
-  expected = `, "expected": [` + entries.join(", ") + "]"
-  limit = if @copy_limit is some(blocks) { `, "copy_limit": "` + "{blocks * block}\"" } else { "" }
-  configure(
-    @capacities,
-    rules + expected + limit + `, "tolerance_percent": ` + "{@tolerance}",
-    @retiring,
-  )
+  expected =
+    @expected.map(folder => configuring.entry(folder.name, folder.volume, folder.blocks * block))
+  rules = Rules {
+    pinned: @pinned,
+    apart: @apart,
+    expected,
+    copy_limit: @copy_limit,
+    tolerance: @tolerance,
+  }
+
+  configure(@capacities, rules, @retiring)
 }
 
 fn blocks_on(folders: [Folder], volume: Str) -> Int {
@@ -343,9 +345,8 @@ test "wherever their links lead, partners are separated or reported" (seed: Int)
     var rng = random.new(seed)
     links = on_disk(() => draw_links(edit rng))
     apart = List.filled_by(2, _ => links.filter(_ => rng.below(2) == 0))
-    pinned = ["x", "y"].filter(_ => rng.below(3) == 0)
-    rules = `, "pinned": ` + json.encode(pinned) + `, "apart": ` + json.encode(apart)
-    configure([100, 100, 100], rules + `, "tolerance_percent": 100`)
+    pinned = links[..2].filter(_ => rng.below(3) == 0)  // These are the runs.
+    configure([100, 100, 100], Rules { pinned, apart, tolerance: 100 })
     before = on_disk(() => partners_together(apart))
 
     planned = run_command("plan site.json")
