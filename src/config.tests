@@ -1,3 +1,7 @@
+import server/scenarios { run_command }
+import ./configuring { configure, spoil_config }
+import ./scenes { with_runs }
+
 fn bytes_in(text: Str) -> Int? { Capacity.read(text)?.bytes }
 
 test bytes_in {
@@ -13,4 +17,23 @@ test bytes_in {
   "EiB"      => none
   "1KEiB"    => none
   "1e"       => none
+}
+
+test "a mistake in the config is named" with scenarios {
+  with_runs([], () => {
+    (good, bad, message) = each(
+      (`"quiet_seconds"`, `"pined": [], "quiet_seconds"`, "pined"),
+      (`"quiet_seconds":0`, `"quiet_seconds":-1`, "quiet_seconds"),
+      (`"quiet_seconds"`, `"tolerance_percent": 0, "quiet_seconds"`, "tolerance_percent"),
+      (`"40960"`, `"lots"`, "must be a size"),
+      (`"40960"`, `"0"`, "must be a size"),
+      (`"name":"b"`, `"name":"a"`, "two volumes with one name"),
+      ("/site/b", "b", "needs an absolute path"),
+      ("/site/b", "/site/a/", "is the same folder as"),
+    )
+    configure([10, 20, 20])
+    spoil_config(good, bad)
+    result = run_command("plan site.json")
+    expect result.exit_code == 2 and result.stderr.contains(message)
+  })
 }

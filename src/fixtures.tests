@@ -46,6 +46,8 @@ pub fn add_run(volume: Str, name: Str, blocks: Int) {
   io.sync(at("links"))
 }
 
+pub fn has(path: Str) -> Bool { io.exists(at(path)) }
+
 // Whether the run's public link leads to all of it.
 pub fn is_whole(name: Str, blocks: Int) -> Bool {
   io.read(at("links/{name}/data")) == contents_of(name, blocks)
