@@ -27,6 +27,11 @@ pub fn Lookout.look_to_plan(self, site: Site) -> Survey {
 }
 
 fn hold_runs_in_use(site: Site, edit found: Survey) {
+  // Like a lesson, this only forbids.
+  claim every intent: Intent, size: Int {
+    if is_permitted(found.layout, intent, size) { is_permitted(old found.layout, intent, size) }
+  }
+
   claim if has_kept_room(found.layout) { has_kept_room(old found.layout) }
 
   for id, edit run in found.layout.runs {

@@ -153,11 +153,9 @@ fn moves_of(steps: [RankedMove]) -> List<Move> { steps.map(step => step.move) }
 fn work_after(edit board: Board, purpose: Purpose, moves: [Move]) -> i128 {
   mark = board.steps.size
   _ = play(edit board, moves)
-  var lacking: i128 = 0
-  for volume in 0..board.loads.size { lacking += board.lacking(volume) }
-  left = if purpose is :separating { i128(board.score().clashes) } else { lacking }
+  score = board.score()
   board.undo_to(mark)
-  left
+  if purpose is :separating { i128(score.clashes) } else { score.lacking }
 }
 
 // Like `play`, but it leaves the board as it was.
