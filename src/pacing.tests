@@ -79,7 +79,7 @@ test "the usual plan is kept unless it leads to a circle" (seed: Int) {
   }
 }
 
-// The work that's urgent, in the words of NOTES.md: partners that are together, and lacking room.
+// The work that's urgent, in the words of README.md: partners that are together, and lacking room.
 fn urgent_work(layout: Layout) -> [Int; 2] {
   var pairs = 0, lacking = 0
   for a, run in layout.runs {

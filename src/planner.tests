@@ -228,7 +228,7 @@ fn reachable(start: Layout) -> List<Layout> {
   found
 }
 
-// The goal, in the words of NOTES.md.
+// The goal, in the words of README.md.
 fn meets_goal(layout: Layout, tolerance: Int) -> Bool {
   for a, run in layout.runs {
     home = layout.volumes[layout.homes[a]]

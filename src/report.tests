@@ -1,4 +1,4 @@
-// The verdict of the real main on drawn sites, against the goal as NOTES.md words it. The model
+// The verdict of the real main on drawn sites, against the goal as README.md words it. The model
 // counts in whole blocks, and uses none of the program's own measurements or arithmetic.
 import io
 import random
